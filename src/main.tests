@@ -1,0 +1,33 @@
+// These tests run the real server on a simulated network, disk and clock. Each begins on Monday
+// 2027-03-01, just after noon in Riyadh.
+import json
+import server/scenarios { Reply, TestClient, anonymous, as_user, kill, start }
+
+fn with_server(scene: fn()) {
+  scenarios.run(main, settings: ["ADMIN_NAME=admin", "ADMIN_PASSWORD=admin password"], scene)
+}
+
+fn enter(path: Str, name: Str) -> TestClient {
+  as_user(name).with_login(anonymous().post(path, "name={name}&password={name}+password", :form))
+}
+
+fn sign_up(name: Str) -> TestClient { enter("/join", name) }
+fn log_in(name: Str) -> TestClient { enter("/login", name) }
+
+// A time in March 2027 in Riyadh, from its day and its time of day, as in "01T14:30:00".
+fn march(day_and_time: Str) -> Text { "2027-03-{day_and_time}+03:00" }
+
+fn record_outage(clerk: TestClient, from: Str, until: Str) -> Reply {
+  outage = json.object().put("start", march(from)).put("end", march(until)).put("reason", "network")
+  clerk.post("/outages", outage.finish())
+}
+
+test "only staff record an outage, and it has to end after it starts" with scenarios {
+  with_server(() => {
+    admin = log_in("admin")
+    recorded = record_outage(admin, "01T10:00:00", "01T10:30:00")
+    expect recorded.status() == 201 and recorded.text_at("end") == march("01T10:30:00")
+    expect record_outage(admin, "01T10:00:00", "01T10:00:00").status() == 400
+    expect record_outage(sign_up("ann"), "01T10:00:00", "01T10:30:00").status() == 403
+  })
+}
