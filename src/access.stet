@@ -1,4 +1,5 @@
 // Who may do what.
+import error
 import server/http
 
 // A higher role includes the lower ones. Whoever signs up is an applicant.
@@ -9,3 +10,7 @@ pub table Role | rank: Int {
 }
 
 pub type Clerk = http.Staff<Text>
+
+pub fn require_admin(caller: Clerk) {
+  if caller.role < Role.admin.rank { fail error.forbidden("only an admin may do that") }
+}

@@ -1,11 +1,15 @@
 // Signing up and logging in. An account can't be deleted, since its filings are official records.
+import error
 import server/http { Anyone, NoLimit, Request, Response, SignedIn }
 import server/members
 import server/verbs { Verbs }
+import ./access { Clerk, Role }
 import ./state { database }
 
 pub fn add_routes(edit router: http.Router<Text>) {
   router.write("POST /logout", log_out)
+  router.write("PUT /clerks/:id", appoint_clerk)
+  router.write("DELETE /clerks/:id", dismiss_clerk)
 
   // These hash a password, so they get a longer time limit.
   router.with(members.slow, group => {
@@ -25,4 +29,21 @@ fn log_in(_: Anyone<NoLimit>, request: Request) -> Response {
 
 fn log_out(caller: SignedIn<Text>, request: Request) -> Response {
   members.log_out(request, caller, database)
+}
+
+fn appoint_clerk(caller: Clerk, request: Request, id: Str) -> Response {
+  set_role(caller, request, id, :clerk)
+}
+
+fn dismiss_clerk(caller: Clerk, request: Request, id: Str) -> Response {
+  set_role(caller, request, id, :applicant)
+}
+
+fn set_role(caller: Clerk, request: Request, id: Str, role: Role) -> Response {
+  access.require_admin(caller)
+  database.write(request, caller, (_, tx) => {
+    _ = error.found(tx.members.get(id))
+    members.set_role(edit tx, id, role.rank, members.as_staff(caller), database)
+    http.empty(204)
+  })
 }

@@ -14,6 +14,16 @@ fn enter(path: Str, name: Str) -> TestClient {
 fn sign_up(name: Str) -> TestClient { enter("/join", name) }
 fn log_in(name: Str) -> TestClient { enter("/login", name) }
 
+fn id_of(name: Str) -> Text {
+  anonymous().post("/login", "name={name}&password={name}+password", :form).text_at("id")
+}
+
+fn new_clerk(name: Str) -> TestClient {
+  clerk = sign_up(name)
+  expect log_in("admin").put("/clerks/{id_of(name)}", "").status() == 204
+  clerk
+}
+
 // A time in March 2027 in Riyadh, from its day and its time of day, as in "01T14:30:00".
 fn march(day_and_time: Str) -> Text { "2027-03-{day_and_time}+03:00" }
 
@@ -29,5 +39,33 @@ test "only staff record an outage, and it has to end after it starts" with scena
     expect recorded.status() == 201 and recorded.text_at("end") == march("01T10:30:00")
     expect record_outage(admin, "01T10:00:00", "01T10:00:00").status() == 400
     expect record_outage(sign_up("ann"), "01T10:00:00", "01T10:30:00").status() == 403
+  })
+}
+
+test "anyone who's signed in can list the outages, and a clerk can retract one" with scenarios {
+  with_server(() => {
+    (clerk, ann) = (new_clerk("cy"), sign_up("ann"))
+    id = record_outage(clerk, "01T10:00:00", "01T10:30:00").text_at("id")
+    kill()
+    start([])
+    expect ann.get("/outages").text_at("items.0.id") == id
+    expect ann.delete("/outages/{id}").status() == 403
+    expect clerk.delete("/outages/{id}").status() == 204
+    expect clerk.delete("/outages/{id}").status() == 404
+    expect ann.get("/outages").int_at("items.size") == 0
+  })
+}
+
+test "only an admin appoints and dismisses clerks" with scenarios {
+  with_server(() => {
+    (admin, clerk, ann) = (log_in("admin"), new_clerk("cy"), sign_up("ann"))
+    for outsider in [ann, clerk] {
+      expect outsider.put("/clerks/{id_of("ann")}", "").status() == 403
+    }
+
+    expect admin.put("/clerks/nobody", "").status() == 404
+    expect admin.delete("/clerks/{id_of("admin")}").status() == 403
+    expect admin.delete("/clerks/{id_of("cy")}").status() == 204
+    expect record_outage(clerk, "01T10:00:00", "01T10:30:00").status() == 403
   })
 }

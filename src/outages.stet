@@ -2,14 +2,19 @@
 import error
 import json { Json }
 import time
-import server/http { Created, Reply, Request, Response }
+import server/http { Created, Reply, Request, Response, SignedIn }
 import server/verbs { Verbs }
 import ./access { Clerk }
+import ./paging { Page, Wanted }
 import ./riyadh
 import ./spans { Span }
 import ./state { database, Label, Outage }
 
-pub fn add_routes(edit router: http.Router<Text>) { router.write("POST /outages", record) }
+pub fn add_routes(edit router: http.Router<Text>) {
+  router.read("GET /outages", list)
+  router.write("POST /outages", record)
+  router.write("DELETE /outages/:id", retract)
+}
 
 // Far more than any real outage, but it catches a mistyped year.
 const longest_outage = 24h * 90
@@ -20,6 +25,12 @@ data OutageView is Json { id: Text, start: Text, end: Text, reason: Text }
 fn view(id: Str, outage: Outage) -> OutageView {
   (start, end) = (riyadh.text(outage.span.start), riyadh.text(outage.span.end))
   OutageView { id, start, end, reason: outage.reason }
+}
+
+fn list(_: SignedIn<Text>, request: Request, wanted: Wanted) -> Page<OutageView> {
+  database.read(request, state => {
+    Page.of(state.outages.all().reversed().page(wanted.from, wanted.limit, view))
+  })
 }
 
 fn record(caller: Clerk, request: Request, new: NewOutage) -> Response {
@@ -36,5 +47,14 @@ fn record(caller: Clerk, request: Request, new: NewOutage) -> Response {
     outage = Outage { span, reason: new.reason, recorded_by: tx.user_id }
     state.outages.insert(id, outage)
     Created(view(id, outage)).respond()
+  })
+}
+
+// Removes a record that was made by mistake.
+fn retract(caller: Clerk, request: Request, id: Str) -> Response {
+  database.write(request, caller, (state, _) => {
+    if not state.outages.has(id) { fail error.not_found() }
+    state.outages.remove(id)
+    http.empty(204)
   })
 }
