@@ -2,6 +2,7 @@
 // 2027-03-01, just after noon in Riyadh.
 import json
 import server/scenarios { Reply, TestClient, anonymous, as_user, kill, start }
+import ./samples { march }
 
 fn with_server(scene: fn()) {
   scenarios.run(main, settings: ["ADMIN_NAME=admin", "ADMIN_PASSWORD=admin password"], scene)
@@ -23,9 +24,6 @@ fn new_clerk(name: Str) -> TestClient {
   expect log_in("admin").put("/clerks/{id_of(name)}", "").status() == 204
   clerk
 }
-
-// A time in March 2027 in Riyadh, from its day and its time of day, as in "01T14:30:00".
-fn march(day_and_time: Str) -> Text { "2027-03-{day_and_time}+03:00" }
 
 fn record_outage(clerk: TestClient, from: Str, until: Str) -> Reply {
   outage = json.object().put("start", march(from)).put("end", march(until)).put("reason", "network")

@@ -5,10 +5,11 @@ import time
 import server/http { Created, Reply, Request, Response, SignedIn }
 import server/verbs { Verbs }
 import ./access { Clerk }
+import ./calendar { Label }
 import ./paging { Page, Wanted }
 import ./riyadh
 import ./spans { Span }
-import ./state { database, Label, Outage }
+import ./state { database, Outage }
 
 pub fn add_routes(edit router: http.Router<Text>) {
   router.read("GET /outages", list)

@@ -2,9 +2,8 @@
 import server/saved_state { Tx }
 import server/store
 import ./access { Role }
+import ./calendar { Label }
 import ./spans { Span }
-
-pub type Label = Text where 1 <= it.char_count() <= 200
 
 // A time when applicants couldn't upload. Records may overlap.
 pub data Outage { span: Span, reason: Label, recorded_by: Text }

@@ -1,0 +1,118 @@
+// When the office is open, and how time is counted across the hours when it isn't.
+import json { Json }
+import time
+import ./riyadh { Day, Instant, Weekday, day_of, day_seconds, offset_seconds, start_of }
+import ./spans { Span }
+
+pub type Label = Text where 1 <= it.char_count() <= 200
+
+pub type Date = time.Date where 2000 <= it.year <= 2200, "must be in the years 2000 to 2200"
+
+pub type ClockTime = time.TimeOfDay where it.second == 0 and it.ms == 0, "must be a whole minute"
+
+fn since_midnight(clock: ClockTime) -> Int { clock.hour * 3600 + clock.minute * 60 }
+
+pub data Hours { opens: ClockTime, closes: ClockTime }
+  where since_midnight(opens) < since_midnight(closes), "must close after opening"
+
+// Both ends are included.
+pub data Dates { first: Date, last: Date }
+  where 0 <= last.day_number() - first.day_number() < 366, "must be 1 to 366 days, in order"
+
+fn Dates.has(self, day: Day) -> Bool { @first.day_number() <= day <= @last.day_number() }
+
+// Dates on which working days have other hours, such as Ramadan. Its dates depend on the sighting
+// of the moon, so staff enter them.
+pub data Season { name: Label, dates: Dates, hours: Hours }
+
+// Dates on which the office is closed, even in a season.
+pub data Holiday { name: Label, dates: Dates }
+
+fn has_overlap(seasons: [Season]) -> Bool {
+  seasons.any(
+    season => seasons.count(other => other.dates.has(season.dates.first.day_number())) > 1
+  )
+}
+
+// There's always a working day, so every search for an open day ends.
+pub type WorkingDays = List<Weekday> where 1 <= it.size <= 7, "must list 1 to 7 days"
+
+pub type Seasons = List<Season>
+  where it.size <= 100 and not has_overlap(it), "must be at most 100, with no overlap"
+
+pub type Holidays = List<Holiday> where it.size <= 200, "must be at most 200"
+
+pub data Calendar { working_days: WorkingDays, hours: Hours, seasons: Seasons, holidays: Holidays }
+pub Calendar is Json
+
+// The calendar until an admin sets another.
+pub fn Calendar.usual() -> Calendar {
+  Calendar {
+    working_days: [:sunday, :monday, :tuesday, :wednesday, :thursday],
+    hours: Hours {
+      opens: time.TimeOfDay { hour: 7, minute: 30, second: 0, ms: 0 },
+      closes: time.TimeOfDay { hour: 14, minute: 30, second: 0, ms: 0 },
+    },
+    seasons: [],
+    holidays: [],
+  }
+}
+
+// Returns none if the office is closed all day.
+fn Calendar.hours_on(self, day: Day) -> Hours? {
+  if not @working_days.has(riyadh.weekday(day)) { return none }
+  if @holidays.any(holiday => holiday.dates.has(day)) { return none }
+  @seasons.first_where(season => season.dates.has(day))?.hours else @hours
+}
+
+fn Calendar.open_span(self, day: Day) -> Span? {
+  hours = try @hours_on(day)
+  midnight = start_of(day)
+  Span {
+    start: midnight + since_midnight(hours.opens),
+    end: midnight + since_midnight(hours.closes),
+  }
+}
+
+// When filings that are due on `due` close: as the office does that day, or else on the next day
+// that it's open.
+pub fn Calendar.closing_for(self, due: Date) -> Instant {
+  var day: Day = due.day_number()
+  loop {
+    if @open_span(day) is some(open) { return open.end }
+    day += 1
+  }
+}
+
+// How long the office is open from `from` until `until`.
+pub fn Calendar.open_seconds(self, from: Instant, until: Instant) -> Int {
+  var total = 0, at = from
+  while at < until {
+    day = day_of(at)
+    next = min(start_of(day + 1), until)
+    if @open_span(day) is some(open) { total += open.seconds_within(at, next) }
+    at = next
+  }
+
+  total
+}
+
+// The first instant by which the office has been open for `seconds` since `from`.
+pub fn Calendar.carry(self, from: Instant, seconds: Int) -> Instant {
+  require seconds >= 0
+
+  var left = seconds, at = from
+  while left > 0 {
+    day = day_of(at)
+    next = start_of(day + 1)
+    if @open_span(day) is some(open) {
+      today = open.seconds_within(at, next)
+      if left <= today { return max(at, open.start) + left }
+      left -= today
+    }
+
+    at = next
+  }
+
+  at
+}
