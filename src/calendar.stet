@@ -58,8 +58,25 @@ pub fn Calendar.usual() -> Calendar {
   }
 }
 
+spec fn includes(dates: Dates, day: Int) -> Bool {
+  day >= dates.first.day_number() and day <= dates.last.day_number()
+}
+
+// What a calendar means, for the claims below. Day 3 was a Sunday.
+spec fn Calendar.hours_meant(self, day: Int) -> Hours? {
+  is_working_day = any weekday in @working_days { Int(weekday) == (day - 3).floor_mod(7) }
+  is_holiday = any holiday in @holidays { includes(holiday.dates, day) }
+  if is_holiday or not is_working_day { return none }
+  match @seasons.first_where(season => includes(season.dates, day)) {
+    some(season) => season.hours
+    none => @hours
+  }
+}
+
 // Returns none if the office is closed all day.
 fn Calendar.hours_on(self, day: Day) -> Hours? {
+  claim result == @hours_meant(day)
+
   if not @working_days.has(riyadh.weekday(day)) { return none }
   if @holidays.any(holiday => holiday.dates.has(day)) { return none }
   @seasons.first_where(season => season.dates.has(day))?.hours else @hours
@@ -74,9 +91,50 @@ fn Calendar.open_span(self, day: Day) -> Span? {
   }
 }
 
+// Whether the office is open in the second that begins at `at`.
+pub spec fn Calendar.is_open(self, at: Int) -> Bool {
+  local = at + 3 * 3600
+  @hours_meant(local.floor_div(86_400)) is some(hours)
+    and since_midnight(hours.opens) <= local.floor_mod(86_400) < since_midnight(hours.closes)
+}
+
+// Counts the seconds in which the office is open, one by one.
+pub spec fn Calendar.count_open(self, from: Int, until: Int) -> Int {
+  claim result >= 0
+  decreases max(until - from, 0)
+
+  if until <= from { return 0 }
+  @count_open(from, until - 1) + if @is_open(until - 1) { 1 } else { 0 }
+}
+
+// Within one day, the count grows by the part of that day's hours that has passed.
+proof fn count_in_day(calendar: Calendar, day: Int, from: Int, at: Int, until: Int) {
+  require from <= at <= until
+  require day * day_seconds <= at + offset_seconds,
+    until + offset_seconds <= (day + 1) * day_seconds
+  claim calendar.count_open(from, until) - calendar.count_open(from, at)
+    == match calendar.hours_meant(day) {
+      some(hours) => {
+        midnight = day * day_seconds - offset_seconds
+        opens = midnight + since_midnight(hours.opens)
+        closes = midnight + since_midnight(hours.closes)
+        max(min(closes, until) - max(opens, at), 0)
+      }
+      none => 0
+    }
+
+  decreases until - at
+
+  if at < until { count_in_day(calendar, day, from, at, until - 1) }
+}
+
 // When filings that are due on `due` close: as the office does that day, or else on the next day
 // that it's open.
 pub fn Calendar.closing_for(self, due: Date) -> Instant {
+  claim @is_open(result - 1) and not @is_open(result)
+  claim day_of(result) >= due.day_number()
+  claim every day in due.day_number()..day_of(result) { @hours_meant(day) is none }
+
   var day: Day = due.day_number()
   loop {
     if @open_span(day) is some(open) { return open.end }
@@ -86,10 +144,15 @@ pub fn Calendar.closing_for(self, due: Date) -> Instant {
 
 // How long the office is open from `from` until `until`.
 pub fn Calendar.open_seconds(self, from: Instant, until: Instant) -> Int {
+  claim result == @count_open(from, until)
+
   var total = 0, at = from
   while at < until {
+    invariant from <= at <= max(from, until) and total == @count_open(from, at)
+
     day = day_of(at)
     next = min(start_of(day + 1), until)
+    proof count_in_day(self, day, from, at, next)
     if @open_span(day) is some(open) { total += open.seconds_within(at, next) }
     at = next
   }
@@ -100,14 +163,25 @@ pub fn Calendar.open_seconds(self, from: Instant, until: Instant) -> Int {
 // The first instant by which the office has been open for `seconds` since `from`.
 pub fn Calendar.carry(self, from: Instant, seconds: Int) -> Instant {
   require seconds >= 0
+  claim @count_open(from, result) == seconds
+  claim if seconds == 0 { result == from } else { result > from and @is_open(result - 1) }
 
   var left = seconds, at = from
   while left > 0 {
+    invariant from <= at and left == seconds - @count_open(from, at)
+    invariant left > 0 or (seconds == 0 and at == from)
+
     day = day_of(at)
     next = start_of(day + 1)
+    proof count_in_day(self, day, from, at, next)
     if @open_span(day) is some(open) {
       today = open.seconds_within(at, next)
-      if left <= today { return max(at, open.start) + left }
+      if left <= today {
+        end = max(at, open.start) + left
+        proof count_in_day(self, day, from, at, end)
+        return end
+      }
+
       left -= today
     }
 
