@@ -2,7 +2,7 @@
 // 2027-03-01, just after noon in Riyadh.
 import json
 import server/scenarios { Reply, TestClient, anonymous, as_user, kill, start }
-import ./samples { march }
+import ./samples { march, ramadan_json }
 
 fn with_server(scene: fn()) {
   scenarios.run(main, settings: ["ADMIN_NAME=admin", "ADMIN_PASSWORD=admin password"], scene)
@@ -65,5 +65,17 @@ test "only an admin appoints and dismisses clerks" with scenarios {
     expect admin.delete("/clerks/{id_of("admin")}").status() == 403
     expect admin.delete("/clerks/{id_of("cy")}").status() == 204
     expect record_outage(clerk, "01T10:00:00", "01T10:30:00").status() == 403
+  })
+}
+
+test "an admin sets the calendar, and each version can still be read" with scenarios {
+  with_server(() => {
+    (admin, ann) = (log_in("admin"), sign_up("ann"))
+    expect new_clerk("cy").put("/calendar", ramadan_json).status() == 403
+    expect admin.put("/calendar", ramadan_json.replace("14:00", "09:00")).status() == 400
+    expect admin.put("/calendar", ramadan_json).int_at("version") == 1
+    expect ann.get("/calendar").text_at("calendar.seasons.0.name") == "Ramadan"
+    expect ann.get("/calendar?version=0").int_at("calendar.seasons.size") == 0
+    expect ann.get("/calendar?version=2").status() == 404
   })
 }

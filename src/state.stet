@@ -2,23 +2,40 @@
 import server/saved_state { Tx }
 import server/store
 import ./access { Role }
-import ./calendar { Label }
+import ./calendar { Calendar, Label }
 import ./spans { Span }
 
 // A time when applicants couldn't upload. Records may overlap.
 pub data Outage { span: Span, reason: Label, recorded_by: Text }
 
-pub type State { pub outages: store.Table<Text, Outage> = store.Table() }
+pub type State {
+  pub calendars: store.Table<Int, Calendar> = store.Table(),  // by version, from 1
+  pub outages: store.Table<Text, Outage> = store.Table(),
+}
+
 pub State is store.Tables
 
 pub const database = saved_state.Database<State>.new()
+
+pub fn State.calendar_version(self) -> Int { @calendars.size() }
+
+// Version 0 is the usual calendar, which holds until an admin sets one.
+pub fn State.calendar_at(self, version: Int) -> Calendar? {
+  if version == 0 { Calendar.usual() } else { @calendars.get(version) }
+}
 
 pub State is saved_state.Stored {
   keeps_members = true
 
   fn rules(before: State, after: State, edit tx: Tx) {
     // A new table won't compile until it's listed here.
-    State { outages } = after
+    State { calendars, outages } = after
+
+    is_admin = tx.role >= Role.admin.rank
+    tx.guard_rule(
+      "only an admin adds a calendar, and earlier ones are kept",
+      calendars.all_changes(before.calendars, (_, was, _) => is_admin and was is none),
+    )
 
     is_clerk = tx.role >= Role.clerk.rank
     tx.guard_rule(

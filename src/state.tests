@@ -1,5 +1,6 @@
 // These tests break each rule in `State.rules` on purpose. The routes never do, so nothing else
 // would notice if a rule were weakened or removed.
+import ./samples { ramadan }
 
 // Returns the name of the rule that this edit of `before` breaks.
 fn broken_rule(before: State, user_id: Str, role: Role, make_edit: fn(edit State)) -> Text? {
@@ -16,4 +17,13 @@ fn add_outage(edit state: State) {
 test "only staff record outages" {
   expect broken_rule(State {}, "cy", :clerk, add_outage) is none
   expect broken_rule(State {}, "ann", :applicant, add_outage) == "only staff record outages"
+}
+
+test "only an admin adds a calendar, and earlier ones are kept" {
+  rule = "only an admin adds a calendar, and earlier ones are kept"
+  var before = State {}
+  before.calendars.put(1, Calendar.usual())
+  expect broken_rule(before, "al", :admin, state => state.calendars.put(2, ramadan())) is none
+  expect broken_rule(before, "cy", :clerk, state => state.calendars.put(2, ramadan())) == rule
+  expect broken_rule(before, "al", :admin, state => state.calendars.put(1, ramadan())) == rule
 }
