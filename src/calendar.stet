@@ -107,6 +107,14 @@ pub spec fn Calendar.count_open(self, from: Int, until: Int) -> Int {
   @count_open(from, until - 1) + if @is_open(until - 1) { 1 } else { 0 }
 }
 
+pub proof fn Calendar.count_adds_up(self, from: Int, at: Int, until: Int) {
+  require from <= at <= until
+  claim @count_open(from, until) == @count_open(from, at) + @count_open(at, until)
+  decreases until - at
+
+  if at < until { @count_adds_up(from, at, until - 1) }
+}
+
 // Within one day, the count grows by the part of that day's hours that has passed.
 proof fn count_in_day(calendar: Calendar, day: Int, from: Int, at: Int, until: Int) {
   require from <= at <= until

@@ -2,7 +2,7 @@
 import json { Json }
 import ./calendar { Calendar }
 import ./riyadh { Instant, day_seconds }
-import ./spans { Span, distinct_parts }
+import ./spans { Span, count_covered, distinct_parts, is_covered }
 
 pub type CapSeconds = Int where 0 <= it <= day_seconds
 pub type MarginPercent = Int where 0 <= it <= 1000
@@ -44,7 +44,42 @@ pub data Extension {
   deadline: Instant,
 }
 
+// Counts the seconds in which the office is open and there's no outage, one by one.
+spec fn count_usable(calendar: Calendar, outages: [Span], from: Int, until: Int) -> Int {
+  decreases max(until - from, 0)
+
+  if until <= from { return 0 }
+  is_usable = calendar.is_open(until - 1) and not is_covered(outages, until - 1)
+  count_usable(calendar, outages, from, until - 1) + if is_usable { 1 } else { 0 }
+}
+
 pub fn calculate(policy: Policy, progress: Progress, conditions: Conditions) -> Extension {
+  claim result.progress == progress
+
+  // Extra time is office time, and never more than the cap.
+  claim result.extra_seconds == conditions.calendar.count_open(progress.closing, result.deadline)
+  claim result.extra_seconds <= policy.cap_seconds
+  claim result.deadline == progress.closing
+    or (result.deadline > progress.closing and conditions.calendar.is_open(result.deadline - 1))
+
+  // The applicant can use exactly the time for the transfer and for each second lost before
+  // closing, unless the cap stops them first.
+  spec owed = (result.transfer?.seconds else 0)
+    + count_covered(conditions.outages, progress.declared_at, progress.closing)
+  spec usable =
+    count_usable(conditions.calendar, conditions.outages, progress.closing, result.deadline)
+  claim usable == owed or (usable < owed and result.extra_seconds == policy.cap_seconds)
+
+  claim match (progress.started_at, result.transfer) {
+    (some(started_at), some(transfer)) => {
+      lost = count_covered(conditions.outages, started_at, progress.closing)
+      transfer.measured_seconds == max(progress.closing - started_at - lost, 1)
+        and is_fair(transfer, policy, progress)
+    }
+    (none, none) => true
+    else => false
+  }
+
   Conditions { calendar, calendar_version, outages } = conditions
   transfer = progress.started_at.map(started_at => {
     lost = distinct_parts(outages, started_at, progress.closing).sum(part => part.seconds())
@@ -65,9 +100,27 @@ pub fn calculate(policy: Policy, progress: Progress, conditions: Conditions) -> 
   }
 }
 
+// The pace is the observed one or the policy's slowest, and the time is the least that covers the
+// remaining bytes and the margin at that pace.
+spec fn is_fair(transfer: Transfer, policy: Policy, progress: Progress) -> Bool {
+  Transfer { measured_seconds, observed_pace, pace, seconds } = transfer
+  hundredths = progress.remaining_bytes * (100 + policy.margin_percent)
+  observed_pace * measured_seconds
+      <= progress.received_bytes
+      < (observed_pace + 1) * measured_seconds
+    and pace == max(observed_pace, policy.slowest_pace)
+    and (seconds - 1) * pace * 100 < hundredths <= seconds * pace * 100
+}
+
 // Both divisions round in the applicant's favor.
 fn estimate(policy: Policy, progress: Progress, measured_seconds: Int) -> Transfer {
   require measured_seconds > 0
+  claim result.measured_seconds == measured_seconds and is_fair(result, policy, progress)
+
+  // Someone who keeps up the pace that they had, and isn't below the slowest, has time to finish.
+  claim if progress.received_bytes >= policy.slowest_pace * measured_seconds {
+    result.seconds * progress.received_bytes >= progress.remaining_bytes * measured_seconds
+  }
 
   observed_pace = progress.received_bytes / measured_seconds
   pace = max(observed_pace, policy.slowest_pace)
@@ -87,15 +140,60 @@ fn run_out(
   cap: CapSeconds,
 ) -> Run {
   require owed >= 0
+  claim result.seconds <= cap and result.seconds == calendar.count_open(closing, result.end)
+  claim result.end == closing or (result.end > closing and calendar.is_open(result.end - 1))
+  spec usable = count_usable(calendar, outages, closing, result.end)
+  claim usable == owed or (usable < owed and result.seconds == cap)
 
+  limit = calendar.carry(closing, cap)
+  parts = distinct_parts(outages, closing, limit)
   var credits = List<Credit>(), earned = owed
-  for span in distinct_parts(outages, closing, calendar.carry(closing, cap)) {
-    if calendar.open_seconds(closing, span.start) >= earned { break }
+  spec var done = closing  // the end of the last part that was credited
+  spec var stop = limit    // the start of the first part that wasn't
+  for index, span in parts {
+    invariant stop == limit and done == if index == 0 { closing } else { parts[index - 1].end }
+    invariant earned - owed
+      == calendar.count_open(closing, done) - count_usable(calendar, outages, closing, done)
+    invariant done == closing or calendar.count_open(closing, done) < earned
+    invariant earned >= owed
+
+    prove every at in done..span.start { not is_covered(parts, at) }
+    if calendar.open_seconds(closing, span.start) >= earned {
+      spec stop = span.start
+      break
+    }
+
+    proof all_usable(calendar, outages, closing, done, span.start)
+    proof none_usable(calendar, outages, closing, span.start, span.end)
+    proof calendar.count_adds_up(closing, span.start, span.end)
     lost = calendar.open_seconds(span.start, span.end)
     if lost > 0 { credits.push(Credit { span, seconds: lost }) }
     earned += lost
+    spec done = span.end
   }
 
   seconds = min(earned, cap)
-  Run { credits, seconds, end: calendar.carry(closing, seconds) }
+  end = calendar.carry(closing, seconds)
+  prove every at in done..stop { not is_covered(parts, at) }
+  proof if end < done { calendar.count_adds_up(closing, end, done) }
+  proof if stop < end { calendar.count_adds_up(closing, stop, end - 1) }
+  proof all_usable(calendar, outages, closing, done, end)
+  Run { credits, seconds, end }
+}
+
+proof fn all_usable(calendar: Calendar, outages: [Span], from: Int, at: Int, until: Int) {
+  require from <= at <= until, every second in at..until { not is_covered(outages, second) }
+  claim count_usable(calendar, outages, from, until) - count_usable(calendar, outages, from, at)
+    == calendar.count_open(from, until) - calendar.count_open(from, at)
+  decreases until - at
+
+  if at < until { all_usable(calendar, outages, from, at, until - 1) }
+}
+
+proof fn none_usable(calendar: Calendar, outages: [Span], from: Int, at: Int, until: Int) {
+  require from <= at <= until, every second in at..until { is_covered(outages, second) }
+  claim count_usable(calendar, outages, from, until) == count_usable(calendar, outages, from, at)
+  decreases until - at
+
+  if at < until { none_usable(calendar, outages, from, at, until - 1) }
 }
