@@ -1,6 +1,4 @@
-import ./samples { at, ramadan }
-
-const sample_policy = Policy { cap_seconds: 7200, margin_percent: 25, slowest_pace: 100 }
+import ./samples { at, ramadan, sample_policy }
 
 // Declared at noon, and sent 3.6 MB in the last hour, which is 1,000 bytes a second.
 fn caught(remaining_bytes: Size) -> Progress {

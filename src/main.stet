@@ -14,11 +14,13 @@ import ./accounts
 import ./office
 import ./outages
 import ./state { database }
+import ./windows
 
 fn add_routes(edit router: http.Router<Text>) {
   accounts.add_routes(edit router)
   office.add_routes(edit router)
   outages.add_routes(edit router)
+  windows.add_routes(edit router)
   router.health("/healthz", () => true)
 }
 

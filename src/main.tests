@@ -1,8 +1,10 @@
 // These tests run the real server on a simulated network, disk and clock. Each begins on Monday
 // 2027-03-01, just after noon in Riyadh.
 import json
-import server/scenarios { Reply, TestClient, anonymous, as_user, kill, start }
-import ./samples { march, ramadan_json }
+import server/scenarios {
+  Reply, TestClient, anonymous, as_user, checkpoint, kill, move_clock, start,
+}
+import ./samples { at, march, ramadan_json, sample_policy }
 
 fn with_server(scene: fn()) {
   scenarios.run(main, settings: ["ADMIN_NAME=admin", "ADMIN_PASSWORD=admin password"], scene)
@@ -23,6 +25,16 @@ fn new_clerk(name: Str) -> TestClient {
   clerk = sign_up(name)
   expect log_in("admin").put("/clerks/{id_of(name)}", "").status() == 204
   clerk
+}
+
+// Moves the clock to that time in March.
+fn jump_to(day_and_time: Str) {
+  move_clock(Duration.from_ms(at(day_and_time) * 1000 - checkpoint().at))
+}
+
+fn open_window(admin: TestClient, due_on: Str = "2027-03-01") -> Reply {
+  window = json.object().put("title", "Licences").put("due_on", due_on).put("policy", sample_policy)
+  admin.post("/windows", window.finish())
 }
 
 fn record_outage(clerk: TestClient, from: Str, until: Str) -> Reply {
@@ -77,5 +89,33 @@ test "an admin sets the calendar, and each version can still be read" with scena
     expect ann.get("/calendar").text_at("calendar.seasons.0.name") == "Ramadan"
     expect ann.get("/calendar?version=0").int_at("calendar.seasons.size") == 0
     expect ann.get("/calendar?version=2").status() == 404
+  })
+}
+
+test "a window closes with the office, and can't be opened after that" with scenarios {
+  with_server(() => {
+    admin = log_in("admin")
+    expect open_window(new_clerk("cy")).status() == 403
+    expect open_window(admin, "2027-02-28").status() == 409
+    expect open_window(admin, "2027-03-05").text_at("closing") == march("07T14:30:00")
+    expect sign_up("ann").get("/windows").int_at("items.size") == 1
+  })
+}
+
+test "a window follows the calendar, which neither reopens it nor closes it at once"
+    with scenarios {
+  with_server(() => {
+    admin = log_in("admin")
+    path = "/windows/{open_window(admin).text_at("id")}"
+    for (now, closes, closing) in [
+      ("01T12:30:00", "14:00", "01T14:00:00"),
+      ("01T12:30:00", "12:00", "01T14:00:00"),
+      ("01T12:30:00", "15:00", "01T15:00:00"),
+      ("01T15:00:00", "16:00", "01T15:00:00"),
+    ] {
+      jump_to(now)
+      expect admin.put("/calendar", ramadan_json.replace("14:00", closes)).status() == 200
+      expect admin.get(path).text_at("closing") == march(closing)
+    }
   })
 }

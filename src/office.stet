@@ -5,6 +5,7 @@ import server/http { Request, Response, SignedIn }
 import server/verbs { Verbs }
 import ./access { Clerk }
 import ./calendar { Calendar }
+import ./deadlines
 import ./state { database }
 
 pub fn add_routes(edit router: http.Router<Text>) {
@@ -30,9 +31,10 @@ fn show(_: SignedIn<Text>, request: Request, wanted: Wanted) -> CalendarView {
 
 fn replace_calendar(caller: Clerk, request: Request, calendar: Calendar) -> Response {
   access.require_admin(caller)
-  database.write(request, caller, (state, _) => {
+  database.write(request, caller, (state, tx) => {
     version = state.calendar_version() + 1
     state.calendars.insert(version, calendar)
+    deadlines.follow_calendar(edit state, tx.now.seconds())
     http.json_of(200, CalendarView { version, calendar })
   })
 }

@@ -2,7 +2,11 @@
 import json
 import time
 import ./calendar { Calendar }
+import ./extra_time { Policy }
 import ./riyadh { Instant }
+import ./window { Window }
+
+pub const sample_policy = Policy { cap_seconds: 7200, margin_percent: 25, slowest_pace: 100 }
 
 // A time in March 2027 in Riyadh, from its day and its time of day, as in "01T14:30:00".
 pub fn march(day_and_time: Str) -> Text { "2027-03-{day_and_time}+03:00" }
@@ -26,4 +30,9 @@ pub const ramadan_json = `
 
 pub fn ramadan() -> Calendar {
   json.try_decode<Calendar>(ramadan_json) else panic("that's a calendar")
+}
+
+pub fn monday_window() -> Window {
+  due_on = time.Date { year: 2027, month: 3, day: 1 }
+  Window { title: "Licences", due_on, policy: sample_policy, closing: at("01T14:30:00") }
 }

@@ -3,14 +3,23 @@ import server/saved_state { Tx }
 import server/store
 import ./access { Role }
 import ./calendar { Calendar, Label }
+import ./riyadh { Instant }
 import ./spans { Span }
+import ./window { Window }
 
 // A time when applicants couldn't upload. Records may overlap.
 pub data Outage { span: Span, reason: Label, recorded_by: Text }
 
+pub data WindowIndexes { closing: store.Index<Instant> }
+
+pub WindowIndexes is store.Indexes<Text, Window> {
+  fn add_keys(edit self, _id: Text, window: Window) { @closing.add(window.closing) }
+}
+
 pub type State {
   pub calendars: store.Table<Int, Calendar> = store.Table(),  // by version, from 1
   pub outages: store.Table<Text, Outage> = store.Table(),
+  pub windows: store.Table<Text, Window, store.InMemory, WindowIndexes> = store.Table(),
 }
 
 pub State is store.Tables
@@ -24,17 +33,32 @@ pub fn State.calendar_at(self, version: Int) -> Calendar? {
   if version == 0 { Calendar.usual() } else { @calendars.get(version) }
 }
 
+pub fn State.calendar(self) -> Calendar {
+  @calendar_at(@calendar_version()) else panic("calendars are numbered from 1, with no gaps")
+}
+
 pub State is saved_state.Stored {
   keeps_members = true
 
   fn rules(before: State, after: State, edit tx: Tx) {
     // A new table won't compile until it's listed here.
-    State { calendars, outages } = after
+    State { calendars, outages, windows } = after
 
     is_admin = tx.role >= Role.admin.rank
     tx.guard_rule(
       "only an admin adds a calendar, and earlier ones are kept",
       calendars.all_changes(before.calendars, (_, was, _) => is_admin and was is none),
+    )
+
+    tx.guard_rule(
+      "only an admin opens a window, and only its closing ever changes",
+      windows.all_changes(
+        before.windows,
+        (_, was, is_now) => is_admin and match (was, is_now) {
+          (some(earlier), some(later)) => later == Window { ..earlier, closing: later.closing }
+          (_, later) => later is not none
+        },
+      ),
     )
 
     is_clerk = tx.role >= Role.clerk.rank

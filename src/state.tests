@@ -1,6 +1,6 @@
 // These tests break each rule in `State.rules` on purpose. The routes never do, so nothing else
 // would notice if a rule were weakened or removed.
-import ./samples { ramadan }
+import ./samples { monday_window, ramadan }
 
 // Returns the name of the rule that this edit of `before` breaks.
 fn broken_rule(before: State, user_id: Str, role: Role, make_edit: fn(edit State)) -> Text? {
@@ -26,4 +26,15 @@ test "only an admin adds a calendar, and earlier ones are kept" {
   expect broken_rule(before, "al", :admin, state => state.calendars.put(2, ramadan())) is none
   expect broken_rule(before, "cy", :clerk, state => state.calendars.put(2, ramadan())) == rule
   expect broken_rule(before, "al", :admin, state => state.calendars.put(1, ramadan())) == rule
+}
+
+test "only an admin opens a window, and only its closing ever changes" {
+  rule = "only an admin opens a window, and only its closing ever changes"
+  var before = State {}
+  before.windows.put("w", monday_window())
+  expect broken_rule(before, "cy", :clerk, state => state.windows.put("x", monday_window())) == rule
+  expect broken_rule(before, "al", :admin, state => state.windows.remove("w")) == rule
+  expect broken_rule(before, "al", :admin, state => {
+    _ = state.windows.update("w", window => window.policy.cap_seconds = 0)
+  }) == rule
 }

@@ -1,0 +1,53 @@
+// The routes for filing windows.
+import error
+import json { Json }
+import server/http { Created, Reply, Request, Response, SignedIn }
+import server/verbs { Verbs }
+import ./access { Clerk }
+import ./calendar { Date, Label }
+import ./extra_time { Policy }
+import ./paging { Page, Wanted }
+import ./riyadh
+import ./state { database }
+import ./window { Window }
+
+pub fn add_routes(edit router: http.Router<Text>) {
+  router.read("GET /windows", list)
+  router.read("GET /windows/:id", show)
+
+  // allow(mass-assignment): the admin sets every field of a policy.
+  router.write("POST /windows", create)
+}
+
+data NewWindow is Json { title: Label, due_on: Date, policy: Policy }
+data WindowView is Json { id: Text, title: Text, due_on: Date, policy: Policy, closing: Text }
+
+fn view(id: Str, window: Window) -> WindowView {
+  Window { title, due_on, policy, closing } = window
+  WindowView { id, title, due_on, policy, closing: riyadh.text(closing) }
+}
+
+fn list(_: SignedIn<Text>, request: Request, wanted: Wanted) -> Page<WindowView> {
+  database.read(request, state => {
+    Page.of(state.windows.all().reversed().page(wanted.from, wanted.limit, view))
+  })
+}
+
+fn show(_: SignedIn<Text>, request: Request, id: Str) -> WindowView {
+  database.read(request, state => view(id, error.found(state.windows.get(id))))
+}
+
+fn create(caller: Clerk, request: Request, new: NewWindow) -> Response {
+  access.require_admin(caller)
+  database.write(request, caller, (state, tx) => {
+    NewWindow { title, due_on, policy } = new
+    window = Window { title, due_on, policy, closing: state.calendar().closing_for(due_on) }
+    if not window.is_open(tx.now.seconds()) {
+      fail error.conflict("that day's closing time has passed", code: "closed")
+    }
+
+    id = tx.new_id()
+    state.windows.insert(id, window)
+    Created(view(id, window)).respond()
+  })
+}
