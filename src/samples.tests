@@ -1,5 +1,7 @@
 // Values that several modules' tests use. 2027-03-01 is a Monday, late in Ramadan.
+import codec
 import json
+import sha256
 import time
 import ./calendar { Calendar }
 import ./extra_time { Policy }
@@ -35,4 +37,27 @@ pub fn ramadan() -> Calendar {
 pub fn monday_window() -> Window {
   due_on = time.Date { year: 2027, month: 3, day: 1 }
   Window { title: "Licences", due_on, policy: sample_policy, closing: at("01T14:30:00") }
+}
+
+pub const block_size = 65_536
+
+// The contents of a block of a sample file that has `file_size` bytes. Each block is different.
+pub fn block_of(file: Int, block: Int, file_size: Int) -> List<u8> {
+  List.filled(min(file_size - block * block_size, block_size), u8.wrap('a' + file * 8 + block))
+}
+
+pub fn checksum(bytes: [u8]) -> Text { codec.hex(sha256.sha256(bytes)) }
+
+data SampleFile is json.Json { name: Text, size: Int, blocks: List<Text> }
+
+// Declares a sample file of each size.
+pub fn declaration_json(sizes: [Int]) -> Text {
+  files = List.filled_by(sizes.size, file => {
+    size = sizes[file]
+    blocks =
+      List.filled_by(size.ceil_div(block_size), block => checksum(block_of(file, block, size)))
+    SampleFile { name: "file-{file}", size, blocks }
+  })
+
+  json.object().put("block_size", block_size).put("files", files).finish()
 }
