@@ -1,0 +1,95 @@
+// One applicant's upload: which blocks have arrived, and how long the rest may take.
+import server/store
+import ./declaration { Verified }
+import ./extra_time { Conditions, Extension, Policy, Progress }
+import ./riyadh { Instant }
+
+pub type Filing {
+  pub readonly applicant: Text,
+  pub readonly window: Text,
+  pub readonly declared_at: Instant,
+  pub readonly closing: Instant,  // the latest that the window has had since the declaration
+  pub readonly total_bytes: Size,
+  pub readonly outstanding: List<Size>,  // each block's size, or 0 once it has arrived
+  pub readonly started_at: Instant? = none,
+  pub readonly extension: Extension? = none,
+  pub readonly accepted_at: Instant? = none,
+}
+
+pub Filing is store.Row
+pub Filing is Equal
+
+pub fn Filing.new(
+  applicant: Str,
+  window: Str,
+  closing: Instant,
+  take block_sizes: List<Size>,
+  now: Instant,
+) -> Filing {
+  Filing {
+    applicant,
+    window,
+    declared_at: now,
+    closing,
+    total_bytes: block_sizes.sum(),
+    outstanding: block_sizes,
+  }
+}
+
+pub fn Filing.deadline(self) -> Instant { @extension?.deadline else @closing }
+
+pub fn Filing.remaining_bytes(self) -> Size { @outstanding.sum() }
+
+pub fn Filing.received_bytes(self) -> Size { @total_bytes - @remaining_bytes() }
+
+pub fn Filing.has_block(self, number: Size) -> Bool { @outstanding[number] == 0 }
+
+// A filing is `calculating` from its closing until `review` has given it its extra time.
+pub type Status = uploading | calculating | extra_time | late | accepted
+
+pub fn Filing.status(self, now: Instant) -> Status {
+  if @accepted_at is not none { return :accepted }
+  match @extension {
+    none => if now < @closing { :uploading } else { :calculating }
+    some(extension) => if now < extension.deadline { :extra_time } else { :late }
+  }
+}
+
+// Takes the window's new closing, if that's later and this filing's own hasn't passed.
+pub fn Filing.postpone(edit self, closing: Instant, now: Instant) {
+  if @status(now) is :uploading { @closing = max(@closing, closing) }
+}
+
+// Calculates the extra time, once closing has passed. An earlier calculation stands unless the new
+// one gives a later deadline.
+pub fn Filing.review(edit self, policy: Policy, conditions: Conditions, now: Instant) {
+  if @status(now) is :uploading | :accepted { return }
+
+  // No block is taken between closing and the first review, so that one sees the state at closing.
+  progress = @extension?.progress else Progress {
+    declared_at: @declared_at,
+    started_at: @started_at,
+    closing: @closing,
+    received_bytes: @received_bytes(),
+    remaining_bytes: @remaining_bytes(),
+  }
+
+  extension = extra_time.calculate(policy, progress, conditions)
+  if @extension is none or extension.deadline > @deadline() { @extension = extension }
+}
+
+pub data TooLate {}
+
+// Records a block that began to arrive at `began_at`, and accepts the filing if it was the last.
+// Sending a block again changes nothing, so a client whose reply was lost can always retry.
+pub fn Filing.receive(edit self, verified: Verified, began_at: Instant, now: Instant) {
+  require @status(now) is not :calculating, verified.block.number < @outstanding.size
+
+  number = verified.block.number
+  if @has_block(number) { return }
+  if now >= @deadline() { fail TooLate {} }
+
+  @outstanding[number] = 0
+  @started_at = min(@started_at else began_at, began_at)
+  if @outstanding.all(size => size == 0) { @accepted_at = now }
+}

@@ -1,0 +1,70 @@
+import ./calendar { Calendar }
+import ./declaration { Block }
+import ./samples { at, checksum, ramadan, sample_policy }
+import ./spans { Span }
+
+fn Filing.send(edit self, number: Size, when: Str) {
+  verified = Block { number, size: 1, checksum: checksum("a") }.verify("a") else panic("it matches")
+  @receive(verified, at(when), at(when))
+}
+
+fn Filing.review_at(edit self, when: Str, calendar: Calendar, take outages: List<Span> = []) {
+  @review(sample_policy, Conditions { calendar, calendar_version: 0, outages }, at(when))
+}
+
+// The first block gives a pace of 1,000 bytes a second, so the other two earn ten minutes.
+fn under_way() -> Filing {
+  sizes: List<Size> = [3_600_000, 240_000, 240_000]
+  var filing = Filing("ann", "w", at("01T14:30:00"), sizes, at("01T12:00:00"))
+  filing.send(0, "01T13:30:00") catch _ { panic("that's before closing") }
+  filing
+}
+
+test "a filing is accepted at its last block, in any order, and a repeat changes nothing" {
+  var filing = under_way()
+  filing.send(2, "01T14:00:00")
+  filing.send(2, "01T14:01:00")
+  expect filing.remaining_bytes() == 240_000 and filing.accepted_at is none
+  filing.send(1, "01T14:29:59")
+  filing.send(1, "09T00:00:00")
+  filing.review_at("09T00:00:00", Calendar.usual())
+  expect filing.accepted_at == at("01T14:29:59") and filing.extension is none
+}
+
+test "blocks are taken overnight, and up to the last second of extra time" {
+  var filing = under_way()
+  filing.review_at("01T14:29:59", Calendar.usual())
+  expect filing.extension is none and filing.status(at("01T14:30:00")) is :calculating
+  filing.review_at("01T14:30:00", Calendar.usual())
+  filing.send(1, "01T23:00:00")
+  expect filing.send(2, "02T07:40:00") fails TooLate {}
+  filing.send(2, "02T07:39:59")
+  expect filing.status(at("09T00:00:00")) is :accepted
+}
+
+test "a later review uses the progress at closing, and only ever adds time" {
+  var filing = under_way()
+  filing.review_at("01T14:30:00", Calendar.usual())
+  filing.send(1, "01T15:00:00")
+  filing.review_at("01T16:00:00", ramadan())
+  expect filing.deadline() == at("02T10:10:00")
+  filing.review_at("01T17:00:00", Calendar.usual())
+  expect filing.deadline() == at("02T10:10:00")
+}
+
+test "an outage that speeds up the measured pace doesn't take away time that was given" {
+  var filing = Filing("ann", "w", at("01T14:30:00"), [60_000, 600_000], at("01T14:29:00"))
+  filing.send(0, "01T14:29:00")
+  filing.review_at("01T14:30:00", Calendar.usual())
+  outage = Span { start: at("01T14:29:30"), end: at("01T14:30:00") }
+  filing.review_at("01T15:00:00", Calendar.usual(), [outage])
+  expect filing.extension?.extra_seconds == 750
+}
+
+test "closing moves only later, and only until it has passed" {
+  var filing = under_way()
+  filing.postpone(at("01T15:00:00"), at("01T14:00:00"))
+  filing.postpone(at("01T14:15:00"), at("01T14:00:00"))
+  filing.postpone(at("01T16:00:00"), at("01T15:00:00"))
+  expect filing.deadline() == at("01T15:00:00")
+}
