@@ -1,6 +1,10 @@
 // Who may do what.
 import error
 import server/http
+import server/private_rows
+import ./declaration { Declaration }
+import ./filing { Filing }
+import ./state { State }
 
 // A higher role includes the lower ones. Whoever signs up is an applicant.
 pub table Role | rank: Int {
@@ -13,4 +17,16 @@ pub type Clerk = http.Staff<Text>
 
 pub fn require_admin(caller: Clerk) {
   if caller.role < Role.admin.rank { fail error.forbidden("only an admin may do that") }
+}
+
+// Staff may see any filing. To anyone else, another's gets 404, as if it didn't exist.
+pub fn to_see(state: State, by: http.MaybeStaff<Text>, id: Str) -> (Filing, Declaration) {
+  filing = error.found(state.filings.get(id))
+  as_applicant(state, if by.staff is none { by.caller.id } else { filing.applicant }, id)
+}
+
+fn as_applicant(state: State, applicant: Str, id: Str) -> (Filing, Declaration) {
+  stored = error.found(state.declarations.get(id))
+  declaration = error.found(stored.read(private_rows.read_as(applicant)))
+  (state.filings.get(id) else panic("a filing is saved with its declaration"), declaration)
 }

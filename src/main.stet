@@ -11,6 +11,7 @@ import server/members
 import server/saved_state
 import ./access { Role }
 import ./accounts
+import ./filings
 import ./office
 import ./outages
 import ./state { database }
@@ -18,6 +19,7 @@ import ./windows
 
 fn add_routes(edit router: http.Router<Text>) {
   accounts.add_routes(edit router)
+  filings.add_routes(edit router)
   office.add_routes(edit router)
   outages.add_routes(edit router)
   windows.add_routes(edit router)

@@ -4,7 +4,7 @@ import json
 import server/scenarios {
   Reply, TestClient, anonymous, as_user, checkpoint, kill, move_clock, start,
 }
-import ./samples { at, march, ramadan_json, sample_policy }
+import ./samples { at, block_size, declaration_json, march, ramadan_json, sample_policy }
 
 fn with_server(scene: fn()) {
   scenarios.run(main, settings: ["ADMIN_NAME=admin", "ADMIN_PASSWORD=admin password"], scene)
@@ -35,6 +35,12 @@ fn jump_to(day_and_time: Str) {
 fn open_window(admin: TestClient, due_on: Str = "2027-03-01") -> Reply {
   window = json.object().put("title", "Licences").put("due_on", due_on).put("policy", sample_policy)
   admin.post("/windows", window.finish())
+}
+
+fn monday_window() -> Text { open_window(log_in("admin")).text_at("id") }
+
+fn declare(applicant: TestClient, window: Str, sizes: [Int]) -> Reply {
+  applicant.post("/windows/{window}/filings", declaration_json(sizes))
 }
 
 fn record_outage(clerk: TestClient, from: Str, until: Str) -> Reply {
@@ -117,5 +123,34 @@ test "a window follows the calendar, which neither reopens it nor closes it at o
       expect admin.put("/calendar", ramadan_json.replace("14:00", closes)).status() == 200
       expect admin.get(path).text_at("closing") == march(closing)
     }
+  })
+}
+
+test "an applicant declares files until closing, and only they and staff see that" with scenarios {
+  with_server(() => {
+    (window, ann, bo) = (monday_window(), sign_up("ann"), sign_up("bo"))
+    jump_to("01T14:29:58")
+    declared = declare(ann, window, [block_size + 1, 5])
+    expect declared.status() == 201 and declared.text_at("deadline") == march("01T14:30:00")
+    expect declared.json_at("files.0.missing_blocks") == "[0,1]"
+
+    path = "/filings/{declared.text_at("id")}"
+    expect ann.get(path).body == declared.body and log_in("admin").get(path).body == declared.body
+    expect bo.get(path).status() == 404
+    expect ann.get("/filings").int_at("items.size") == 1
+      and bo.get("/filings").int_at("items.size") == 0
+
+    expect declare(ann, "nowhere", [5]).status() == 404
+    jump_to("01T14:30:00")
+    expect declare(ann, window, [5]).text_at("error") == "closed"
+  })
+}
+
+test "an applicant may have twenty unfinished filings" with scenarios {
+  with_server(() => {
+    (window, ann) = (monday_window(), sign_up("ann"))
+    for _ in 0..20 { expect declare(ann, window, [5]).status() == 201 }
+    expect declare(ann, window, [5]).text_at("error") == "over_quota"
+    expect declare(sign_up("bo"), window, [5]).status() == 201
   })
 }

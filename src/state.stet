@@ -1,8 +1,11 @@
 // The stored data, and the rules that every change to it has to pass.
+import server/private_rows { Private }
 import server/saved_state { Tx }
 import server/store
 import ./access { Role }
 import ./calendar { Calendar, Label }
+import ./declaration { Declaration }
+import ./filing { Filing }
 import ./riyadh { Instant }
 import ./spans { Span }
 import ./window { Window }
@@ -16,10 +19,20 @@ pub WindowIndexes is store.Indexes<Text, Window> {
   fn add_keys(edit self, _id: Text, window: Window) { @closing.add(window.closing) }
 }
 
+pub data FilingIndexes { applicant: store.Index<Text> }
+
+pub FilingIndexes is store.Indexes<Text, Filing> {
+  fn add_keys(edit self, _id: Text, filing: Filing) { @applicant.add(filing.applicant) }
+}
+
 pub type State {
   pub calendars: store.Table<Int, Calendar> = store.Table(),  // by version, from 1
   pub outages: store.Table<Text, Outage> = store.Table(),
   pub windows: store.Table<Text, Window, store.InMemory, WindowIndexes> = store.Table(),
+  pub filings: store.Table<Text, Filing, store.InMemory, FilingIndexes> = store.Table(),
+
+  // By the filing's id. It's kept apart so that it isn't written again with each block.
+  pub declarations: store.Table<Text, Private<Declaration>> = store.Table(),
 }
 
 pub State is store.Tables
@@ -42,7 +55,7 @@ pub State is saved_state.Stored {
 
   fn rules(before: State, after: State, edit tx: Tx) {
     // A new table won't compile until it's listed here.
-    State { calendars, outages, windows } = after
+    State { calendars, outages, windows, filings, declarations } = after
 
     is_admin = tx.role >= Role.admin.rank
     tx.guard_rule(
@@ -65,6 +78,19 @@ pub State is saved_state.Stored {
     tx.guard_rule(
       "only staff record outages",
       outages.all_changes(before.outages, (_, _, _) => is_clerk),
+    )
+
+    now = tx.now.seconds()
+    tx.guard_rule(
+      "a declaration is made by its applicant before closing, and never changes",
+      declarations.all_changes(before.declarations, (id, was, is_now) => match is_now {
+        some(stored) => was is none
+          and stored.owner == tx.user_id
+          and filings.get(id) is some(filing)
+          and filing.applicant == tx.user_id
+          and now < filing.closing
+        none => not filings.has(id)
+      }),
     )
   }
 }

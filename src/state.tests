@@ -1,10 +1,12 @@
 // These tests break each rule in `State.rules` on purpose. The routes never do, so nothing else
 // would notice if a rule were weakened or removed.
-import ./samples { monday_window, ramadan }
+import json
+import ./samples { at, declaration_json, monday_window, ramadan }
 
-// Returns the name of the rule that this edit of `before` breaks.
+// Returns the name of the rule that this edit of `before` breaks, at 14:00 on 1 March.
 fn broken_rule(before: State, user_id: Str, role: Role, make_edit: fn(edit State)) -> Text? {
-  var after = copy before, tx = saved_state.fake_tx(user_id, Moment.epoch(), role: role.rank)
+  var after = copy before
+  var tx = saved_state.fake_tx(user_id, Moment.from_seconds(at("01T14:00:00")), role: role.rank)
   make_edit(edit after)
   saved_state.run_rules(before, after, edit tx)
   tx.broken_rule.map(rule => "{rule.text()}")
@@ -37,4 +39,44 @@ test "only an admin opens a window, and only its closing ever changes" {
   expect broken_rule(before, "al", :admin, state => {
     _ = state.windows.update("w", window => window.policy.cap_seconds = 0)
   }) == rule
+}
+
+fn declare(edit state: State, closing: Str, size: Int = 5) {
+  declaration = json.try_decode<Declaration>(declaration_json([size])) else panic("it's valid")
+  state.filings.put(
+    "f",
+    Filing("ann", "w", at(closing), declaration.block_sizes(), at("01T12:00:00")),
+  )
+  state.declarations.put("f", Private("ann", declaration))
+}
+
+fn with_window() -> State {
+  var state = State {}
+  state.windows.put("w", monday_window())
+  state
+}
+
+// Ann has declared a file of five bytes.
+fn with_filing(closing: Str = "01T14:30:00") -> State {
+  var state = with_window()
+  declare(edit state, closing)
+  state
+}
+
+test "a declaration is made by its applicant before closing, and never changes" {
+  rule = "a declaration is made by its applicant before closing, and never changes"
+  expect broken_rule(with_window(), "ann", :applicant, state => declare(edit state, "01T14:00:01"))
+    is none
+  expect broken_rule(with_window(), "ann", :applicant, state => declare(edit state, "01T14:00:00"))
+    == rule
+  expect broken_rule(with_window(), "al", :admin, state => declare(edit state, "01T14:30:00"))
+    == rule
+  expect broken_rule(
+    with_filing(),
+    "ann",
+    :applicant,
+    state => declare(edit state, "01T14:30:00", 6),
+  ) == rule
+  expect broken_rule(with_filing(), "ann", :applicant, state => state.declarations.remove("f"))
+    == rule
 }

@@ -1,0 +1,81 @@
+// The routes for declaring a filing and following its progress.
+import error
+import server/http { Created, MaybeStaff, Reply, Request, Response, SignedIn }
+import server/private_rows { Private }
+import server/saved_state { Tx }
+import server/verbs { Verbs }
+import ./access
+import ./declaration { Declaration }
+import ./filing { Filing }
+import ./paging { Page, Wanted }
+import ./riyadh { Instant }
+import ./state { database, State }
+import ./views { Detail, Summary }
+
+pub fn add_routes(edit router: http.Router<Text>) {
+  router.read("GET /filings", list)
+  router.read("GET /filings/:id", show)
+  router.with(http.Options { max_body: 1 << 20 }, group => {
+    // allow(mass-assignment): the applicant sets every field of a declaration.
+    group.write("POST /windows/:id/filings", declare)
+  })
+}
+
+fn list(caller: SignedIn<Text>, request: Request, wanted: Wanted) -> Page<Summary> {
+  now = Clock.now().seconds()
+  database.read(request, state => {
+    own = state.filings.all_with_key(it => it.applicant, caller.id).reversed()
+    Page.of(own.page(wanted.from, wanted.limit, (id, filing) => views.summary(id, filing, now)))
+  })
+}
+
+fn show(caller: MaybeStaff<Text>, request: Request, id: Str) -> Detail {
+  now = Clock.now().seconds()
+  database.read(request, state => {
+    (filing, declaration) = access.to_see(state, caller, id)
+    views.detail(id, filing, declaration, now)
+  })
+}
+
+fn declare(
+  caller: SignedIn<Text>,
+  request: Request,
+  id: Str,
+  declaration: Declaration,
+) -> Response {
+  database.write(request, caller, (state, tx) => {
+    window = error.found(state.windows.get(id))
+    if not window.is_open(tx.now.seconds()) {
+      fail error.conflict("this window has closed", code: "closed")
+    }
+
+    add_filing(edit state, edit tx, id, window.closing, declaration)
+  })
+}
+
+fn add_filing(
+  edit state: State,
+  edit tx: Tx,
+  window: Str,
+  closing: Instant,
+  declaration: Declaration,
+) -> Response {
+  (id, now) = (tx.new_id(), tx.now.seconds())
+  filing = Filing(tx.user_id, window, closing, declaration.block_sizes(), now)
+  state.filings.insert(id, filing)
+  state.declarations.insert(id, Private(tx.user_id, declaration))
+  check_quota(state, tx.user_id)
+  Created(views.detail(id, filing, declaration, now)).respond()
+}
+
+fn check_quota(state: State, applicant: Str) {
+  own = state.filings.all_with_key(it => it.applicant, applicant).values()
+  if own.size > 1000
+      or own.count(filing => filing.accepted_at is none) > 20
+      or own.sum(filing => filing.total_bytes) > 128 << 30 {
+    fail error.forbidden(
+      "an applicant may have 20 unfinished filings, and 1000 filings or 128 GiB in all",
+      code: "over_quota",
+    )
+  }
+}
