@@ -22,10 +22,11 @@ pub fn require_admin(caller: Clerk) {
 // Staff may see any filing. To anyone else, another's gets 404, as if it didn't exist.
 pub fn to_see(state: State, by: http.MaybeStaff<Text>, id: Str) -> (Filing, Declaration) {
   filing = error.found(state.filings.get(id))
-  as_applicant(state, if by.staff is none { by.caller.id } else { filing.applicant }, id)
+  own(state, if by.staff is none { by.caller.id } else { filing.applicant }, id)
 }
 
-fn as_applicant(state: State, applicant: Str, id: Str) -> (Filing, Declaration) {
+// Fails with 404 unless the filing is this applicant's.
+pub fn own(state: State, applicant: Str, id: Str) -> (Filing, Declaration) {
   stored = error.found(state.declarations.get(id))
   declaration = error.found(stored.read(private_rows.read_as(applicant)))
   (state.filings.get(id) else panic("a filing is saved with its declaration"), declaration)

@@ -11,10 +11,12 @@ import server/members
 import server/saved_state
 import ./access { Role }
 import ./accounts
+import ./block_files { BlockFiles }
 import ./filings
 import ./office
 import ./outages
 import ./state { database }
+import ./uploads
 import ./windows
 
 fn add_routes(edit router: http.Router<Text>) {
@@ -22,6 +24,7 @@ fn add_routes(edit router: http.Router<Text>) {
   filings.add_routes(edit router)
   office.add_routes(edit router)
   outages.add_routes(edit router)
+  uploads.add_routes(edit router)
   windows.add_routes(edit router)
   router.health("/healthz", () => true)
 }
@@ -34,11 +37,12 @@ fn main() {
   system.private_file_modes()  // so that this machine's other users can't read what it saves
   host = settings.host("HOST") else "127.0.0.1"
   port = settings.port("PORT") else 8080
+  block_files = BlockFiles(settings.path("DATA") else "data")
   http_config = http.Config { max_body: 65_536, staff_role: Role.clerk.rank, logged_params: ["id"] }
 
   // Check the settings first, since opening the data may upgrade it, and that can't be undone.
   http_config.validate(host)
-  with saved_state.Store = database.open() {
+  with saved_state.Store = database.open(), settings.Given = settings.give(block_files) {
     members.add_admin_from_env("ADMIN_NAME", "ADMIN_PASSWORD", database, role: Role.admin.rank)
     cores.each(config.core_count(port), _ => {
       http.serve(

@@ -1,10 +1,11 @@
 // These tests run the real server on a simulated network, disk and clock. Each begins on Monday
 // 2027-03-01, just after noon in Riyadh.
 import json
+import tasks
 import server/scenarios {
   Reply, TestClient, anonymous, as_user, checkpoint, kill, move_clock, start,
 }
-import ./samples { at, block_size, declaration_json, march, ramadan_json, sample_policy }
+import ./samples { at, block_of, block_size, declaration_json, march, ramadan_json, sample_policy }
 
 fn with_server(scene: fn()) {
   scenarios.run(main, settings: ["ADMIN_NAME=admin", "ADMIN_PASSWORD=admin password"], scene)
@@ -42,6 +43,27 @@ fn monday_window() -> Text { open_window(log_in("admin")).text_at("id") }
 fn declare(applicant: TestClient, window: Str, sizes: [Int]) -> Reply {
   applicant.post("/windows/{window}/filings", declaration_json(sizes))
 }
+
+// A filing of sample files, and the client that sends it.
+data Upload { client: TestClient, path: Text, sizes: List<Int> }
+
+fn begin_upload(client: TestClient, window: Str, sizes: [Int]) -> Upload {
+  Upload {
+    client,
+    path: "/filings/{declare(client, window, sizes).text_at("id")}",
+    sizes: copy sizes,
+  }
+}
+
+fn Upload.send_bytes(self, file: Int, block: Int, bytes: [u8]) -> Reply {
+  @client.call_with_bytes("PUT", "{@path}/files/{file}/blocks/{block}", bytes)
+}
+
+fn Upload.send(self, file: Int, block: Int) -> Reply {
+  @send_bytes(file, block, block_of(file, block, @sizes[file]))
+}
+
+fn Upload.show(self) -> Reply { @client.get(@path) }
 
 fn record_outage(clerk: TestClient, from: Str, until: Str) -> Reply {
   outage = json.object().put("start", march(from)).put("end", march(until)).put("reason", "network")
@@ -152,5 +174,52 @@ test "an applicant may have twenty unfinished filings" with scenarios {
     for _ in 0..20 { expect declare(ann, window, [5]).status() == 201 }
     expect declare(ann, window, [5]).text_at("error") == "over_quota"
     expect declare(sign_up("bo"), window, [5]).status() == 201
+  })
+}
+
+test "an upload resumes after a restart, in any order, and is accepted at its last block"
+    with scenarios {
+  with_server(() => {
+    upload = begin_upload(sign_up("ann"), monday_window(), [block_size + 1, 5])
+    for _ in 0..2 {
+      expect upload.send(0, 1).int_at("remaining_bytes") == block_size + 5
+    }
+
+    kill()
+    start([])
+    expect upload.show().json_at("files.0.missing_blocks") == "[0]"
+    expect upload.send(1, 0).text_at("status") == "uploading"
+    for _ in 0..2 { expect upload.send(0, 0).text_at("status") == "accepted" }
+  })
+}
+
+test "before and after closing, only the declared block is taken, from its applicant"
+    with scenarios {
+  with_server(() => {
+    upload = begin_upload(sign_up("ann"), monday_window(), [5, 5])
+    expect upload.send(0, 0).status() == 200
+    for now in ["01T13:00:00", "01T15:00:00"] {
+      jump_to(now)
+      for bytes in ["", "iiii", "iiiij", "iiiiii", "aaaaa"] {
+        expect upload.send_bytes(1, 0, bytes).text_at("error") == "mismatch"
+      }
+
+      for (file, block) in [(2, 0), (1, 1), (-1, 0), (1, -1)] {
+        expect upload.send_bytes(file, block, "iiiii").status() == 404
+      }
+
+      expect Upload { ..upload, client: log_in("admin") }.send(1, 0).status() == 404
+    }
+
+    expect upload.send_bytes(1, 0, "iiiii").text_at("status") == "accepted"
+  })
+}
+
+test "blocks that are sent at the same time, and more than once, each count once" with scenarios {
+  with_server(() => {
+    upload = begin_upload(sign_up("ann"), monday_window(), [5, 6, 7])
+    replies = simulate(only: [], () => tasks.map_index(4, i => upload.send(i % 2, 0)))
+    expect replies.all(reply => reply.status() == 200)
+    expect upload.show().int_at("remaining_bytes") == 7
   })
 }

@@ -92,5 +92,19 @@ pub State is saved_state.Stored {
         none => not filings.has(id)
       }),
     )
+
+    tx.guard_rule(
+      "a block is added only by its applicant, and before their deadline",
+      filings.all_changes(before.filings, (_, was, is_now) => match (was, is_now) {
+        (some(earlier), some(later)) => later.outstanding == earlier.outstanding
+          or (earlier.applicant == tx.user_id and now < later.deadline())
+        else => true
+      }),
+    )
+
+    tx.guard_rule(
+      "an accepted filing never changes",
+      filings.all_old_rows(before.filings, filing => filing.accepted_at is none),
+    )
   }
 }

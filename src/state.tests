@@ -1,7 +1,7 @@
 // These tests break each rule in `State.rules` on purpose. The routes never do, so nothing else
 // would notice if a rule were weakened or removed.
 import json
-import ./samples { at, declaration_json, monday_window, ramadan }
+import ./samples { at, block_of, declaration_json, monday_window, ramadan }
 
 // Returns the name of the rule that this edit of `before` breaks, at 14:00 on 1 March.
 fn broken_rule(before: State, user_id: Str, role: Role, make_edit: fn(edit State)) -> Text? {
@@ -79,4 +79,28 @@ test "a declaration is made by its applicant before closing, and never changes" 
   ) == rule
   expect broken_rule(with_filing(), "ann", :applicant, state => state.declarations.remove("f"))
     == rule
+}
+
+// Ann's only block is recorded as if it came at noon.
+fn send_block(edit state: State) {
+  declaration = json.try_decode<Declaration>(declaration_json([5])) else panic("it's valid")
+  (block, bytes) = ((declaration.blocks_of(0) else panic("it has a file"))[0], block_of(0, 0, 5))
+  verified = block.verify(bytes) else panic("it matches")
+  _ = state.filings.update("f", filing => {
+    filing.receive(verified, at("01T12:00:00"), at("01T12:00:00")) catch _ { panic("it's in time") }
+  })
+}
+
+test "a block is added only by its applicant, and before their deadline" {
+  rule = "a block is added only by its applicant, and before their deadline"
+  expect broken_rule(with_filing(), "ann", :applicant, send_block) is none
+  expect broken_rule(with_filing(), "al", :admin, send_block) == rule
+  expect broken_rule(with_filing("01T14:00:00"), "ann", :applicant, send_block) == rule
+}
+
+test "an accepted filing never changes" {
+  var before = with_filing()
+  send_block(edit before)
+  expect broken_rule(before, "ann", :applicant, state => declare(edit state, "01T14:30:00"))
+    == "an accepted filing never changes"
 }

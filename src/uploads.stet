@@ -1,0 +1,67 @@
+// The route that takes a block.
+import error
+import settings
+import server/http { Request, SignedIn }
+import server/rules
+import server/verbs { Verbs }
+import ./access
+import ./block_files { BlockFiles }
+import ./deadlines
+import ./declaration { Verified, max_block_bytes }
+import ./filing { TooLate }
+import ./riyadh { Instant }
+import ./state { database }
+import ./views { Summary }
+
+pub fn add_routes(edit router: http.Router<Text>) {
+  router.with(
+    http.Options { max_body: max_block_bytes, stream_body: true, time_limit: 1h },
+    group => {
+      group.write_stream("PUT /filings/:id/files/:file/blocks/:index", upload)
+    },
+  )
+}
+
+fn too_late() -> error.Error {
+  error.conflict("this filing's deadline has passed", code: "too_late")
+}
+
+fn upload(
+  caller: SignedIn<Text>,
+  edit out: http.Stream,
+  request: Request,
+  id: Str,
+  file: Int,
+  index: Int,
+) {
+  began_at = Clock.now().seconds()
+  block = database.read(request, state => {
+    (filing, declaration) = access.own(state, caller.id, id)
+    declared = error.found(declaration.blocks_of(file)?.get(index))
+
+    // This only spares the client from sending the body. `record` decides.
+    if filing.status(began_at) is :late and not filing.has_block(declared.number) {
+      fail too_late()
+    }
+
+    copy declared
+  })
+
+  bytes = out.body()
+  verified = block.verify(bytes)
+    else fail error.new(422, "this block isn't the one that was declared", code: "mismatch")
+  settings.Given<BlockFiles>.get().save(id, verified)
+  out.send(http.json_of(200, record(caller, id, verified, began_at)))
+}
+
+// A block can be sent any number of times, so this needs no idempotency key.
+fn record(caller: SignedIn<Text>, id: Str, verified: Verified, began_at: Instant) -> Summary {
+  database.change(rules.caller(caller), (state, tx) => {
+    now = tx.now.seconds()
+    var filing = access.own(state, tx.user_id, id).0
+    deadlines.settle(state, edit filing, now)
+    filing.receive(verified, began_at, now) catch TooLate(_) { fail too_late() }
+    state.filings.put(id, filing)
+    views.summary(id, filing, now)
+  })
+}
