@@ -1,8 +1,11 @@
 // Keeps the saved deadlines up to date with the clock, the calendar and the record of outages.
+// Callers are only ever shown a saved deadline, and `State.rules` keeps those from getting earlier.
+import server/jobs
 import ./extra_time { Conditions }
 import ./filing { Filing }
 import ./riyadh { Instant }
-import ./state { State }
+import ./spans { Span }
+import ./state { database, State }
 import ./window { Window }
 
 fn conditions(state: State) -> Conditions {
@@ -24,10 +27,43 @@ pub fn settle(state: State, edit filing: Filing, now: Instant) {
   }
 }
 
+// Settles each filing as its closing passes, so that nobody has to send a block to get a deadline.
+pub fn settle_at_closing() {
+  jobs.when_due(
+    database,
+    state => state.filings.times(it => it.closes),
+    (state, tx, id) => {
+      var filing = state.filings.get(id) else panic("a row that's due is there")
+      settle(state, edit filing, tx.now.seconds())
+      state.filings.put(id, filing)
+    },
+  )
+}
+
 // Call this in the change that adds a calendar.
 pub fn follow_calendar(edit state: State, now: Instant) {
   calendar = state.calendar()
   for id in state.windows.all_by(it => it.closing).after(now).keys() {
     _ = state.windows.update(id, window => window.follow(calendar, now))
+  }
+
+  review_unfinished(edit state, now, now)
+}
+
+// Call this in the change that records an outage. One that's recorded afterward can give more time
+// to a filing that was already late.
+pub fn credit_outage(edit state: State, outage: Span, now: Instant) {
+  review_unfinished(edit state, outage.start, now)
+}
+
+fn review_unfinished(edit state: State, deadlines_after: Instant, now: Instant) {
+  current = conditions(state)
+  for id in state.filings.all_by(it => it.unfinished).after(deadlines_after).keys() {
+    saved = state.filings.get(id) else panic("a row in an index is there")
+    window = window_of(state, saved)
+    var filing = copy saved
+    filing.postpone(window.closing, now)
+    filing.review(window.policy, current, now)
+    if filing != saved { state.filings.put(id, filing) }
   }
 }

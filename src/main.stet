@@ -12,6 +12,7 @@ import server/saved_state
 import ./access { Role }
 import ./accounts
 import ./block_files { BlockFiles }
+import ./deadlines
 import ./filings
 import ./office
 import ./outages
@@ -26,6 +27,7 @@ fn add_routes(edit router: http.Router<Text>) {
   outages.add_routes(edit router)
   uploads.add_routes(edit router)
   windows.add_routes(edit router)
+  router.background(() => deadlines.settle_at_closing())
   router.health("/healthz", () => true)
 }
 

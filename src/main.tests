@@ -3,7 +3,7 @@
 import json
 import tasks
 import server/scenarios {
-  Reply, TestClient, anonymous, as_user, checkpoint, kill, move_clock, start,
+  Reply, TestClient, anonymous, as_user, checkpoint, kill, move_clock, start, wait,
 }
 import ./samples { at, block_of, block_size, declaration_json, march, ramadan_json, sample_policy }
 
@@ -64,6 +64,23 @@ fn Upload.send(self, file: Int, block: Int) -> Reply {
 }
 
 fn Upload.show(self) -> Reply { @client.get(@path) }
+
+fn Upload.deadline(self) -> Text { @show().text_at("deadline") }
+
+// Ann sends a block at 14:29, and has two more to send. That's a pace of about 1,092 bytes a
+// second, which earns 151 seconds.
+fn caught_upload(window: Str) -> Upload {
+  upload = begin_upload(sign_up("ann"), window, [3 * block_size])
+  jump_to("01T14:29:00")
+  expect upload.send(0, 0).status() == 200
+  upload
+}
+
+// Passes that time, and lets the server notice.
+fn pass(day_and_time: Str) {
+  jump_to(day_and_time)
+  wait(3s)
+}
 
 fn record_outage(clerk: TestClient, from: Str, until: Str) -> Reply {
   outage = json.object().put("start", march(from)).put("end", march(until)).put("reason", "network")
@@ -221,5 +238,102 @@ test "blocks that are sent at the same time, and more than once, each count once
     replies = simulate(only: [], () => tasks.map_index(4, i => upload.send(i % 2, 0)))
     expect replies.all(reply => reply.status() == 200)
     expect upload.show().int_at("remaining_bytes") == 7
+  })
+}
+
+test "an upload that closing catches may go on until its deadline, even across a restart"
+    with scenarios {
+  with_server(() => {
+    window = monday_window()
+    idle = begin_upload(sign_up("bo"), window, [5])
+    upload = caught_upload(window)
+    kill()
+    jump_to("01T20:00:00")
+    start([])
+    wait(3s)
+    expect upload.show().text_at("status") == "extra_time"
+      and upload.deadline() == march("02T07:32:31")
+    expect idle.show().text_at("status") == "late"
+      and idle.send(0, 0).text_at("error") == "too_late"
+
+    jump_to("02T07:32:30")
+    expect upload.send(0, 1).status() == 200
+    jump_to("02T07:32:31")
+    expect upload.send(0, 2).text_at("error") == "too_late"
+    expect upload.send(0, 1).text_at("status") == "late"
+  })
+}
+
+test "a block that begins in time and ends too late is refused" with scenarios {
+  with_server(() => {
+    upload = caught_upload(monday_window())
+    pass("02T07:32:20")
+    slow = Upload { ..upload, client: upload.client.with_slow_body(20s) }
+    expect slow.send(0, 1).text_at("error") == "too_late"
+    expect upload.show().int_at("remaining_bytes") == 2 * block_size
+  })
+}
+
+test "shorter hours bind only those who haven't declared, and a holiday moves everyone"
+    with scenarios {
+  with_server(() => {
+    (admin, window) = (log_in("admin"), monday_window())
+    early = begin_upload(sign_up("ann"), window, [5])
+    expect admin.put("/calendar", ramadan_json).status() == 200
+    later = begin_upload(sign_up("bo"), window, [5])
+    expect early.deadline() == march("01T14:30:00") and later.deadline() == march("01T14:00:00")
+
+    for calendar in [ramadan_json.replace("2027-03-07", "2027-03-01"), ramadan_json] {
+      expect admin.put("/calendar", calendar).status() == 200
+      expect early.deadline() == march("14T14:30:00") and later.deadline() == march("14T14:30:00")
+    }
+
+    pass("14T14:29:00")
+    expect later.send(0, 0).text_at("status") == "accepted"
+  })
+}
+
+test "a new calendar can postpone extra time, and can't bring it forward" with scenarios {
+  with_server(() => {
+    upload = caught_upload(monday_window())
+    pass("01T14:30:00")
+    for opens in ["10:00", "06:00"] {
+      expect log_in("admin").put("/calendar", ramadan_json.replace("10:00", opens)).status() == 200
+      expect upload.deadline() == march("02T10:02:31")
+    }
+  })
+}
+
+test "outages that are recorded afterward revive a late upload, once and up to the cap"
+    with scenarios {
+  with_server(() => {
+    (clerk, upload) = (new_clerk("cy"), caught_upload(monday_window()))
+    pass("02T08:00:00")
+    expect upload.show().text_at("status") == "late"
+    _ = record_outage(clerk, "02T07:00:00", "02T08:00:00")
+    id = record_outage(clerk, "02T07:45:00", "02T08:10:00").text_at("id")
+    expect clerk.delete("/outages/{id}").status() == 204
+    expect upload.deadline() == march("02T08:12:31") and upload.send(0, 1).status() == 200
+
+    _ = record_outage(clerk, "02T07:45:00", "09T00:00:00")
+    expect upload.deadline() == march("02T09:30:00")
+  })
+}
+
+test "a block, a calendar and an outage that meet at closing agree on the deadline" with scenarios {
+  with_server(() => {
+    (admin, upload) = (log_in("admin"), caught_upload(monday_window()))
+    jump_to("01T14:30:00")
+    (sent, _, _) = simulate(
+      only: [],
+      () => tasks.all(
+        () => upload.send(0, 1),
+        () => admin.put("/calendar", ramadan_json),
+        () => record_outage(admin, "01T13:00:00", "01T13:10:00"),
+      ),
+    )
+
+    expect sent.text_at("deadline") <= upload.deadline()
+    expect upload.deadline() == march("02T10:12:31")
   })
 }

@@ -6,6 +6,7 @@ import server/http { Created, Reply, Request, Response, SignedIn }
 import server/verbs { Verbs }
 import ./access { Clerk }
 import ./calendar { Label }
+import ./deadlines
 import ./paging { Page, Wanted }
 import ./riyadh
 import ./spans { Span }
@@ -47,11 +48,12 @@ fn record(caller: Clerk, request: Request, new: NewOutage) -> Response {
     id = tx.new_id()
     outage = Outage { span, reason: new.reason, recorded_by: tx.user_id }
     state.outages.insert(id, outage)
+    deadlines.credit_outage(edit state, span, tx.now.seconds())
     Created(view(id, outage)).respond()
   })
 }
 
-// Removes a record that was made by mistake.
+// Removes a record that was made by mistake. Deadlines that it has earned stand.
 fn retract(caller: Clerk, request: Request, id: Str) -> Response {
   database.write(request, caller, (state, _) => {
     if not state.outages.has(id) { fail error.not_found() }

@@ -19,10 +19,20 @@ pub WindowIndexes is store.Indexes<Text, Window> {
   fn add_keys(edit self, _id: Text, window: Window) { @closing.add(window.closing) }
 }
 
-pub data FilingIndexes { applicant: store.Index<Text> }
+pub data FilingIndexes {
+  applicant: store.Index<Text>,
+  unfinished: store.Index<Instant>,  // by deadline
+  closes: store.Due,
+}
 
 pub FilingIndexes is store.Indexes<Text, Filing> {
-  fn add_keys(edit self, _id: Text, filing: Filing) { @applicant.add(filing.applicant) }
+  fn add_keys(edit self, _id: Text, filing: Filing) {
+    @applicant.add(filing.applicant)
+    if filing.accepted_at is none {
+      @unfinished.add(filing.deadline())
+      if filing.extension is none { @closes.add(Moment.from_seconds(filing.closing)) }
+    }
+  }
 }
 
 pub type State {
@@ -98,6 +108,14 @@ pub State is saved_state.Stored {
       filings.all_changes(before.filings, (_, was, is_now) => match (was, is_now) {
         (some(earlier), some(later)) => later.outstanding == earlier.outstanding
           or (earlier.applicant == tx.user_id and now < later.deadline())
+        else => true
+      }),
+    )
+
+    tx.guard_rule(
+      "a deadline never gets earlier",
+      filings.all_changes(before.filings, (_, was, is_now) => match (was, is_now) {
+        (some(earlier), some(later)) => later.deadline() >= earlier.deadline()
         else => true
       }),
     )

@@ -104,3 +104,10 @@ test "an accepted filing never changes" {
   expect broken_rule(before, "ann", :applicant, state => declare(edit state, "01T14:30:00"))
     == "an accepted filing never changes"
 }
+
+test "a deadline never gets earlier" {
+  expect broken_rule(with_filing(), "al", :admin, state => declare(edit state, "01T14:30:01"))
+    is none
+  expect broken_rule(with_filing(), "al", :admin, state => declare(edit state, "01T14:29:59"))
+    == "a deadline never gets earlier"
+}
