@@ -6,7 +6,6 @@ import ./filing { Filing }
 import ./riyadh { Instant }
 import ./spans { Span }
 import ./state { database, State }
-import ./window { Window }
 
 fn conditions(state: State) -> Conditions {
   Conditions {
@@ -16,14 +15,10 @@ fn conditions(state: State) -> Conditions {
   }
 }
 
-fn window_of(state: State, filing: Filing) -> Window {
-  state.windows.get(filing.window) else panic("a window is never removed")
-}
-
 // Gives a filing its extra time, if its closing has passed and it has none yet.
 pub fn settle(state: State, edit filing: Filing, now: Instant) {
   if filing.status(now) is :calculating {
-    filing.review(window_of(state, filing).policy, conditions(state), now)
+    filing.review(state.window_of(filing).policy, conditions(state), now)
   }
 }
 
@@ -60,7 +55,7 @@ fn review_unfinished(edit state: State, deadlines_after: Instant, now: Instant) 
   current = conditions(state)
   for id in state.filings.all_by(it => it.unfinished).after(deadlines_after).keys() {
     saved = state.filings.get(id) else panic("a row in an index is there")
-    window = window_of(state, saved)
+    window = state.window_of(saved)
     var filing = copy saved
     filing.postpone(window.closing, now)
     filing.review(window.policy, current, now)

@@ -33,7 +33,7 @@ fn show(caller: MaybeStaff<Text>, request: Request, id: Str) -> Detail {
   now = Clock.now().seconds()
   database.read(request, state => {
     (filing, declaration) = access.to_see(state, caller, id)
-    views.detail(id, filing, declaration, now)
+    views.detail(state, id, filing, declaration, now)
   })
 }
 
@@ -65,7 +65,7 @@ fn add_filing(
   state.filings.insert(id, filing)
   state.declarations.insert(id, Private(tx.user_id, declaration))
   check_quota(state, tx.user_id)
-  Created(views.detail(id, filing, declaration, now)).respond()
+  Created(views.detail(state, id, filing, declaration, now)).respond()
 }
 
 fn check_quota(state: State, applicant: Str) {

@@ -16,6 +16,7 @@ import ./deadlines
 import ./filings
 import ./office
 import ./outages
+import ./receipts
 import ./state { database }
 import ./uploads
 import ./windows
@@ -25,6 +26,7 @@ fn add_routes(edit router: http.Router<Text>) {
   filings.add_routes(edit router)
   office.add_routes(edit router)
   outages.add_routes(edit router)
+  receipts.add_routes(edit router)
   uploads.add_routes(edit router)
   windows.add_routes(edit router)
   router.background(() => deadlines.settle_at_closing())

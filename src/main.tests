@@ -3,7 +3,7 @@
 import json
 import tasks
 import server/scenarios {
-  Reply, TestClient, anonymous, as_user, checkpoint, kill, move_clock, start, wait,
+  Reply, TestClient, anonymous, as_user, checkpoint, kill, move_clock, power_loss, start, wait,
 }
 import ./samples { at, block_of, block_size, declaration_json, march, ramadan_json, sample_policy }
 
@@ -317,6 +317,7 @@ test "outages that are recorded afterward revive a late upload, once and up to t
 
     _ = record_outage(clerk, "02T07:45:00", "09T00:00:00")
     expect upload.deadline() == march("02T09:30:00")
+    expect upload.show().json_at("calculation.is_capped") == "true"
   })
 }
 
@@ -335,5 +336,76 @@ test "a block, a calendar and an outage that meet at closing agree on the deadli
 
     expect sent.text_at("deadline") <= upload.deadline()
     expect upload.deadline() == march("02T10:12:31")
+  })
+}
+
+test "a receipt shows the calculation, and nothing changes it afterward" with scenarios {
+  with_server(() => {
+    (admin, upload) = (log_in("admin"), caught_upload(monday_window()))
+    _ = record_outage(admin, "01T14:29:10", "01T14:29:30")
+    _ = record_outage(admin, "01T14:29:20", "01T14:29:40")
+    pass("01T14:40:00")
+    expect upload.client.get("{upload.path}/receipt").text_at("error") == "not_accepted"
+    promised = upload.show().json_at("calculation")
+    expect upload.send(0, 1).status() == 200 and upload.send(0, 2).status() == 200
+
+    receipt = upload.client.get("{upload.path}/receipt")
+    expect receipt.text_at("applicant") == "ann"
+      and receipt.text_at("accepted_at") == march("01T14:40:03")
+    expect receipt.text_at("deadline") == march("02T07:31:46")
+    expect receipt.json_at("declaration") == declaration_json(upload.sizes)
+    expect receipt.json_at("calculation") == promised
+    expect promised == json.encode(
+      json.parse(`
+        {
+          "policy": {"cap_seconds": 7200, "margin_percent": 25, "slowest_pace": 100},
+          "calendar_version": 0,
+          "started_at": "2027-03-01T14:29:00+03:00",
+          "received_bytes_at_closing": 65536,
+          "remaining_bytes_at_closing": 131072,
+          "measured_seconds": 30,
+          "observed_pace": 2184,
+          "pace_used": 2184,
+          "transfer_seconds": 76,
+          "outages": [
+            {"start": "2027-03-01T14:29:10+03:00", "end": "2027-03-01T14:29:30+03:00", "seconds": 20},
+            {"start": "2027-03-01T14:29:30+03:00", "end": "2027-03-01T14:29:40+03:00", "seconds": 10}
+          ],
+          "outage_seconds": 30,
+          "is_capped": false,
+          "extra_seconds": 106,
+          "closed_seconds": 61200
+        }
+        `)
+        .root()
+        .tree()
+    )
+
+    expect admin.put("/calendar", ramadan_json).status() == 200
+    expect record_outage(admin, "01T13:00:00", "01T14:00:00").status() == 201
+    power_loss()
+    start([])
+    expect admin.get("{upload.path}/receipt").body == receipt.body
+    expect sign_up("bo").get("{upload.path}/receipt").status() == 404
+  })
+}
+
+test "clerks list a window's accepted filings, in the order that they were accepted"
+    with scenarios {
+  with_server(() => {
+    (clerk, window) = (new_clerk("cy"), monday_window())
+    [ann, bo, _] = ["ann", "bo", "di"].map(name => begin_upload(sign_up(name), window, [5]))
+      else panic("there are three")
+    for upload in [bo, ann, begin_upload(ann.client, monday_window(), [5])] {
+      expect upload.send(0, 0).status() == 200
+      wait(1s)
+    }
+
+    first = clerk.get("/windows/{window}/accepted?limit=1")
+    rest = clerk.get("/windows/{window}/accepted?from={first.text_at("next")}")
+    expect first.text_at("items.0.applicant") == "bo" and rest.text_at("items.0.applicant") == "ann"
+    expect rest.int_at("items.size") == 1
+    expect clerk.get("{ann.path}/receipt").json_at("calculation") == "null"
+    expect ann.client.get("/windows/{window}/accepted").status() == 403
   })
 }

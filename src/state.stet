@@ -23,12 +23,15 @@ pub data FilingIndexes {
   applicant: store.Index<Text>,
   unfinished: store.Index<Instant>,  // by deadline
   closes: store.Due,
+  accepted: store.Index<(Text, Instant)>,  // by window, and then by when
 }
 
 pub FilingIndexes is store.Indexes<Text, Filing> {
   fn add_keys(edit self, _id: Text, filing: Filing) {
     @applicant.add(filing.applicant)
-    if filing.accepted_at is none {
+    if filing.accepted_at is some(at) {
+      @accepted.add((filing.window, at))
+    } else {
       @unfinished.add(filing.deadline())
       if filing.extension is none { @closes.add(Moment.from_seconds(filing.closing)) }
     }
@@ -58,6 +61,10 @@ pub fn State.calendar_at(self, version: Int) -> Calendar? {
 
 pub fn State.calendar(self) -> Calendar {
   @calendar_at(@calendar_version()) else panic("calendars are numbered from 1, with no gaps")
+}
+
+pub fn State.window_of(self, filing: Filing) -> Window {
+  @windows.get(filing.window) else panic("a window is never removed")
 }
 
 pub State is saved_state.Stored {

@@ -1,9 +1,11 @@
 // What callers are shown of a filing.
 import format
 import json { Json }
+import ./calculation { Calculation }
 import ./declaration { Declaration }
 import ./filing { Filing, Status }
 import ./riyadh { Instant }
+import ./state { State }
 
 pub data Summary {
   id: Text,
@@ -32,10 +34,22 @@ pub fn summary(id: Str, filing: Filing, now: Instant) -> Summary {
 pub data FileProgress { name: Text, size: Int, missing_blocks: List<Int> }
 
 // All that a client needs to resume an upload.
-pub data Detail { summary: format.Flat<Summary>, block_size: Int, files: List<FileProgress> }
-pub Detail is Json
+pub data Detail {
+  summary: format.Flat<Summary>,
+  block_size: Int,
+  files: List<FileProgress>,
+  calculation: Calculation?,
+}
 
-pub fn detail(id: Str, filing: Filing, declaration: Declaration, now: Instant) -> Detail {
+pub Detail is Json { writes_null = true }
+
+pub fn detail(
+  state: State,
+  id: Str,
+  filing: Filing,
+  declaration: Declaration,
+  now: Instant,
+) -> Detail {
   var files = List<FileProgress>()
   for position, file in declaration.files {
     var missing_blocks = List<Int>()
@@ -46,9 +60,11 @@ pub fn detail(id: Str, filing: Filing, declaration: Declaration, now: Instant) -
     files.push(FileProgress { name: file.name, size: file.size, missing_blocks })
   }
 
+  policy = state.window_of(filing).policy
   Detail {
     summary: format.Flat(summary(id, filing, now)),
     block_size: declaration.block_size,
     files,
+    calculation: filing.extension.map(extension => Calculation.of(extension, policy)),
   }
 }
