@@ -1,7 +1,10 @@
 // The blocks on disk. Each filing has a folder, with a file for each block that's named by its
 // number. Only verified bytes are saved, so saving a block again never changes it.
+import codec
+import error
 import io
-import ./declaration { Verified }
+import sha256
+import ./declaration { Block, Verified }
 
 pub type BlockFiles { root: Path }
 
@@ -13,4 +16,18 @@ pub fn BlockFiles.new(data_folder: Path) -> BlockFiles {
 pub fn BlockFiles.save(self, filing_id: Str, verified: Verified) {
   io.make_folders("{@root}/{filing_id}")
   io.save("{@root}/{filing_id}/{verified.block.number}", verified.bytes)
+}
+
+// Fails rather than return a block that the disk has damaged.
+pub fn BlockFiles.load(self, filing_id: Str, block: Block) -> List<u8> {
+  claim if succeeds {
+    result.size == block.size and codec.hex(sha256.sha256(result)) == block.checksum
+  }
+
+  bytes = io.read("{@root}/{filing_id}/{block.number}", block.size)
+  if block.verify(bytes) is none {
+    fail error.other("block {block.number} of filing {filing_id} is damaged")
+  }
+
+  bytes
 }

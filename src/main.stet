@@ -13,6 +13,7 @@ import ./access { Role }
 import ./accounts
 import ./block_files { BlockFiles }
 import ./deadlines
+import ./downloads
 import ./filings
 import ./office
 import ./outages
@@ -23,6 +24,7 @@ import ./windows
 
 fn add_routes(edit router: http.Router<Text>) {
   accounts.add_routes(edit router)
+  downloads.add_routes(edit router)
   filings.add_routes(edit router)
   office.add_routes(edit router)
   outages.add_routes(edit router)

@@ -65,6 +65,17 @@ fn Upload.send(self, file: Int, block: Int) -> Reply {
 
 fn Upload.show(self) -> Reply { @client.get(@path) }
 
+fn Upload.send_all(self) {
+  for file, size in @sizes {
+    for block in 0..size.ceil_div(block_size) { expect @send(file, block).status() == 200 }
+  }
+}
+
+fn Upload.contents(self, file: Int) -> List<u8> {
+  size = @sizes[file]
+  List.filled_by(size.ceil_div(block_size), block => block_of(file, block, size)).join([])
+}
+
 fn Upload.deadline(self) -> Text { @show().text_at("deadline") }
 
 // Ann sends a block at 14:29, and has two more to send. That's a pace of about 1,092 bytes a
@@ -407,5 +418,64 @@ test "clerks list a window's accepted filings, in the order that they were accep
     expect rest.int_at("items.size") == 1
     expect clerk.get("{ann.path}/receipt").json_at("calculation") == "null"
     expect ann.client.get("/windows/{window}/accepted").status() == 403
+  })
+}
+
+test "clerks download a file once its whole filing is accepted" with scenarios {
+  with_server(() => {
+    clerk = new_clerk("cy")
+    upload = begin_upload(sign_up("ann"), monday_window(), [5, 2 * block_size + 1])
+    expect upload.send(0, 0).status() == 200
+    expect clerk.get("{upload.path}/files/0").text_at("error") == "not_accepted"
+    upload.send_all()
+    for file in 0..2 {
+      downloaded = clerk.get("{upload.path}/files/{file}")
+      expect downloaded.bytes() == upload.contents(file)
+      expect downloaded.header("content-disposition").contains("file-{file}")
+    }
+
+    expect clerk.get("{upload.path}/files/2").status() == 404
+    expect upload.client.get("{upload.path}/files/0").status() == 200
+    expect sign_up("bo").get("{upload.path}/files/0").status() == 404
+  })
+}
+
+test "a download resumes from any byte" with scenarios {
+  with_server(() => {
+    size = 2 * block_size + 1
+    upload = begin_upload(sign_up("ann"), monday_window(), [size])
+    upload.send_all()
+    path = "{upload.path}/files/0"
+    client = upload.client.with_header("if-range", upload.client.get(path).header("etag"))
+    for (first, upto) in [(0, 1), (3, block_size), (block_size - 1, size), (size - 1, size)] {
+      part = client.with_header("range", "bytes={first}-{upto - 1}").get(path)
+      expect part.status() == 206 and part.bytes() == upload.contents(0)[first..upto]
+    }
+
+    expect client.with_header("range", "bytes={size}-").get(path).status() == 416
+  })
+}
+
+// This runs many times, with a crash, a power loss, a full disk or a failed sync at each step.
+test "whatever fails around closing, an acknowledged block and a given deadline are kept"
+    with scenarios {
+  with_server(() => {
+    upload = begin_upload(sign_up("ann"), monday_window(), [5, 6, 7, 8])
+    jump_to("01T14:29:00")
+    expect upload.send(3, 0).status() == 200
+    jump_to("01T14:30:00")
+    replies = simulate(() => tasks.map_index(3, file => upload.send(file, 0)))
+
+    // Only the blocks that weren't acknowledged are sent again.
+    for file, reply in replies {
+      answer = if reply.end is :status(200) { reply } else { upload.send(file, 0) }
+      expect answer.text_at("deadline") == march("02T07:30:01")
+    }
+
+    power_loss()
+    start([])
+    for file in 0..4 {
+      expect upload.client.get("{upload.path}/files/{file}").bytes() == upload.contents(file)
+    }
   })
 }
