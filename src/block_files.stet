@@ -3,8 +3,11 @@
 import codec
 import error
 import io
+import settings
 import sha256
+import server/jobs
 import ./declaration { Block, Verified }
+import ./state { database }
 
 pub type BlockFiles { root: Path }
 
@@ -30,4 +33,18 @@ pub fn BlockFiles.load(self, filing_id: Str, block: Block) -> List<u8> {
   }
 
   bytes
+}
+
+pub fn BlockFiles.remove(self, filing_id: Str) { io.remove_tree("{@root}/{filing_id}") }
+
+// Each job holds the id of a withdrawn filing, whose blocks are to be removed.
+pub data Removals {}
+pub Removals is jobs.Queue { name = "block_removals" }
+
+pub fn run_removals() {
+  Removals {}.run_calls(
+    database,
+    :one_peer,
+    job => settings.Given<BlockFiles>.get().remove(job.value) catch e { fail e.error() },
+  )
 }

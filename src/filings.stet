@@ -1,10 +1,12 @@
-// The routes for declaring a filing and following its progress.
+// The routes for declaring a filing, following its progress and withdrawing it.
 import error
 import server/http { Created, MaybeStaff, Reply, Request, Response, SignedIn }
+import server/jobs { Queue }
 import server/private_rows { Private }
 import server/saved_state { Tx }
 import server/verbs { Verbs }
 import ./access
+import ./block_files { Removals }
 import ./declaration { Declaration }
 import ./filing { Filing }
 import ./paging { Page, Wanted }
@@ -15,9 +17,13 @@ import ./views { Detail, Summary }
 pub fn add_routes(edit router: http.Router<Text>) {
   router.read("GET /filings", list)
   router.read("GET /filings/:id", show)
+  router.write("DELETE /filings/:id", withdraw)
   router.with(http.Options { max_body: 1 << 20 }, group => {
     // allow(mass-assignment): the applicant sets every field of a declaration.
     group.write("POST /windows/:id/filings", declare)
+
+    // allow(mass-assignment): the same.
+    group.write("POST /filings/:id/replacement", replace_filing)
   })
 }
 
@@ -51,6 +57,43 @@ fn declare(
 
     add_filing(edit state, edit tx, id, window.closing, declaration)
   })
+}
+
+// Corrects a declaration by starting again. The new filing has the old one's closing, which may be
+// later than the window's.
+fn replace_filing(
+  caller: SignedIn<Text>,
+  request: Request,
+  id: Str,
+  declaration: Declaration,
+) -> Response {
+  database.write(request, caller, (state, tx) => {
+    replaced = remove_filing(edit state, edit tx, id)
+    if replaced.status(tx.now.seconds()) is not :uploading {
+      fail error.conflict("a declaration can't change after closing", code: "closed")
+    }
+
+    add_filing(edit state, edit tx, replaced.window, replaced.closing, declaration)
+  })
+}
+
+fn withdraw(caller: SignedIn<Text>, request: Request, id: Str) -> Response {
+  database.write(request, caller, (state, tx) => {
+    _ = remove_filing(edit state, edit tx, id)
+    http.empty(204)
+  })
+}
+
+fn remove_filing(edit state: State, edit tx: Tx, id: Str) -> Filing {
+  (filing, _) = access.own(state, tx.user_id, id)
+  if filing.accepted_at is not none {
+    fail error.conflict("an accepted filing is final", code: "accepted")
+  }
+
+  state.filings.remove(id)
+  state.declarations.remove(id)
+  Removals {}.add(edit tx, filing.applicant, id)
+  filing
 }
 
 fn add_filing(

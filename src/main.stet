@@ -32,6 +32,7 @@ fn add_routes(edit router: http.Router<Text>) {
   uploads.add_routes(edit router)
   windows.add_routes(edit router)
   router.background(() => deadlines.settle_at_closing())
+  router.background(() => block_files.run_removals())
   router.health("/healthz", () => true)
 }
 
@@ -43,12 +44,12 @@ fn main() {
   system.private_file_modes()  // so that this machine's other users can't read what it saves
   host = settings.host("HOST") else "127.0.0.1"
   port = settings.port("PORT") else 8080
-  block_files = BlockFiles(settings.path("DATA") else "data")
+  blocks = BlockFiles(settings.path("DATA") else "data")
   http_config = http.Config { max_body: 65_536, staff_role: Role.clerk.rank, logged_params: ["id"] }
 
   // Check the settings first, since opening the data may upgrade it, and that can't be undone.
   http_config.validate(host)
-  with saved_state.Store = database.open(), settings.Given = settings.give(block_files) {
+  with saved_state.Store = database.open(), settings.Given = settings.give(blocks) {
     members.add_admin_from_env("ADMIN_NAME", "ADMIN_PASSWORD", database, role: Role.admin.rank)
     cores.each(config.core_count(port), _ => {
       http.serve(

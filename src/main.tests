@@ -3,7 +3,8 @@
 import json
 import tasks
 import server/scenarios {
-  Reply, TestClient, anonymous, as_user, checkpoint, kill, move_clock, power_loss, start, wait,
+  Reply, TestClient, anonymous, as_user, becomes_true, checkpoint, count_files_containing, kill,
+  move_clock, power_loss, start, wait,
 }
 import ./samples { at, block_of, block_size, declaration_json, march, ramadan_json, sample_policy }
 
@@ -477,5 +478,57 @@ test "whatever fails around closing, an acknowledged block and a given deadline 
     for file in 0..4 {
       expect upload.client.get("{upload.path}/files/{file}").bytes() == upload.contents(file)
     }
+  })
+}
+
+test "an applicant withdraws an unfinished filing, and its blocks leave the disk" with scenarios {
+  with_server(() => {
+    (window, ann) = (monday_window(), sign_up("ann"))
+    (kept, dropped) = (begin_upload(ann, window, [5]), begin_upload(ann, window, [5, 90]))
+    expect kept.send(0, 0).status() == 200 and dropped.send(1, 0).status() == 200
+    expect ann.delete(kept.path).text_at("error") == "accepted"
+    expect log_in("admin").delete(dropped.path).status() == 404
+    expect count_files_containing("i".repeat(90)) == 1
+
+    expect ann.delete(dropped.path).status() == 204 and dropped.show().status() == 404
+    expect becomes_true(10s, () => count_files_containing("i".repeat(90)) == 0)
+    expect ann.get("{kept.path}/files/0").bytes() == kept.contents(0)
+  })
+}
+
+test "a last block that races a withdrawal is either filed or gone" with scenarios {
+  with_server(() => {
+    upload = begin_upload(sign_up("ann"), monday_window(), [90])
+    slow = Upload { ..upload, client: upload.client.with_slow_body(each(0s, 5s)) }
+    (sent, withdrawn) = simulate(
+      only: [],
+      () => tasks.all(
+        () => slow.send(0, 0).status(),
+        () => upload.client.delete(upload.path).status(),
+      ),
+    )
+
+    wait(10s)
+    expect (sent, withdrawn, count_files_containing("a".repeat(90))) is (200, 409, 1)
+      | (404, 204, 0)
+  })
+}
+
+test "a declaration can be replaced until the applicant's own closing, and not after"
+    with scenarios {
+  with_server(() => {
+    first = begin_upload(sign_up("ann"), monday_window(), [5])
+    expect log_in("admin").put("/calendar", ramadan_json).status() == 200
+    jump_to("01T14:15:00")
+    replaced = first.client.post("{first.path}/replacement", declaration_json([6, 7]))
+    expect replaced.text_at("deadline") == march("01T14:30:00") and first.show().status() == 404
+
+    second = Upload { ..first, path: "/filings/{replaced.text_at("id")}", sizes: [6, 7] }
+    expect second.send(0, 0).status() == 200
+    pass("01T14:30:00")
+    expect second.client.post("{second.path}/replacement", declaration_json([5])).text_at("error")
+      == "closed"
+    expect second.send(1, 0).text_at("status") == "accepted"
+    expect second.client.get("{second.path}/files/0").bytes() == second.contents(0)
   })
 }

@@ -69,6 +69,7 @@ pub fn State.window_of(self, filing: Filing) -> Window {
 
 pub State is saved_state.Stored {
   keeps_members = true
+  keeps_jobs = true
 
   fn rules(before: State, after: State, edit tx: Tx) {
     // A new table won't compile until it's listed here.
@@ -116,6 +117,15 @@ pub State is saved_state.Stored {
         (some(earlier), some(later)) => later.outstanding == earlier.outstanding
           or (earlier.applicant == tx.user_id and now < later.deadline())
         else => true
+      }),
+    )
+
+    tx.guard_rule(
+      "a filing stays its applicant's, and only they withdraw it",
+      filings.all_changes(before.filings, (_, was, is_now) => match (was, is_now) {
+        (some(earlier), some(later)) => later.applicant == earlier.applicant
+        (some(only), none) | (none, some(only)) => only.applicant == tx.user_id
+        (none, none) => true
       }),
     )
 

@@ -111,3 +111,17 @@ test "a deadline never gets earlier" {
   expect broken_rule(with_filing(), "al", :admin, state => declare(edit state, "01T14:29:59"))
     == "a deadline never gets earlier"
 }
+
+fn withdraw(edit state: State) {
+  state.filings.remove("f")
+  state.declarations.remove("f")
+}
+
+test "a filing stays its applicant's, and only they withdraw it" {
+  rule = "a filing stays its applicant's, and only they withdraw it"
+  expect broken_rule(with_filing(), "ann", :applicant, withdraw) is none
+  expect broken_rule(with_filing(), "al", :admin, withdraw) == rule
+  stolen = Filing("bo", "w", at("01T14:30:00"), [5], at("01T12:00:00"))
+  expect broken_rule(with_filing(), "bo", :applicant, state => state.filings.put("f", stolen))
+    == rule
+}

@@ -50,8 +50,19 @@ fn upload(
   bytes = out.body()
   verified = block.verify(bytes)
     else fail error.new(422, "this block isn't the one that was declared", code: "mismatch")
-  settings.Given<BlockFiles>.get().save(id, verified)
-  out.send(http.json_of(200, record(caller, id, verified, began_at)))
+  blocks = settings.Given<BlockFiles>.get()
+  summary = {
+    blocks.save(id, verified)
+    record(caller, id, verified, began_at)
+  } catch e {
+    if database.state().filings.has(id) { fail e }
+
+    // The filing was withdrawn meanwhile, and its folder may have been removed before this save.
+    blocks.remove(id)
+    fail error.not_found()
+  }
+
+  out.send(http.json_of(200, summary))
 }
 
 // A block can be sent any number of times, so this needs no idempotency key.
