@@ -2,6 +2,8 @@
 // 2027-03-01, just after noon in Riyadh.
 import json
 import tasks
+import server/access_test { Customer }
+import server/request_search
 import server/scenarios {
   Reply, TestClient, anonymous, as_user, becomes_true, checkpoint, count_files_containing, kill,
   move_clock, power_loss, start, wait,
@@ -531,4 +533,55 @@ test "a declaration can be replaced until the applicant's own closing, and not a
     expect second.send(1, 0).text_at("status") == "accepted"
     expect second.client.get("{second.path}/files/0").bytes() == second.contents(0)
   })
+}
+
+// An applicant with one filing that's accepted and one that's under way, and the staff who serve
+// them. The next two tests find every route by themselves.
+fn set_up_customer(name: Str) -> Customer {
+  (applicant, spare) = (sign_up(name), log_in(name))
+  (admin, clerk, window) = (log_in("admin"), new_clerk("clerk-{name}"), monday_window())
+  expect admin.put("/calendar", ramadan_json).status() == 200
+  expect record_outage(clerk, "01T12:00:00", "01T12:30:00").status() == 201
+  for is_replaced in [true, false] {
+    sizes: List<Int> = if is_replaced { [5, block_size + 1] } else { [5] }
+    declaration = declaration_json(sizes).replace("file-", name)
+    var id = applicant.post("/windows/{window}/filings", declaration).text_at("id")
+    if is_replaced {
+      id = applicant.post("/filings/{id}/replacement", declaration).text_at("id")
+    }
+
+    expect Upload { client: applicant, path: "/filings/{id}", sizes }.send(0, 0).status() == 200
+  }
+
+  Customer {
+    people: [applicant],
+    staff: [admin, clerk],
+    staff_only: [
+      "/clerks/*",
+      "PUT /calendar",
+      "POST /windows",
+      "/windows/:id/accepted",
+      "POST /outages",
+      "DELETE /outages/:id",
+    ],
+    leavers: [(spare, spare.new_request("POST", "/logout", ""))],
+  }
+}
+
+test "each route keeps applicants apart" with scenarios {
+  set_time_limit(5m)
+  access_test.run(with_server, set_up_customer, [
+    // Windows, outages and the calendar are the same for everyone.
+    :shared_input("POST /windows/:id/filings", "id"),
+    :shared("GET /windows"),
+    :shared("GET /windows/:id"),
+    :shared("GET /outages"),
+    :shared("GET /calendar"),
+  ])
+}
+
+test "no sequence of requests breaks a rule or gets a 500" (seed: request_search.Seed)
+    with scenarios {
+  set_time_limit(5m)
+  request_search.run(with_server, seed, set_up_customer)
 }
