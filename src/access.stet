@@ -21,13 +21,23 @@ pub fn require_admin(caller: Clerk) {
 
 // Staff may see any filing. To anyone else, another's gets 404, as if it didn't exist.
 pub fn to_see(state: State, by: http.MaybeStaff<Text>, id: Str) -> (Filing, Declaration) {
+  claim if succeeds and by.staff is none {
+    state.declarations.row(id)?.owner == by.caller.id and result.0.applicant == by.caller.id
+  }
+
   filing = error.found(state.filings.get(id))
   own(state, if by.staff is none { by.caller.id } else { filing.applicant }, id)
 }
 
 // Fails with 404 unless the filing is this applicant's.
 pub fn own(state: State, applicant: Str, id: Str) -> (Filing, Declaration) {
+  claim if succeeds {
+    state.declarations.row(id)?.owner == applicant and result.0.applicant == applicant
+  }
+
   stored = error.found(state.declarations.get(id))
   declaration = error.found(stored.read(private_rows.read_as(applicant)))
-  (state.filings.get(id) else panic("a filing is saved with its declaration"), declaration)
+  filing = state.filings.get(id) else panic("a filing is saved with its declaration")
+  if filing.applicant != applicant { panic("a filing and its declaration have one owner") }
+  (filing, declaration)
 }

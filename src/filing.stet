@@ -15,6 +15,12 @@ pub type Filing {
   pub readonly extension: Extension? = none,
   pub readonly accepted_at: Instant? = none,
 }
+  claim if @extension is some(extension) {
+    extension.progress.closing == @closing and extension.deadline >= @closing
+  }
+  claim if @accepted_at is some(at) {
+    at < (@extension?.deadline else @closing) and @outstanding.all(size => size == 0)
+  }
 
 pub Filing is store.Row
 pub Filing is Equal
@@ -57,12 +63,23 @@ pub fn Filing.status(self, now: Instant) -> Status {
 
 // Takes the window's new closing, if that's later and this filing's own hasn't passed.
 pub fn Filing.postpone(edit self, closing: Instant, now: Instant) {
+  claim self == Filing { ..old self, closing: @closing } and @deadline() >= (old self).deadline()
+
   if @status(now) is :uploading { @closing = max(@closing, closing) }
 }
 
 // Calculates the extra time, once closing has passed. An earlier calculation stands unless the new
 // one gives a later deadline.
 pub fn Filing.review(edit self, policy: Policy, conditions: Conditions, now: Instant) {
+  claim self == Filing { ..old self, extension: @extension }
+  claim @deadline() >= (old self).deadline() and @status(now) is not :calculating
+  claim if (old self).status(now) is :uploading | :accepted { self == old self }
+  claim if @extension != old @extension {
+    @extension is some(extension)
+      and extension.extra_seconds <= policy.cap_seconds
+      and extension.extra_seconds == conditions.calendar.count_open(@closing, @deadline())
+  }
+
   if @status(now) is :uploading | :accepted { return }
 
   // No block is taken between closing and the first review, so that one sees the state at closing.
@@ -84,6 +101,18 @@ pub data TooLate {}
 // Sending a block again changes nothing, so a client whose reply was lost can always retry.
 pub fn Filing.receive(edit self, verified: Verified, began_at: Instant, now: Instant) {
   require @status(now) is not :calculating, verified.block.number < @outstanding.size
+  spec is_new = old @outstanding[verified.block.number] > 0
+  claim fails == (is_new and now >= (old self).deadline())
+  claim if fails or not is_new { self == old self }
+  claim if succeeds and is_new {
+    @outstanding.size == (old @outstanding).size
+      and (every i in 0..@outstanding.size {
+        @outstanding[i] == if i == verified.block.number { 0 } else { (old @outstanding)[i] }
+      })
+      and (@accepted_at == some(now)) == @outstanding.all(size => size == 0)
+  }
+
+  claim @deadline() == (old self).deadline() and @applicant == old @applicant
 
   number = verified.block.number
   if @has_block(number) { return }

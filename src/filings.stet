@@ -55,7 +55,9 @@ fn declare(
       fail error.conflict("this window has closed", code: "closed")
     }
 
-    add_filing(edit state, edit tx, id, window.closing, declaration)
+    response = add_filing(edit state, edit tx, id, window.closing, declaration)
+    check_quota(state, tx.user_id)
+    response
   })
 }
 
@@ -68,32 +70,39 @@ fn replace_filing(
   declaration: Declaration,
 ) -> Response {
   database.write(request, caller, (state, tx) => {
-    replaced = remove_filing(edit state, edit tx, id)
+    replaced = own_unfinished(state, tx, id)
     if replaced.status(tx.now.seconds()) is not :uploading {
       fail error.conflict("a declaration can't change after closing", code: "closed")
     }
 
-    add_filing(edit state, edit tx, replaced.window, replaced.closing, declaration)
+    response = add_filing(edit state, edit tx, replaced.window, replaced.closing, declaration)
+    remove_filing(edit state, edit tx, id)
+    check_quota(state, tx.user_id)
+    response
   })
 }
 
 fn withdraw(caller: SignedIn<Text>, request: Request, id: Str) -> Response {
   database.write(request, caller, (state, tx) => {
-    _ = remove_filing(edit state, edit tx, id)
+    _ = own_unfinished(state, tx, id)
+    remove_filing(edit state, edit tx, id)
     http.empty(204)
   })
 }
 
-fn remove_filing(edit state: State, edit tx: Tx, id: Str) -> Filing {
+fn own_unfinished(state: State, tx: Tx, id: Str) -> Filing {
   (filing, _) = access.own(state, tx.user_id, id)
   if filing.accepted_at is not none {
     fail error.conflict("an accepted filing is final", code: "accepted")
   }
 
+  filing
+}
+
+fn remove_filing(edit state: State, edit tx: Tx, id: Str) {
   state.filings.remove(id)
   state.declarations.remove(id)
-  Removals {}.add(edit tx, filing.applicant, id)
-  filing
+  Removals {}.add(edit tx, copy tx.user_id, id)
 }
 
 fn add_filing(
@@ -107,7 +116,6 @@ fn add_filing(
   filing = Filing(tx.user_id, window, closing, declaration.block_sizes(), now)
   state.filings.insert(id, filing)
   state.declarations.insert(id, Private(tx.user_id, declaration))
-  check_quota(state, tx.user_id)
   Created(views.detail(state, id, filing, declaration, now)).respond()
 }
 

@@ -8,6 +8,7 @@ import server/auth
 import server/config
 import server/http
 import server/members
+import server/private_rows
 import server/saved_state
 import ./access { Role }
 import ./accounts
@@ -21,6 +22,9 @@ import ./receipts
 import ./state { database }
 import ./uploads
 import ./windows
+
+// A declaration can only be read through access.stet.
+claim never uses private_rows.read_as except [access.own]
 
 fn add_routes(edit router: http.Router<Text>) {
   accounts.add_routes(edit router)

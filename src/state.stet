@@ -73,73 +73,95 @@ pub State is saved_state.Stored {
 
   fn rules(before: State, after: State, edit tx: Tx) {
     // A new table won't compile until it's listed here.
-    State { calendars, outages, windows, filings, declarations } = after
+    State { calendars: _, outages: _, windows: _, filings: _, declarations: _ } = after
+    office_rules(before, after, edit tx)
 
-    is_admin = tx.role >= Role.admin.rank
-    tx.guard_rule(
-      "only an admin adds a calendar, and earlier ones are kept",
-      calendars.all_changes(before.calendars, (_, was, _) => is_admin and was is none),
-    )
-
-    tx.guard_rule(
-      "only an admin opens a window, and only its closing ever changes",
-      windows.all_changes(
-        before.windows,
-        (_, was, is_now) => is_admin and match (was, is_now) {
-          (some(earlier), some(later)) => later == Window { ..earlier, closing: later.closing }
-          (_, later) => later is not none
-        },
-      ),
-    )
-
-    is_clerk = tx.role >= Role.clerk.rank
-    tx.guard_rule(
-      "only staff record outages",
-      outages.all_changes(before.outages, (_, _, _) => is_clerk),
-    )
-
-    now = tx.now.seconds()
-    tx.guard_rule(
+    (user_id, now) = (copy tx.user_id, tx.now.seconds())
+    declared_in_time = tx.keeps_rule(
       "a declaration is made by its applicant before closing, and never changes",
-      declarations.all_changes(before.declarations, (id, was, is_now) => match is_now {
+      after.declarations.all_changes(before.declarations, (id, was, is_now) => match is_now {
         some(stored) => was is none
-          and stored.owner == tx.user_id
-          and filings.get(id) is some(filing)
-          and filing.applicant == tx.user_id
+          and stored.owner == user_id
+          and after.filings.get(id) is some(filing)
+          and filing.applicant == user_id
           and now < filing.closing
-        none => not filings.has(id)
+        none => not after.filings.has(id)
       }),
     )
+    proved require declared_in_time
 
-    tx.guard_rule(
+    sent_in_time = tx.keeps_rule(
       "a block is added only by its applicant, and before their deadline",
-      filings.all_changes(before.filings, (_, was, is_now) => match (was, is_now) {
-        (some(earlier), some(later)) => later.outstanding == earlier.outstanding
-          or (earlier.applicant == tx.user_id and now < later.deadline())
-        else => true
+      all_edits(before, after, (earlier, later) => {
+        later.outstanding == earlier.outstanding
+          or (earlier.applicant == user_id and now < later.deadline())
       }),
     )
+    proved require sent_in_time
 
-    tx.guard_rule(
+    stays_owned = tx.keeps_rule(
       "a filing stays its applicant's, and only they withdraw it",
-      filings.all_changes(before.filings, (_, was, is_now) => match (was, is_now) {
+      after.filings.all_changes(before.filings, (_, was, is_now) => match (was, is_now) {
         (some(earlier), some(later)) => later.applicant == earlier.applicant
-        (some(only), none) | (none, some(only)) => only.applicant == tx.user_id
+        (some(only), none) | (none, some(only)) => only.applicant == user_id
         (none, none) => true
       }),
     )
+    proved require stays_owned
 
-    tx.guard_rule(
+    never_earlier = tx.keeps_rule(
       "a deadline never gets earlier",
-      filings.all_changes(before.filings, (_, was, is_now) => match (was, is_now) {
-        (some(earlier), some(later)) => later.deadline() >= earlier.deadline()
-        else => true
+      all_edits(before, after, (earlier, later) => later.deadline() >= earlier.deadline()),
+    )
+    proved require never_earlier
+
+    is_final = tx.keeps_rule(
+      "an accepted filing never changes",
+      after.filings.all_old_rows(before.filings, filing => filing.accepted_at is none),
+    )
+    proved require is_final
+
+    within_cap = tx.keeps_rule(
+      "extra time is never more than the window's cap",
+      all_edits(before, after, (earlier, later) => {
+        later.extension == earlier.extension
+          or (after.windows.get(later.window) is some(window)
+            and later.extension is some(extension)
+            and extension.extra_seconds <= window.policy.cap_seconds)
       }),
     )
-
-    tx.guard_rule(
-      "an accepted filing never changes",
-      filings.all_old_rows(before.filings, filing => filing.accepted_at is none),
-    )
+    proved require within_cap
   }
+}
+
+fn office_rules(before: State, after: State, edit tx: Tx) {
+  (is_clerk, is_admin) = (tx.role >= Role.clerk.rank, tx.role >= Role.admin.rank)
+  tx.guard_rule(
+    "only an admin adds a calendar, and earlier ones are kept",
+    after.calendars.all_changes(before.calendars, (_, was, _) => is_admin and was is none),
+  )
+
+  tx.guard_rule(
+    "only an admin opens a window, and only its closing ever changes",
+    after.windows.all_changes(
+      before.windows,
+      (_, was, is_now) => is_admin and match (was, is_now) {
+        (some(earlier), some(later)) => later == Window { ..earlier, closing: later.closing }
+        (_, later) => later is not none
+      },
+    ),
+  )
+
+  tx.guard_rule(
+    "only staff record outages",
+    after.outages.all_changes(before.outages, (_, _, _) => is_clerk),
+  )
+}
+
+// Whether `rule` holds of each filing that the change edits, as it was and as it is.
+fn all_edits(before: State, after: State, rule: fn(Filing, Filing) -> Bool) -> Bool {
+  after.filings.all_changes(before.filings, (_, was, is_now) => match (was, is_now) {
+    (some(earlier), some(later)) => rule(earlier, later)
+    else => true
+  })
 }

@@ -1,7 +1,8 @@
 // These tests break each rule in `State.rules` on purpose. The routes never do, so nothing else
 // would notice if a rule were weakened or removed.
 import json
-import ./samples { at, block_of, declaration_json, monday_window, ramadan }
+import ./extra_time { Conditions, Policy }
+import ./samples { sample_policy, at, block_of, declaration_json, monday_window, ramadan }
 
 // Returns the name of the rule that this edit of `before` breaks, at 14:00 on 1 March.
 fn broken_rule(before: State, user_id: Str, role: Role, make_edit: fn(edit State)) -> Text? {
@@ -124,4 +125,18 @@ test "a filing stays its applicant's, and only they withdraw it" {
   stolen = Filing("bo", "w", at("01T14:30:00"), [5], at("01T12:00:00"))
   expect broken_rule(with_filing(), "bo", :applicant, state => state.filings.put("f", stolen))
     == rule
+}
+
+// Gives Ann credit for an outage of two and a half hours, under a policy with that cap.
+fn extend(edit state: State, cap_seconds: extra_time.CapSeconds) {
+  outage = Span { start: at("01T12:00:00"), end: at("01T14:30:00") }
+  conditions = Conditions { calendar: Calendar.usual(), calendar_version: 0, outages: [outage] }
+  policy = Policy { ..sample_policy, cap_seconds }
+  _ = state.filings.update("f", filing => filing.review(policy, conditions, at("01T14:30:00")))
+}
+
+test "extra time is never more than the window's cap" {
+  expect broken_rule(with_filing(), "", :applicant, state => extend(edit state, 7200)) is none
+  expect broken_rule(with_filing(), "", :applicant, state => extend(edit state, 7201))
+    == "extra time is never more than the window's cap"
 }

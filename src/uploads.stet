@@ -34,6 +34,11 @@ fn upload(
   file: Int,
   index: Int,
 ) {
+  // A block is never recorded until it's safely on the disk.
+  claim before record(_, filing_id, recorded, _) {
+    BlockFiles.save(_, filing_id, recorded) returned _
+  }
+
   began_at = Clock.now().seconds()
   block = database.read(request, state => {
     (filing, declaration) = access.own(state, caller.id, id)
