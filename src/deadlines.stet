@@ -1,5 +1,7 @@
 // Keeps the saved deadlines up to date with the clock, the calendar and the record of outages.
 // Callers are only ever shown a saved deadline, and `State.rules` keeps those from getting earlier.
+import system
+import server/http
 import server/jobs
 import ./extra_time { Conditions }
 import ./filing { Filing }
@@ -34,6 +36,10 @@ pub fn settle_at_closing() {
     },
   )
 }
+
+// The limits for a route that calls one of the two functions below. They review every unfinished
+// filing in one change, so that a calendar or an outage reaches everyone at the same moment.
+pub const review_limits = http.Options { cpu: 60s, time_limit: 2m, memory: system.no_limit }
 
 // Call this in the change that adds a calendar.
 pub fn follow_calendar(edit state: State, now: Instant) {

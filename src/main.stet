@@ -51,9 +51,12 @@ fn main() {
   blocks = BlockFiles(settings.path("DATA") else "data")
   http_config = http.Config { max_body: 65_536, staff_role: Role.clerk.rank, logged_params: ["id"] }
 
+  // A new calendar or outage may rewrite every unfinished filing.
+  store_options = saved_state.Options { max_change_bytes: system.no_limit }
+
   // Check the settings first, since opening the data may upgrade it, and that can't be undone.
   http_config.validate(host)
-  with saved_state.Store = database.open(), settings.Given = settings.give(blocks) {
+  with saved_state.Store = database.open(store_options), settings.Given = settings.give(blocks) {
     members.add_admin_from_env("ADMIN_NAME", "ADMIN_PASSWORD", database, role: Role.admin.rank)
     cores.each(config.core_count(port), _ => {
       http.serve(

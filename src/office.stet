@@ -11,7 +11,7 @@ import ./state { database }
 pub fn add_routes(edit router: http.Router<Text>) {
   router.read("GET /calendar", show)
   router.with(
-    http.Options { max_body: 1 << 20 },
+    http.Options { ..deadlines.review_limits, max_body: 1 << 20 },
     // allow(mass-assignment): the admin sets every field of a calendar.
     group => group.write("PUT /calendar", replace_calendar),
   )

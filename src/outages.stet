@@ -14,7 +14,7 @@ import ./state { database, Outage }
 
 pub fn add_routes(edit router: http.Router<Text>) {
   router.read("GET /outages", list)
-  router.write("POST /outages", record)
+  router.with(deadlines.review_limits, group => group.write("POST /outages", record))
   router.write("DELETE /outages/:id", retract)
 }
 
