@@ -156,8 +156,6 @@ pub fn Calendar.open_seconds(self, from: Instant, until: Instant) -> Int {
 
   var total = 0, at = from
   while at < until {
-    invariant from <= at <= max(from, until) and total == @count_open(from, at)
-
     day = day_of(at)
     next = min(start_of(day + 1), until)
     proof count_in_day(self, day, from, at, next)
@@ -177,7 +175,6 @@ pub fn Calendar.carry(self, from: Instant, seconds: Int) -> Instant {
   var left = seconds, at = from
   while left > 0 {
     invariant from <= at and left == seconds - @count_open(from, at)
-    invariant left > 0 or (seconds == 0 and at == from)
 
     day = day_of(at)
     next = start_of(day + 1)

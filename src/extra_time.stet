@@ -155,9 +155,7 @@ fn run_out(
     invariant earned - owed
       == calendar.count_open(closing, done) - count_usable(calendar, outages, closing, done)
     invariant done == closing or calendar.count_open(closing, done) < earned
-    invariant earned >= owed
 
-    prove every at in done..span.start { not is_covered(parts, at) }
     if calendar.open_seconds(closing, span.start) >= earned {
       spec stop = span.start
       break

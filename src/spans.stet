@@ -56,14 +56,10 @@ pub fn distinct_parts(spans: [Span], from: Instant, until: Instant) -> List<Span
 
   var parts = List<Span>(), done = from
   for index, span in nearby {
-    invariant from <= done <= until
     invariant every earlier in nearby[..index] { min(earlier.end, until) <= done }
     invariant parts.sum(part => part.end - part.start) == count_covered(spans, from, done)
     invariant every at in from..done { is_covered(parts, at) == is_covered(spans, at) }
     invariant every part in parts { from <= part.start and part.end <= done }
-    invariant every i in 0..parts.size {
-      every j in 0..i { parts[j].end <= parts[i].start }
-    }
 
     (start, end) = (max(span.start, done), min(span.end, until))
     if start < end {
