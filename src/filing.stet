@@ -42,7 +42,16 @@ pub fn Filing.new(
   }
 }
 
-pub fn Filing.deadline(self) -> Instant { @extension?.deadline else @closing }
+pub fn Filing.deadline(self) -> Instant {
+  claim result >= @closing
+  claim if @extension is some(extension) {
+    result == extension.deadline
+  } else {
+    result == @closing
+  }
+
+  @extension?.deadline else @closing
+}
 
 pub fn Filing.remaining_bytes(self) -> Size { @outstanding.sum() }
 

@@ -111,6 +111,24 @@ test "only staff record an outage, and it has to end after it starts" with scena
   })
 }
 
+test "an outage at either end of time does no harm" with scenarios {
+  with_server(() => {
+    (admin, upload) = (log_in("admin"), caught_upload(monday_window()))
+    pass("01T14:30:00")
+    for (from, until) in [
+      ("0000-01-01T00:00:00Z", "0000-01-01T00:00:01Z"),
+      ("1969-12-31T23:59:59.5Z", "1970-01-01T00:00:00.5Z"),
+      ("9999-12-31T23:00:00Z", "9999-12-31T23:59:59Z"),
+    ] {
+      outage = json.object().put("start", from).put("end", until).put("reason", "a typo")
+      expect admin.post("/outages", outage.finish()).status() == 201
+    }
+
+    expect admin.get("/outages").int_at("items.size") == 3
+    expect upload.deadline() == march("02T07:32:31")
+  })
+}
+
 test "anyone who's signed in can list the outages, and a clerk can retract one" with scenarios {
   with_server(() => {
     (clerk, ann) = (new_clerk("cy"), sign_up("ann"))
