@@ -27,3 +27,28 @@ SPEC.md is a brief, so these were decided here. The ministry should confirm them
 5. Each second of an outage is credited once, however many records cover it.
 6. A block that was acknowledged is never lost, and my receipt never changes.
 7. Only I and the ministry's staff can see my filing, and only I can add to it or withdraw it.
+
+## Other rules
+
+- A block arrives when all of it has been received and saved. One that's still on its way at the
+  deadline is refused, and a block may take an hour at most.
+- Blocks have to match the declaration before closing too. A replacement keeps the filing's
+  closing, but starts its blocks, its pace and its outage credit again. Withdrawing gives up the
+  closing.
+- A filing is accepted by its last block, with no other step, and can't then be withdrawn. An
+  applicant may make several filings in one window.
+- A new calendar or outage recalculates unfinished filings, and each keeps whichever calculation
+  gives the later deadline. An outage can revive a late filing, but a calendar can't. Retracting an
+  outage takes back no time.
+- Only the outages that staff record count, and those may be in the future. The server doesn't
+  record its own. An outage doesn't move closing, so it's no help to someone who couldn't declare.
+- A new calendar never reopens a window, and never moves its closing into the past.
+- Staff enter Ramadan and the holidays by their Gregorian dates. A holiday outranks a season, seasons
+  can't overlap, and office hours don't cross midnight.
+- A window's title, due date and policy never change. Its cap is at most 24 office hours.
+- Anyone may sign up as an applicant, and an account can't be deleted.
+- A late filing's blocks are kept until its applicant withdraws it, since an outage may revive it.
+- A filing has 1 to 100 files, none empty, and up to 4,096 blocks, with a block size of 64 KiB to
+  8 MiB. An applicant may have 20 unfinished filings, and 1,000 filings or 128 GiB in all.
+- An outage lasts at most 90 days. A calendar has up to 100 seasons and 200 holidays, each of up to
+  366 days.

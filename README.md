@@ -1,3 +1,106 @@
 # Uploads Caught by the Deadline
 
-An HTTP filing box that lets uploads already under way finish after closing.
+An HTTP filing box that lets uploads already under way finish after closing. Applicants declare
+their files and block checksums, and then send the blocks in any order. An upload that closing
+catches gets extra time, which is carried across the hours when the office is closed. Applicants
+get a receipt that shows the calculation, and clerks download the accepted files.
+
+## Running it
+
+    stet build
+    ADMIN_NAME=admin ADMIN_PASSWORD='choose a long one' tmp/main
+
+It listens on `HOST` and `PORT` (127.0.0.1:8080), and keeps its data in `DATA` (data/). The blocks
+are in `DATA/blocks`, outside the store, so a backup has to copy that folder too, after the store.
+
+In another shell, open a window and file a document:
+
+    api() { curl -s -H "Authorization: Bearer $1" "127.0.0.1:8080$2" "${@:3}"; }
+    field() { python3 -c "import json, sys; print(json.load(sys.stdin)['$1'])"; }
+    admin=$(curl -s 127.0.0.1:8080/login --json '{"name": "admin", "password": "choose a long one"}' | field token)
+    ann=$(curl -s 127.0.0.1:8080/join --json '{"name": "ann", "password": "a long password"}' | field token)
+
+    window=$(api $admin /windows --json '{"title": "Licences", "due_on": "2030-01-06",
+      "policy": {"cap_seconds": 7200, "margin_percent": 25, "slowest_pace": 10000}}' | field id)
+    filing=$(api $ann /windows/$window/filings --json '{"block_size": 1048576, "files": [{"name": "a.txt",
+      "size": 3, "blocks": ["ba7816bf8f01cfea414140de5dae2223b00361a396177a9cb410ff61f20015ad"]}]}' | field id)
+    api $ann /filings/$filing/files/0/blocks/0 -X PUT --data-binary abc
+    api $ann /filings/$filing/receipt
+    api $admin /filings/$filing/files/0
+
+The office is open from Sunday to Thursday, 07:30 to 14:30 in Riyadh, until an admin sets a calendar:
+
+    api $admin /calendar -X PUT --json '{
+      "working_days": ["sunday", "monday", "tuesday", "wednesday", "thursday"],
+      "hours": {"opens": "07:30", "closes": "14:30"},
+      "seasons": [{"name": "Ramadan", "dates": {"first": "2030-01-05", "last": "2030-02-03"},
+                   "hours": {"opens": "10:00", "closes": "14:00"}}],
+      "holidays": [{"name": "Eid al-Fitr", "dates": {"first": "2030-02-03", "last": "2030-02-07"}}]}'
+    api $admin /outages --json '{"start": "2030-01-06T11:00:00+03:00",
+      "end": "2030-01-06T11:20:00+03:00", "reason": "Planned maintenance"}'
+
+## Routes
+
+| Who | Route | What it does |
+|-|-|-|
+| Anyone | `POST /join`, `POST /login`, `GET /healthz` | The first two return an `id` and a bearer `token` |
+| Signed in | `GET /windows`, `GET /windows/:id`, `GET /outages`, `GET /calendar?version=`, `POST /logout` | |
+| Applicant | `POST /windows/:id/filings` | Declares files, with a SHA-256 for each block |
+| | `PUT /filings/:id/files/:file/blocks/:index` | Sends a block. Both count from 0, and it's safe to repeat |
+| | `GET /filings` | Lists their own |
+| | `POST /filings/:id/replacement` | Starts again with another declaration, before closing |
+| | `DELETE /filings/:id` | Withdraws a filing that isn't accepted |
+| Applicant or clerk | `GET /filings/:id` | Status, deadline, calculation and missing blocks |
+| | `GET /filings/:id/receipt`, `GET /filings/:id/files/:file` | Once it's accepted. A download takes `Range` |
+| Clerk | `GET /windows/:id/accepted` | Lists accepted filings, oldest first |
+| | `POST /outages`, `DELETE /outages/:id` | Records or retracts an outage |
+| Admin | `PUT /calendar`, `POST /windows`, `PUT /clerks/:id`, `DELETE /clerks/:id` | An admin is also a clerk |
+
+A status is `uploading`, `calculating` (for a moment after closing), `extra_time`, `late` or
+`accepted`. A list takes `?limit=`, and `?from=` with the page before's `next`. A refusal is
+`{"error", "message"}`, with a code such as `closed`, `too_late`, `mismatch` or `over_quota`.
+
+## Extra time
+
+A window closes when the office does on its due date, or on the next day that it's open. Then, in
+whole seconds and bytes a second:
+
+    measured = closing − start of the first block − outages in between, and at least 1
+    pace     = bytes received by closing ÷ measured, rounded down, and at least slowest_pace
+    transfer = remaining bytes ÷ pace, plus margin_percent, rounded up
+    outages  = outage time from the declaration to closing, plus office time lost during extra time
+    extra    = transfer + outages, and at most cap_seconds
+
+Only office hours use up extra time, though blocks are taken at any hour before the deadline. So ten
+minutes from Thursday's closing end at 07:40 on Sunday.
+
+## What's proved, and what's only tested
+
+Proved for every route and job:
+- A filing's saved deadline never gets earlier, and its extra time is never over the window's cap.
+- A declaration is made before the filing's closing, and never changes.
+- A block is added only by its applicant, before their deadline, and only they can withdraw a filing.
+- An accepted filing had all its blocks before its deadline, and never changes.
+
+Proved of the functions that decide:
+- The transfer time follows the formula, and is enough for someone who keeps up an observed pace
+  that isn't below the slowest.
+- Between closing and the deadline, the office is open with no outage for exactly the transfer time
+  plus the outage time before closing, unless the cap comes first. A second that several outages
+  cover counts once.
+- Extra time is counted in office hours to the second, on any calendar.
+- A new block is refused as late only from the deadline on, and the last one makes the filing accepted.
+- The upload route records a block only after saving it has succeeded.
+- Someone who isn't staff can look up only their own filing and declaration by id.
+
+Checked on every call: a block has its declared size and checksum, as it's uploaded and again as
+it's downloaded.
+
+Only tested: that the right calendar, outages and progress are given to the calculation, and that
+it's run again when they change; that a replacement keeps its closing; which checksum belongs to
+which block; the receipt's text and its list of outages; joining blocks into files; lists, roles
+and quotas; and that acknowledged blocks outlast crashes, power cuts and a full disk.
+
+A script sends the largest blocks and the most blocks through the built server. A full 32 GiB filing
+hasn't been tried. A new calendar or outage holds up other writes while it reviews the unfinished
+filings, which took 0.4 s for 12,000 of them and up to 7 s for 100,000.
