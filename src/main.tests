@@ -1,6 +1,7 @@
 // These tests run the real server on a simulated network, disk and clock. Each begins on Monday
 // 2027-03-01, just after noon in Riyadh.
 import json
+import sim
 import tasks
 import server/access_test { Customer }
 import server/request_search
@@ -485,7 +486,13 @@ test "whatever fails around closing, an acknowledged block and a given deadline 
     jump_to("01T14:29:00")
     expect upload.send(3, 0).status() == 200
     jump_to("01T14:30:00")
-    replies = simulate(() => tasks.map_index(3, file => upload.send(file, 0)))
+
+    // A clock that goes back before the server has seen closing pass looks like a normal run in
+    // which it hasn't. Once extra time has been given, that has to outlast the clock too.
+    is_given = each(false, true)
+    if is_given { wait(3s) }
+    except: List<sim.FaultKind> = if is_given { [] } else { [:clock_jump] }
+    replies = simulate(except: except, () => tasks.map_index(3, file => upload.send(file, 0)))
 
     // Only the blocks that weren't acknowledged are sent again.
     for file, reply in replies {
