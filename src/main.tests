@@ -7,9 +7,13 @@ import server/access_test { Customer }
 import server/request_search
 import server/scenarios {
   Reply, TestClient, anonymous, as_user, becomes_true, checkpoint, count_files_containing, kill,
-  move_clock, power_loss, start, wait,
+  move_clock, power_loss, start, wait, close, write,
 }
-import ./samples { at, block_of, block_size, declaration_json, march, ramadan_json, sample_policy }
+import ./declaration { max_block_bytes }
+import ./extra_time { CapSeconds, Policy }
+import ./samples {
+  at, block_of, block_size, checksum, declaration_json, march, ramadan_json, sample_policy,
+}
 
 fn with_server(scene: fn()) {
   scenarios.run(main, settings: ["ADMIN_NAME=admin", "ADMIN_PASSWORD=admin password"], scene)
@@ -37,8 +41,12 @@ fn jump_to(day_and_time: Str) {
   move_clock(Duration.from_ms(at(day_and_time) * 1000 - checkpoint().at))
 }
 
-fn open_window(admin: TestClient, due_on: Str = "2027-03-01") -> Reply {
-  window = json.object().put("title", "Licences").put("due_on", due_on).put("policy", sample_policy)
+fn open_window(
+  admin: TestClient,
+  due_on: Str = "2027-03-01",
+  policy: Policy = sample_policy,
+) -> Reply {
+  window = json.object().put("title", "Licences").put("due_on", due_on).put("policy", policy)
   admin.post("/windows", window.finish())
 }
 
@@ -81,6 +89,24 @@ fn Upload.contents(self, file: Int) -> List<u8> {
 }
 
 fn Upload.deadline(self) -> Text { @show().text_at("deadline") }
+
+// A block that's on its way, with the bytes that are still to be sent on its connection.
+data Attempt { connection: Text, rest: Text }
+
+// Sends the request's head and the block's first byte.
+fn Upload.attempt(self, file: Int, block: Int, body: Str, connection: Str = "upload") -> Attempt {
+  head = "PUT {@path}/files/{file}/blocks/{block} HTTP/1.1\r\nhost: 127.0.0.1\r\n"
+    + @client.headers.map(((name, value)) => "{name}: {value}\r\n").join("")
+    + "content-length: {body.size}\r\n\r\n"
+  _ = write(connection, head + body[..1], 10ms)
+  Attempt { connection, rest: body[1..] }
+}
+
+fn Attempt.finish(self) -> Reply {
+  [reply] = write(@connection, @rest, 5s) else panic("a request gets one reply")
+  close(@connection)
+  reply
+}
 
 // Ann sends a block at 14:29, and has two more to send. That's a pace of about 1,092 bytes a
 // second, which earns 151 seconds.
@@ -304,6 +330,160 @@ test "a block that begins in time and ends too late is refused" with scenarios {
     slow = Upload { ..upload, client: upload.client.with_slow_body(20s) }
     expect slow.send(0, 1).text_at("error") == "too_late"
     expect upload.show().int_at("remaining_bytes") == 2 * block_size
+  })
+}
+
+fn window_with_cap(cap_seconds: CapSeconds) -> Text {
+  policy = Policy { cap_seconds, margin_percent: 25, slowest_pace: 10_000 }
+  open_window(log_in("admin"), policy: policy).text_at("id")
+}
+
+fn large_block() -> Text { "a".repeat(max_block_bytes) }
+
+fn large_declaration() -> Text {
+  `{"block_size": 8388608, "files": [{"name": "a", "size": 8388608, "blocks": ["SUM"]}]}`.replace(
+    "SUM",
+    checksum(large_block()),
+  )
+}
+
+// At 13:00, Ann declares one file of 8 MiB as one block.
+fn large_upload(cap_seconds: CapSeconds = 7200) -> Upload {
+  (window, ann) = (window_with_cap(cap_seconds), sign_up("ann"))
+  jump_to("01T13:00:00")
+  id = ann.post("/windows/{window}/filings", large_declaration()).text_at("id")
+  Upload { client: ann, path: "/filings/{id}", sizes: [max_block_bytes] }
+}
+
+fn Upload.attempt_large(self, when: Str) -> Attempt {
+  jump_to(when)
+  @attempt(0, 0, large_block())
+}
+
+// What the large block earns if it's begun 40 seconds before closing.
+fn expect_slowest_pace(reply: Reply) {
+  expect reply.text_at("deadline") == march("02T07:47:29")
+  expect reply.text_at("calculation.started_at") == march("01T14:29:20")
+  for (field, value) in [
+    ("received_bytes_at_closing", 0),
+    ("remaining_bytes_at_closing", 8_388_608),
+    ("measured_seconds", 40),
+    ("observed_pace", 0),
+    ("pace_used", 10_000),
+    ("transfer_seconds", 1049),
+    ("extra_seconds", 1049),
+  ] {
+    expect reply.int_at("calculation.{field}") == value
+  }
+}
+
+test "a first block that's on its way at closing is timed at the slowest pace" with scenarios {
+  with_server(() => {
+    upload = large_upload()
+    attempt = upload.attempt_large("01T14:29:20")
+    jump_to("01T14:30:03")
+    reply = attempt.finish()
+    expect reply.status() == 200 and reply.text_at("status") == "accepted"
+    expect_slowest_pace(upload.client.get("{upload.path}/receipt"))
+  })
+}
+
+test "a first block that breaks off can be sent again until the deadline" with scenarios {
+  with_server(() => {
+    upload = large_upload()
+    attempt = upload.attempt_large("01T14:29:20")
+    jump_to("01T14:29:50")
+    close(attempt.connection)
+    pass("01T14:35:00")
+    expect upload.show().text_at("status") == "extra_time"
+    expect_slowest_pace(upload.show())
+
+    (now, field, answer) =
+      each(("02T07:47:28", "status", "accepted"), ("02T07:47:29", "error", "too_late"))
+    expect upload.attempt_large(now).finish().text_at(field) == answer
+  })
+}
+
+test "an upload that has begun is still under way after a kill or a power cut" with scenarios {
+  with_server(() => {
+    upload = large_upload()
+    _ = upload.attempt_large("01T14:29:20")
+    jump_to("01T14:29:50")
+    if each(true, false) { kill() } else { power_loss() }
+    jump_to("01T14:35:00")
+    start([])
+    wait(3s)
+    expect_slowest_pace(upload.show())
+  })
+}
+
+test "a first block that's on its way at closing is credited for outages too" with scenarios {
+  with_server(() => {
+    upload = large_upload()
+    expect record_outage(log_in("admin"), "01T14:00:00", "01T14:10:00").status() == 201
+    attempt = upload.attempt_large("01T14:29:20")
+    jump_to("01T14:30:03")
+    expect attempt.finish().text_at("status") == "accepted"
+    expect upload.deadline() == march("02T07:57:29")
+    expect upload.show().int_at("calculation.extra_seconds") == 1649
+  })
+}
+
+test "a first block that's on its way at closing gets no more than the cap" with scenarios {
+  with_server(() => {
+    (cap, field, answer, deadline) =
+      each((600, "status", "accepted", "02T07:40:00"), (0, "error", "too_late", "01T14:30:00"))
+    upload = large_upload(CapSeconds(cap))
+    attempt = upload.attempt_large("01T14:29:20")
+    jump_to("01T14:30:03")
+    expect attempt.finish().text_at(field) == answer
+    expect upload.deadline() == march(deadline)
+    expect upload.show().json_at("calculation.is_capped") == "true"
+  })
+}
+
+test "another's block, an undeclared one and one that begins at closing earn nothing"
+    with scenarios {
+  with_server(() => {
+    (upload, bob) = (large_upload(), sign_up("bob"))
+    jump_to("01T14:29:00")
+    expect Upload { ..upload, client: bob }.send_bytes(0, 0, large_block()).status() == 404
+    expect upload.send_bytes(0, 1, large_block()).status() == 404
+    jump_to("01T14:30:00")
+    expect upload.send_bytes(0, 0, large_block()).text_at("error") == "too_late"
+    wait(3s)
+    expect upload.show().text_at("status") == "late" and upload.deadline() == march("01T14:30:00")
+    expect upload.show().json_at("calculation.started_at") == "null"
+  })
+}
+
+test "a replacement isn't under way until one of its own blocks has begun" with scenarios {
+  with_server(() => {
+    first = large_upload()
+    close(first.attempt_large("01T14:00:00").connection)
+    jump_to("01T14:10:00")
+    id = first.client.post("{first.path}/replacement", large_declaration()).text_at("id")
+    pass("01T14:30:00")
+    shown = first.client.get("/filings/{id}")
+    expect shown.text_at("status") == "late" and shown.json_at("calculation.started_at") == "null"
+  })
+}
+
+test "with a whole block in by closing, an attempt that broke off doesn't slow the pace"
+    with scenarios {
+  with_server(() => {
+    upload = begin_upload(sign_up("ann"), window_with_cap(7200), [3 * block_size])
+    jump_to("01T14:00:00")
+    close(upload.attempt(0, 0, "a".repeat(block_size)).connection)
+    jump_to("01T14:29:00")
+    expect upload.send(0, 0).status() == 200
+    pass("01T14:30:00")
+    shown = upload.show()
+    expect shown.text_at("deadline") == march("02T07:30:17")
+    expect shown.text_at("calculation.started_at") == march("01T14:29:00")
+    expect shown.int_at("calculation.measured_seconds") == 60
+      and shown.int_at("calculation.observed_pace") == 1092
+      and shown.int_at("calculation.transfer_seconds") == 17
   })
 }
 
