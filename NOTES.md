@@ -2,21 +2,7 @@
 
 ## Open questions
 
-SPEC.md is a brief, so these were decided here. The ministry should confirm them.
-
-1. **What is the formula?** The brief names its inputs only. Extra time is the time that the
-   remaining bytes need at the observed pace, plus a margin, plus the outages, up to the cap. Each
-   filing window sets its own cap, margin and slowest pace.
-2. **Does the cap also limit credit for an outage?** Here it does. So an outage that lasts through
-   all of the capped time, or is only recorded after it, leaves an upload late. The remedy is a new
-   window.
-3. **Which wins if the cap and a promise disagree?** The promise. If office hours grow after a
-   deadline was given, it stays, though the new calendar may count more than the cap before it.
-4. **When is a deadline "given"?** When the applicant declares their files. The closing time that a
-   window advertises follows the calendar both ways, so it can still get earlier for those who
-   haven't declared.
-5. **When is an upload "under way"?** Once one whole block has arrived. Someone who has only
-   declared by closing has no pace, and gets credit for outages alone.
+None.
 
 ## Rules that must always hold
 
@@ -27,9 +13,24 @@ SPEC.md is a brief, so these were decided here. The ministry should confirm them
 5. Each second of an outage is credited once, however many records cover it.
 6. A block that was acknowledged is never lost, and my receipt never changes.
 7. Only I and the ministry's staff can see my filing, and only I can add to it or withdraw it.
+8. If I began sending before closing, I get extra time to finish, as far as the cap allows.
+9. Nothing that I begin at or after closing earns me any time.
 
 ## Other rules
 
+- Extra time is the time that the remaining bytes need at the observed pace, plus a margin, plus the
+  outages, up to the cap. Each filing window sets its own cap, margin and slowest pace.
+- The cap also limits credit for an outage. So an outage that lasts through all of the capped time,
+  or is only recorded after it, leaves an upload late. The remedy is a new window.
+- A given deadline outranks the cap. If office hours grow after a deadline was given, it stays,
+  though the new calendar may count more than the cap before it.
+- A deadline is given when the applicant declares their files. The closing time that a window
+  advertises follows the calendar both ways, so it can still get earlier for those who haven't
+  declared.
+- An attempt at a block begins when the server takes up its request, even if none of the body has
+  come. A request whose stated length is over 8 MiB gets 413 before that, and doesn't count.
+- If an attempt can't be saved as it begins, as on a full disk, it's saved when its body ends or
+  breaks off. It's lost if that fails too, or if the server stops first.
 - A block arrives when all of it has been received and saved. One that's still on its way at the
   deadline is refused, and a block may take an hour at most.
 - Blocks have to match the declaration before closing too. A replacement keeps the filing's

@@ -62,14 +62,24 @@ A status is `uploading`, `calculating` (for a moment after closing), `extra_time
 
 ## Extra time
 
+An upload is under way once its applicant has begun, before the filing's closing, to send one of its
+declared blocks. Part of a block can't be checked, so this holds whether that block then arrives,
+breaks off or is refused as a mismatch, and it outlasts a restart. A request that's refused for who
+sent it, or for naming no declared block, doesn't count. A replacement starts again.
+
 A window closes when the office does on its due date, or on the next day that it's open. Then, in
 whole seconds and bytes a second:
 
-    measured = closing − start of the first block − outages in between, and at least 1
+    measured = closing − started_at − outages in between, and at least 1
     pace     = bytes received by closing ÷ measured, rounded down, and at least slowest_pace
     transfer = remaining bytes ÷ pace, plus margin_percent, rounded up
     outages  = outage time from the declaration to closing, plus office time lost during extra time
     extra    = transfer + outages, and at most cap_seconds
+
+Only whole blocks count as received, and `started_at` is when the earliest of those began. If an
+upload is under way with none in by closing, `started_at` is when its earliest attempt began. Its
+received bytes and observed pace are 0, so all of its bytes are timed at the slowest pace. A filing
+that was only declared has no transfer time, and is credited for outages alone.
 
 Only office hours use up extra time, though blocks are taken at any hour before the deadline. So ten
 minutes from Thursday's closing end at 07:40 on Sunday.

@@ -24,6 +24,11 @@ pub fn settle(state: State, edit filing: Filing, now: Instant) {
   }
 }
 
+// Puts a filing under way, if this attempt at one of its blocks began before its closing.
+pub fn credit_attempt(state: State, edit filing: Filing, began_at: Instant, now: Instant) {
+  filing.attempt(began_at, state.window_of(filing).policy, conditions(state), now)
+}
+
 // Settles each filing as its closing passes, so that nobody has to send a block to get a deadline.
 pub fn settle_at_closing() {
   jobs.when_due(

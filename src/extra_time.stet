@@ -22,7 +22,7 @@ pub data Conditions { calendar: Calendar, calendar_version: Int, outages: List<S
 // How far an upload had come at closing.
 pub data Progress {
   declared_at: Instant,
-  started_at: Instant?,  // when its first block began to arrive, if one has
+  started_at: Instant?,  // when its first whole block began, or else its earliest attempt
   closing: Instant,
   received_bytes: Size,
   remaining_bytes: Size,

@@ -10,11 +10,13 @@ pub type Filing {
   pub readonly declared_at: Instant,
   pub readonly closing: Instant,  // the latest that the window has had since the declaration
   pub readonly total_bytes: Size,
-  pub readonly outstanding: List<Size>,  // each block's size, or 0 once it has arrived
-  pub readonly started_at: Instant? = none,
+  pub readonly outstanding: List<Size>,        // each block's size, or 0 once it has arrived
+  pub readonly attempted_at: Instant? = none,  // when its earliest attempt at a block began
+  pub readonly started_at: Instant? = none,    // the same, of the blocks that have arrived
   pub readonly extension: Extension? = none,
   pub readonly accepted_at: Instant? = none,
 }
+  claim if @attempted_at is some(at) { at < @closing }
   claim if @extension is some(extension) {
     extension.progress.closing == @closing and extension.deadline >= @closing
   }
@@ -77,8 +79,23 @@ pub fn Filing.postpone(edit self, closing: Instant, now: Instant) {
   if @status(now) is :uploading { @closing = max(@closing, closing) }
 }
 
+// How far the upload had come by closing, or so far.
+fn Filing.progress(self) -> Progress {
+  // No block is taken between closing and the first review, so that one sees the state at closing.
+  progress = @extension?.progress else Progress {
+    declared_at: @declared_at,
+    started_at: @started_at,
+    closing: @closing,
+    received_bytes: @received_bytes(),
+    remaining_bytes: @remaining_bytes(),
+  }
+
+  if progress.received_bytes > 0 { return progress }
+  Progress { ..progress, started_at: @attempted_at }
+}
+
 // Calculates the extra time, once closing has passed. An earlier calculation stands unless the new
-// one gives a later deadline.
+// one gives a later deadline, or the same one from an attempt that the earlier one missed.
 pub fn Filing.review(edit self, policy: Policy, conditions: Conditions, now: Instant) {
   claim self == Filing { ..old self, extension: @extension }
   claim @deadline() >= (old self).deadline() and @status(now) is not :calculating
@@ -91,17 +108,32 @@ pub fn Filing.review(edit self, policy: Policy, conditions: Conditions, now: Ins
 
   if @status(now) is :uploading | :accepted { return }
 
-  // No block is taken between closing and the first review, so that one sees the state at closing.
-  progress = @extension?.progress else Progress {
-    declared_at: @declared_at,
-    started_at: @started_at,
-    closing: @closing,
-    received_bytes: @received_bytes(),
-    remaining_bytes: @remaining_bytes(),
+  extension = extra_time.calculate(policy, @progress(), conditions)
+  if extension.deadline > @deadline()
+      or (extension.deadline == @deadline() and @extension?.progress != extension.progress) {
+    @extension = extension
   }
+}
 
-  extension = extra_time.calculate(policy, progress, conditions)
-  if @extension is none or extension.deadline > @deadline() { @extension = extension }
+// Whether an attempt that began then is what puts this upload under way.
+pub fn Filing.is_started_by(self, began_at: Instant) -> Bool {
+  @accepted_at is none
+    and began_at < (@attempted_at else @closing)
+    and @progress().received_bytes == 0
+}
+
+// Records that the applicant began to send a declared block, whatever becomes of it. Closing may
+// have passed by `now`, and the filing may even have been reviewed as one that hadn't begun.
+pub fn Filing.attempt(
+  edit self,
+  began_at: Instant,
+  policy: Policy,
+  conditions: Conditions,
+  now: Instant,
+) {
+  if not @is_started_by(began_at) { return }
+  @attempted_at = began_at
+  @review(policy, conditions, now)
 }
 
 pub data TooLate {}

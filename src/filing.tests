@@ -68,3 +68,45 @@ test "closing moves only later, and only until it has passed" {
   filing.postpone(at("01T16:00:00"), at("01T15:00:00"))
   expect filing.deadline() == at("01T15:00:00")
 }
+
+fn Filing.attempt_at(edit self, began: Str, saved: Str, policy: Policy = sample_policy) {
+  conditions = Conditions { calendar: Calendar.usual(), calendar_version: 0, outages: [] }
+  @attempt(at(began), policy, conditions, at(saved))
+}
+
+// At the slowest pace, its two blocks earn ten minutes.
+fn declared() -> Filing {
+  Filing("ann", "w", at("01T14:30:00"), [24_000, 24_000], at("01T12:00:00"))
+}
+
+test "the earliest attempt counts, in whatever order and however late it's saved" {
+  (cap, deadline) = each((7200, "02T07:40:00"), (0, "01T14:30:00"))
+  policy = Policy { ..sample_policy, cap_seconds: extra_time.CapSeconds(cap) }
+  var filing = declared()
+  if each(false, true) { filing.review_at("01T14:30:00", Calendar.usual()) }
+  for began in ["01T14:30:00", "01T14:29:59", "01T14:29:57", "01T14:29:58"] {
+    filing.attempt_at(began, "01T14:30:01", policy)
+  }
+
+  expect filing.deadline() == at(deadline)
+  expect filing.extension?.progress.started_at == at("01T14:29:57")
+}
+
+test "an attempt that's saved late is timed as at closing, though a block has come since" {
+  var filing = declared()
+  outage = Span { start: at("01T13:00:00"), end: at("01T13:01:00") }
+  filing.review_at("01T14:30:00", Calendar.usual(), [outage])
+  filing.send(0, "01T14:30:00")
+  filing.attempt_at("01T14:29:59", "01T14:30:01")
+  expect filing.extension?.transfer?.seconds == 600
+}
+
+test "an attempt still counts when closing is postponed, and in each later review" {
+  var filing = declared()
+  filing.attempt_at("01T14:00:00", "01T14:00:00")
+  filing.postpone(at("02T14:30:00"), at("01T14:10:00"))
+  filing.review_at("02T14:30:00", Calendar.usual())
+  filing.send(0, "02T15:00:00")
+  filing.review_at("02T16:00:00", ramadan())
+  expect filing.deadline() == at("03T10:10:00")
+}

@@ -7,7 +7,7 @@ import server/access_test { Customer }
 import server/request_search
 import server/scenarios {
   Reply, TestClient, anonymous, as_user, becomes_true, checkpoint, count_files_containing, kill,
-  move_clock, power_loss, start, wait, close, write,
+  move_clock, power_loss, set_disk_fault, start, wait, close, write,
 }
 import ./declaration { max_block_bytes }
 import ./extra_time { CapSeconds, Policy }
@@ -401,7 +401,8 @@ test "a first block that breaks off can be sent again until the deadline" with s
 
     (now, field, answer) =
       each(("02T07:47:28", "status", "accepted"), ("02T07:47:29", "error", "too_late"))
-    expect upload.attempt_large(now).finish().text_at(field) == answer
+    jump_to(now)
+    expect upload.send_bytes(0, 0, large_block()).text_at(field) == answer
   })
 }
 
@@ -438,6 +439,7 @@ test "a first block that's on its way at closing gets no more than the cap" with
     attempt = upload.attempt_large("01T14:29:20")
     jump_to("01T14:30:03")
     expect attempt.finish().text_at(field) == answer
+    wait(3s)
     expect upload.deadline() == march(deadline)
     expect upload.show().json_at("calculation.is_capped") == "true"
   })
@@ -485,6 +487,61 @@ test "with a whole block in by closing, an attempt that broke off doesn't slow t
     expect shown.int_at("calculation.measured_seconds") == 60
       and shown.int_at("calculation.observed_pace") == 1092
       and shown.int_at("calculation.transfer_seconds") == 17
+  })
+}
+
+test "an attempt counts if it's only saved after closing, when its client has gone" with scenarios {
+  with_server(() => {
+    (upload, admin) = (large_upload(), log_in("admin"))
+    jump_to("01T14:29:58")
+    set_disk_fault(:slow(5s))
+    _ = simulate(
+      only: [],
+      () => tasks.all(
+        () => open_window(admin),
+        () => {
+          wait(1s)
+          close(upload.attempt(0, 0, large_block()).connection)
+        },
+      ),
+    )
+
+    set_disk_fault(:ok)
+    wait(20s)
+    expect upload.deadline() == march("02T07:47:29")
+    expect upload.show().text_at("calculation.started_at") == march("01T14:29:59")
+  })
+}
+
+test "first blocks that are sent at the same time race closing, and all are taken" with scenarios {
+  with_server(() => {
+    upload = begin_upload(sign_up("ann"), monday_window(), [500, 600, 900])
+    slow = Upload { ..upload, client: upload.client.with_slow_body(5s) }
+    jump_to("01T14:29:59")
+    replies = simulate(only: [], () => tasks.map_index(3, file => slow.send(file, 0)))
+    expect replies.all(reply => reply.status() == 200)
+    expect upload.show().text_at("status") == "accepted"
+      and upload.deadline() == march("02T07:30:25")
+  })
+}
+
+test "an attempt counts even if the disk is full from its beginning until after closing"
+    with scenarios {
+  with_server(() => {
+    upload = large_upload()
+    set_disk_fault(:full)
+    attempt = upload.attempt_large("01T14:29:20")
+    pass("01T14:30:00")
+    set_disk_fault(:ok)
+    wait(30s)
+    if each(true, false) {
+      expect attempt.finish().text_at("status") == "accepted"
+    } else {
+      close(attempt.connection)
+      wait(3s)
+    }
+
+    expect_slowest_pace(upload.show())
   })
 }
 

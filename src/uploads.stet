@@ -15,7 +15,8 @@ import ./views { Summary }
 
 pub fn add_routes(edit router: http.Router<Text>) {
   router.with(
-    http.Options { max_body: max_block_bytes, stream_body: true, time_limit: 1h },
+    // With `:finish`, an attempt counts even if it breaks off before a busy server gets to it.
+    http.Options { max_body: max_block_bytes, stream_body: true, time_limit: 1h, slow: :finish },
     group => {
       group.write_stream("PUT /filings/:id/files/:file/blocks/:index", upload)
     },
@@ -40,7 +41,7 @@ fn upload(
   }
 
   began_at = Clock.now().seconds()
-  block = database.read(request, state => {
+  (block, is_start) = database.read(request, state => {
     (filing, declaration) = access.own(state, caller.id, id)
     declared = error.found(declaration.blocks_of(file)?.get(index))
 
@@ -49,10 +50,10 @@ fn upload(
       fail too_late()
     }
 
-    copy declared
+    (copy declared, filing.is_started_by(began_at))
   })
 
-  bytes = out.body()
+  bytes = if is_start { read_first_body(caller, edit out, id, began_at) } else { out.body() }
   verified = block.verify(bytes)
     else fail error.new(422, "this block isn't the one that was declared", code: "mismatch")
   blocks = settings.Given<BlockFiles>.get()
@@ -68,6 +69,36 @@ fn upload(
   }
 
   out.send(http.json_of(200, summary))
+}
+
+// Saves the attempt before reading the body, which may break off or outlast the server. If the
+// store can't save it then, the upload goes on, and it's saved however the body ends.
+fn read_first_body(
+  caller: SignedIn<Text>,
+  edit out: http.Stream,
+  id: Str,
+  began_at: Instant,
+) -> List<u8> {
+  record_attempt(caller, id, began_at) catch error.Error { status: 500..=599, .. } {
+    bytes = out.body() catch e {
+      record_attempt(caller, id, began_at)
+      fail e
+    }
+
+    record_attempt(caller, id, began_at)
+    return bytes
+  }
+
+  out.body()
+}
+
+fn record_attempt(caller: SignedIn<Text>, id: Str, began_at: Instant) {
+  database.change(rules.caller(caller), (state, tx) => {
+    tx.allow_when_full()  // It adds a few bytes to a row, and the applicant's time depends on it.
+    var filing = access.own(state, tx.user_id, id).0
+    deadlines.credit_attempt(state, edit filing, began_at, tx.now.seconds())
+    state.filings.put(id, filing)
+  })
 }
 
 // A block can be sent any number of times, so this needs no idempotency key.
