@@ -90,11 +90,16 @@ Proved for every route and job:
 - A filing's saved deadline never gets earlier, and its extra time is never over the window's cap.
 - A declaration is made before the filing's closing, and never changes.
 - A block is added only by its applicant, before their deadline, and only they can withdraw a filing.
+- An attempt is recorded only by its applicant, and only with a time before closing. It's never
+  forgotten, or replaced by a later one.
 - An accepted filing had all its blocks before its deadline, and never changes.
 
 Proved of the functions that decide:
 - The transfer time follows the formula, and is enough for someone who keeps up an observed pace
   that isn't below the slowest.
+- With no whole block in by closing, a recorded attempt gets a deadline after closing, unless the
+  cap is 0, and a filing without one gets no transfer time.
+- An attempt changes nothing if it began at or after closing, or if a whole block was in by then.
 - Between closing and the deadline, the office is open with no outage for exactly the transfer time
   plus the outage time before closing, unless the cap comes first. A second that several outages
   cover counts once.
@@ -106,10 +111,12 @@ Proved of the functions that decide:
 Checked on every call: a block has its declared size and checksum, as it's uploaded and again as
 it's downloaded.
 
-Only tested: that the right calendar, outages and progress are given to the calculation, and that
-it's run again when they change; that a replacement keeps its closing; which checksum belongs to
-which block; the receipt's text and its list of outages; joining blocks into files; lists, roles
-and quotas; and that acknowledged blocks outlast crashes, power cuts and a full disk.
+Only tested: that the upload route records the attempts that count, with the time that they began,
+and that they outlast a restart; that the right calendar, outages and progress are given to the
+calculation, including what was in by closing, and that it's run again when they change; that a
+replacement keeps its closing; which checksum belongs to which block; the receipt's text and its
+list of outages; joining blocks into files; lists, roles and quotas; and that acknowledged blocks
+outlast crashes, power cuts and a full disk.
 
 A script sends the largest blocks and the most blocks through the built server. A full 32 GiB filing
 hasn't been tried. A new calendar or outage holds up other writes while it reviews the unfinished

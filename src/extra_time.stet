@@ -62,6 +62,11 @@ pub fn calculate(policy: Policy, progress: Progress, conditions: Conditions) -> 
   claim result.deadline == progress.closing
     or (result.deadline > progress.closing and conditions.calendar.is_open(result.deadline - 1))
 
+  // Whoever has begun and has more to send gets some time, unless the cap is 0.
+  claim if progress.started_at is not none and progress.remaining_bytes > 0 {
+    result.deadline > progress.closing or policy.cap_seconds == 0
+  }
+
   // The applicant can use exactly the time for the transfer and for each second lost before
   // closing, unless the cap stops them first.
   spec owed = (result.transfer?.seconds else 0)
@@ -120,6 +125,11 @@ fn estimate(policy: Policy, progress: Progress, measured_seconds: Int) -> Transf
   // Someone who keeps up the pace that they had, and isn't below the slowest, has time to finish.
   claim if progress.received_bytes >= policy.slowest_pace * measured_seconds {
     result.seconds * progress.received_bytes >= progress.remaining_bytes * measured_seconds
+  }
+
+  // Someone with nothing in has time to send it all at the slowest pace.
+  claim if progress.received_bytes == 0 {
+    result.observed_pace == 0 and result.seconds * policy.slowest_pace >= progress.remaining_bytes
   }
 
   observed_pace = progress.received_bytes / measured_seconds

@@ -106,6 +106,16 @@ pub fn Filing.review(edit self, policy: Policy, conditions: Conditions, now: Ins
       and extension.extra_seconds == conditions.calendar.count_open(@closing, @deadline())
   }
 
+  // With no whole block in by closing, an attempt earns time, and nothing else earns transfer time.
+  spec at_closing = (old self).progress()
+  claim if @status(now) is :extra_time | :late and at_closing.received_bytes == 0 {
+    if @attempted_at is none {
+      @extension == old @extension or @extension?.transfer is none
+    } else {
+      @deadline() > @closing or policy.cap_seconds == 0 or at_closing.remaining_bytes == 0
+    }
+  }
+
   if @status(now) is :uploading | :accepted { return }
 
   extension = extra_time.calculate(policy, @progress(), conditions)
@@ -131,6 +141,18 @@ pub fn Filing.attempt(
   conditions: Conditions,
   now: Instant,
 ) {
+  claim self == Filing { ..old self, attempted_at: @attempted_at, extension: @extension }
+
+  // It changes nothing if it began too late, or if a whole block was in by closing.
+  spec counts = began_at < (old @closing)
+    and (old @accepted_at) is none
+    and (old self).progress().received_bytes == 0
+  claim if counts {
+    @attempted_at == min((old @attempted_at) else began_at, began_at)
+  } else {
+    self == old self
+  }
+
   if not @is_started_by(began_at) { return }
   @attempted_at = began_at
   @review(policy, conditions, now)

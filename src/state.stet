@@ -99,6 +99,17 @@ pub State is saved_state.Stored {
     )
     proved require sent_in_time
 
+    attempt_is_kept = tx.keeps_rule(
+      "only its applicant puts an upload under way, and its earliest attempt is never forgotten",
+      all_edits(before, after, (earlier, later) => {
+        later.attempted_at == earlier.attempted_at
+          or (earlier.applicant == user_id
+            and later.attempted_at is some(at)
+            and at < (earlier.attempted_at else earlier.closing))
+      }),
+    )
+    proved require attempt_is_kept
+
     stays_owned = tx.keeps_rule(
       "a filing stays its applicant's, and only they withdraw it",
       after.filings.all_changes(before.filings, (_, was, is_now) => match (was, is_now) {

@@ -99,6 +99,21 @@ test "a block is added only by its applicant, and before their deadline" {
   expect broken_rule(with_filing("01T14:00:00"), "ann", :applicant, send_block) == rule
 }
 
+fn attempt_block(edit state: State) {
+  conditions = Conditions { calendar: Calendar.usual(), calendar_version: 0, outages: [] }
+  now = at("01T14:00:00")
+  _ = state.filings.update("f", filing => filing.attempt(now, sample_policy, conditions, now))
+}
+
+test "only its applicant puts an upload under way, and its earliest attempt is never forgotten" {
+  rule = "only its applicant puts an upload under way, and its earliest attempt is never forgotten"
+  var before = with_filing()
+  expect broken_rule(before, "ann", :applicant, attempt_block) is none
+  expect broken_rule(before, "al", :admin, attempt_block) == rule
+  attempt_block(edit before)
+  expect broken_rule(before, "ann", :applicant, state => declare(edit state, "01T14:30:00")) == rule
+}
+
 test "an accepted filing never changes" {
   var before = with_filing()
   send_block(edit before)
