@@ -35,9 +35,16 @@ pub fn own(state: State, applicant: Str, id: Str) -> (Filing, Declaration) {
     state.declarations.row(id)?.owner == applicant and result.0.applicant == applicant
   }
 
-  stored = error.found(state.declarations.get(id))
-  declaration = error.found(stored.read(private_rows.read_as(applicant)))
+  declaration = error.found(declaration_of(state, applicant, id))
   filing = state.filings.get(id) else panic("a filing is saved with its declaration")
   if filing.applicant != applicant { panic("a filing and its declaration have one owner") }
   (filing, declaration)
+}
+
+// Returns none unless the filing is this applicant's.
+pub fn declaration_of(state: State, applicant: Str, id: Str) -> Declaration? {
+  claim (result is not none) == (state.declarations.row(id)?.owner == applicant)
+
+  stored = try state.declarations.get(id)
+  stored.read(private_rows.read_as(applicant))
 }

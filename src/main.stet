@@ -24,7 +24,7 @@ import ./uploads
 import ./windows
 
 // A declaration can only be read through access.stet.
-claim never uses private_rows.read_as except [access.own]
+claim never uses private_rows.read_as except [access.declaration_of]
 
 fn add_routes(edit router: http.Router<Text>) {
   accounts.add_routes(edit router)

@@ -90,6 +90,35 @@ pub State is saved_state.Stored {
     )
     proved require declared_in_time
 
+    starts_afresh = tx.keeps_rule(
+      "a new filing waits for each declared block, and has no attempt and no extra time",
+      all_new(before, after, (id, filing) => {
+        access.declaration_of(after, filing.applicant, id) is some(declaration)
+          and filing.outstanding == declaration.block_sizes()
+          and filing.total_bytes == filing.outstanding.sum()
+          and filing.declared_at == now
+          and filing.attempted_at is none
+          and filing.started_at is none
+          and filing.extension is none
+          and filing.accepted_at is none
+      }),
+    )
+    proved require starts_afresh
+
+    closes_with_window = tx.keeps_rule(
+      "a new filing closes with its window, or with the filing that it replaces",
+      all_new(before, after, (_, filing) => {
+        if all_removed(before, after, _ => false) {
+          after.windows.get(filing.window)?.closing == filing.closing
+        } else {
+          all_removed(before, after, replaced => {
+            replaced.window == filing.window and replaced.closing == filing.closing
+          })
+        }
+      }),
+    )
+    proved require closes_with_window
+
     sent_in_time = tx.keeps_rule(
       "a block is added only by its applicant, and before their deadline",
       all_edits(before, after, (earlier, later) => {
@@ -173,6 +202,22 @@ fn office_rules(before: State, after: State, edit tx: Tx) {
 fn all_edits(before: State, after: State, rule: fn(Filing, Filing) -> Bool) -> Bool {
   after.filings.all_changes(before.filings, (_, was, is_now) => match (was, is_now) {
     (some(earlier), some(later)) => rule(earlier, later)
+    else => true
+  })
+}
+
+// Whether `rule` holds of each filing that the change adds, and its id.
+fn all_new(before: State, after: State, rule: fn(Text, Filing) -> Bool) -> Bool {
+  after.filings.all_changes(before.filings, (id, was, is_now) => match (was, is_now) {
+    (none, some(added)) => rule(id, added)
+    else => true
+  })
+}
+
+// Whether `rule` holds of each filing that the change removes.
+fn all_removed(before: State, after: State, rule: fn(Filing) -> Bool) -> Bool {
+  after.filings.all_changes(before.filings, (_, was, is_now) => match (was, is_now) {
+    (some(removed), none) => rule(removed)
     else => true
   })
 }

@@ -42,18 +42,22 @@ test "only an admin opens a window, and only its closing ever changes" {
   }) == rule
 }
 
-fn declare(edit state: State, closing: Str, size: Int = 5) {
-  declaration = json.try_decode<Declaration>(declaration_json([size])) else panic("it's valid")
-  state.filings.put(
-    "f",
-    Filing("ann", "w", at(closing), declaration.block_sizes(), at("01T12:00:00")),
-  )
-  state.declarations.put("f", Private("ann", declaration))
+fn one_file(size: Int) -> Declaration {
+  json.try_decode<Declaration>(declaration_json([size])) else panic("it's valid")
 }
 
-fn with_window() -> State {
+fn new_filing(closing: Str = "01T14:30:00", size: Size = 5, when: Str = "01T14:00:00") -> Filing {
+  Filing("ann", "w", at(closing), [size], at(when))
+}
+
+fn declare(edit state: State, closing: Str, size: Size = 5, id: Str = "f") {
+  state.filings.put(id, new_filing(closing, size))
+  state.declarations.put(id, Private("ann", one_file(size)))
+}
+
+fn with_window(closing: Str = "01T14:30:00") -> State {
   var state = State {}
-  state.windows.put("w", monday_window())
+  state.windows.put("w", Window { ..monday_window(), closing: at(closing) })
   state
 }
 
@@ -66,10 +70,18 @@ fn with_filing(closing: Str = "01T14:30:00") -> State {
 
 test "a declaration is made by its applicant before closing, and never changes" {
   rule = "a declaration is made by its applicant before closing, and never changes"
-  expect broken_rule(with_window(), "ann", :applicant, state => declare(edit state, "01T14:00:01"))
-    is none
-  expect broken_rule(with_window(), "ann", :applicant, state => declare(edit state, "01T14:00:00"))
-    == rule
+  expect broken_rule(
+    with_window("01T14:00:01"),
+    "ann",
+    :applicant,
+    state => declare(edit state, "01T14:00:01"),
+  ) is none
+  expect broken_rule(
+    with_window("01T14:00:00"),
+    "ann",
+    :applicant,
+    state => declare(edit state, "01T14:00:00"),
+  ) == rule
   expect broken_rule(with_window(), "al", :admin, state => declare(edit state, "01T14:30:00"))
     == rule
   expect broken_rule(
@@ -84,8 +96,7 @@ test "a declaration is made by its applicant before closing, and never changes" 
 
 // Ann's only block is recorded as if it came at noon.
 fn send_block(edit state: State) {
-  declaration = json.try_decode<Declaration>(declaration_json([5])) else panic("it's valid")
-  (block, bytes) = ((declaration.blocks_of(0) else panic("it has a file"))[0], block_of(0, 0, 5))
+  (block, bytes) = ((one_file(5).blocks_of(0) else panic("it has a file"))[0], block_of(0, 0, 5))
   verified = block.verify(bytes) else panic("it matches")
   _ = state.filings.update("f", filing => {
     filing.receive(verified, at("01T12:00:00"), at("01T12:00:00")) catch _ { panic("it's in time") }
@@ -142,9 +153,9 @@ test "a filing stays its applicant's, and only they withdraw it" {
     == rule
 }
 
-// Gives Ann credit for an outage of two and a half hours, under a policy with that cap.
+// Gives Ann credit for two and a half hours of an outage, under a policy with that cap.
 fn extend(edit state: State, cap_seconds: extra_time.CapSeconds) {
-  outage = Span { start: at("01T12:00:00"), end: at("01T14:30:00") }
+  outage = Span { start: at("01T14:00:00"), end: at("02T09:30:00") }
   conditions = Conditions { calendar: Calendar.usual(), calendar_version: 0, outages: [outage] }
   policy = Policy { ..sample_policy, cap_seconds }
   _ = state.filings.update("f", filing => filing.review(policy, conditions, at("01T14:30:00")))
@@ -154,4 +165,47 @@ test "extra time is never more than the window's cap" {
   expect broken_rule(with_filing(), "", :applicant, state => extend(edit state, 7200)) is none
   expect broken_rule(with_filing(), "", :applicant, state => extend(edit state, 7201))
     == "extra time is never more than the window's cap"
+}
+
+test "a new filing waits for each declared block, and has no attempt and no extra time" {
+  spoil = each(0..6)
+  expect broken_rule(with_window(), "ann", :applicant, state => {
+    declare(edit state, "01T14:30:00")
+    match spoil {
+      0 => state.declarations.remove("f")
+      1 => state.filings.put("f", new_filing(size: 6))
+      2 => state.filings.put("f", new_filing(when: "01T13:59:59"))
+      3 => attempt_block(edit state)
+      4 => send_block(edit state)
+      else => extend(edit state, 7200)
+    }
+  }) == "a new filing waits for each declared block, and has no attempt and no extra time"
+}
+
+test "a new filing closes with its window, or with the filing that it replaces" {
+  rule = "a new filing closes with its window, or with the filing that it replaces"
+  expect broken_rule(State {}, "ann", :applicant, state => declare(edit state, "01T14:30:00"))
+    == rule
+
+  // Ann's first filing closes at 15:00, though the window now closes at 14:30.
+  for (is_replacement, closing, is_allowed) in [
+    (false, "01T14:30:00", true),
+    (false, "01T14:29:59", false),
+    (false, "01T15:00:00", false),
+    (true, "01T15:00:00", true),
+    (true, "01T15:00:01", false),
+    (true, "01T14:30:00", false),
+  ] {
+    expect broken_rule(with_filing("01T15:00:00"), "ann", :applicant, state => {
+      if is_replacement { withdraw(edit state) }
+      declare(edit state, closing, id: "g")
+    }) == if is_allowed { none } else { some(rule) }
+  }
+
+  // A closing can't be taken to another window.
+  expect broken_rule(with_filing(), "ann", :applicant, state => {
+    withdraw(edit state)
+    declare(edit state, "01T14:30:00", id: "g")
+    state.filings.put("g", Filing("ann", "x", at("01T14:30:00"), [5], at("01T14:00:00")))
+  }) == rule
 }
