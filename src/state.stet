@@ -171,31 +171,86 @@ pub State is saved_state.Stored {
       }),
     )
     proved require within_cap
+
+    keeps_terms = tx.keeps_rule(
+      "a filing keeps its window, its size and the time of its declaration",
+      all_edits(before, after, (earlier, later) => {
+        later.window == earlier.window
+          and later.total_bytes == earlier.total_bytes
+          and later.declared_at == earlier.declared_at
+      }),
+    )
+    proved require keeps_terms
+
+    // Otherwise a later closing would be a way round the cap.
+    follows_window = tx.keeps_rule(
+      "a filing's closing moves only to its window's, and only until it has passed",
+      all_edits(before, after, (earlier, later) => {
+        later.closing == earlier.closing
+          or (now < earlier.closing and after.windows.get(later.window)?.closing == later.closing)
+      }),
+    )
+    proved require follows_window
+
+    keeps_blocks = tx.keeps_rule(
+      "a block that has arrived is never forgotten, and the last one makes the filing accepted",
+      all_edits(before, after, (earlier, later) => {
+        if later.outstanding == earlier.outstanding {
+          later.started_at == earlier.started_at and later.accepted_at == earlier.accepted_at
+        } else {
+          later.outstanding.size == earlier.outstanding.size
+            and (every i, size in later.outstanding { size == 0 or size == earlier.outstanding[i] })
+            and later.accepted_at
+              == if later.outstanding.all(size => size == 0) { some(now) } else { none }
+        }
+      }),
+    )
+    proved require keeps_blocks
   }
 }
 
-fn office_rules(before: State, after: State, edit tx: Tx) {
+// A receipt shows its window's title and policy, and names a calendar, so those can't change.
+inline fn office_rules(before: State, after: State, edit tx: Tx) {
   (is_clerk, is_admin) = (tx.role >= Role.clerk.rank, tx.role >= Role.admin.rank)
   tx.guard_rule(
-    "only an admin adds a calendar, and earlier ones are kept",
-    after.calendars.all_changes(before.calendars, (_, was, _) => is_admin and was is none),
+    "only an admin adds a calendar",
+    after.calendars.all_changes(before.calendars, (_, _, _) => is_admin),
   )
 
   tx.guard_rule(
-    "only an admin opens a window, and only its closing ever changes",
-    after.windows.all_changes(
-      before.windows,
-      (_, was, is_now) => is_admin and match (was, is_now) {
-        (some(earlier), some(later)) => later == Window { ..earlier, closing: later.closing }
-        (_, later) => later is not none
-      },
-    ),
+    "only an admin opens a window or moves its closing",
+    after.windows.all_changes(before.windows, (_, _, _) => is_admin),
   )
 
   tx.guard_rule(
     "only staff record outages",
     after.outages.all_changes(before.outages, (_, _, _) => is_clerk),
   )
+
+  keeps_calendars = tx.keeps_rule(
+    "earlier calendars are kept",
+    after.calendars.all_old_rows(before.calendars, _ => false),
+  )
+  proved require keeps_calendars
+
+  keeps_windows = tx.keeps_rule(
+    "a window is kept, and only its closing ever changes",
+    after.windows.all_changes(before.windows, (_, was, is_now) => match (was, is_now) {
+      (some(earlier), some(later)) => later == Window { ..earlier, closing: later.closing }
+      (_, later) => later is not none
+    }),
+  )
+  proved require keeps_windows
+
+  now = tx.now.seconds()
+  moves_while_open = tx.keeps_rule(
+    "a window is never reopened, and its closing is never put in the past",
+    after.windows.all_changes(before.windows, (_, was, is_now) => {
+      (if was is some(earlier) { now < earlier.closing } else { true })
+        and (if is_now is some(later) { now < later.closing } else { true })
+    }),
+  )
+  proved require moves_while_open
 }
 
 // Whether `rule` holds of each filing that the change edits, as it was and as it is.

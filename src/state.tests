@@ -23,23 +23,39 @@ test "only staff record outages" {
 }
 
 test "only an admin adds a calendar, and earlier ones are kept" {
-  rule = "only an admin adds a calendar, and earlier ones are kept"
   var before = State {}
   before.calendars.put(1, Calendar.usual())
   expect broken_rule(before, "al", :admin, state => state.calendars.put(2, ramadan())) is none
-  expect broken_rule(before, "cy", :clerk, state => state.calendars.put(2, ramadan())) == rule
+  expect broken_rule(before, "cy", :clerk, state => state.calendars.put(2, ramadan()))
+    == "only an admin adds a calendar"
+
+  rule = "earlier calendars are kept"
   expect broken_rule(before, "al", :admin, state => state.calendars.put(1, ramadan())) == rule
+  expect broken_rule(before, "al", :admin, state => state.calendars.remove(1)) == rule
 }
 
 test "only an admin opens a window, and only its closing ever changes" {
-  rule = "only an admin opens a window, and only its closing ever changes"
-  var before = State {}
-  before.windows.put("w", monday_window())
-  expect broken_rule(before, "cy", :clerk, state => state.windows.put("x", monday_window())) == rule
+  before = with_window()
+  expect broken_rule(before, "cy", :clerk, state => state.windows.put("x", monday_window()))
+    == "only an admin opens a window or moves its closing"
+
+  rule = "a window is kept, and only its closing ever changes"
   expect broken_rule(before, "al", :admin, state => state.windows.remove("w")) == rule
   expect broken_rule(before, "al", :admin, state => {
     _ = state.windows.update("w", window => window.policy.cap_seconds = 0)
   }) == rule
+}
+
+fn move_window(edit state: State, closing: Str) {
+  state.windows.put("w", Window { ..monday_window(), closing: at(closing) })
+}
+
+test "a window is never reopened, and its closing is never put in the past" {
+  rule = "a window is never reopened, and its closing is never put in the past"
+  (open, closed) = (with_window(), with_window("01T14:00:00"))
+  expect broken_rule(open, "al", :admin, state => move_window(edit state, "01T14:00:01")) is none
+  expect broken_rule(open, "al", :admin, state => move_window(edit state, "01T14:00:00")) == rule
+  expect broken_rule(closed, "al", :admin, state => move_window(edit state, "01T15:00:00")) == rule
 }
 
 fn one_file(size: Int) -> Declaration {
@@ -57,7 +73,7 @@ fn declare(edit state: State, closing: Str, size: Size = 5, id: Str = "f") {
 
 fn with_window(closing: Str = "01T14:30:00") -> State {
   var state = State {}
-  state.windows.put("w", Window { ..monday_window(), closing: at(closing) })
+  move_window(edit state, closing)
   state
 }
 
@@ -94,12 +110,14 @@ test "a declaration is made by its applicant before closing, and never changes" 
     == rule
 }
 
-// Ann's only block is recorded as if it came at noon.
-fn send_block(edit state: State) {
+fn send_block(edit state: State) { send_block_at(edit state, "01T14:00:00") }
+
+// Records Ann's first block as if it came at that time.
+fn send_block_at(edit state: State, when: Str) {
   (block, bytes) = ((one_file(5).blocks_of(0) else panic("it has a file"))[0], block_of(0, 0, 5))
   verified = block.verify(bytes) else panic("it matches")
   _ = state.filings.update("f", filing => {
-    filing.receive(verified, at("01T12:00:00"), at("01T12:00:00")) catch _ { panic("it's in time") }
+    filing.receive(verified, at(when), at(when)) catch _ { panic("it's in time") }
   })
 }
 
@@ -107,7 +125,12 @@ test "a block is added only by its applicant, and before their deadline" {
   rule = "a block is added only by its applicant, and before their deadline"
   expect broken_rule(with_filing(), "ann", :applicant, send_block) is none
   expect broken_rule(with_filing(), "al", :admin, send_block) == rule
-  expect broken_rule(with_filing("01T14:00:00"), "ann", :applicant, send_block) == rule
+  expect broken_rule(
+    with_filing("01T14:00:00"),
+    "ann",
+    :applicant,
+    state => send_block_at(edit state, "01T12:00:00"),
+  ) == rule
 }
 
 fn attempt_block(edit state: State) {
@@ -133,8 +156,11 @@ test "an accepted filing never changes" {
 }
 
 test "a deadline never gets earlier" {
-  expect broken_rule(with_filing(), "al", :admin, state => declare(edit state, "01T14:30:01"))
-    is none
+  expect broken_rule(with_filing(), "al", :admin, state => {
+    move_window(edit state, "01T14:30:01")
+    declare(edit state, "01T14:30:01")
+  }) is none
+
   expect broken_rule(with_filing(), "al", :admin, state => declare(edit state, "01T14:29:59"))
     == "a deadline never gets earlier"
 }
@@ -208,4 +234,52 @@ test "a new filing closes with its window, or with the filing that it replaces" 
     declare(edit state, "01T14:30:00", id: "g")
     state.filings.put("g", Filing("ann", "x", at("01T14:30:00"), [5], at("01T14:00:00")))
   }) == rule
+}
+
+test "a filing keeps its window, its size and the time of its declaration" {
+  changed = each(
+    Filing("ann", "x", at("01T14:30:00"), [5], at("01T14:00:00")),
+    new_filing(size: 6),
+    new_filing(when: "01T12:00:00"),
+  )
+
+  expect broken_rule(with_filing(), "ann", :applicant, state => state.filings.put("f", changed))
+    == "a filing keeps its window, its size and the time of its declaration"
+}
+
+test "a filing's closing moves only to its window's, and only until it has passed" {
+  for (was, closing, is_allowed) in [
+    ("01T14:00:01", "01T14:30:00", true),
+    ("01T14:00:01", "01T14:30:01", false),
+    ("01T14:00:00", "01T14:30:00", false),
+  ] {
+    expect broken_rule(with_filing(was), "al", :admin, state => declare(edit state, closing))
+      == if is_allowed {
+        none
+      } else {
+        some("a filing's closing moves only to its window's, and only until it has passed")
+      }
+  }
+}
+
+fn wait_for_blocks(edit state: State, take sizes: List<Size>) {
+  state.filings.put("f", Filing("ann", "w", at("01T14:30:00"), sizes, at("01T14:00:00")))
+}
+
+test "a block that has arrived is never forgotten, and the last one makes the filing accepted" {
+  rule = "a block that has arrived is never forgotten, and the last one makes the filing accepted"
+  expect broken_rule(
+    with_filing(),
+    "ann",
+    :applicant,
+    state => send_block_at(edit state, "01T13:59:59"),
+  ) == rule
+
+  var before = with_filing()
+  wait_for_blocks(edit before, [5, 6])
+  expect broken_rule(before, "ann", :applicant, state => wait_for_blocks(edit state, [11])) == rule
+  expect broken_rule(before, "ann", :applicant, send_block) is none
+  send_block(edit before)
+  expect broken_rule(before, "ann", :applicant, state => wait_for_blocks(edit state, [5, 6]))
+    == rule
 }
