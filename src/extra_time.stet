@@ -45,7 +45,7 @@ pub data Extension {
 }
 
 // Counts the seconds in which the office is open and there's no outage, one by one.
-spec fn count_usable(calendar: Calendar, outages: [Span], from: Int, until: Int) -> Int {
+pub spec fn count_usable(calendar: Calendar, outages: [Span], from: Int, until: Int) -> Int {
   decreases max(until - from, 0)
 
   if until <= from { return 0 }
@@ -53,8 +53,26 @@ spec fn count_usable(calendar: Calendar, outages: [Span], from: Int, until: Int)
   count_usable(calendar, outages, from, until - 1) + if is_usable { 1 } else { 0 }
 }
 
+// Each credit is a time from `from` until `until` that was all in an outage. They're in order, and
+// no second is in two of them.
+pub spec fn are_distinct_outages(
+  credits: [Credit],
+  outages: [Span],
+  from: Int,
+  until: Int,
+) -> Bool {
+  (every credit in credits {
+    from <= credit.span.start
+      and credit.span.end <= until
+      and every at in credit.span.start..credit.span.end { is_covered(outages, at) }
+  })
+    and every i in 0..credits.size {
+      every j in 0..i { credits[j].span.end <= credits[i].span.start }
+    }
+}
+
 pub fn calculate(policy: Policy, progress: Progress, conditions: Conditions) -> Extension {
-  claim result.progress == progress
+  claim result.progress == progress and result.calendar_version == conditions.calendar_version
 
   // Extra time is office time, and never more than the cap.
   claim result.extra_seconds == conditions.calendar.count_open(progress.closing, result.deadline)
@@ -74,6 +92,32 @@ pub fn calculate(policy: Policy, progress: Progress, conditions: Conditions) -> 
   spec usable =
     count_usable(conditions.calendar, conditions.outages, progress.closing, result.deadline)
   claim usable == owed or (usable < owed and result.extra_seconds == policy.cap_seconds)
+
+  // The credits are the outages from the declaration to the deadline. One before closing earns its
+  // length, and one after it earns the office time that it took.
+  claim are_distinct_outages(
+    result.credits,
+    conditions.outages,
+    min(progress.declared_at, progress.closing),
+    result.deadline,
+  )
+  claim every credit in result.credits {
+    Span { start, end } = credit.span
+    if end <= progress.closing {
+      credit.seconds == end - start
+    } else {
+      start >= progress.closing and credit.seconds == conditions.calendar.count_open(start, end)
+    }
+  }
+
+  // None is left out, and the extra time is their sum and the transfer's, up to the cap.
+  spec credited = result.credits.sum(credit => credit.seconds)
+  claim credited
+    == count_covered(conditions.outages, progress.declared_at, progress.closing)
+      + result.extra_seconds
+      - usable
+  claim result.extra_seconds
+    == min((result.transfer?.seconds else 0) + credited, policy.cap_seconds)
 
   claim match (progress.started_at, result.transfer) {
     (some(started_at), some(transfer)) => {
@@ -154,6 +198,13 @@ fn run_out(
   claim result.end == closing or (result.end > closing and calendar.is_open(result.end - 1))
   spec usable = count_usable(calendar, outages, closing, result.end)
   claim usable == owed or (usable < owed and result.seconds == cap)
+  claim are_distinct_outages(result.credits, outages, closing, result.end)
+  claim every credit in result.credits {
+    credit.seconds == calendar.count_open(credit.span.start, credit.span.end)
+  }
+
+  claim result.credits.sum(credit => credit.seconds) == result.seconds - usable
+  claim result.seconds == min(owed + result.credits.sum(credit => credit.seconds), cap)
 
   limit = calendar.carry(closing, cap)
   parts = distinct_parts(outages, closing, limit)
@@ -165,6 +216,11 @@ fn run_out(
     invariant earned - owed
       == calendar.count_open(closing, done) - count_usable(calendar, outages, closing, done)
     invariant done == closing or calendar.count_open(closing, done) < earned
+    invariant earned - owed == credits.sum(credit => credit.seconds)
+    invariant are_distinct_outages(credits, outages, closing, done)
+    invariant every credit in credits {
+      credit.seconds == calendar.count_open(credit.span.start, credit.span.end)
+    }
 
     if calendar.open_seconds(closing, span.start) >= earned {
       spec stop = span.start
