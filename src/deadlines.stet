@@ -3,18 +3,24 @@
 import system
 import server/http
 import server/jobs
+import ./calendar { Calendar }
+import ./deadline_rules { is_review_of }
 import ./extra_time { Conditions }
 import ./filing { Filing }
 import ./riyadh { Instant }
 import ./spans { Span }
 import ./state { database, State }
+import ./window { Window }
 
-fn conditions(state: State) -> Conditions {
-  Conditions {
-    calendar: state.calendar(),
-    calendar_version: state.calendar_version(),
-    outages: state.outages.all().map(row => row.value().span),
-  }
+// The latest calendar, and every outage that hasn't been retracted.
+pub fn conditions(state: State) -> Conditions {
+  claim result.calendar_version == state.calendars.size()
+  claim result.calendar == state.calendars.row(result.calendar_version)
+    or (result.calendar_version == 0 and result.calendar == Calendar.usual())
+  claim result.outages == state.outages.entries().map(((_, outage)) => outage.span)
+
+  outages = state.outages.all().to_list().map(((_, outage)) => outage.span)
+  Conditions { calendar: state.calendar(), calendar_version: state.calendar_version(), outages }
 }
 
 // Gives a filing its extra time, if its closing has passed and it has none yet.
@@ -64,12 +70,29 @@ pub fn credit_outage(edit state: State, outage: Span, now: Instant) {
 
 fn review_unfinished(edit state: State, deadlines_after: Instant, now: Instant) {
   current = conditions(state)
-  for id in state.filings.all_by(it => it.unfinished).after(deadlines_after).keys() {
-    saved = state.filings.get(id) else panic("a row in an index is there")
-    window = state.window_of(saved)
-    var filing = copy saved
-    filing.postpone(window.closing, now)
-    filing.review(window.policy, current, now)
+  original = copy state.filings  // It shares the rows, so this copies none.
+  ids = original.all_by(it => it.unfinished).after(deadlines_after).keys()
+  for id in ids {
+    invariant every key: Text {
+      identical(state.filings.row(key), original.row(key))
+        or (original.row(key) is some(earlier)
+          and earlier.accepted_at is none
+          and state.filings.row(key) is some(later)
+          and state.windows.row(earlier.window) is some(its_window)
+          and is_review_of(earlier, later, its_window, current, now))
+    }
+
+    saved = original.get(id) else panic("a row in an index is there")
+    filing = reviewed(saved, state.window_of(saved), current, now)
     if filing != saved { state.filings.put(id, filing) }
   }
+}
+
+fn reviewed(saved: Filing, window: Window, current: Conditions, now: Instant) -> Filing {
+  claim is_review_of(saved, result, window, current, now)
+
+  var filing = copy saved
+  filing.postpone(window.closing, now)
+  filing.review(window.policy, current, now)
+  filing
 }
