@@ -1,13 +1,56 @@
 // What every change has to do about deadlines. `State.rules` has these proved for every route and
 // job, and none of them runs.
+import ./deadlines
 import ./extra_time { Conditions, Policy, Progress, calculate }
 import ./filing { Filing }
 import ./riyadh { Instant }
+import ./state { State }
 import ./window { Window }
+
+// Any extra time that the change gives is calculated from what's on record when the change ends.
+pub spec fn calculates_rightly(before: State, after: State, now: Instant) -> Bool {
+  every id: Text {
+    if before.filings.row(id) is some(earlier)
+        and after.filings.row(id) is some(later)
+        and later.extension != earlier.extension {
+      after.windows.row(later.window) is some(window)
+        and is_calculated_rightly(earlier, later, window.policy, deadlines.conditions(after), now)
+    }
+  }
+}
+
+// A new calendar or outage reaches, in the same change, every unfinished filing that it could help.
+pub spec fn reviews_on_news(before: State, after: State, now: Instant) -> Bool {
+  every id: Text {
+    if before.filings.row(id) is some(earlier)
+        and earlier.accepted_at is none
+        and has_news(before, after, earlier, now) {
+      after.filings.row(id) is some(later)
+        and after.windows.row(later.window) is some(window)
+        and is_up_to_date(later, window, deadlines.conditions(after), now)
+    }
+  }
+}
+
+// A window is opened with the calendar's closing, and takes a new calendar's unless that or its own
+// has passed. Nothing else moves it.
+pub spec fn windows_follow_calendar(before: State, after: State, now: Instant) -> Bool {
+  is_new_calendar = after.calendars.size() != before.calendars.size()
+  every id: Text {
+    if after.windows.row(id) is some(window)
+        and after.calendar() returns calendar
+        and calendar.closing_for(window.due_on) returns closing {
+      window.closing == match before.windows.row(id)?.closing {
+        some(was) => if is_new_calendar and now < min(was, closing) { closing } else { was }
+        none => closing
+      }
+    }
+  }
+}
 
 // If an edit gives a filing extra time, that's what the policy makes of its progress at closing,
 // under these conditions.
-pub spec fn is_calculated_rightly(
+spec fn is_calculated_rightly(
   earlier: Filing,
   later: Filing,
   policy: Policy,
@@ -39,6 +82,35 @@ spec fn is_progress_at_closing(progress: Progress, filing: Filing, attempted_at:
     and progress.started_at == if received > 0 { first_block_began } else { attempted_at }
 }
 
+// From its closing on, the filing has at least the time that these conditions give it. Until then,
+// it closes no earlier than its window.
+pub spec fn is_up_to_date(
+  filing: Filing,
+  window: Window,
+  conditions: Conditions,
+  now: Instant,
+) -> Bool {
+  opaque
+
+  given = filing.extension else return now < filing.closing and window.closing <= filing.closing
+  every progress: Progress {
+    if is_progress_at_closing(progress, filing, filing.attempted_at)
+        and calculate(window.policy, progress, conditions) returns owed {
+      given.deadline >= owed.deadline
+    }
+  }
+}
+
+// Whether the change brings this filing news: a calendar while it still has time, or an outage that
+// began before its deadline, even if that has passed.
+spec fn has_news(before: State, after: State, filing: Filing, now: Instant) -> Bool {
+  (after.calendars.size() != before.calendars.size() and now < filing.deadline()) or any id: Text {
+    after.outages.row(id) is some(outage)
+      and before.outages.row(id)?.span != outage.span
+      and outage.span.start < filing.deadline()
+  }
+}
+
 // All that the rules need to know of a filing that a new calendar or outage has reviewed.
 pub spec fn is_review_of(
   earlier: Filing,
@@ -64,4 +136,5 @@ pub spec fn is_review_of(
     and (later.closing == earlier.closing or is_postponed)
     and (later.extension == earlier.extension or is_within_cap)
     and is_calculated_rightly(earlier, later, window.policy, conditions, now)
+    and (earlier.accepted_at is not none or is_up_to_date(later, window, conditions, now))
 }

@@ -4,7 +4,7 @@ import system
 import server/http
 import server/jobs
 import ./calendar { Calendar }
-import ./deadline_rules { is_review_of }
+import ./deadline_rules { is_review_of, is_up_to_date }
 import ./extra_time { Conditions }
 import ./filing { Filing }
 import ./riyadh { Instant }
@@ -54,12 +54,42 @@ pub const review_limits = http.Options { cpu: 60s, time_limit: 2m, memory: syste
 
 // Call this in the change that adds a calendar.
 pub fn follow_calendar(edit state: State, now: Instant) {
-  calendar = state.calendar()
-  for id in state.windows.all_by(it => it.closing).after(now).keys() {
-    _ = state.windows.update(id, window => window.follow(calendar, now))
+  move_windows(edit state, state.calendar(), now)
+  review_unfinished(edit state, now, now)
+}
+
+fn move_windows(edit state: State, calendar: Calendar, now: Instant) {
+  claim every id: Text {
+    if (old state).windows.row(id) is some(window) and now < window.closing {
+      has_followed(window, state.windows.row(id), calendar, now)
+    } else {
+      identical(state.windows.row(id), (old state).windows.row(id))
+    }
   }
 
-  review_unfinished(edit state, now, now)
+  ids = state.windows.all_by(it => it.closing).after(now).keys()
+  for done, id in ids {
+    invariant every key: Text {
+      identical(state.windows.row(key), (old state).windows.row(key))
+        or has_followed((old state).windows.row(key), state.windows.row(key), calendar, now)
+    }
+
+    invariant every key in ids[..done] {
+      has_followed((old state).windows.row(key), state.windows.row(key), calendar, now)
+    }
+
+    _ = state.windows.update(id, window => window.follow(calendar, now))
+  }
+}
+
+spec fn has_followed(was: Window?, is_now: Window?, calendar: Calendar, now: Instant) -> Bool {
+  was is some(earlier)
+    and is_now is some(later)
+    and later == Window { ..earlier, closing: later.closing }
+    and now < min(earlier.closing, later.closing)
+    and if calendar.closing_for(earlier.due_on) returns closing {
+      later.closing == if now < closing { closing } else { earlier.closing }
+    }
 }
 
 // Call this in the change that records an outage. One that's recorded afterward can give more time
@@ -69,10 +99,20 @@ pub fn credit_outage(edit state: State, outage: Span, now: Instant) {
 }
 
 fn review_unfinished(edit state: State, deadlines_after: Instant, now: Instant) {
+  claim every id: Text {
+    if (old state).filings.row(id) is some(earlier)
+        and earlier.accepted_at is none
+        and earlier.deadline() > deadlines_after {
+      state.filings.row(id) is some(later)
+        and state.windows.row(later.window) is some(window)
+        and is_up_to_date(later, window, conditions(old state), now)
+    }
+  }
+
   current = conditions(state)
   original = copy state.filings  // It shares the rows, so this copies none.
   ids = original.all_by(it => it.unfinished).after(deadlines_after).keys()
-  for id in ids {
+  for done, id in ids {
     invariant every key: Text {
       identical(state.filings.row(key), original.row(key))
         or (original.row(key) is some(earlier)
@@ -80,6 +120,12 @@ fn review_unfinished(edit state: State, deadlines_after: Instant, now: Instant) 
           and state.filings.row(key) is some(later)
           and state.windows.row(earlier.window) is some(its_window)
           and is_review_of(earlier, later, its_window, current, now))
+    }
+
+    invariant every key in ids[..done] {
+      state.filings.row(key) is some(later)
+        and state.windows.row(later.window) is some(its_window)
+        and is_up_to_date(later, its_window, current, now)
     }
 
     saved = original.get(id) else panic("a row in an index is there")

@@ -4,8 +4,7 @@ import server/saved_state { Tx }
 import server/store
 import ./access { Role }
 import ./calendar { Calendar, Label }
-import ./deadline_rules { is_calculated_rightly }
-import ./deadlines
+import ./deadline_rules
 import ./declaration { Declaration }
 import ./filing { Filing }
 import ./riyadh { Instant }
@@ -211,20 +210,9 @@ pub State is saved_state.Stored {
 
     // These would be too slow to check on every change, so they're only proved.
     if not tx.skips_proof {
-      proved require every id: Text {
-        if before.filings.row(id) is some(earlier)
-            and after.filings.row(id) is some(later)
-            and later.extension != earlier.extension {
-          after.windows.row(later.window) is some(window)
-            and is_calculated_rightly(
-              earlier,
-              later,
-              window.policy,
-              deadlines.conditions(after),
-              now,
-            )
-        }
-      }
+      proved require deadline_rules.calculates_rightly(before, after, now)
+      proved require deadline_rules.reviews_on_news(before, after, now)
+      proved require deadline_rules.windows_follow_calendar(before, after, now)
     }
   }
 }
