@@ -43,8 +43,35 @@ pub Declaration is Json
 // `number` counts from 0 through all of a declaration's files.
 pub data Block { number: Size, size: Size, checksum: Checksum }
 
+// How many blocks come before the file at that position.
+pub spec fn Declaration.blocks_before(self, position: Int) -> Int {
+  require 0 <= position <= @files.size
+
+  @files[..position].sum(file => file.blocks.size)
+}
+
+// How many of a file's bytes are in its block at that index.
+spec fn size_at(file: File, index: Int, block_size: Int) -> Int {
+  min((index + 1) * block_size, file.size) - index * block_size
+}
+
+// Whether that's the block which was declared at this index of the file at this position.
+pub spec fn Declaration.has_at(self, position: Int, index: Int, block: Block) -> Bool {
+  0 <= position < @files.size
+    and 0 <= index < @files[position].blocks.size
+    and block.number == @blocks_before(position) + index
+    and block.size == size_at(@files[position], index, @block_size)
+    and block.checksum == @files[position].blocks[index]
+}
+
 // The blocks of the file at that position, or none if there's no such file.
 pub fn Declaration.blocks_of(self, position: Int) -> List<Block>? {
+  claim (result is not none) == (0 <= position < @files.size)
+  claim if result is some(blocks) {
+    blocks.size == @files[position].blocks.size
+      and every index, block in blocks { @has_at(position, index, block) and block.size > 0 }
+  }
+
   file = try @files.get(position)
   first = @files[..position].sum(earlier => earlier.blocks.size)
   List.filled_by(file.blocks.size, i => {
@@ -53,16 +80,51 @@ pub fn Declaration.blocks_of(self, position: Int) -> List<Block>? {
   })
 }
 
+// No two places share a number, so one block can't stand in for another, in a filing or on disk.
+pub proof fn numbers_are_distinct(declaration: Declaration, earlier: Int, index: Int, later: Int) {
+  require 0 <= earlier < later <= declaration.files.size
+  require index < declaration.files[earlier].blocks.size
+  claim declaration.blocks_before(earlier) + index < declaration.blocks_before(later)
+}
+
 // The size of every block, by its number.
 pub fn Declaration.block_sizes(self) -> List<Size> {
-  var sizes = List<Size>()
-  for position in 0..@files.size {
-    for block in @blocks_of(position) else panic("that file is in the list") {
-      sizes.push(block.size)
+  claim result.size == @blocks_before(@files.size) and every size in result { size > 0 }
+  claim every position, file in @files {
+    every index in 0..file.blocks.size {
+      result.get(@blocks_before(position) + index) is some(size)
+        and size == size_at(file, index, @block_size)
     }
   }
 
+  claim result.sum() == @files.sum(file => file.size)
+
+  var sizes = List<Size>()
+  for position in 0..@files.size {
+    invariant sizes.size == @blocks_before(position) and every size in sizes { size > 0 }
+    invariant sizes.sum() == @files[..position].sum(file => file.size)
+    invariant every done, file in @files[..position] {
+      every index in 0..file.blocks.size {
+        sizes.get(@blocks_before(done) + index) is some(size)
+          and size == size_at(file, index, @block_size)
+      }
+    }
+
+    blocks = @blocks_of(position) else panic("that file is in the list")
+    proof sizes_add_up(@files[position], @block_size, blocks.map(block => block.size))
+    sizes.append(blocks.map(block => block.size))
+  }
+
   sizes
+}
+
+proof fn sizes_add_up(file: File, block_size: Int, sizes: [Size]) {
+  require every index, size in sizes { size == size_at(file, index, block_size) and size > 0 }
+  require block_size > 0
+  claim sizes.sum() == min(sizes.size * block_size, file.size)
+  decreases sizes.size
+
+  if sizes.size > 0 { sizes_add_up(file, block_size, sizes[..sizes.size - 1]) }
 }
 
 // Bytes that are known to be the declared block. Only `verify` makes one.
