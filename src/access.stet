@@ -35,6 +35,10 @@ pub fn own(state: State, applicant: Str, id: Str) -> (Filing, Declaration) {
     state.declarations.row(id)?.owner == applicant and result.0.applicant == applicant
   }
 
+  claim if succeeds {
+    result.0 == state.filings.row(id) and result.1 == declaration_of(state, applicant, id)
+  }
+
   declaration = error.found(declaration_of(state, applicant, id))
   filing = state.filings.get(id) else panic("a filing is saved with its declaration")
   if filing.applicant != applicant { panic("a filing and its declaration have one owner") }

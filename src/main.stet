@@ -15,6 +15,7 @@ import ./accounts
 import ./block_files { BlockFiles }
 import ./deadlines
 import ./downloads
+import ./filing { Filing }
 import ./filings
 import ./office
 import ./outages
@@ -25,6 +26,10 @@ import ./windows
 
 // A declaration can only be read through access.stet.
 claim never uses private_rows.read_as except [access.declaration_of]
+
+// A block can only be saved or recorded by the route that checks it against its declaration.
+claim never uses Filing.receive except [uploads.upload]
+claim never uses BlockFiles.save except [uploads.upload]
 
 fn add_routes(edit router: http.Router<Text>) {
   accounts.add_routes(edit router)

@@ -8,9 +8,9 @@ import ./access
 import ./block_files { BlockFiles }
 import ./deadlines
 import ./declaration { Verified, max_block_bytes }
-import ./filing { TooLate }
+import ./filing { Filing, TooLate }
 import ./riyadh { Instant }
-import ./state { database }
+import ./state { database, State }
 import ./views { Summary }
 
 pub fn add_routes(edit router: http.Router<Text>) {
@@ -39,6 +39,17 @@ fn upload(
   claim before record(_, filing_id, recorded, _) {
     BlockFiles.save(_, filing_id, recorded) returned _
   }
+
+  // What's saved and recorded was checked against this filing's declaration for this place.
+  claim before BlockFiles.save(_, filing_id, saved) {
+    filing_id == id
+      and saved.block.verify(saved.bytes) is not none
+      and any access.own(_, _, own_id) returned (_, declared) {
+        own_id == id and declared.has_at(file, index, saved.block)
+      }
+  }
+
+  claim never uses Filing.receive except [record]
 
   began_at = Clock.now().seconds()
   (block, is_start) = database.read(request, state => {
@@ -103,12 +114,36 @@ fn record_attempt(caller: SignedIn<Text>, id: Str, began_at: Instant) {
 
 // A block can be sent any number of times, so this needs no idempotency key.
 fn record(caller: SignedIn<Text>, id: Str, verified: Verified, began_at: Instant) -> Summary {
+  claim before receive_block(_, _, filing_id, received, _, _) {
+    filing_id == id and received.block == verified.block
+  }
+
+  claim never uses Filing.receive except [receive_block]
+
   database.change(rules.caller(caller), (state, tx) => {
-    now = tx.now.seconds()
-    var filing = access.own(state, tx.user_id, id).0
-    deadlines.settle(state, edit filing, now)
-    filing.receive(verified, began_at, now) catch TooLate(_) { fail too_late() }
-    state.filings.put(id, filing)
-    views.summary(id, filing, now)
+    receive_block(edit state, tx.user_id, id, verified, began_at, tx.now.seconds())
   })
+}
+
+fn receive_block(
+  edit state: State,
+  applicant: Str,
+  id: Str,
+  verified: Verified,
+  began_at: Instant,
+  now: Instant,
+) -> Summary {
+  // It marks that block of that filing as arrived, and no other.
+  claim if succeeds {
+    state.filings.differs_only_at((old state).filings, id)
+      and (old state).filings.row(id) is some(earlier)
+      and state.filings.row(id) is some(later)
+      and later.outstanding == earlier.outstanding.with_item_at(verified.block.number, 0)
+  }
+
+  var filing = access.own(state, applicant, id).0
+  deadlines.settle(state, edit filing, now)
+  filing.receive(verified, began_at, now) catch TooLate(_) { fail too_late() }
+  state.filings.put(id, filing)
+  views.summary(id, filing, now)
 }
