@@ -25,6 +25,10 @@ pub fn to_see(state: State, by: http.MaybeStaff<Text>, id: Str) -> (Filing, Decl
     state.declarations.row(id)?.owner == by.caller.id and result.0.applicant == by.caller.id
   }
 
+  claim if succeeds {
+    result.0 == state.filings.row(id) and result.1 == declaration_of(state, result.0.applicant, id)
+  }
+
   filing = error.found(state.filings.get(id))
   own(state, if by.staff is none { by.caller.id } else { filing.applicant }, id)
 }

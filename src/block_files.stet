@@ -5,8 +5,10 @@ import error
 import io
 import settings
 import sha256
-import server/jobs
-import ./declaration { Block, Verified }
+import server/jobs { Queue }
+import server/saved_state { Tx }
+import ./accepted_file { AcceptedFile }
+import ./declaration { Verified }
 import ./state { database }
 
 pub type BlockFiles { root: Path }
@@ -22,11 +24,13 @@ pub fn BlockFiles.save(self, filing_id: Str, verified: Verified) {
 }
 
 // Fails rather than return a block that the disk has damaged.
-pub fn BlockFiles.load(self, filing_id: Str, block: Block) -> List<u8> {
+pub fn BlockFiles.load(self, file: AcceptedFile, index: Int) -> List<u8> {
   claim if succeeds {
-    result.size == block.size and codec.hex(sha256.sha256(result)) == block.checksum
+    result.size == file.blocks[index].size
+      and codec.hex(sha256.sha256(result)) == file.blocks[index].checksum
   }
 
+  (filing_id, block) = (file.filing_id, file.blocks[index])
   bytes = io.read("{@root}/{filing_id}/{block.number}", block.size)
   if block.verify(bytes) is none {
     fail error.other("block {block.number} of filing {filing_id} is damaged")
@@ -38,8 +42,12 @@ pub fn BlockFiles.load(self, filing_id: Str, block: Block) -> List<u8> {
 pub fn BlockFiles.remove(self, filing_id: Str) { io.remove_tree("{@root}/{filing_id}") }
 
 // Each job holds the id of a withdrawn filing, whose blocks are to be removed.
-pub data Removals {}
-pub Removals is jobs.Queue { name = "block_removals" }
+data Removals {}
+Removals is jobs.Queue { name = "block_removals" }
+
+pub fn remove_later(edit tx: Tx, filing_id: Str) {
+  Removals {}.add(edit tx, copy tx.user_id, filing_id)
+}
 
 pub fn run_removals() {
   Removals {}.run_calls(

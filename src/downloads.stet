@@ -1,11 +1,9 @@
 // The route that sends an accepted file, joined from its blocks.
-import error
 import settings
 import server/http { MaybeStaff, Request }
 import server/verbs { Verbs }
-import ./access
+import ./accepted_file { AcceptedFile }
 import ./block_files { BlockFiles }
-import ./receipts
 import ./state { database }
 
 pub fn add_routes(edit router: http.Router<Text>) {
@@ -13,12 +11,10 @@ pub fn add_routes(edit router: http.Router<Text>) {
 }
 
 fn download(caller: MaybeStaff<Text>, edit out: http.Stream, request: Request, id: Str, file: Int) {
-  (filing, declaration) = database.read(request, state => access.to_see(state, caller, id))
-  blocks = error.found(declaration.blocks_of(file))
-  if filing.accepted_at is none { fail receipts.not_accepted() }
+  accepted = database.read(request, state => AcceptedFile.find(state, caller, id, file))
 
   // An accepted file never changes, so a download that breaks off can resume with a Range.
-  (name, size) = (declaration.files[file].name, declaration.files[file].size)
+  (size, block_size) = (accepted.size, accepted.block_size)
   version = http.Version { tag: "{id}-{file}", size }
   range: (Int, Int)? = match request.check_preconditions(version) {
     :full => none
@@ -27,12 +23,12 @@ fn download(caller: MaybeStaff<Text>, edit out: http.Stream, request: Request, i
   }
 
   (first, upto) = range else (0, size)
-  head = http.download(name, []).header("etag", version.etag()).header("accept-ranges", "bytes")
-  block_size = declaration.block_size
+  head =
+    http.download(accepted.name, []).header("etag", version.etag()).header("accept-ranges", "bytes")
   out.send_with(head, to => {
     if range is none { to.set_length(size) } else { to.set_range(first, upto, size) }
     for index in first / block_size..upto.ceil_div(block_size) {
-      bytes = settings.Given<BlockFiles>.get().load(id, blocks[index])
+      bytes = settings.Given<BlockFiles>.get().load(accepted, index)
       offset = index * block_size
       to.add(bytes[max(first - offset, 0)..min(upto - offset, bytes.size)])
     }

@@ -1,12 +1,11 @@
 // The routes for declaring a filing, following its progress and withdrawing it.
 import error
 import server/http { Created, MaybeStaff, Reply, Request, Response, SignedIn }
-import server/jobs { Queue }
 import server/private_rows { Private }
 import server/saved_state { Tx }
 import server/verbs { Verbs }
 import ./access
-import ./block_files { Removals }
+import ./block_files
 import ./declaration { Declaration }
 import ./filing { Filing }
 import ./paging { Page, Wanted }
@@ -100,9 +99,12 @@ fn own_unfinished(state: State, tx: Tx, id: Str) -> Filing {
 }
 
 fn remove_filing(edit state: State, edit tx: Tx, id: Str) {
+  claim state.filings.row(id) is none
+  claim before block_files.remove_later(_, removed) { removed == id }
+
   state.filings.remove(id)
   state.declarations.remove(id)
-  Removals {}.add(edit tx, copy tx.user_id, id)
+  block_files.remove_later(edit tx, id)
 }
 
 fn add_filing(

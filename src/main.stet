@@ -2,6 +2,7 @@
 // that must always hold, and README.md says how each is checked.
 
 import cores
+import io
 import settings
 import system
 import server/auth
@@ -30,6 +31,13 @@ claim never uses private_rows.read_as except [access.declaration_of]
 // A block can only be saved or recorded by the route that checks it against its declaration.
 claim never uses Filing.receive except [uploads.upload]
 claim never uses BlockFiles.save except [uploads.upload]
+
+// A block can only be read as part of an accepted file.
+claim never uses io.read except [BlockFiles.load]
+
+// Only these remove blocks, which they do once the filing is gone.
+claim never uses BlockFiles.remove except [block_files.run_removals, uploads.upload]
+claim never uses block_files.remove_later except [filings.remove_filing]
 
 fn add_routes(edit router: http.Router<Text>) {
   accounts.add_routes(edit router)
