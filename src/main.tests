@@ -15,118 +15,9 @@ import ./riyadh
 import ./samples {
   at, block_of, block_size, checksum, declaration_json, march, ramadan_json, sample_policy,
 }
-
-fn with_server(scene: fn()) {
-  scenarios.run(main, settings: ["ADMIN_NAME=admin", "ADMIN_PASSWORD=admin password"], scene)
-}
-
-fn enter(path: Str, name: Str) -> TestClient {
-  as_user(name).with_login(anonymous().post(path, "name={name}&password={name}+password", :form))
-}
-
-fn sign_up(name: Str) -> TestClient { enter("/join", name) }
-fn log_in(name: Str) -> TestClient { enter("/login", name) }
-
-fn id_of(name: Str) -> Text {
-  anonymous().post("/login", "name={name}&password={name}+password", :form).text_at("id")
-}
-
-fn new_clerk(name: Str) -> TestClient {
-  clerk = sign_up(name)
-  expect log_in("admin").put("/clerks/{id_of(name)}", "").status() == 204
-  clerk
-}
-
-// Moves the clock to that time in March.
-fn jump_to(day_and_time: Str) {
-  move_clock(Duration.from_ms(at(day_and_time) * 1000 - checkpoint().at))
-}
-
-fn open_window(
-  admin: TestClient,
-  due_on: Str = "2027-03-01",
-  policy: Policy = sample_policy,
-) -> Reply {
-  window = json.object().put("title", "Licences").put("due_on", due_on).put("policy", policy)
-  admin.post("/windows", window.finish())
-}
-
-fn monday_window() -> Text { open_window(log_in("admin")).text_at("id") }
-
-fn declare(applicant: TestClient, window: Str, sizes: [Int]) -> Reply {
-  applicant.post("/windows/{window}/filings", declaration_json(sizes))
-}
-
-// A filing of sample files, and the client that sends it.
-data Upload { client: TestClient, path: Text, sizes: List<Int> }
-
-fn begin_upload(client: TestClient, window: Str, sizes: [Int]) -> Upload {
-  Upload {
-    client,
-    path: "/filings/{declare(client, window, sizes).text_at("id")}",
-    sizes: copy sizes,
-  }
-}
-
-fn Upload.send_bytes(self, file: Int, block: Int, bytes: [u8]) -> Reply {
-  @client.call_with_bytes("PUT", "{@path}/files/{file}/blocks/{block}", bytes)
-}
-
-fn Upload.send(self, file: Int, block: Int) -> Reply {
-  @send_bytes(file, block, block_of(file, block, @sizes[file]))
-}
-
-fn Upload.show(self) -> Reply { @client.get(@path) }
-
-fn Upload.send_all(self) {
-  for file, size in @sizes {
-    for block in 0..size.ceil_div(block_size) { expect @send(file, block).status() == 200 }
-  }
-}
-
-fn Upload.contents(self, file: Int) -> List<u8> {
-  size = @sizes[file]
-  List.filled_by(size.ceil_div(block_size), block => block_of(file, block, size)).join([])
-}
-
-fn Upload.deadline(self) -> Text { @show().text_at("deadline") }
-
-// A block that's on its way, with the bytes that are still to be sent on its connection.
-data Attempt { connection: Text, rest: Text }
-
-// Sends the request's head and the block's first byte.
-fn Upload.attempt(self, file: Int, block: Int, body: Str, connection: Str = "upload") -> Attempt {
-  head = "PUT {@path}/files/{file}/blocks/{block} HTTP/1.1\r\nhost: 127.0.0.1\r\n"
-    + @client.headers.map(((name, value)) => "{name}: {value}\r\n").join("")
-    + "content-length: {body.size}\r\n\r\n"
-  _ = write(connection, head + body[..1], 10ms)
-  Attempt { connection, rest: body[1..] }
-}
-
-fn Attempt.finish(self) -> Reply {
-  [reply] = write(@connection, @rest, 5s) else panic("a request gets one reply")
-  close(@connection)
-  reply
-}
-
-// Ann sends a block at 14:29, and has two more to send. That's a pace of about 1,092 bytes a
-// second, which earns 151 seconds.
-fn caught_upload(window: Str) -> Upload {
-  upload = begin_upload(sign_up("ann"), window, [3 * block_size])
-  jump_to("01T14:29:00")
-  expect upload.send(0, 0).status() == 200
-  upload
-}
-
-// Passes that time, and lets the server notice.
-fn pass(day_and_time: Str) {
-  jump_to(day_and_time)
-  wait(3s)
-}
-
-fn record_outage(clerk: TestClient, from: Str, until: Str) -> Reply {
-  outage = json.object().put("start", march(from)).put("end", march(until)).put("reason", "network")
-  clerk.post("/outages", outage.finish())
+import ./scenes {
+  Attempt, Upload, begin_upload, caught_upload, declare, id_of, jump_to, log_in, monday_window,
+  new_clerk, open_window, pass, record_outage, sign_up, with_server,
 }
 
 test "only staff record an outage, and it has to end after it starts" with scenarios {
