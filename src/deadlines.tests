@@ -1,0 +1,450 @@
+// Compares the server with a model of README.md and NOTES.md, over days of drawn calendars, outages
+// and blocks. The model shares no code with the server. It walks time in slots of ten minutes, so
+// every office hour and outage here begins and ends on one.
+import json
+import server/scenarios { checkpoint, move_clock, power_loss, start, wait }
+import ./extra_time { CapSeconds, Policy }
+import ./riyadh
+import ./samples { at, declaration_json }
+import ./scenes { Upload, declare, log_in, open_window, sign_up, with_server }
+
+const slot = 600
+const day = 24 * 3600
+const file_sizes = [900, 3000, 300, 20_000, 100, 100]
+
+// The day of March. The 7th is a Sunday, and the window is due on Thursday the 4th.
+fn day_at(time: Int) -> Int { (time - at("01T00:00:00")).floor_div(day) + 1 }
+
+fn midnight_on(date: Int) -> Int { at("01T00:00:00") + (date - 1) * day }
+
+table Shift | opens: Str | closes: Str | first_minute: Int | end_minute: Int {
+  usual     | "07:30"    | "14:30"     | 450               | 870
+  short     | "10:00"    | "14:00"     | 600               | 840
+  long      | "06:00"    | "18:00"     | 360               | 1080
+  late      | "14:30"    | "16:00"     | 870               | 960
+}
+
+type MarchDate = Int where 3 <= it <= 9
+
+// The season lasts three days, and the holiday two.
+data Office {
+  shift: Shift = :usual,
+  works_fridays: Bool = false,
+  season: (MarchDate, Shift)? = none,
+  holiday: MarchDate? = none,
+}
+
+fn Office.shift_on(self, date: Int) -> Shift? {
+  if date % 7 == 6 or (date % 7 == 5 and not @works_fridays) { return none }
+  if @holiday is some(first) and first <= date <= first + 1 { return none }
+  if @season is some((first, shift)) and first <= date <= first + 2 { shift } else { @shift }
+}
+
+fn Office.is_open(self, time: Int) -> Bool {
+  minute = (time - midnight_on(day_at(time))) / 60
+  @shift_on(day_at(time)) is some(shift) and shift.first_minute <= minute < shift.end_minute
+}
+
+fn Office.closing(self) -> Int {
+  var date = 4
+  loop {
+    if @shift_on(date) is some(shift) { return midnight_on(date) + shift.end_minute * 60 }
+    date += 1
+  }
+}
+
+data HoursJson { opens: Text, closes: Text }
+data DatesJson { first: Text, last: Text }
+data PeriodJson is json.Json { name: Text = "a", dates: DatesJson, hours: HoursJson? = none }
+
+fn Shift.hours(self) -> HoursJson { HoursJson { opens: @opens, closes: @closes } }
+
+fn dates_from(first: Int, days: Int) -> DatesJson {
+  DatesJson {
+    first: "2027-03-{first.zero_pad(2)}",
+    last: "2027-03-{(first + days - 1).zero_pad(2)}",
+  }
+}
+
+data CalendarJson is json.Json {
+  working_days: List<Text> = ["sunday", "monday", "tuesday", "wednesday", "thursday"],
+  hours: HoursJson,
+  seasons: List<PeriodJson> = [],
+  holidays: List<PeriodJson> = [],
+}
+
+fn Office.json(self) -> Text {
+  var calendar = CalendarJson { hours: @shift.hours() }
+  if @works_fridays { calendar.working_days.push("friday") }
+  if @season is some((first, shift)) {
+    calendar.seasons.push(PeriodJson { dates: dates_from(first, 3), hours: shift.hours() })
+  }
+
+  if @holiday is some(first) {
+    calendar.holidays.push(PeriodJson { dates: dates_from(first, 2) })
+  }
+
+  json.encode(calendar)
+}
+
+data Earned {
+  deadline: Int,
+  calendar_version: Int,
+  transfer_seconds: Int,
+  outage_seconds: Int,
+  extra_seconds: Int,
+  is_capped: Bool,
+}
+
+data Filed {
+  upload: Upload,
+  declared_at: Int,
+  closing: Int,
+  attempts: List<Int> = [],  // when each began
+  arrivals: List<Int> = [],  // when each file did, in order
+  earned: Earned? = none,
+}
+
+fn Filed.deadline(self) -> Int { @earned?.deadline else @closing }
+
+fn Filed.is_accepted(self) -> Bool { @arrivals.size == file_sizes.size }
+
+data Outage { id: Text, start: Int, end: Int }
+
+data Ministry {
+  cap: Int,
+  office: Office = Office {},
+  calendar_version: Int = 0,
+  outages: List<Outage> = [],
+}
+
+fn Ministry.is_down(self, time: Int) -> Bool {
+  @outages.any(outage => outage.start <= time < outage.end)
+}
+
+fn Ministry.seconds_down(self, from: Int, until: Int) -> Int {
+  var total = 0
+  for time in from - from % slot..until by slot {
+    if @is_down(time) { total += time + slot - max(time, from) }
+  }
+
+  total
+}
+
+// The margin is 25 percent, and the slowest pace is a byte a second.
+fn Ministry.transfer_seconds(self, filed: Filed) -> Int {
+  in_time = filed.arrivals.filter(time => time < filed.closing)
+  started_at =
+    in_time.min() else filed.attempts.filter(time => time < filed.closing).min() else return 0
+  measured = filed.closing - started_at - @seconds_down(started_at, filed.closing)
+  pace = max(file_sizes[..in_time.size].sum() / max(measured, 1), 1)
+  (file_sizes[in_time.size..].sum() * 125).ceil_div(pace * 100)
+}
+
+fn Ministry.earned_by(self, filed: Filed) -> Earned {
+  transfer_seconds = @transfer_seconds(filed)
+  var outage_seconds = @seconds_down(filed.declared_at, filed.closing)
+  var owed = transfer_seconds + outage_seconds, extra_seconds = 0, time = filed.closing
+  while owed > 0 and extra_seconds < @cap {
+    if not @office.is_open(time) {
+      time += slot
+      continue
+    }
+
+    var spent = min(slot, @cap - extra_seconds)
+    if @is_down(time) {
+      outage_seconds += spent
+    } else {
+      spent = min(spent, owed)
+      owed -= spent
+    }
+
+    extra_seconds += spent
+    time += spent
+  }
+
+  Earned {
+    deadline: time,
+    calendar_version: @calendar_version,
+    transfer_seconds,
+    outage_seconds,
+    extra_seconds,
+    is_capped: owed > 0,
+  }
+}
+
+type Who = ann | bo
+
+// The model, and the clients that take the same steps on the server.
+data Run {
+  ministry: Ministry,
+  window: Text,
+  window_closing: Int,
+  now: Int,
+  admin: scenarios.TestClient,
+  applicants: List<scenarios.TestClient>,
+  filings: Map<Who, Filed> = Map(),
+}
+
+// Requests take a few milliseconds, so each step begins by going back to the whole second.
+fn Run.set_clock(self) { move_clock(Duration.from_ms(@now * 1000 - checkpoint().at)) }
+
+// Goes on to that time, and then lets the server notice any closing that has passed.
+fn Run.go_to(edit self, time: Int) {
+  @now = max(@now, time)
+  loop {
+    @set_clock()
+    due = @filings.keys().filter(who => {
+      @filings[who].earned is none
+        and not @filings[who].is_accepted()
+        and @filings[who].closing <= @now
+    })
+
+    if due.is_empty() { return }
+    for who in due { @filings[who].earned = @ministry.earned_by(@filings[who]) }
+    wait(3s)
+    @now += 3
+  }
+}
+
+fn Run.review(edit self, deadlines_after: Int) {
+  for who in @filings.keys() {
+    edit filed = @filings[who]
+    if filed.is_accepted() or filed.deadline() <= deadlines_after { continue }
+    if filed.earned is none {
+      filed.closing = max(filed.closing, @window_closing)
+    } else {
+      earned = @ministry.earned_by(filed)
+      if earned.deadline > filed.deadline() { filed.earned = earned }
+    }
+  }
+}
+
+fn Run.set_calendar(edit self, office: Office) {
+  expect @admin.put("/calendar", office.json()).status() == 200
+  @ministry.office = office
+  @ministry.calendar_version += 1
+  if @now < min(@window_closing, office.closing()) { @window_closing = office.closing() }
+  @review(@now)
+}
+
+fn Run.record_outage(edit self, start: Int, end: Int) {
+  outage = json.object().put("start", riyadh.text(start)).put("end", riyadh.text(end))
+  id = @admin.post("/outages", outage.put("reason", "network").finish()).text_at("id")
+  @ministry.outages.push(Outage { id, start, end })
+  @review(start)
+}
+
+// Declares the files, or replaces the declaration if there is one.
+fn Run.declare(edit self, who: Who) {
+  client = @applicants[Int(who)]
+  (reply, closing) = match @filings.get(who) {
+    none => (declare(client, @window, file_sizes), @window_closing)
+    some(filed) =>
+      (client.post("{filed.upload.path}/replacement", declaration_json(file_sizes)), filed.closing)
+  }
+
+  is_allowed = @now < closing and @filings.get(who)?.is_accepted() != true
+  expect reply.status() == if is_allowed { 201 } else { 409 }
+  if is_allowed {
+    upload = Upload { client, path: "/filings/{reply.text_at("id")}", sizes: copy file_sizes[..] }
+    @filings[who] = Filed { upload, declared_at: @now, closing }
+  }
+}
+
+fn Run.send(edit self, who: Who, is_spoiled: Bool = false) {
+  edit filed = @filings.get(who) else return
+  if filed.is_accepted() { return }
+
+  file = filed.arrivals.size
+  reply = if is_spoiled {
+    filed.upload.send_bytes(file, 0, "?")
+  } else {
+    filed.upload.send(file, 0)
+  }
+
+  expect reply.status()
+    == if @now >= filed.deadline() { 409 } else if is_spoiled { 422 } else { 200 }
+  filed.attempts.push(@now)
+  if reply.status() == 200 { filed.arrivals.push(@now) }
+}
+
+fn Run.compare(self) {
+  expect @admin.get("/windows/{@window}").text_at("closing") == riyadh.text(@window_closing)
+  for _, filed in @filings {
+    shown = filed.upload.show()
+    expect shown.text_at("closing") == riyadh.text(filed.closing)
+    expect shown.text_at("deadline") == riyadh.text(filed.deadline())
+    expect shown.text_at("status")
+      == if filed.is_accepted() {
+        "accepted"
+      } else if @now < filed.closing {
+        "uploading"
+      } else if @now < filed.deadline() {
+        "extra_time"
+      } else {
+        "late"
+      }
+
+    // An accepted filing's calculation is read from its receipt.
+    source = if filed.is_accepted() { @admin.get("{filed.upload.path}/receipt") } else { shown }
+    if filed.earned is some(earned) {
+      expect earned == Earned {
+        deadline: filed.deadline(),
+        calendar_version: source.int_at("calculation.calendar_version"),
+        transfer_seconds: source.int_at("calculation.transfer_seconds"),
+        outage_seconds: source.int_at("calculation.outage_seconds"),
+        extra_seconds: source.int_at("calculation.extra_seconds"),
+        is_capped: source.json_at("calculation.is_capped") == "true",
+      }
+    } else {
+      expect source.json_at("calculation") == "null"
+    }
+  }
+}
+
+// Steps are placed near these times of Ann's, so that they often meet.
+type Landmark = now | closing | next_opening | deadline
+
+fn Run.time_of(self, landmark: Landmark) -> Int {
+  filed = @filings[Who.ann]
+  match landmark {
+    :now => @now
+    :closing => filed.closing
+    :deadline => filed.deadline()
+    :next_opening => {
+      var time = filed.closing
+      while not @ministry.office.is_open(time) { time += slot }
+      time
+    }
+  }
+}
+
+type Slots = Int where -4 <= it <= 4
+
+table Length | slots: Int {
+  brief      | 1
+  half_hour  | 3
+  two_hours  | 12
+  three_days | 432
+}
+
+type Step =
+  | set_calendar(Office)
+  | record_outage(Landmark, Slots, Length)
+  | retract_oldest
+  | retract_newest
+  | declare(Who)
+  | send(Who)
+  | send_spoiled(Who)
+  | send_rest(Who)
+  | go_near(Landmark, Slots)
+  | cut_power
+
+fn Run.take_step(edit self, step: Step) {
+  @set_clock()
+  match step {
+    :set_calendar(office) => @set_calendar(office)
+    :record_outage(landmark, offset, length) => {
+      start = (@time_of(landmark) / slot + offset) * slot
+      @record_outage(start, start + length.slots * slot)
+    }
+    :retract_oldest | :retract_newest => if not @ministry.outages.is_empty() {
+      last = @ministry.outages.size - 1
+      outage = @ministry.outages.remove(if step is :retract_oldest { 0 } else { last })
+      expect @admin.delete("/outages/{outage.id}").status() == 204
+    }
+    :declare(who) => @declare(who)
+    :send(who) => @send(who)
+    :send_spoiled(who) => @send(who, is_spoiled: true)
+    :send_rest(who) => for _ in file_sizes { @send(who) }
+    :go_near(landmark, offset) => @go_to(@time_of(landmark) + offset * slot)
+    :cut_power => {
+      power_loss()
+      start([])
+      @go_to(checkpoint().at / 1000)
+    }
+  }
+
+  @compare()
+}
+
+table Cap   | seconds: CapSeconds {
+  two_hours | 7200
+  most      | 86_400
+  odd       | 1001
+  zero      | 0
+}
+
+// Ann declares at 13:00 on the due date. `before` begins then, and `after` at her closing.
+fn play(cap: Cap, before: [Step], after: [Step]) {
+  with_server(() => {
+    admin = log_in("admin")
+    policy = Policy { cap_seconds: cap.seconds, margin_percent: 25, slowest_pace: 1 }
+    var run = Run {
+      ministry: Ministry { cap: cap.seconds },
+      window: open_window(admin, "2027-03-04", policy).text_at("id"),
+      window_closing: at("04T14:30:00"),
+      now: at("04T13:00:00"),
+      admin,
+      applicants: [sign_up("ann"), sign_up("bo")],
+    }
+
+    run.take_step(:declare(:ann))
+    for step in before { run.take_step(step) }
+    run.take_step(:go_near(:closing, 0))
+    for step in after { run.take_step(step) }
+
+    // Each applicant tries a block in their last second, and another at their deadline.
+    run.go_to(run.filings.values().map(filed => filed.closing).max() else panic("Ann has one"))
+    for who in run.filings.keys().sorted_by(who => run.filings[who].deadline()) {
+      for offset in [-1, 0] {
+        run.go_to(run.filings[who].deadline() + offset)
+        run.take_step(:send(who))
+      }
+    }
+  })
+}
+
+type Steps = List<Step> where it.size <= 10
+
+test "through any calendars and outages, a block is taken until the model's deadline" (
+  cap: Cap,
+  is_under_way: Bool,
+  before: Steps,
+  after: Steps,
+) with scenarios {
+  set_time_limit(5m)
+  first: List<Step> = if is_under_way { [:go_near(:closing, -2), :send(:ann)] } else { [] }
+  play(cap, first + before, after)
+}
+
+// Drawn runs seldom have all of these at once.
+test "extra time crosses a weekend, a new holiday, and outages that overlap or are retracted"
+    with scenarios {
+  play(
+    each(Cap.all),
+    [
+      :record_outage(:closing, -4, :half_hour),
+      :record_outage(:closing, -3, :two_hours),
+      :set_calendar(Office { shift: :short }),
+      :declare(:bo),
+      :send_spoiled(:bo),
+      :go_near(:closing, -1),
+      :send(:ann),
+    ],
+    [
+      :set_calendar(Office { holiday: 7, season: (8, :short) }),
+      :record_outage(:next_opening, 0, :two_hours),
+      :record_outage(:next_opening, 1, :half_hour),
+      :retract_oldest,
+      :send(:ann),
+      :set_calendar(Office { works_fridays: true }),
+      :cut_power,
+      :go_near(:deadline, 1),
+      :set_calendar(Office { holiday: 9 }),
+      :record_outage(:deadline, -1, :two_hours),
+      :send_rest(:bo),
+    ],
+  )
+}
