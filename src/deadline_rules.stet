@@ -12,9 +12,10 @@ pub spec fn calculates_rightly(before: State, after: State, now: Instant) -> Boo
   every id: Text {
     if before.filings.row(id) is some(earlier)
         and after.filings.row(id) is some(later)
-        and later.extension != earlier.extension {
+        and later.extension != earlier.extension
+        and deadlines.conditions(after) returns on_record {
       after.windows.row(later.window) is some(window)
-        and is_calculated_rightly(earlier, later, window.policy, deadlines.conditions(after), now)
+        and is_calculated_rightly(earlier, later, window.policy, on_record, now)
     }
   }
 }
@@ -24,10 +25,25 @@ pub spec fn reviews_on_news(before: State, after: State, now: Instant) -> Bool {
   every id: Text {
     if before.filings.row(id) is some(earlier)
         and earlier.accepted_at is none
-        and has_news(before, after, earlier, now) {
+        and has_news(before, after, earlier, now)
+        and deadlines.conditions(after) returns on_record {
       after.filings.row(id) is some(later)
         and after.windows.row(later.window) is some(window)
-        and is_up_to_date(later, window, deadlines.conditions(after), now)
+        and is_up_to_date(later, window, on_record, now)
+    }
+  }
+}
+
+// Only an outage, or an attempt that's saved after closing, can give a late filing more time.
+pub spec fn late_stays_late(before: State, after: State, now: Instant) -> Bool {
+  every id: Text {
+    if before.filings.row(id) is some(earlier)
+        and after.filings.row(id) is some(later)
+        and earlier.extension is some(given)
+        and now >= given.deadline
+        and identical(after.outages, before.outages)
+        and later.attempted_at == earlier.attempted_at {
+      later.extension == given
     }
   }
 }
@@ -84,7 +100,7 @@ spec fn is_progress_at_closing(progress: Progress, filing: Filing, attempted_at:
 
 // From its closing on, the filing has at least the time that these conditions give it. Until then,
 // it closes no earlier than its window.
-pub spec fn is_up_to_date(
+spec fn is_up_to_date(
   filing: Filing,
   window: Window,
   conditions: Conditions,

@@ -4,7 +4,7 @@ import system
 import server/http
 import server/jobs
 import ./calendar { Calendar }
-import ./deadline_rules { is_review_of, is_up_to_date }
+import ./deadline_rules { is_review_of }
 import ./extra_time { Conditions }
 import ./filing { Filing }
 import ./riyadh { Instant }
@@ -67,18 +67,21 @@ fn move_windows(edit state: State, calendar: Calendar, now: Instant) {
     }
   }
 
-  ids = state.windows.all_by(it => it.closing).after(now).keys()
+  original = copy state.windows  // It shares the rows, so this copies none.
+  ids = original.all_by(it => it.closing).after(now).keys()
   for done, id in ids {
     invariant every key: Text {
-      identical(state.windows.row(key), (old state).windows.row(key))
-        or has_followed((old state).windows.row(key), state.windows.row(key), calendar, now)
+      identical(state.windows.row(key), original.row(key))
+        or has_followed(original.row(key), state.windows.row(key), calendar, now)
     }
 
     invariant every key in ids[..done] {
-      has_followed((old state).windows.row(key), state.windows.row(key), calendar, now)
+      has_followed(original.row(key), state.windows.row(key), calendar, now)
     }
 
-    _ = state.windows.update(id, window => window.follow(calendar, now))
+    var window = original.get(id) else panic("a row in an index is there")
+    window.follow(calendar, now)
+    state.windows.put(id, window)
   }
 }
 
@@ -99,39 +102,51 @@ pub fn credit_outage(edit state: State, outage: Span, now: Instant) {
 }
 
 fn review_unfinished(edit state: State, deadlines_after: Instant, now: Instant) {
+  claim identical(conditions(state), conditions(old state))
   claim every id: Text {
-    if (old state).filings.row(id) is some(earlier)
-        and earlier.accepted_at is none
-        and earlier.deadline() > deadlines_after {
-      state.filings.row(id) is some(later)
-        and state.windows.row(later.window) is some(window)
-        and is_up_to_date(later, window, conditions(old state), now)
+    (was, is_now) = ((old state).filings.row(id), state.filings.row(id))
+    if is_due(was, deadlines_after) {
+      was_reviewed(was, is_now, state, conditions(state), now)
+    } else {
+      identical(is_now, was)
     }
   }
 
   current = conditions(state)
-  original = copy state.filings  // It shares the rows, so this copies none.
+  original = copy state.filings
   ids = original.all_by(it => it.unfinished).after(deadlines_after).keys()
   for done, id in ids {
     invariant every key: Text {
-      identical(state.filings.row(key), original.row(key))
-        or (original.row(key) is some(earlier)
-          and earlier.accepted_at is none
-          and state.filings.row(key) is some(later)
-          and state.windows.row(earlier.window) is some(its_window)
-          and is_review_of(earlier, later, its_window, current, now))
+      (was, is_now) = (original.row(key), state.filings.row(key))
+      identical(is_now, was)
+        or (is_due(was, deadlines_after) and was_reviewed(was, is_now, old state, current, now))
     }
 
     invariant every key in ids[..done] {
-      state.filings.row(key) is some(later)
-        and state.windows.row(later.window) is some(its_window)
-        and is_up_to_date(later, its_window, current, now)
+      was_reviewed(original.row(key), state.filings.row(key), old state, current, now)
     }
 
     saved = original.get(id) else panic("a row in an index is there")
     filing = reviewed(saved, state.window_of(saved), current, now)
     if filing != saved { state.filings.put(id, filing) }
   }
+}
+
+spec fn is_due(row: Filing?, deadlines_after: Instant) -> Bool {
+  row is some(filing) and filing.accepted_at is none and filing.deadline() > deadlines_after
+}
+
+spec fn was_reviewed(
+  was: Filing?,
+  is_now: Filing?,
+  state: State,
+  current: Conditions,
+  now: Instant,
+) -> Bool {
+  was is some(earlier)
+    and is_now is some(later)
+    and state.windows.row(earlier.window) is some(window)
+    and is_review_of(earlier, later, window, current, now)
 }
 
 fn reviewed(saved: Filing, window: Window, current: Conditions, now: Instant) -> Filing {

@@ -194,24 +194,39 @@ pub State is saved_state.Stored {
     proved require follows_window
 
     keeps_blocks = tx.keeps_rule(
-      "a block that has arrived is never forgotten, and the last one makes the filing accepted",
+      "a block that has arrived is never forgotten",
       all_edits(before, after, (earlier, later) => {
-        if later.outstanding == earlier.outstanding {
-          later.started_at == earlier.started_at and later.accepted_at == earlier.accepted_at
-        } else {
-          later.outstanding.size == earlier.outstanding.size
-            and (every i, size in later.outstanding { size == 0 or size == earlier.outstanding[i] })
-            and later.accepted_at
-              == if later.outstanding.all(size => size == 0) { some(now) } else { none }
-        }
+        later.outstanding == earlier.outstanding
+          or (later.outstanding.size == earlier.outstanding.size
+            and every i, size in later.outstanding { size == 0 or size == earlier.outstanding[i] })
       }),
     )
     proved require keeps_blocks
+
+    starts_with_block = tx.keeps_rule(
+      "only a block that arrives starts the pace or makes a filing accepted",
+      all_edits(before, after, (earlier, later) => {
+        (later.started_at == earlier.started_at and later.accepted_at == earlier.accepted_at)
+          or later.outstanding != earlier.outstanding
+      }),
+    )
+    proved require starts_with_block
+
+    accepted_at_last = tx.keeps_rule(
+      "a filing is accepted as its last block arrives",
+      all_edits(before, after, (earlier, later) => {
+        later.outstanding == earlier.outstanding
+          or later.accepted_at == now
+          or later.outstanding.any(size => size > 0)
+      }),
+    )
+    proved require accepted_at_last
 
     // These would be too slow to check on every change, so they're only proved.
     if not tx.skips_proof {
       proved require deadline_rules.calculates_rightly(before, after, now)
       proved require deadline_rules.reviews_on_news(before, after, now)
+      proved require deadline_rules.late_stays_late(before, after, now)
       proved require deadline_rules.windows_follow_calendar(before, after, now)
     }
   }

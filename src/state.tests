@@ -266,15 +266,8 @@ fn wait_for_blocks(edit state: State, take sizes: List<Size>) {
   state.filings.put("f", Filing("ann", "w", at("01T14:30:00"), sizes, at("01T14:00:00")))
 }
 
-test "a block that has arrived is never forgotten, and the last one makes the filing accepted" {
-  rule = "a block that has arrived is never forgotten, and the last one makes the filing accepted"
-  expect broken_rule(
-    with_filing(),
-    "ann",
-    :applicant,
-    state => send_block_at(edit state, "01T13:59:59"),
-  ) == rule
-
+test "a block that has arrived is never forgotten" {
+  rule = "a block that has arrived is never forgotten"
   var before = with_filing()
   wait_for_blocks(edit before, [5, 6])
   expect broken_rule(before, "ann", :applicant, state => wait_for_blocks(edit state, [11])) == rule
@@ -282,4 +275,23 @@ test "a block that has arrived is never forgotten, and the last one makes the fi
   send_block(edit before)
   expect broken_rule(before, "ann", :applicant, state => wait_for_blocks(edit state, [5, 6]))
     == rule
+}
+
+test "only a block that arrives starts the pace or makes a filing accepted" {
+  var before = with_filing()
+  wait_for_blocks(edit before, [5, 6])
+  send_block(edit before)
+  expect broken_rule(before, "ann", :applicant, state => {
+    wait_for_blocks(edit state, [5, 6])
+    send_block_at(edit state, "01T13:59:59")
+  }) == "only a block that arrives starts the pace or makes a filing accepted"
+}
+
+test "a filing is accepted as its last block arrives" {
+  expect broken_rule(
+    with_filing(),
+    "ann",
+    :applicant,
+    state => send_block_at(edit state, "01T13:59:59"),
+  ) == "a filing is accepted as its last block arrives"
 }
