@@ -14,8 +14,11 @@ import ./state { database, State }
 import ./views { Summary }
 
 pub fn add_routes(edit router: http.Router<Text>) {
+  // With `:finish`, an attempt counts even if it breaks off before a busy server gets to it. Only
+  // slow/busy_closing.py can show that, and the gate doesn't run it.
+  claim before http.Router.with(_, options, _) { options.slow is some(:finish) }
+
   router.with(
-    // With `:finish`, an attempt counts even if it breaks off before a busy server gets to it.
     http.Options { max_body: max_block_bytes, stream_body: true, time_limit: 1h, slow: :finish },
     group => {
       group.write_stream("PUT /filings/:id/files/:file/blocks/:index", upload)
@@ -50,6 +53,11 @@ fn upload(
   }
 
   claim never uses Filing.receive except [record]
+
+  // An attempt that puts the upload under way goes to the store before any of the body is read.
+  claim before http.Stream.body(_) {
+    record_attempt(_, id, _) called or Filing.is_started_by returned false
+  }
 
   began_at = Clock.now().seconds()
   (block, is_start) = database.read(request, state => {
