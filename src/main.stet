@@ -20,6 +20,7 @@ import ./filing { Filing }
 import ./filings
 import ./office
 import ./outages
+import ./privacy
 import ./receipts
 import ./state { database }
 import ./uploads
