@@ -872,3 +872,28 @@ test "no sequence of requests breaks a rule or gets a 500" (seed: request_search
   set_time_limit(5m)
   request_search.run(with_server, seed, set_up_customer)
 }
+
+test "an applicant may have 128 GiB in all" with scenarios {
+  with_server(() => {
+    (window, ann) = (monday_window(), sign_up("ann"))
+    file = json.object()
+      .put("name", "a")
+      .put("size", 32 << 30)
+      .put("blocks", List.filled(4096, checksum("a")))
+    largest = `{"block_size": 8388608, "files": [FILE]}`.replace("FILE", file.finish())
+    for _ in 0..4 {
+      expect ann.post("/windows/{window}/filings", largest).status() == 201
+    }
+
+    expect declare(ann, window, [1]).text_at("error") == "over_quota"
+  })
+}
+
+test "a request that's longer than any block is refused, and isn't an attempt" with scenarios {
+  with_server(() => {
+    upload = large_upload()
+    expect upload.send_bytes(0, 0, large_block() + "a").status() == 413
+    pass("01T14:30:00")
+    expect upload.show().text_at("status") == "late"
+  })
+}
