@@ -195,11 +195,11 @@ pub State is saved_state.Stored {
 
     keeps_blocks = tx.keeps_rule(
       "a block that has arrived is never forgotten",
-      all_edits(before, after, (earlier, later) => {
-        later.outstanding == earlier.outstanding
-          or (later.outstanding.size == earlier.outstanding.size
-            and every i, size in later.outstanding { size == 0 or size == earlier.outstanding[i] })
-      }),
+      all_edits(
+        before,
+        after,
+        (earlier, later) => only_arrives(earlier.outstanding, later.outstanding),
+      ),
     )
     proved require keeps_blocks
 
@@ -274,6 +274,13 @@ inline fn office_rules(before: State, after: State, edit tx: Tx) {
     }),
   )
   proved require moves_while_open
+}
+
+// Whether each block is outstanding as it was, or else has arrived.
+fn only_arrives(was: [Size], is_now: [Size]) -> Bool {
+  claim if is_now == was { result }
+
+  is_now.size == was.size and every i, size in is_now { size == 0 or size == was[i] }
 }
 
 // Whether `rule` holds of each filing that the change edits, as it was and as it is.
