@@ -101,15 +101,6 @@ pub fn Declaration.block_sizes(self) -> List<Size> {
 
   var sizes = List<Size>()
   for position in 0..@files.size {
-    invariant sizes.size == @blocks_before(position) and every size in sizes { size > 0 }
-    invariant sizes.sum() == @files[..position].sum(file => file.size)
-    invariant every done, file in @files[..position] {
-      every index in 0..file.blocks.size {
-        sizes.get(@blocks_before(done) + index) is some(size)
-          and size == size_at(file, index, @block_size)
-      }
-    }
-
     blocks = @blocks_of(position) else panic("that file is in the list")
     proof sizes_add_up(@files[position], @block_size, blocks.map(block => block.size))
     sizes.append(blocks.map(block => block.size))

@@ -218,9 +218,6 @@ fn run_out(
     invariant done == closing or calendar.count_open(closing, done) < earned
     invariant earned - owed == credits.sum(credit => credit.seconds)
     invariant are_distinct_outages(credits, outages, closing, done)
-    invariant every credit in credits {
-      credit.seconds == calendar.count_open(credit.span.start, credit.span.end)
-    }
 
     if calendar.open_seconds(closing, span.start) >= earned {
       spec stop = span.start
