@@ -86,18 +86,19 @@ pub fn Upload.deadline(self) -> Text { @show().text_at("deadline") }
 // A block that's on its way, with the bytes that are still to be sent on its connection.
 pub data Attempt { connection: Text, rest: Text }
 
-// Sends the request's head and the block's first byte.
+// Sends the request's head and the block's first byte, and then pauses.
 pub fn Upload.attempt(
   self,
   file: Int,
   block: Int,
   body: Str,
   connection: Str = "upload",
+  pause: Duration = 10ms,
 ) -> Attempt {
   head = "PUT {@path}/files/{file}/blocks/{block} HTTP/1.1\r\nhost: 127.0.0.1\r\n"
     + @client.headers.map(((name, value)) => "{name}: {value}\r\n").join("")
     + "content-length: {body.size}\r\n\r\n"
-  _ = write(connection, head + body[..1], 10ms)
+  _ = write(connection, head + body[..1], pause)
   Attempt { connection, rest: body[1..] }
 }
 

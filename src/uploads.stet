@@ -16,7 +16,9 @@ import ./views { Summary }
 pub fn add_routes(edit router: http.Router<Text>) {
   // With `:finish`, an attempt counts even if it breaks off before a busy server gets to it. Only
   // slow/busy_closing.py can show that, and the gate doesn't run it.
-  claim before http.Router.with(_, options, _) { options.slow is some(:finish) }
+  claim before http.Router.with(_, options, _) {
+    options.slow is some(:finish) and not options.cancel_on_disconnect
+  }
 
   router.with(
     http.Options { max_body: max_block_bytes, stream_body: true, time_limit: 1h, slow: :finish },

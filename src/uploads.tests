@@ -34,7 +34,7 @@ test "attempts that break off at once all count, however long the store is held 
         wait(1s)
         _ = tasks.map_index(
           uploads.size,
-          i => close(uploads[i].attempt(0, 0, "a".repeat(400), "upload {i}").connection),
+          i => close(uploads[i].attempt(0, 0, "a".repeat(400), "upload {i}", 0s).connection),
         )
         set_disk_fault(:ok)
       },
