@@ -2,7 +2,13 @@
 
 ## Open questions
 
-None.
+- Should an upload count as begun if a full server hasn't taken it up by closing? Rule 8 reads that
+  way, but today it earns nothing, since the server library doesn't say when a waiting request came.
+  Nothing limits how many uploads one account has open, so one applicant can fill the server. A limit
+  for each account would make that harder, though anyone may sign up for more.
+- Should an outage that costs a late filing nothing be able to revive it? Today it can, if the
+  calendar has changed since the filing became late, because the outage has it recalculated on the
+  new calendar. That favors the applicant, but a calendar alone wouldn't have revived it.
 
 ## Rules that must always hold
 
@@ -28,7 +34,8 @@ None.
   advertises follows the calendar both ways, so it can still get earlier for those who haven't
   declared.
 - An attempt at a block begins when the server takes up its request, even if none of the body has
-  come. A request whose stated length is over 8 MiB gets 413 before that, and doesn't count.
+  come. A request whose stated length is over 8 MiB gets 413 before that, and doesn't count. Nor does
+  one that a full server refuses, or keeps waiting until closing.
 - If an attempt can't be saved as it begins, as on a full disk, it's saved when its body ends or
   breaks off. It's lost if that fails too, or if the server stops first.
 - A block arrives when all of it has been received and saved. One that's still on its way at the
@@ -38,9 +45,10 @@ None.
   closing.
 - A filing is accepted by its last block, with no other step, and can't then be withdrawn. An
   applicant may make several filings in one window.
-- A new calendar or outage recalculates unfinished filings, and each keeps whichever calculation
-  gives the later deadline. An outage can revive a late filing, but a calendar can't. Retracting an
-  outage takes back no time.
+- A new calendar recalculates the filings that still have time, and a new outage the unfinished ones
+  whose deadline is after it began. Each keeps whichever calculation gives the later deadline. So an
+  outage can revive a late filing, but a calendar alone can't. Retracting an outage recalculates
+  nothing, and takes back no time.
 - Only the outages that staff record count, and those may be in the future. The server doesn't
   record its own. An outage doesn't move closing, so it's no help to someone who couldn't declare.
 - A new calendar never reopens a window, and never moves its closing into the past.

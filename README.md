@@ -86,15 +86,36 @@ minutes from Thursday's closing end at 07:40 on Sunday.
 
 ## What's proved, and what's only tested
 
-Proved for every route and job:
-- A filing's saved deadline never gets earlier, and its extra time is never over the window's cap.
+Proved for every route and job, of each change that it saves:
 - A declaration is made before the filing's closing, and never changes.
-- A block is added only by its applicant, before their deadline, and only they can withdraw a filing.
+- A new filing has its window's closing, or that of the filing that it replaces. It waits for every
+  declared block, and has no attempt and no extra time.
+- A filing stays in its window, and its closing moves only to that window's, until it has passed.
+- A filing's saved deadline never gets earlier, and its extra time is never over the window's cap.
+- Extra time is calculated from the window's policy, the progress that the filing had saved by
+  closing, the latest calendar and every outage on record.
+- A new calendar reaches every filing that still has time, and a new outage every unfinished one
+  whose deadline is after it began. If its closing has passed, it gets at least what the new
+  calculation gives. A calendar can't revive a late filing.
+- A window closes as its calendar says, follows each new one unless either closing has passed, and
+  is never reopened. Its title and policy never change, and nor does an earlier calendar.
+- A block is added only by its applicant, before their deadline, and its record is never lost unless
+  they withdraw or replace the filing. Only they can do that.
 - An attempt is recorded only by its applicant, and only with a time before closing. It's never
   forgotten, or replaced by a later one.
-- An accepted filing had all its blocks before its deadline, and never changes.
+- A filing is accepted as its last block arrives, before its deadline, and never changes after that.
 
-Proved of the functions that decide:
+Proved of blocks and files:
+- Only the upload route saves or records a block. It does so only if the bytes have the size and the
+  checksum that this filing declared for that place, and it records one only once it's saved.
+- No two places in a filing share a block, and a filing's blocks add up to its files' sizes.
+- Before it reads a body, the upload route has tried to save an attempt that puts the upload under
+  way.
+- Blocks are read back only for an accepted filing, and only for its applicant or staff.
+- Someone who isn't staff can look up only their own filing by its id, and gets the same refusal
+  whether or not another's exists.
+
+Proved of the calculation:
 - The transfer time follows the formula, and is enough for someone who keeps up an observed pace
   that isn't below the slowest.
 - With no whole block in by closing, a recorded attempt gets a deadline after closing, unless the
@@ -104,20 +125,42 @@ Proved of the functions that decide:
   plus the outage time before closing, unless the cap comes first. A second that several outages
   cover counts once.
 - Extra time is counted in office hours to the second, on any calendar.
-- A new block is refused as late only from the deadline on, and the last one makes the filing accepted.
-- The upload route records a block only after saving it has succeeded.
-- Someone who isn't staff can look up only their own filing and declaration by id.
+- The `outages` that it shows were on record, are in order and don't overlap. They add up to
+  `outage_seconds`, which is all the time lost from the declaration to closing, and all the office
+  time lost from then to the deadline. `is_capped` is true exactly if the applicant got less than
+  they were owed.
+- A new block is refused as late only from the deadline on.
 
-Checked on every call: a block has its declared size and checksum, as it's uploaded and again as
-it's downloaded.
+The proofs take the store, SHA-256 and sign-in on trust. They say nothing of a request that panics,
+of data that an earlier release saved, or of how long a reply takes.
 
-Only tested: that the upload route records the attempts that count, with the time that they began,
-and that they outlast a restart; that the right calendar, outages and progress are given to the
-calculation, including what was in by closing, and that it's run again when they change; that a
-replacement keeps its closing; which checksum belongs to which block; the receipt's text and its
-list of outages; joining blocks into files; lists, roles and quotas; and that acknowledged blocks
-outlast crashes, power cuts and a full disk.
+Checked at run time: on every change, that only staff record outages, and only an admin sets
+calendars and windows; and on every download, that each block still has its declared checksum.
 
-A script sends the largest blocks and the most blocks through the built server. A full 32 GiB filing
-hasn't been tried. A new calendar or outage holds up other writes while it reviews the unfinished
-filings, which took 0.4 s for 12,000 of them and up to 7 s for 100,000.
+Only tested:
+- That a valid request is accepted, and that each route passes on the real caller and the real time,
+  including when an attempt or a block began.
+- That each filing is given its extra time as its closing passes.
+- That a receipt shows its own filing's calculation, and how its times and its JSON are written.
+- Joining blocks into files, and ranges; lists, roles and the quotas on unfinished filings and bytes;
+  and that no other reply tells an applicant of another's filing.
+- That attempts and acknowledged blocks outlast crashes, power cuts and a full disk, and that only a
+  withdrawn or replaced filing's blocks leave the disk.
+- That an attempt which breaks off at once counts on a busy server.
+
+Two models are compared with the server on drawn runs. One has attempts around closing, and the other
+has days of calendar changes, overlapping and retracted outages, and blocks sent at the deadline.
+
+test/run.py sends the largest blocks and the most blocks through the built server.
+slow/busy_closing.py, which the gate doesn't run, breaks off 600 attempts while every upload slot is
+taken, just before a real closing. A full 32 GiB filing and the quota of 1,000 filings haven't been
+tried.
+
+## Limits under load
+
+The server runs three uploads at once for each MiB of its memory limit (`STET_MEMORY`). Others wait,
+or get 503 if too many are waiting. One that's refused, or is still waiting at closing, isn't an
+attempt, so give the server enough memory for every upload that closing may catch.
+
+A new calendar or outage holds up other writes while it reviews the unfinished filings, which took
+0.4 s for 12,000 of them and up to 7 s for 100,000.
