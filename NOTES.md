@@ -3,9 +3,9 @@
 ## Open questions
 
 - Should an upload count as begun if a full server hasn't taken it up by closing? Rule 8 reads that
-  way, but today it earns nothing, since the server library doesn't say when a waiting request came.
-  Nothing limits how many uploads one account has open, so one applicant can fill the server. A limit
-  for each account would make that harder, though anyone may sign up for more.
+  way, but today it earns nothing, since the route only reads the clock once it runs. Nothing limits
+  how many uploads one account has open, so one applicant can fill the server. A limit for each
+  account would make that harder, though anyone may sign up for more.
 - Should an outage that costs a late filing nothing be able to revive it? Today it can, if the
   calendar has changed since the filing became late, because the outage has it recalculated on the
   new calendar. That favors the applicant, but a calendar alone wouldn't have revived it.
