@@ -13,8 +13,11 @@ import ./state { database }
 
 pub type BlockFiles { root: Path }
 
-pub fn BlockFiles.new(data_folder: Path) -> BlockFiles {
-  BlockFiles { root: "{data_folder}/blocks" }
+// The root is made here because `make_folders` doesn't sync a parent that's already there.
+pub fn BlockFiles.open(data_folder: Path) -> BlockFiles {
+  root: Path = "{data_folder}/blocks"
+  io.make_folders(root)
+  BlockFiles { root }
 }
 
 // The block survives a power loss once this returns.

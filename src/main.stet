@@ -62,7 +62,7 @@ fn main() {
   system.private_file_modes()  // so that this machine's other users can't read what it saves
   host = settings.host("HOST") else "127.0.0.1"
   port = settings.port("PORT") else 8080
-  blocks = BlockFiles(settings.path("DATA") else "data")
+  data_folder = settings.path("DATA") else "data"
   http_config = http.Config { max_body: 65_536, staff_role: Role.clerk.rank, logged_params: ["id"] }
 
   // A new calendar or outage may rewrite every unfinished filing.
@@ -70,7 +70,8 @@ fn main() {
 
   // Check the settings first, since opening the data may upgrade it, and that can't be undone.
   http_config.validate(host)
-  with saved_state.Store = database.open(store_options), settings.Given = settings.give(blocks) {
+  with saved_state.Store = database.open(store_options),
+      settings.Given = settings.give(BlockFiles.open(data_folder)) {
     members.add_admin_from_env("ADMIN_NAME", "ADMIN_PASSWORD", database, role: Role.admin.rank)
     cores.each(config.core_count(port), _ => {
       http.serve(
