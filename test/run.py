@@ -1,55 +1,10 @@
 #!/usr/bin/env python3
 """Tries the built server with real sockets and files, at the largest sizes that it allows."""
-import datetime
-import hashlib
-import http.client
-import json
-import os
 import pathlib
 import random
-import subprocess
 from concurrent.futures import ThreadPoolExecutor
 
-KIB, MIB = 1 << 10, 1 << 20
-
-
-def start():
-    settings = dict(os.environ, DATA="data", ADMIN_NAME="admin", ADMIN_PASSWORD="admin password")
-    process = subprocess.Popen([os.environ["PROGRAM"]], env=settings, stdout=subprocess.PIPE)
-    assert process.stdout.readline(), "the server didn't start"
-    return process
-
-
-def call(token, method, path, body=None, status=200):
-    headers = {"authorization": f"Bearer {token}"} if token else {}
-    if isinstance(body, dict):
-        body, headers["content-type"] = json.dumps(body), "application/json"
-    connection = http.client.HTTPConnection("127.0.0.1", int(os.environ["PORT"]), timeout=60)
-    try:
-        connection.request(method, path, body, headers)
-        response = connection.getresponse()
-        reply = response.read()
-    finally:
-        connection.close()
-    assert response.status == status, (method, path, response.status, reply[:200])
-    return json.loads(reply) if "json" in response.getheader("content-type", "") else reply
-
-
-def split(contents, block_size):
-    return [contents[at:at + block_size] for at in range(0, len(contents), block_size)]
-
-
-def declare(token, window, files, block_size, status=201):
-    declared = [
-        {
-            "name": f"{number:03}" + "م" * 126,
-            "size": len(contents),
-            "blocks": [hashlib.sha256(block).hexdigest() for block in split(contents, block_size)],
-        }
-        for number, contents in enumerate(files)
-    ]
-    declaration = {"block_size": block_size, "files": declared}
-    return call(token, "POST", f"/windows/{window}/filings", declaration, status)
+from steps import KIB, MIB, call, declare, join, log_in_admin, open_window, split, start
 
 
 def upload(token, window, files, block_size):
@@ -66,13 +21,8 @@ def upload(token, window, files, block_size):
 
 server = start()
 try:
-    admin = call("", "POST", "/login", {"name": "admin", "password": "admin password"})["token"]
-    ann = call("", "POST", "/join", {"name": "ann", "password": "a long password"})["token"]
-    window = call(admin, "POST", "/windows", {
-        "title": "Licences",
-        "due_on": str(datetime.date.today() + datetime.timedelta(days=7)),
-        "policy": {"cap_seconds": 7200, "margin_percent": 25, "slowest_pace": 1000},
-    }, 201)["id"]
+    admin, ann = log_in_admin(), join("ann")
+    window = open_window(admin)
 
     # One filing has the largest blocks, and the other has the most files and blocks.
     source = random.Random(1)
