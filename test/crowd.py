@@ -1,0 +1,63 @@
+#!/usr/bin/env python3
+"""Tries the built server, with little memory, while many slow transfers are open at once."""
+import http.client
+import os
+import random
+import socket
+import time
+
+from steps import MIB, call, declare, join, log_in_admin, open_window, start
+
+LARGE = random.Random(1).randbytes(8 * MIB)
+
+# This many of the largest blocks are twice the server's memory.
+MEMORY, APPLICANTS = "128M", 32
+
+
+def begin(token, method, path, body=b"", held_back=0):
+    """Sends a request but for its last bytes, and returns the connection."""
+    connection = http.client.HTTPConnection("127.0.0.1", int(os.environ["PORT"]), timeout=30)
+    connection.connect()
+
+    # Otherwise the system would take most of a download off the server's hands.
+    connection.sock.setsockopt(socket.SOL_SOCKET, socket.SO_RCVBUF, 64 << 10)
+    headers = {"authorization": f"Bearer {token}", "content-length": str(len(body))}
+    connection.request(method, path, body[:len(body) - held_back], headers)
+    return connection
+
+
+def finish(connection, rest=b""):
+    """Sends the rest of a request, and returns the reply, which has to be a success."""
+    connection.send(rest)
+    response = connection.getresponse()
+    assert response.status == 200, (response.status, response.read(200))
+    reply = response.read()
+    connection.close()
+    return reply
+
+
+def new_file(token, window, contents):
+    return "/filings/" + declare(token, window, [contents], 8 * MIB)["id"] + "/files/0"
+
+
+def check_large_blocks(admin, applicants, window):
+    """The largest blocks can all be on their way at once, in either direction."""
+    files = [(token, new_file(token, window, LARGE)) for token in applicants]
+    uploads = [begin(token, "PUT", f"{path}/blocks/0", LARGE, held_back=1) for token, path in files]
+    for upload in reversed(uploads):
+        assert b'"accepted"' in finish(upload, LARGE[-1:])
+
+    downloads = [begin(admin, "GET", path) for _, path in files]
+    time.sleep(1)
+    for download in reversed(downloads):
+        assert finish(download) == LARGE
+
+
+server = start(STET_MEMORY=MEMORY)
+try:
+    admin = log_in_admin()
+    applicants = [join(f"applicant-{number}") for number in range(APPLICANTS)]
+    window = open_window(admin)
+    check_large_blocks(admin, applicants, window)
+finally:
+    server.kill()
