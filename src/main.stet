@@ -36,6 +36,10 @@ claim never uses BlockFiles.save except [uploads.upload]
 // A block can only be read as part of an accepted file.
 claim never uses io.read except [BlockFiles.load]
 
+// A client may be slow, so no route holds a whole block in memory.
+claim never uses http.Stream.body
+claim never uses io.read
+
 // Only these remove blocks, which they do once the filing is gone.
 claim never uses BlockFiles.remove except [block_files.run_removals, uploads.upload]
 claim never uses block_files.remove_later except [filings.remove_filing]
