@@ -1,5 +1,8 @@
 // The blocks on disk. Each filing has a folder, with a file for each block that's named by its
 // number. Only verified bytes are saved, so saving a block again never changes it.
+//
+// A client may be slow, so while it's waited for, no file is open and little of a block is in
+// memory.
 import codec
 import error
 import io
@@ -8,7 +11,7 @@ import sha256
 import server/jobs { Queue }
 import server/saved_state { Tx }
 import ./accepted_file { AcceptedFile }
-import ./declaration { Verified }
+import ./declaration { Block, Verified, Verifier }
 import ./state { database }
 
 pub type BlockFiles { root: Path }
@@ -17,29 +20,122 @@ pub type BlockFiles { root: Path }
 pub fn BlockFiles.open(data_folder: Path) -> BlockFiles {
   root: Path = "{data_folder}/blocks"
   io.make_folders(root)
+  io.remove_tree("{root}/drafts")
   BlockFiles { root }
 }
 
-// The block survives a power loss once this returns.
-pub fn BlockFiles.save(self, filing_id: Str, verified: Verified) {
-  io.make_folders("{@root}/{filing_id}")
-  io.save("{@root}/{filing_id}/{verified.block.number}", verified.bytes)
+// A file for a block that's on its way. Any that a crash leaves are removed at the next start.
+unique type Draft { path: Path } cleanup discard(path)
+
+fn discard(path: Path) {
+  io.remove(path, durable: false) catch e { Log.line("couldn't remove a draft: {e}") }
 }
 
-// Fails rather than return a block that the disk has damaged.
-pub fn BlockFiles.load(self, file: AcceptedFile, index: Int) -> List<u8> {
+// A draft that has been found to hold the declared block.
+pub unique type Received { pub readonly verified: Verified, draft: Draft }
+
+const piece_bytes = 16 << 10
+
+// Reads `source` to its end, even if the disk fails, and returns none unless it's that block.
+pub fn BlockFiles.receive(
+  self,
+  block: Block,
+  source: fn() -> List<u8>? fails error.Error,
+) -> Received? {
+  claim if succeeds and result is some(received) { received.verified.block == block }
   claim if succeeds {
-    result.size == file.blocks[index].size
-      and codec.hex(sha256.sha256(result)) == file.blocks[index].checksum
+    last verify(path, block) returned verified
+      and verified == result?.verified
+      and (result is none or result?.draft.path == path)
+  }
+
+  draft = Draft { path: "{@root}/drafts/{codec.hex(Random.bytes(16))}" }
+  var size = 0, has_ended = false
+  while not has_ended {
+    var piece = List<u8>()
+    while piece.size < piece_bytes and source() is some(chunk) { piece.append(chunk) }
+    has_ended = piece.size < piece_bytes
+    {
+      if size == 0 { io.make_folders("{@root}/drafts", durable: false) }
+      file = io.open_to_write(draft.path, durable: false)
+      file.write_at(size, piece)
+      file.close()
+    } catch e {
+      while not has_ended { has_ended = source() is none }
+      fail e
+    }
+
+    size += piece.size
+  }
+
+  Received { verified: try verify(draft.path, block), draft }
+}
+
+// The block survives a power loss once this returns.
+pub fn BlockFiles.save(self, filing_id: Str, received: Received) {
+  claim before io.rename(from, _, _) { from == received.draft.path and io.sync(from) returned _ }
+  claim if succeeds { io.rename returned _ }
+  claim after io.rename(_, to, _) returned _ { fails or io.sync_parent(to) returned _ }
+
+  // A durable rename would keep three files open at once, and a crowd could then run out of them.
+  path: Path = "{@root}/{filing_id}/{received.verified.block.number}"
+  io.make_folders("{@root}/{filing_id}")
+  io.sync(received.draft.path)
+  io.rename(received.draft.path, path, durable: false)
+  io.sync_parent(path)
+}
+
+// Returns none unless the file holds exactly that block.
+fn verify(path: Path, block: Block) -> Verified? {
+  claim never uses files except [files.read]
+  claim if succeeds and result is some(verified) { verified.block == block }
+  claim every contents: List<u8> {
+    if succeeds and io.holds(path.display(), contents) {
+      (result is not none)
+        == (contents.size == block.size and codec.hex(sha256.sha256_of(contents)) == block.checksum)
+    }
+  }
+
+  stored = io.open(path)
+  var buffer = List.filled(64 << 10, u8(0)), at = 0, verifier = Verifier(block)
+  loop {
+    invariant verifier.block == block and buffer.size > 0 and at >= 0
+    invariant every contents: List<u8> {
+      if io.holds(path.display(), contents) {
+        at <= contents.size and verifier.seen == contents[..at]
+      }
+    }
+
+    count = stored.read_at(at, edit buffer)
+    if count == 0 { return verifier.finish() }
+    verifier.add(buffer[..count])
+    at += count
+  }
+}
+
+// Passes on a block's bytes from `first` up to `upto`. It fails first if the disk has damaged any.
+pub fn BlockFiles.send(
+  self,
+  file: AcceptedFile,
+  index: Int,
+  first: Size,
+  upto: Size,
+  add: fn([u8]) fails error.Error,
+) {
+  claim before io.File.read_exact(stored, _, _) {
+    any verify(path, block) returned some(_) {
+      path.display() == stored.name and block == file.blocks[index]
+    }
   }
 
   (filing_id, block) = (file.filing_id, file.blocks[index])
-  bytes = io.read("{@root}/{filing_id}/{block.number}", block.size)
-  if block.verify(bytes) is none {
-    fail error.other("block {block.number} of filing {filing_id} is damaged")
+  path: Path = "{@root}/{filing_id}/{block.number}"
+  damaged = error.other("block {block.number} of filing {filing_id} is damaged")
+  if verify(path, block) is none { fail damaged }
+  for at in first..upto by 64 << 10 {
+    piece = io.open(path).read_exact(at, min(upto - at, 64 << 10)) else fail damaged
+    add(piece)
   }
-
-  bytes
 }
 
 pub fn BlockFiles.remove(self, filing_id: Str) { io.remove_tree("{@root}/{filing_id}") }

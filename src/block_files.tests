@@ -1,6 +1,11 @@
 // What the disk holds after failures.
-import server/scenarios { power_loss, start }
-import ./scenes { begin_upload, monday_window, sign_up, with_server }
+import server/scenarios {
+  close, count_files_containing, kill, power_loss, set_disk_fault, start, wait, write,
+}
+import ./samples { checksum }
+import ./scenes {
+  Attempt, Upload, begin_upload, jump_to, monday_window, pass, sign_up, with_server,
+}
 
 // A later block finds its folders there, so only the first can show that they're safe too.
 test "whatever fails as the server's first block is saved, it outlasts a power cut once it's taken"
@@ -13,5 +18,68 @@ test "whatever fails as the server's first block is saved, it outlasts a power c
     power_loss()
     start([])
     expect upload.client.get("{upload.path}/files/0").bytes() == upload.contents(0)
+  })
+}
+
+// Its one block is large enough to reach the disk while the rest is still on its way.
+fn long_upload() -> Upload {
+  declaration =
+    `{"block_size": 300000, "files": [{"name": "a", "size": 300000, "blocks": ["SUM"]}]}`.replace(
+      "SUM",
+      checksum(long_block("a")),
+    )
+  (window, ann) = (monday_window(), sign_up("ann"))
+  id = ann.post("/windows/{window}/filings", declaration).text_at("id")
+  Upload { client: ann, path: "/filings/{id}", sizes: [300_000] }
+}
+
+fn long_block(letter: Str) -> Text { letter.repeat(300_000) }
+
+// Sends all but the last byte.
+fn Upload.nearly_send(self, body: Str, connection: Str = "upload") -> Attempt {
+  attempt = @attempt(0, 0, body, connection)
+  _ = write(connection, attempt.rest[1..], 1s)
+  Attempt { connection, rest: attempt.rest[..1] }
+}
+
+test "wrong bytes never replace a block, whether they're sent beside it or after it"
+    with scenarios {
+  with_server(() => {
+    upload = long_upload()
+    (wrong, broken) =
+      (upload.nearly_send(long_block("b")), upload.nearly_send(long_block("b"), "2"))
+    expect upload.send_bytes(0, 0, long_block("a")).text_at("status") == "accepted"
+    expect wrong.finish().text_at("error") == "mismatch"
+    close(broken.connection)
+    expect upload.send_bytes(0, 0, long_block("b")).text_at("error") == "mismatch"
+
+    expect upload.client.get("{upload.path}/files/0").body == long_block("a")
+    expect count_files_containing("b".repeat(90)) == 0
+  })
+}
+
+test "what a kill leaves of a block is gone after the next start" with scenarios {
+  with_server(() => {
+    upload = long_upload()
+    _ = upload.nearly_send(long_block("b"))
+    kill()
+    expect count_files_containing("b".repeat(90)) == 1
+    start([])
+    expect count_files_containing("b".repeat(90)) == 0
+    expect upload.send_bytes(0, 0, long_block("a")).text_at("status") == "accepted"
+  })
+}
+
+test "an attempt counts even if a full disk had no room for it or for its block" with scenarios {
+  with_server(() => {
+    upload = long_upload()
+    jump_to("01T14:29:20")
+    set_disk_fault(:full)
+    attempt = upload.nearly_send(long_block("a"))
+    pass("01T14:30:00")
+    set_disk_fault(:ok)
+    wait(30s)
+    expect attempt.finish().status() == 507
+    expect upload.send_bytes(0, 0, long_block("a")).text_at("status") == "accepted"
   })
 }

@@ -1,7 +1,7 @@
 // What an applicant says that they'll send, and the test that a block is what they said.
 import codec
 import json { Json }
-import sha256
+import sha256 { Sha256 }
 
 pub const max_block_bytes = 8 << 20
 pub const max_blocks = 4096
@@ -118,14 +118,37 @@ proof fn sizes_add_up(file: File, block_size: Int, sizes: [Size]) {
   if sizes.size > 0 { sizes_add_up(file, block_size, sizes[..sizes.size - 1]) }
 }
 
-// Bytes that are known to be the declared block. Only `verify` makes one.
-pub check Verified { pub readonly block: Block, pub readonly bytes: [u8] }
+// Shows that all of a block's bytes were seen, and are the declared ones. Only a Verifier makes
+// one.
+pub check Verified { pub readonly block: Block }
 
-pub fn Block.verify(self, bytes: [u8]) -> Verified? {
+// Checks a block's bytes as they pass, without keeping them.
+pub type Verifier {
+  pub readonly block: Block,
+  pub readonly seen: ProofOnly<List<u8>> = proof_only([]),
+  size: Size = 0,
+  hash: Sha256 = Sha256.new(),
+}
+  claim @size == @seen.size and @hash.has_input(@seen)
+
+pub fn Verifier.new(take block: Block) -> Verifier { Verifier { block } }
+
+pub fn Verifier.add(edit self, bytes: [u8]) {
+  claim @seen == old @seen + bytes and @block == old @block
+
+  spec was = @hash
+  @size += bytes.size
+  @hash.add(bytes)
+  proof @hash.add_appends_input(was, @seen, bytes)
+  @seen = proof_only(@seen + bytes)
+}
+
+pub fn Verifier.finish(self) -> Verified? {
   claim (result is not none)
-    == (bytes.size == @size and codec.hex(sha256.sha256(bytes)) == @checksum)
-  claim if result is some(verified) { verified.block == self and verified.bytes == bytes }
+    == (@seen.size == @block.size and codec.hex(sha256.sha256_of(@seen)) == @block.checksum)
+  claim if result is some(verified) { verified.block == @block }
 
-  if bytes.size != @size or codec.hex(sha256.sha256(bytes)) != @checksum { return none }
-  Verified { block: self, bytes }
+  proof @hash.digest_matches_spec(@seen)
+  if @size != @block.size or codec.hex(@hash.digest()) != @block.checksum { return none }
+  Verified { block: @block }
 }

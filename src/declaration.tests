@@ -1,4 +1,4 @@
-import ./samples { block_of, block_size, checksum, declaration_json }
+import ./samples { block_of, block_size, checksum, declaration_json, verify }
 
 fn declared(sizes: [Int]) -> Declaration { json.decode<Declaration>(declaration_json(sizes)) }
 
@@ -12,9 +12,9 @@ test "blocks are numbered through all the files, and only a file's last is short
 
 test "a block needs the declared checksum and the declared size" {
   abc = "ba7816bf8f01cfea414140de5dae2223b00361a396177a9cb410ff61f20015ad"
-  expect Block { number: 0, size: 3, checksum: abc }.verify("abc") is not none
-  expect Block { number: 0, size: 3, checksum: abc }.verify("abd") is none
-  expect Block { number: 0, size: 4, checksum: abc }.verify("abc") is none
+  expect verify(Block { number: 0, size: 3, checksum: abc }, "abc") is not none
+  expect verify(Block { number: 0, size: 3, checksum: abc }, "abd") is none
+  expect verify(Block { number: 0, size: 4, checksum: abc }, "abc") is none
 }
 
 test "a declaration that doesn't add up is refused" {

@@ -28,9 +28,9 @@ fn download(caller: MaybeStaff<Text>, edit out: http.Stream, request: Request, i
   out.send_with(head, to => {
     if range is none { to.set_length(size) } else { to.set_range(first, upto, size) }
     for index in first / block_size..upto.ceil_div(block_size) {
-      bytes = settings.Given<BlockFiles>.get().load(accepted, index)
       offset = index * block_size
-      to.add(bytes[max(first - offset, 0)..min(upto - offset, bytes.size)])
+      (from, until) = (max(first - offset, 0), min(upto - offset, accepted.blocks[index].size))
+      settings.Given<BlockFiles>.get().send(accepted, index, from, until, chunk => to.add(chunk))
     }
   })
 }

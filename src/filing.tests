@@ -1,10 +1,11 @@
 import ./calendar { Calendar }
 import ./declaration { Block }
-import ./samples { at, checksum, ramadan, sample_policy }
+import ./samples { at, checksum, ramadan, sample_policy, verify }
 import ./spans { Span }
 
 fn Filing.send(edit self, number: Size, when: Str) {
-  verified = Block { number, size: 1, checksum: checksum("a") }.verify("a") else panic("it matches")
+  verified =
+    verify(Block { number, size: 1, checksum: checksum("a") }, "a") else panic("it matches")
   @receive(verified, at(when), at(when))
 }
 

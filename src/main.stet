@@ -33,9 +33,6 @@ claim never uses private_rows.read_as except [access.declaration_of]
 claim never uses Filing.receive except [uploads.upload]
 claim never uses BlockFiles.save except [uploads.upload]
 
-// A block can only be read as part of an accepted file.
-claim never uses io.read except [BlockFiles.load]
-
 // A client may be slow, so no route holds a whole block in memory.
 claim never uses http.Stream.body
 claim never uses io.read
@@ -45,6 +42,16 @@ claim never uses BlockFiles.remove except [block_files.run_removals, uploads.upl
 claim never uses block_files.remove_later except [filings.remove_filing]
 
 fn add_routes(edit router: http.Router<Text>) {
+  // So a saved block can only be read as part of an accepted file.
+  claim never uses files except [
+    BlockFiles.receive,
+    BlockFiles.save,
+    BlockFiles.send,
+    BlockFiles.remove,
+    block_files.discard,
+    saved_state.Store,
+  ]
+
   accounts.add_routes(edit router)
   downloads.add_routes(edit router)
   filings.add_routes(edit router)

@@ -2,7 +2,7 @@
 // would notice if a rule were weakened or removed.
 import json
 import ./extra_time { Conditions, Policy }
-import ./samples { sample_policy, at, block_of, declaration_json, monday_window, ramadan }
+import ./samples { sample_policy, at, block_of, declaration_json, monday_window, ramadan, verify }
 
 // Returns the name of the rule that this edit of `before` breaks, at 14:00 on 1 March.
 fn broken_rule(before: State, user_id: Str, role: Role, make_edit: fn(edit State)) -> Text? {
@@ -115,7 +115,7 @@ fn send_block(edit state: State) { send_block_at(edit state, "01T14:00:00") }
 // Records Ann's first block as if it came at that time.
 fn send_block_at(edit state: State, when: Str) {
   (block, bytes) = ((one_file(5).blocks_of(0) else panic("it has a file"))[0], block_of(0, 0, 5))
-  verified = block.verify(bytes) else panic("it matches")
+  verified = verify(block, bytes) else panic("it matches")
   _ = state.filings.update("f", filing => {
     filing.receive(verified, at(when), at(when)) catch _ { panic("it's in time") }
   })

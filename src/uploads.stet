@@ -5,9 +5,9 @@ import server/http { Request, SignedIn }
 import server/rules
 import server/verbs { Verbs }
 import ./access
-import ./block_files { BlockFiles }
+import ./block_files { BlockFiles, Received }
 import ./deadlines
-import ./declaration { Verified, max_block_bytes }
+import ./declaration { Block, Verified, max_block_bytes }
 import ./filing { Filing, TooLate }
 import ./riyadh { Instant }
 import ./state { database, State }
@@ -42,22 +42,22 @@ fn upload(
 ) {
   // A block is never recorded until it's safely on the disk.
   claim before record(_, filing_id, recorded, _) {
-    BlockFiles.save(_, filing_id, recorded) returned _
+    any BlockFiles.save(_, saved_id, saved) returned _ {
+      saved_id == filing_id and saved.verified == recorded
+    }
   }
 
   // What's saved and recorded was checked against this filing's declaration for this place.
   claim before BlockFiles.save(_, filing_id, saved) {
-    filing_id == id
-      and saved.block.verify(saved.bytes) is not none
-      and any access.own(_, _, own_id) returned (_, declared) {
-        own_id == id and declared.has_at(file, index, saved.block)
-      }
+    filing_id == id and any access.own(_, _, own_id) returned (_, declared) {
+      own_id == id and declared.has_at(file, index, saved.verified.block)
+    }
   }
 
   claim never uses Filing.receive except [record]
 
   // An attempt that puts the upload under way goes to the store before any of the body is read.
-  claim before http.Stream.body(_) {
+  claim before http.Stream.next_chunk(_) {
     record_attempt(_, id, _) called or Filing.is_started_by returned false
   }
 
@@ -74,13 +74,16 @@ fn upload(
     (copy declared, filing.is_started_by(began_at))
   })
 
-  bytes = if is_start { read_first_body(caller, edit out, id, began_at) } else { out.body() }
-  verified = block.verify(bytes)
-    else fail error.new(422, "this block isn't the one that was declared", code: "mismatch")
+  received = if is_start {
+    read_first_block(caller, edit out, request, id, block, began_at)
+  } else {
+    read_block(edit out, request, block)
+  }
+
   blocks = settings.Given<BlockFiles>.get()
   summary = {
-    blocks.save(id, verified)
-    record(caller, id, verified, began_at)
+    blocks.save(id, received)
+    record(caller, id, received.verified, began_at)
   } catch e {
     if database.state().filings.has(id) { fail e }
 
@@ -92,25 +95,34 @@ fn upload(
   out.send(http.json_of(200, summary))
 }
 
+fn read_block(edit out: http.Stream, request: Request, block: Block) -> Received {
+  claim if succeeds { result.verified.block == block }
+
+  settings.Given<BlockFiles>.get().receive(block, () => out.next_chunk(request))
+    else fail error.new(422, "this block isn't the one that was declared", code: "mismatch")
+}
+
 // Saves the attempt before reading the body, which may break off or outlast the server. If the
 // store can't save it then, the upload goes on, and it's saved however the body ends.
-fn read_first_body(
+fn read_first_block(
   caller: SignedIn<Text>,
   edit out: http.Stream,
+  request: Request,
   id: Str,
+  block: Block,
   began_at: Instant,
-) -> List<u8> {
+) -> Received {
   record_attempt(caller, id, began_at) catch error.Error { status: 500..=599, .. } {
-    bytes = out.body() catch e {
+    received = read_block(edit out, request, block) catch e {
       record_attempt(caller, id, began_at)
       fail e
     }
 
     record_attempt(caller, id, began_at)
-    return bytes
+    return received
   }
 
-  out.body()
+  read_block(edit out, request, block)
 }
 
 fn record_attempt(caller: SignedIn<Text>, id: Str, began_at: Instant) {
