@@ -1,7 +1,7 @@
 #!/usr/bin/env python3
-"""Checks that attempts which break off at once still count when the built server is full at closing.
+"""Checks that attempts count on the built server when stalled uploads try to fill it at closing.
 
-It waits for a real closing, which takes up to 80 seconds, so the gate doesn't run it:
+It waits for two real closings, of up to 80 seconds each, so the gate doesn't run it:
 
     stet build && PROGRAM=tmp/main slow/busy_closing.py
 """
@@ -79,7 +79,7 @@ def sleep_until(moment):
     time.sleep(moment - time.time())
 
 
-def check():
+def check(stalls_through_closing):
     admin = call("", "POST", "/login", {"name": "admin", "password": "admin password"})["token"]
     applicants = [join(f"applicant-{number}") for number in range(31)]
     window, closing = open_window(admin)
@@ -89,9 +89,13 @@ def check():
     sleep_until(closing - 6)
     stalled = [attempt(*dawdler) for _ in range(STALLED_UPLOADS)]
     sleep_until(closing - 4)
-    for filing in filings:
-        attempt(*filing).close()
-    sleep_until(closing - 2)
+    if stalls_through_closing:
+        stalled += [attempt(*filing) for filing in filings]
+        sleep_until(closing + 2)
+    else:
+        for filing in filings:
+            attempt(*filing).close()
+        sleep_until(closing - 2)
     for connection in stalled:
         connection.close()
 
@@ -102,19 +106,25 @@ def check():
     assert all(each["calculation"]["extra_seconds"] == 5 for each in shown)
 
 
+def run(stalls_through_closing):
+    """Returns the server's log."""
+    with tempfile.TemporaryDirectory() as folder, tempfile.TemporaryFile() as log:
+        settings = dict(
+            os.environ, PORT=str(PORT), DATA=folder, STET_MEMORY=MEMORY,
+            ADMIN_NAME="admin", ADMIN_PASSWORD="admin password",
+        )
+        server = subprocess.Popen([os.environ["PROGRAM"]], env=settings, stdout=subprocess.PIPE, stderr=log)
+        try:
+            assert server.stdout.readline(), "the server didn't start"
+            check(stalls_through_closing)
+        finally:
+            server.kill()
+            server.wait()
+        log.seek(0)
+        return log.read()
+
+
 _, most_files = resource.getrlimit(resource.RLIMIT_NOFILE)
 resource.setrlimit(resource.RLIMIT_NOFILE, (most_files, most_files))
-with tempfile.TemporaryDirectory() as folder, tempfile.TemporaryFile() as log:
-    settings = dict(
-        os.environ, PORT=str(PORT), DATA=folder, STET_MEMORY=MEMORY,
-        ADMIN_NAME="admin", ADMIN_PASSWORD="admin password",
-    )
-    server = subprocess.Popen([os.environ["PROGRAM"]], env=settings, stdout=subprocess.PIPE, stderr=log)
-    try:
-        assert server.stdout.readline(), "the server didn't start"
-        check()
-    finally:
-        server.kill()
-        server.wait()
-    log.seek(0)
-    assert b"max_long_running" in log.read(), "the server was never full, so this showed nothing"
+assert b"max_long_running" in run(False), "the server was never full, so this showed nothing"
+run(True)
