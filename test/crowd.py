@@ -8,10 +8,10 @@ import time
 
 from steps import MIB, call, declare, join, log_in_admin, open_window, start
 
-LARGE = random.Random(1).randbytes(8 * MIB)
+SMALL, LARGE = b"a" * 400, random.Random(1).randbytes(8 * MIB)
 
-# This many of the largest blocks are twice the server's memory.
-MEMORY, APPLICANTS = "128M", 32
+# The server then runs 384 transfers at once, and 32 of the largest blocks are twice its memory.
+MEMORY, SLOTS, APPLICANTS = "128M", 384, 32
 
 
 def begin(token, method, path, body=b"", held_back=0):
@@ -53,11 +53,42 @@ def check_large_blocks(admin, applicants, window):
         assert finish(download) == LARGE
 
 
+def check_small_blocks(applicants, window, count):
+    """Each of these applicants can have that many blocks on their way at once."""
+    blocks = [(token, new_file(token, window, SMALL) + "/blocks/0") for token in applicants]
+    uploads = [begin(token, "PUT", path, SMALL, held_back=1) for token, path in blocks * count]
+    time.sleep(0.5)
+    for upload in reversed(uploads):
+        assert b'"accepted"' in finish(upload, SMALL[-1:])
+
+
+def check_hog(applicants, window):
+    """Whatever one account keeps open, the others' uploads are taken up at once."""
+    hog = join("hog")
+    unsent, accepted = new_file(hog, window, SMALL), new_file(hog, window, LARGE)
+    call(hog, "PUT", f"{accepted}/blocks/0", LARGE)
+    for method, path, body in [
+        ("PUT", f"{unsent}/blocks/0", SMALL),
+        ("GET", accepted, b""),
+        ("POST", f"/windows/{window}/filings", SMALL),
+        ("POST", "/login", SMALL),
+    ]:
+        stalled = [begin(hog, method, path, body, held_back=1) for _ in range(SLOTS + 16)]
+        time.sleep(1)
+        check_small_blocks(applicants[:16], window, 8)
+        for connection in stalled:
+            connection.close()
+
+
 server = start(STET_MEMORY=MEMORY)
 try:
     admin = log_in_admin()
     applicants = [join(f"applicant-{number}") for number in range(APPLICANTS)]
     window = open_window(admin)
     check_large_blocks(admin, applicants, window)
+
+    # The most that an applicant has a use for is eight at once for each of twenty filings.
+    check_small_blocks(applicants[:1], window, 160)
+    check_hog(applicants, window)
 finally:
     server.kill()
