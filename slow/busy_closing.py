@@ -24,6 +24,9 @@ BLOCK = b"a" * 400
 # With this much memory the server runs 1,536 uploads at once, and the rest wait for a slot.
 MEMORY, STALLED_UPLOADS = "512M", 1600
 
+# One account can't take them all, but this many can.
+CROWD = 200
+
 
 def call(token, method, path, body=None):
     headers = {"content-type": "application/json"}
@@ -81,13 +84,14 @@ def sleep_until(moment):
 
 def check(stalls_through_closing):
     admin = call("", "POST", "/login", {"name": "admin", "password": "admin password"})["token"]
-    applicants = [join(f"applicant-{number}") for number in range(31)]
+    applicants = [join(f"applicant-{number}") for number in range(30)]
+    dawdlers = [join(f"dawdler-{number}") for number in range(1 if stalls_through_closing else CROWD)]
     window, closing = open_window(admin)
-    dawdler = declare(applicants.pop(), window)
+    unsent = [declare(token, window) for token in dawdlers]
     filings = [declare(token, window) for token in applicants for _ in range(20)]
 
     sleep_until(closing - 6)
-    stalled = [attempt(*dawdler) for _ in range(STALLED_UPLOADS)]
+    stalled = [attempt(*unsent[number % len(unsent)]) for number in range(STALLED_UPLOADS)]
     sleep_until(closing - 4)
     if stalls_through_closing:
         stalled += [attempt(*filing) for filing in filings]

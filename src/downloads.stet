@@ -5,6 +5,7 @@ import server/verbs { Verbs }
 import ./accepted_file { AcceptedFile }
 import ./block_files { BlockFiles }
 import ./state { database }
+import ./transfers
 
 pub fn add_routes(edit router: http.Router<Text>) {
   router.stream("GET /filings/:id/files/:file", download)
@@ -25,12 +26,12 @@ fn download(caller: MaybeStaff<Text>, edit out: http.Stream, request: Request, i
   (first, upto) = range else (0, size)
   head =
     http.download(accepted.name, []).header("etag", version.etag()).header("accept-ranges", "bytes")
-  out.send_with(head, to => {
+  transfers.run(caller.caller.id, () => out.send_with(head, to => {
     if range is none { to.set_length(size) } else { to.set_range(first, upto, size) }
     for index in first / block_size..upto.ceil_div(block_size) {
       offset = index * block_size
       (from, until) = (max(first - offset, 0), min(upto - offset, accepted.blocks[index].size))
       settings.Given<BlockFiles>.get().send(accepted, index, from, until, chunk => to.add(chunk))
     }
-  })
+  }))
 }

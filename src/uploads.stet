@@ -11,6 +11,7 @@ import ./declaration { Block, Verified, max_block_bytes }
 import ./filing { Filing, TooLate }
 import ./riyadh { Instant }
 import ./state { database, State }
+import ./transfers
 import ./views { Summary }
 
 pub fn add_routes(edit router: http.Router<Text>) {
@@ -56,8 +57,13 @@ fn upload(
 
   claim never uses Filing.receive except [record]
 
-  // An attempt that puts the upload under way goes to the store before any of the body is read.
+  // An attempt that puts the upload under way goes to the store before any of the body is read, and
+  // before it can be refused for want of a slot.
   claim before http.Stream.next_chunk(_) {
+    record_attempt(_, id, _) called or Filing.is_started_by returned false
+  }
+
+  claim before transfers.run(_) {
     record_attempt(_, id, _) called or Filing.is_started_by returned false
   }
 
@@ -77,7 +83,7 @@ fn upload(
   received = if is_start {
     read_first_block(caller, edit out, request, id, block, began_at)
   } else {
-    read_block(edit out, request, block)
+    read_block(caller, edit out, request, block)
   }
 
   blocks = settings.Given<BlockFiles>.get()
@@ -95,11 +101,19 @@ fn upload(
   out.send(http.json_of(200, summary))
 }
 
-fn read_block(edit out: http.Stream, request: Request, block: Block) -> Received {
+fn read_block(
+  caller: SignedIn<Text>,
+  edit out: http.Stream,
+  request: Request,
+  block: Block,
+) -> Received {
   claim if succeeds { result.verified.block == block }
 
-  settings.Given<BlockFiles>.get().receive(block, () => out.next_chunk(request))
-    else fail error.new(422, "this block isn't the one that was declared", code: "mismatch")
+  blocks = settings.Given<BlockFiles>.get()
+  transfers.run(caller.id, () => {
+    blocks.receive(block, () => out.next_chunk(request))
+      else fail error.new(422, "this block isn't the one that was declared", code: "mismatch")
+  })
 }
 
 // Saves the attempt before reading the body, which may break off or outlast the server. If the
@@ -113,7 +127,7 @@ fn read_first_block(
   began_at: Instant,
 ) -> Received {
   record_attempt(caller, id, began_at) catch error.Error { status: 500..=599, .. } {
-    received = read_block(edit out, request, block) catch e {
+    received = read_block(caller, edit out, request, block) catch e {
       record_attempt(caller, id, began_at)
       fail e
     }
@@ -122,7 +136,7 @@ fn read_first_block(
     return received
   }
 
-  read_block(edit out, request, block)
+  read_block(caller, edit out, request, block)
 }
 
 fn record_attempt(caller: SignedIn<Text>, id: Str, began_at: Instant) {

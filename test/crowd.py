@@ -76,8 +76,11 @@ def check_hog(applicants, window):
         stalled = [begin(hog, method, path, body, held_back=1) for _ in range(SLOTS + 16)]
         time.sleep(1)
         check_small_blocks(applicants[:16], window, 8)
+        if method != "POST":
+            assert call(hog, method, path, body, status=429)["error"] == "busy"
         for connection in stalled:
             connection.close()
+        time.sleep(0.5)
 
 
 server = start(STET_MEMORY=MEMORY)
@@ -86,9 +89,9 @@ try:
     applicants = [join(f"applicant-{number}") for number in range(APPLICANTS)]
     window = open_window(admin)
     check_large_blocks(admin, applicants, window)
+    check_hog(applicants, window)
 
     # The most that an applicant has a use for is eight at once for each of twenty filings.
     check_small_blocks(applicants[:1], window, 160)
-    check_hog(applicants, window)
 finally:
     server.kill()

@@ -1,0 +1,21 @@
+// Shares the server among uploads and downloads, which last as long as their clients like. An
+// attempt only counts once the server takes it up, so no account may be able to fill the server.
+import error
+import server/http
+import server/slots
+
+const own_slots = slots.Limit { name: "own transfers", max_per_key: 8 }
+
+// Half of the server's slots go to whoever asks. Once they're taken, each account has a few more.
+pub fn run<R, E>(account: Str, transfer: fn() -> R fails E | error.Error) -> R
+    fails E | error.Error {
+  capacity = http.capacity() else panic("the server is running")
+  common_slots = slots.Limit {
+    name: "common transfers",
+    max_per_key: capacity.max_long_running / 2,
+  }
+
+  slots.try_run(common_slots, "", transfer)
+    else slots.try_run(own_slots, account, transfer)
+    else fail error.new(429, "the server is busy, so send or fetch at most 8 at once", code: "busy")
+}
