@@ -1,10 +1,10 @@
-// Attempts that break off at once, while the server is busy at closing. A scene's server never runs
-// out of slots, so slow/busy_closing.py tries that on the built one.
+// Uploads when the server or the client is slow. A scene's server never runs out of slots, so
+// test/crowd.py and slow/busy_closing.py try that on the built one.
 import tasks
-import server/scenarios { close, set_disk_fault, wait }
+import server/scenarios { close, set_disk_fault, wait, write }
 import ./samples { march }
 import ./scenes {
-  Upload, begin_upload, jump_to, log_in, monday_window, open_window, sign_up, with_server,
+  Attempt, Upload, begin_upload, jump_to, log_in, monday_window, open_window, sign_up, with_server,
 }
 
 // At the slowest pace, each of these earns five seconds.
@@ -42,5 +42,22 @@ test "attempts that break off at once all count, however long the store is held 
 
     wait(delay + 1m)
     for upload in uploads { expect upload.deadline() == march("02T07:30:05") }
+  })
+}
+
+test "a block that keeps coming is taken if it's whole by the deadline, however long it takes"
+    with scenarios {
+  with_server(() => {
+    size = each(80, 1000)
+    upload = begin_upload(sign_up("ann"), monday_window(), [size])
+    jump_to("01T14:00:00")
+    attempt = upload.attempt(0, 0, "a".repeat(size))
+
+    // That's over an hour for one size, and most of the night for the other.
+    for _ in 2..size {
+      expect write(attempt.connection, "a", 50s).all(reply => reply.end is :gave_up)
+    }
+
+    expect Attempt { ..attempt, rest: "a" }.finish().text_at("status") == "accepted"
   })
 }
