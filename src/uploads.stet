@@ -21,6 +21,11 @@ pub fn add_routes(edit router: http.Router<Text>) {
     options.slow is some(:finish) and not options.cancel_on_disconnect
   }
 
+  // Only the filing's deadline limits how long a block may take.
+  claim before http.Router.with(_, options, _) {
+    options.time_limit is none and options.body_timeout is none
+  }
+
   router.with(
     http.Options { max_body: max_block_bytes, stream_body: true, time_limit: 1h, slow: :finish },
     group => {
