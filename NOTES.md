@@ -39,7 +39,7 @@
 - If an attempt can't be saved as it begins, as on a full disk, it's saved when its body ends or
   breaks off. It's lost if that fails too, or if the server stops first.
 - A block arrives when all of it has been received and saved. One that's still on its way at the
-  deadline is refused, and a block may take an hour at most.
+  deadline is refused. It may take any time until then, but a minute's silence breaks it off.
 - Blocks have to match the declaration before closing too. A replacement keeps the filing's
   closing, but starts its blocks, its pace and its outage credit again. Withdrawing gives up the
   closing.

@@ -27,7 +27,7 @@ pub fn add_routes(edit router: http.Router<Text>) {
   }
 
   router.with(
-    http.Options { max_body: max_block_bytes, stream_body: true, time_limit: 1h, slow: :finish },
+    http.Options { max_body: max_block_bytes, stream_body: true, slow: :finish },
     group => {
       group.write_stream("PUT /filings/:id/files/:file/blocks/:index", upload)
     },
