@@ -83,3 +83,20 @@ test "an attempt counts even if a full disk had no room for it or for its block"
     expect upload.send_bytes(0, 0, long_block("a")).text_at("status") == "accepted"
   })
 }
+
+test "whatever fails, a block that ends after its filing was withdrawn doesn't stay on the disk"
+    with scenarios {
+  with_server(() => {
+    upload = begin_upload(sign_up("ann"), monday_window(), [90])
+    attempt = upload.attempt(0, 0, "a".repeat(90))
+    expect upload.client.delete(upload.path).status() == 204
+    wait(5s)
+    _ = simulate(() => write(attempt.connection, attempt.rest, 5s))
+
+    // A draft is only sure to be gone after a start.
+    kill()
+    start([])
+    wait(1h)
+    expect count_files_containing("a".repeat(90)) == 0
+  })
+}
