@@ -71,7 +71,9 @@ pub fn BlockFiles.receive(
   Received { verified: try verify(draft.path, block), draft }
 }
 
-// The block survives a power loss once this returns.
+pub fn BlockFiles.make_folder(self, filing_id: Str) { io.make_folders("{@root}/{filing_id}") }
+
+// The block survives a power loss once this returns. It fails if the filing has no folder.
 pub fn BlockFiles.save(self, filing_id: Str, received: Received) {
   claim before io.rename(from, _, _) { from == received.draft.path and io.sync(from) returned _ }
   claim if succeeds { io.rename returned _ }
@@ -79,7 +81,6 @@ pub fn BlockFiles.save(self, filing_id: Str, received: Received) {
 
   // A durable rename would keep three files open at once, and a crowd could then run out of them.
   path: Path = "{@root}/{filing_id}/{received.verified.block.number}"
-  io.make_folders("{@root}/{filing_id}")
   io.sync(received.draft.path)
   io.rename(received.draft.path, path, durable: false)
   io.sync_parent(path)

@@ -45,6 +45,7 @@ fn add_routes(edit router: http.Router<Text>) {
   // So a saved block can only be read as part of an accepted file.
   claim never uses files except [
     BlockFiles.receive,
+    BlockFiles.make_folder,
     BlockFiles.save,
     BlockFiles.send,
     BlockFiles.remove,

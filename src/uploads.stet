@@ -48,9 +48,10 @@ fn upload(
 ) {
   // A block is never recorded until it's safely on the disk.
   claim before record(_, filing_id, recorded, _) {
-    any BlockFiles.save(_, saved_id, saved) returned _ {
-      saved_id == filing_id and saved.verified == recorded
-    }
+    BlockFiles.make_folder(_, filing_id) returned _
+      and any BlockFiles.save(_, saved_id, saved) returned _ {
+        saved_id == filing_id and saved.verified == recorded
+      }
   }
 
   // What's saved and recorded was checked against this filing's declaration for this place.
@@ -93,12 +94,16 @@ fn upload(
 
   blocks = settings.Given<BlockFiles>.get()
   summary = {
+    // If the filing is still there once it has a folder, any withdrawal will remove the block too.
+    blocks.make_folder(id)
+    if not database.state().filings.has(id) { fail error.not_found() }
+
     blocks.save(id, received)
     record(caller, id, received.verified, began_at)
   } catch e {
     if database.state().filings.has(id) { fail e }
 
-    // The filing was withdrawn meanwhile, and its folder may have been removed before this save.
+    // The filing was withdrawn meanwhile, and its folder may have been made again.
     blocks.remove(id)
     fail error.not_found()
   }
