@@ -2,13 +2,24 @@
 
 ## Open questions
 
-- Should an upload count as begun if a full server hasn't taken it up by closing? Rule 8 reads that
-  way, but today it earns nothing, since the route only reads the clock once it runs. Nothing limits
-  how many uploads one account has open, so one applicant can fill the server. A limit for each
-  account would make that harder, though anyone may sign up for more.
+- Should anyone be able to sign up? One account can't fill the server, but many can, and one address
+  may make 600 at once. The alternative is that the ministry issues accounts.
+  - With 512 MiB, 100 accounts can hold every upload slot. The server then cuts off its slowest
+    clients, but that takes some seconds, and an attempt that's kept waiting until closing earns
+    nothing, against rule 8. Refusing uploads before it's full would save those attempts, but would
+    let the same accounts keep everyone's blocks out for good.
+  - With 64 MiB, six accounts that declare the largest filings fill the memory, so that nobody else
+    can declare. Staff can't remove an account or its filings.
 - Should an outage that costs a late filing nothing be able to revive it? Today it can, if the
   calendar has changed since the filing became late, because the outage has it recalculated on the
-  new calendar. That favors the applicant, but a calendar alone wouldn't have revived it.
+  new calendar. Say that a filing is late at 07:32, and Ramadan's hours are then entered for that day.
+  It stays late, until any earlier outage is recorded, even one second from before it was declared,
+  and then has until 10:02. The alternatives are that neither revives it, or that the calendar does.
+- Should a block count from its last byte? Today it counts from when it's saved, so one that came
+  just before the deadline is refused if the disk is slow, or a calendar or an outage is being
+  reviewed.
+- Should staff be able to file? Today a clerk can revive their own late filing by recording an outage,
+  and then retract it. Their receipt still shows it.
 
 ## Rules that must always hold
 
@@ -35,7 +46,7 @@
   declared.
 - An attempt at a block begins when the server takes up its request, even if none of the body has
   come. A request whose stated length is over 8 MiB gets 413 before that, and doesn't count. Nor does
-  one that a full server refuses, or keeps waiting until closing.
+  one that gets 503 from a full server, or is kept waiting until closing. One that gets 429 does count.
 - If an attempt can't be saved as it begins, as on a full disk, it's saved when its body ends or
   breaks off. It's lost if that fails too, or if the server stops first.
 - A block arrives when all of it has been received and saved. One that's still on its way at the

@@ -11,7 +11,8 @@ get a receipt that shows the calculation, and clerks download the accepted files
     ADMIN_NAME=admin ADMIN_PASSWORD='choose a long one' tmp/main
 
 It listens on `HOST` and `PORT` (127.0.0.1:8080), and keeps its data in `DATA` (data/). The blocks
-are in `DATA/blocks`, outside the store, so a backup has to copy that folder too, after the store.
+are in `DATA/blocks`, outside the store, so a backup has to copy that folder too, after the store. It
+can leave out `DATA/blocks/drafts`, which has those that are on their way.
 
 In another shell, open a window and file a document:
 
@@ -58,7 +59,7 @@ The office is open from Sunday to Thursday, 07:30 to 14:30 in Riyadh, until an a
 
 A status is `uploading`, `calculating` (for a moment after closing), `extra_time`, `late` or
 `accepted`. A list takes `?limit=`, and `?from=` with the page before's `next`. A refusal is
-`{"error", "message"}`, with a code such as `closed`, `too_late`, `mismatch` or `over_quota`.
+`{"error", "message"}`, with a code such as `closed`, `too_late`, `mismatch`, `busy` or `over_quota`.
 
 ## Extra time
 
@@ -96,7 +97,7 @@ Proved for every route and job, of each change that it saves:
   closing, the latest calendar and every outage on record.
 - A new calendar reaches every filing that still has time, and a new outage every unfinished one
   whose deadline is after it began. If its closing has passed, it gets at least what the new
-  calculation gives. A calendar can't revive a late filing.
+  calculation gives. A calendar alone can't revive a late filing.
 - A window closes as its calendar says, follows each new one unless either closing has passed, and
   is never reopened. Its title and policy never change, and nor does an earlier calendar.
 - A block is added only by its applicant, before their deadline, and its record is never lost unless
@@ -106,11 +107,12 @@ Proved for every route and job, of each change that it saves:
 - A filing is accepted as its last block arrives, before its deadline, and never changes after that.
 
 Proved of blocks and files:
-- Only the upload route saves or records a block. It does so only if the bytes have the size and the
-  checksum that this filing declared for that place, and it records one only once it's saved.
+- Only the upload route saves or records a block. It does so only if the file that it wrote has the
+  size and the checksum that this filing declared for that place, and it records one only once that
+  file has been synced and moved.
 - No two places in a filing share a block, and a filing's blocks add up to its files' sizes.
-- Before it reads a body, the upload route has tried to save an attempt that puts the upload under
-  way.
+- Before it reads a body or refuses it as `busy`, the upload route has tried to save an attempt that
+  puts the upload under way. It sets no time limit on a block.
 - Blocks are read back only for an accepted filing, and only for its applicant or staff.
 - Someone who isn't staff can look up only their own filing by its id, and gets the same refusal
   whether or not another's exists.
@@ -128,11 +130,14 @@ Proved of the calculation:
 - The `outages` that it shows were on record, are in order and don't overlap. They add up to
   `outage_seconds`, which is all the time lost from the declaration to closing, and all the office
   time lost from then to the deadline. `is_capped` is true exactly if the applicant got less than
-  they were owed.
+  they were owed. That's by the record as it was when the deadline was given. So a receipt still
+  shows an outage that was retracted, and leaves out a later record that didn't move the deadline.
 - A new block is refused as late only from the deadline on.
 
-The proofs take the store, SHA-256 and sign-in on trust. They say nothing of a request that panics,
-of data that an earlier release saved, or of how long a reply takes.
+The proofs take the store, SHA-256, sign-in and the machine's clock on trust. If the clock is set
+back, a closed window or a late filing is in time again. They say nothing of a request that panics,
+of data that an earlier release saved, of another program that changes the files, or of how long a
+reply takes.
 
 Checked at run time: on every change, that only staff record outages, and only an admin sets
 calendars and windows; and on every download, that each block still has its declared checksum.
@@ -146,21 +151,27 @@ Only tested:
   and that no other reply tells an applicant of another's filing.
 - That attempts and acknowledged blocks outlast crashes, power cuts and a full disk, and that only a
   withdrawn or replaced filing's blocks leave the disk.
-- That an attempt which breaks off at once counts on a busy server.
+- That a block is saved under its own name, and that what's sent of it is the part that was asked for.
+- That an attempt which breaks off at once counts on a busy server, and that one account can't hold
+  up the others' uploads.
 
 Two models are compared with the server on drawn runs. One has attempts around closing, and the other
 has days of calendar changes, overlapping and retracted outages, and blocks sent at the deadline.
 
-test/run.py sends the largest blocks and the most blocks through the built server.
-slow/busy_closing.py, which the gate doesn't run, breaks off 600 attempts while every upload slot is
-taken, just before a real closing. A full 32 GiB filing and the quota of 1,000 filings haven't been
-tried.
+test/run.py sends the largest blocks and the most blocks through the built server, and test/crowd.py
+keeps many transfers open on one that has little memory. slow/busy_closing.py, which the gate doesn't
+run, makes 600 attempts just before a real closing, while stalled uploads try to take every slot. A
+32 GiB filing and the quota of 1,000 filings have only been tried by hand.
 
 ## Limits under load
 
-The server runs three uploads at once for each MiB of its memory limit (`STET_MEMORY`). Others wait,
-or get 503 if too many are waiting. One that's refused, or is still waiting at closing, isn't an
-attempt, so give the server enough memory for every upload that closing may catch.
+The server runs three uploads or downloads at once for each MiB of its memory limit (`STET_MEMORY`),
+whatever the size of their blocks. Half of those slots go to whoever asks. Once they're taken, each
+account may have eight more, and then gets 429 `busy`, so it should send fewer at once and try again.
+
+If enough accounts take every slot, the slowest clients are cut off. Meanwhile others wait, or get 503
+if too many are waiting. An upload that gets that, or is still waiting at closing, isn't an attempt,
+so give the server enough memory for every upload that closing may catch.
 
 A new calendar or outage holds up other writes while it reviews the unfinished filings, which took
 0.4 s for 12,000 of them and up to 7 s for 100,000.

@@ -1,5 +1,6 @@
 // Shares the server among uploads and downloads, which last as long as their clients like. An
-// attempt only counts once the server takes it up, so no account may be able to fill the server.
+// attempt only counts once the server takes it up, so no one account may be able to fill the
+// server.
 import error
 import server/http
 import server/slots
