@@ -136,10 +136,8 @@ pub fn Verifier.new(take block: Block) -> Verifier { Verifier { block } }
 pub fn Verifier.add(edit self, bytes: [u8]) {
   claim @seen == old @seen + bytes and @block == old @block
 
-  spec was = @hash
   @size += bytes.size
   @hash.add(bytes)
-  proof @hash.add_appends_input(was, @seen, bytes)
   @seen = proof_only(@seen + bytes)
 }
 
@@ -148,7 +146,6 @@ pub fn Verifier.finish(self) -> Verified? {
     == (@seen.size == @block.size and codec.hex(sha256.sha256_of(@seen)) == @block.checksum)
   claim if result is some(verified) { verified.block == @block }
 
-  proof @hash.digest_matches_spec(@seen)
   if @size != @block.size or codec.hex(@hash.digest()) != @block.checksum { return none }
   Verified { block: @block }
 }
