@@ -1,0 +1,123 @@
+// What an outage does for a filing that's already late, when the calendar changes around it.
+import server/scenarios { close, power_loss, start }
+import ./extra_time { Policy }
+import ./samples { block_size, march }
+import ./scenes {
+  Upload, begin_upload, jump_to, log_in, open_window, pass, record_outage, sign_up, with_server,
+}
+
+// Ann declares at 14:00 on Thursday the 4th, and her one attempt breaks off at 14:29. That earns
+// 120 seconds, so she has until 07:32 on Sunday the 7th.
+fn broken_upload() -> Upload {
+  policy = Policy { cap_seconds: 7200, margin_percent: 25, slowest_pace: 10_000 }
+  (window, ann) = (open_window(log_in("admin"), "2027-03-04", policy).text_at("id"), sign_up("ann"))
+  jump_to("04T14:00:00")
+  upload = begin_upload(ann, window, [960_000])
+  jump_to("04T14:29:00")
+  close(upload.attempt(0, 0, "a".repeat(block_size)).connection)
+  pass("04T14:30:00")
+  upload
+}
+
+// Enters a season that begins on that Sunday, and in which the office closes at 14:00.
+fn enter_season(when: Str, opens: Str = "10:00") {
+  calendar = `
+    {
+      "working_days": ["sunday", "monday", "tuesday", "wednesday", "thursday"],
+      "hours": {"opens": "07:30", "closes": "14:30"},
+      "seasons": [{
+        "name": "Ramadan",
+        "dates": {"first": "2027-03-07", "last": "2027-04-05"},
+        "hours": {"opens": "OPENS", "closes": "14:00"}
+      }],
+      "holidays": []
+    }
+    `
+  jump_to(when)
+  expect log_in("admin").put("/calendar", calendar.replace("OPENS", opens)).status() == 200
+}
+
+fn enter_outage(when: Str, from: Str, until: Str) {
+  jump_to(when)
+  expect record_outage(log_in("admin"), from, until).status() == 201
+}
+
+fn Upload.standing(self) -> (Text, Text) { (@show().text_at("status"), @deadline()) }
+
+test "an outage that cost a late filing nothing doesn't revive it on a later calendar"
+    with scenarios {
+  with_server(() => {
+    upload = broken_upload()
+    enter_season("07T08:00:00")
+    enter_outage("07T08:05:00", "04T13:00:00", "04T13:00:01")
+    expect upload.standing() == ("late", march("07T07:32:00"))
+    expect upload.send(0, 0).status() == 409 and upload.send(0, 0).text_at("error") == "too_late"
+  })
+}
+
+test "an outage that's too short to revive a filing is still credited" with scenarios {
+  with_server(() => {
+    upload = broken_upload()
+    enter_season("07T08:00:00")
+    enter_outage("07T08:05:00", "04T14:10:00", "04T14:11:00")
+    expect upload.standing() == ("late", march("07T07:33:00"))
+    expect upload.show().int_at("calculation.outage_seconds") == 60
+  })
+}
+
+test "a filing that an outage revives follows the latest calendar at once" with scenarios {
+  with_server(() => {
+    upload = broken_upload()
+    enter_season("07T08:00:00")
+    enter_outage("07T08:05:00", "07T07:30:00", "07T08:30:00")
+    expect upload.standing() == ("extra_time", march("07T10:02:00"))
+    jump_to("07T10:01:00")
+    upload.send_all()
+    expect upload.show().text_at("status") == "accepted"
+  })
+}
+
+test "a revived filing keeps its deadline if no later calendar gives a later one" with scenarios {
+  with_server(() => {
+    upload = broken_upload()
+    if each(false, true) { enter_season("07T08:00:00", opens: "06:00") }
+    enter_outage("07T08:05:00", "07T07:30:00", "07T08:30:00")
+    expect upload.standing() == ("extra_time", march("07T08:32:00"))
+  })
+}
+
+test "the calendar in force needn't be the one that gave the deadline" with scenarios {
+  with_server(() => {
+    upload = broken_upload()
+    enter_season("07T07:31:58", opens: "06:00")
+    expect upload.show().int_at("calculation.calendar_version") == 0
+    enter_season("07T08:00:00")
+    power_loss()
+    start([])
+
+    // With the office open from 06:00, her time had run out before this began.
+    enter_outage("07T08:05:00", "07T07:30:00", "07T08:30:00")
+    expect upload.standing() == ("late", march("07T07:32:00"))
+  })
+}
+
+test "an outage that leaves a filing late doesn't change when it became late" with scenarios {
+  with_server(() => {
+    upload = broken_upload()
+    enter_season("07T07:32:00")
+    enter_outage("07T08:05:00", "04T14:10:00", "04T14:11:00")
+    enter_outage("07T08:06:00", "04T14:11:00", "04T14:12:00")
+    expect upload.standing() == ("late", march("07T07:34:00"))
+  })
+}
+
+test "a filing that's late a second time is credited on the calendar of that time" with scenarios {
+  with_server(() => {
+    upload = broken_upload()
+    enter_season("07T08:00:00", opens: "06:00")
+    enter_outage("07T08:05:00", "07T07:30:00", "07T08:30:00")
+    enter_season("07T09:00:00")
+    enter_outage("07T09:05:00", "07T08:30:00", "07T09:30:00")
+    expect upload.standing() == ("late", march("07T08:32:00"))
+  })
+}
