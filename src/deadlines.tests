@@ -5,7 +5,7 @@ import json
 import server/scenarios { checkpoint, move_clock, power_loss, start, wait }
 import ./extra_time { CapSeconds, Policy }
 import ./riyadh
-import ./samples { at, declaration_json }
+import ./samples { at, declaration_json, monday_window }
 import ./scenes { Upload, declare, log_in, open_window, sign_up, with_server }
 
 const slot = 600
@@ -103,6 +103,7 @@ data Filed {
   attempts: List<Int> = [],  // when each began
   arrivals: List<Int> = [],  // when each file did, in order
   earned: Earned? = none,
+  late_under: (Office, Int)? = none,  // while it's late, the calendar of when it became so
 }
 
 fn Filed.deadline(self) -> Int { @earned?.deadline else @closing }
@@ -194,6 +195,7 @@ fn Run.go_to(edit self, time: Int) {
   @now = max(@now, time)
   loop {
     @set_clock()
+    @notice_late()
     due = @filings.keys().filter(who => {
       @filings[who].earned is none
         and not @filings[who].is_accepted()
@@ -207,15 +209,35 @@ fn Run.go_to(edit self, time: Int) {
   }
 }
 
+fn Run.notice_late(edit self) {
+  for who in @filings.keys() {
+    edit filed = @filings[who]
+    if filed.earned is not none and @now >= filed.deadline() and filed.late_under is none {
+      filed.late_under = (@ministry.office, @ministry.calendar_version)
+    }
+  }
+}
+
+fn Filed.keep_later(edit self, earned: Earned) {
+  if earned.deadline > @deadline() { @earned = earned }
+}
+
 fn Run.review(edit self, deadlines_after: Int) {
   for who in @filings.keys() {
     edit filed = @filings[who]
     if filed.is_accepted() or filed.deadline() <= deadlines_after { continue }
     if filed.earned is none {
       filed.closing = max(filed.closing, @window_closing)
-    } else {
-      earned = @ministry.earned_by(filed)
-      if earned.deadline > filed.deadline() { filed.earned = earned }
+      continue
+    }
+
+    if filed.late_under is some((office, calendar_version)) {
+      filed.keep_later(Ministry { ..@ministry, office, calendar_version }.earned_by(filed))
+    }
+
+    if @now < filed.deadline() {
+      filed.late_under = none
+      filed.keep_later(@ministry.earned_by(filed))
     }
   }
 }
@@ -419,6 +441,25 @@ test "through any calendars and outages, a block is taken until the model's dead
   play(cap, first + before, after)
 }
 
+// The runs above seldom change the calendar between a filing's deadline and an outage.
+test "a late filing is credited as in the model, whatever the calendars before and since" (
+  in_time: Office,
+  since: Office,
+  outage: (Landmark, Slots, Length),
+  after: Steps,
+) with scenarios {
+  set_time_limit(5m)
+  (landmark, offset, length) = outage
+  first: List<Step> = [
+    :set_calendar(in_time),
+    :go_near(:deadline, 1),
+    :set_calendar(since),
+    :record_outage(landmark, offset, length),
+  ]
+
+  play(:two_hours, [:go_near(:closing, -2), :send(:ann)], first + after)
+}
+
 // Drawn runs seldom have all of these at once.
 test "extra time crosses a weekend, a new holiday, and outages that overlap or are retracted"
     with scenarios {
@@ -447,4 +488,55 @@ test "extra time crosses a weekend, a new holiday, and outages that overlap or a
       :send_rest(:bo),
     ],
   )
+}
+
+fn State.enter(edit self, office: Office, now: Int) {
+  calendar = json.try_decode<Calendar>(office.json()) else panic("that's a calendar")
+  @calendars.insert(@calendar_version() + 1, calendar)
+  follow_calendar(edit self, now)
+}
+
+fn State.record(edit self, span: Span, now: Int) {
+  @outages.insert("{@outages.size()}", state.Outage { span, reason: "network", recorded_by: "cy" })
+  credit_outage(edit self, span, now)
+}
+
+fn State.filing(self) -> Filing { @filings.get("f") else panic("it's never removed") }
+
+// An outage is placed by its distance from the first deadline.
+type News = calendar(Office) | outage(Slots, Length) | pause(Length)
+
+// This needs no model. It gives the same outages to two states, and new calendars to just one.
+test "an outage revives a late filing exactly if it would have with no calendar since" (
+  in_time: List<Office>,
+  since: List<News>,
+) {
+  closing = at("01T14:30:00")
+  var changed = State {}, filing = Filing("ann", "w", closing, [9600], closing - slot)
+  changed.windows.insert("w", monday_window())
+  credit_attempt(changed, edit filing, closing - 1, closing)
+  changed.filings.insert("f", filing)
+  for office in in_time { changed.enter(office, closing) }
+
+  first_deadline = changed.filing().deadline()
+  var unchanged = copy changed, now = first_deadline
+  for news in since {
+    match news {
+      :calendar(office) => changed.enter(office, now)
+      :outage(offset, length) => {
+        start = first_deadline + offset * slot
+        span = Span { start, end: start + length.slots * slot }
+        changed.record(span, now)
+        unchanged.record(span, now)
+      }
+      :pause(length) => now += length.slots * slot
+    }
+
+    if now < unchanged.filing().deadline() {
+      expect changed.filing().deadline() >= unchanged.filing().deadline()
+      return
+    }
+
+    expect changed.filing().deadline() == unchanged.filing().deadline()
+  }
 }
