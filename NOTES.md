@@ -10,11 +10,6 @@
     let the same accounts keep everyone's blocks out for good.
   - With 64 MiB, six accounts that declare the largest filings fill the memory, so that nobody else
     can declare. Staff can't remove an account or its filings.
-- Should an outage that costs a late filing nothing be able to revive it? Today it can, if the
-  calendar has changed since the filing became late, because the outage has it recalculated on the
-  new calendar. Say that a filing is late at 07:32, and Ramadan's hours are then entered for that day.
-  It stays late, until any earlier outage is recorded, even one second from before it was declared,
-  and then has until 10:02. The alternatives are that neither revives it, or that the calendar does.
 - Should a block count from its last byte? Today it counts from when it's saved, so one that came
   just before the deadline is refused if the disk is slow, or a calendar or an outage is being
   reviewed.
@@ -32,6 +27,8 @@
 7. Only I and the ministry's staff can see my filing, and only I can add to it or withdraw it.
 8. If I began sending before closing, I get extra time to finish, as far as the cap allows.
 9. Nothing that I begin at or after closing earns me any time.
+10. An outage revives my late filing only if it would have done so with no change of calendar since
+    I became late.
 
 ## Other rules
 
@@ -57,9 +54,15 @@
 - A filing is accepted by its last block, with no other step, and can't then be withdrawn. An
   applicant may make several filings in one window.
 - A new calendar recalculates the filings that still have time, and a new outage the unfinished ones
-  whose deadline is after it began. Each keeps whichever calculation gives the later deadline. So an
-  outage can revive a late filing, but a calendar alone can't. Retracting an outage recalculates
-  nothing, and takes back no time.
+  whose deadline is after it began. Each keeps whichever calculation gives the later deadline. A
+  calendar alone revives nothing. Retracting an outage recalculates nothing, and takes back no time.
+- An outage is credited to a late filing on the calendar that was in force when it became late. If
+  that gives a deadline that's still to come, it's revived, and follows the latest calendar at once.
+  Otherwise it stays late, and still counts as late from the same moment.
+- A filing isn't late until its first calculation. That uses the latest calendar, and so does an
+  attempt that's only saved after closing.
+- If a filing was already late when the server was upgraded from a release that didn't save which
+  calendar was in force, the one that its calculation names is used.
 - Only the outages that staff record count, and those may be in the future. The server doesn't
   record its own. An outage doesn't move closing, so it's no help to someone who couldn't declare.
 - A new calendar never reopens a window, and never moves its closing into the past.

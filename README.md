@@ -85,6 +85,9 @@ that was only declared has no transfer time, and is credited for outages alone.
 Only office hours use up extra time, though blocks are taken at any hour before the deadline. So ten
 minutes from Thursday's closing end at 07:40 on Sunday.
 
+An outage that's recorded afterward can revive a late filing. It's credited on the calendar that was
+in force when the filing became late, and only a filing that this revives follows a later calendar.
+
 ## What's proved, and what's only tested
 
 Proved for every route and job, of each change that it saves:
@@ -94,7 +97,9 @@ Proved for every route and job, of each change that it saves:
 - A filing stays in its window, and its closing moves only to that window's, until it has passed.
 - A filing's saved deadline never gets earlier, and its extra time is never over the window's cap.
 - Extra time is calculated from the window's policy, the progress that the filing had saved by
-  closing, the latest calendar and every outage on record.
+  closing, every outage on record and the latest calendar. But an outage is credited to a late filing
+  on the calendar that it became late under, and the latest is used only if that revives it.
+- A filing notes each calendar under which it has extra time, and none while it stays late.
 - A new calendar reaches every filing that still has time, and a new outage every unfinished one
   whose deadline is after it began. If its closing has passed, it gets at least what the new
   calculation gives. A calendar alone can't revive a late filing.
@@ -146,6 +151,7 @@ Only tested:
 - That a valid request is accepted, and that each route passes on the real caller and the real time,
   including when an attempt or a block began.
 - That each filing is given its extra time as its closing passes.
+- Which calendar is used for a late filing that an earlier release saved.
 - That a receipt shows its own filing's calculation, and how its times and its JSON are written.
 - Joining blocks into files, and ranges; lists, roles and the quotas on unfinished filings and bytes;
   and that no other reply tells an applicant of another's filing.
@@ -157,6 +163,7 @@ Only tested:
 
 Two models are compared with the server on drawn runs. One has attempts around closing, and the other
 has days of calendar changes, overlapping and retracted outages, and blocks sent at the deadline.
+A third test gives a late filing the same outages with and without new calendars.
 
 test/run.py sends the largest blocks and the most blocks through the built server, and test/crowd.py
 keeps many transfers open on one that has little memory. slow/busy_closing.py, which the gate doesn't

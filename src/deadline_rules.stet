@@ -8,6 +8,7 @@ import ./state { State }
 import ./window { Window }
 
 // Any extra time that the change gives is calculated from what's on record when the change ends.
+// That's on the latest calendar, unless the filing is late and has no new attempt.
 pub spec fn calculates_rightly(before: State, after: State, now: Instant) -> Bool {
   every id: Text {
     if before.filings.row(id) is some(earlier)
@@ -15,7 +16,14 @@ pub spec fn calculates_rightly(before: State, after: State, now: Instant) -> Boo
         and later.extension != earlier.extension
         and deadlines.conditions(after) returns on_record {
       after.windows.row(later.window) is some(window)
-        and is_calculated_rightly(earlier, later, window.policy, on_record, now)
+        and if earlier.late_under(now) is some(version)
+            and later.attempted_at == earlier.attempted_at {
+              if deadlines.conditions_under(after, version) returns when_late {
+                is_credited_rightly(earlier, later, window.policy, when_late, on_record, now)
+              }
+            } else {
+              is_calculated_rightly(earlier, later, window.policy, on_record, now)
+            }
     }
   }
 }
@@ -29,9 +37,36 @@ pub spec fn reviews_on_news(before: State, after: State, now: Instant) -> Bool {
         and deadlines.conditions(after) returns on_record {
       after.filings.row(id) is some(later)
         and after.windows.row(later.window) is some(window)
-        and is_up_to_date(later, window, on_record, now)
+        and (stays_late(earlier, later, now) or is_up_to_date(later, window, on_record, now))
+        and if earlier.late_under(now) is some(version)
+            and deadlines.conditions_under(after, version) returns when_late {
+              is_up_to_date(later, window, when_late, now)
+            }
     }
   }
+}
+
+// A filing notes the latest calendar at its first calculation, at each new calendar while it has
+// time, and when it's revived. So a late one has the calendar that it became late under.
+pub spec fn notes_calendars(before: State, after: State, now: Instant) -> Bool {
+  is_new_calendar = after.calendars.size() != before.calendars.size()
+  every id: Text {
+    if before.filings.row(id) is some(earlier)
+        and after.filings.row(id) is some(later)
+        and deadlines.conditions(after) returns on_record {
+      if stays_late(earlier, later, now) {
+        later.last_calendar == earlier.last_calendar
+      } else if later.extension != earlier.extension
+          or later.last_calendar != earlier.last_calendar
+          or (is_new_calendar and earlier.status(now) is :extra_time) {
+        later.last_calendar == on_record.calendar_version
+      }
+    }
+  }
+}
+
+spec fn stays_late(earlier: Filing, later: Filing, now: Instant) -> Bool {
+  earlier.status(now) is :late and later.status(now) is :late
 }
 
 // Only an outage, or an attempt that's saved after closing, can give a late filing more time.
@@ -82,6 +117,28 @@ spec fn is_calculated_rightly(
     and if calculate(policy, given.progress, conditions) returns right { given == right }
 }
 
+// If an edit gives a late filing more time, that's calculated on the calendar that it became late
+// under. It may follow the current one only if the deadline that this gives is still to come.
+spec fn is_credited_rightly(
+  earlier: Filing,
+  later: Filing,
+  policy: Policy,
+  when_late: Conditions,
+  current: Conditions,
+  now: Instant,
+) -> Bool {
+  opaque
+
+  if later.extension == earlier.extension { return true }
+  given = later.extension else return false
+  is_progress_at_closing(given.progress, earlier, later.attempted_at)
+    and if calculate(policy, given.progress, when_late) returns credited {
+      given == credited
+        or (now < credited.deadline
+          and if calculate(policy, given.progress, current) returns followed { given == followed })
+    }
+}
+
 // A filing takes no block from its closing until it has been given extra time. So the first
 // calculation reads the filing itself, and each later one reads the one before.
 spec fn is_progress_at_closing(progress: Progress, filing: Filing, attempted_at: Instant?) -> Bool {
@@ -127,7 +184,7 @@ spec fn has_news(before: State, after: State, filing: Filing, now: Instant) -> B
   }
 }
 
-// All that the rules need to know of a filing that a new calendar or outage has reviewed.
+// What the rules need to know of any filing that a new calendar or outage has reviewed.
 pub spec fn is_review_of(
   earlier: Filing,
   later: Filing,
@@ -146,11 +203,32 @@ pub spec fn is_review_of(
   is_postponed = now < earlier.closing and later.closing == window.closing
   is_within_cap =
     later.extension is some(given) and given.extra_seconds <= window.policy.cap_seconds
+  follows_conditions = earlier.accepted_at is none and not stays_late(earlier, later, now)
 
   is_same_upload
     and later.deadline() >= earlier.deadline()
     and (later.closing == earlier.closing or is_postponed)
     and (later.extension == earlier.extension or is_within_cap)
-    and is_calculated_rightly(earlier, later, window.policy, conditions, now)
-    and (earlier.accepted_at is not none or is_up_to_date(later, window, conditions, now))
+    and (earlier.status(now) is :late
+      or is_calculated_rightly(earlier, later, window.policy, conditions, now))
+    and (not follows_conditions or is_up_to_date(later, window, conditions, now))
+    and if follows_conditions and earlier.status(now) is not :uploading {
+      later.last_calendar == conditions.calendar_version
+    } else {
+      later.last_calendar == earlier.last_calendar
+        and (later.extension == earlier.extension or stays_late(earlier, later, now))
+    }
+}
+
+// What else they need to know if it was late.
+pub spec fn is_late_review_of(
+  earlier: Filing,
+  later: Filing,
+  window: Window,
+  when_late: Conditions,
+  current: Conditions,
+  now: Instant,
+) -> Bool {
+  is_credited_rightly(earlier, later, window.policy, when_late, current, now)
+    and is_up_to_date(later, window, when_late, now)
 }

@@ -3,8 +3,9 @@
 import system
 import server/http
 import server/jobs
+import server/rules
 import ./calendar { Calendar }
-import ./deadline_rules { is_review_of }
+import ./deadline_rules { is_late_review_of, is_review_of }
 import ./extra_time { Conditions }
 import ./filing { Filing }
 import ./riyadh { Instant }
@@ -21,6 +22,35 @@ pub fn conditions(state: State) -> Conditions {
 
   outages = state.outages.all().to_list().map(((_, outage)) => outage.span)
   Conditions { calendar: state.calendar(), calendar_version: state.calendar_version(), outages }
+}
+
+// The same outages, on the calendar of that version.
+pub fn conditions_under(state: State, version: Int) -> Conditions {
+  claim result.calendar_version == version and result.outages == conditions(state).outages
+  claim result.calendar == state.calendars.row(version)
+    or (version == 0 and result.calendar == Calendar.usual())
+
+  calendar = state.calendar_at(version) else panic("earlier calendars are kept")
+  Conditions { ..conditions(state), calendar, calendar_version: version }
+}
+
+// Call this at startup. An earlier release didn't save each filing's last calendar, but that's
+// still known of those that have time.
+pub fn note_missing_calendars() {
+  database.change(rules.no_caller(), (state, tx) => {
+    tx.allow_when_full()  // It adds a few bytes to a row, once, and the server has to start.
+    note_latest_calendar(edit state, tx.now.seconds())
+  })
+}
+
+pub fn note_latest_calendar(edit state: State, now: Instant) {
+  for id in state.filings.all_by(it => it.unfinished).after(now).keys() {
+    var filing = state.filings.get(id) else panic("a row in an index is there")
+    if filing.status(now) is :extra_time and filing.last_calendar is none {
+      filing.note_calendar(state.calendar_version(), now)
+      state.filings.put(id, filing)
+    }
+  }
 }
 
 // Gives a filing its extra time, if its closing has passed and it has none yet.
@@ -113,6 +143,7 @@ fn review_unfinished(edit state: State, deadlines_after: Instant, now: Instant) 
   }
 
   current = conditions(state)
+  var when_late = copy current  // The filings are in order of deadline, so this seldom changes.
   original = copy state.filings
   ids = original.all_by(it => it.unfinished).after(deadlines_after).keys()
   for done, id in ids {
@@ -126,8 +157,16 @@ fn review_unfinished(edit state: State, deadlines_after: Instant, now: Instant) 
       was_reviewed(original.row(key), state.filings.row(key), old state, current, now)
     }
 
+    invariant if conditions_under(old state, when_late.calendar_version) returns right {
+      identical(when_late, right)
+    }
+
     saved = original.get(id) else panic("a row in an index is there")
-    filing = reviewed(saved, state.window_of(saved), current, now)
+    if saved.late_under(now) is some(version) and version != when_late.calendar_version {
+      when_late = conditions_under(state, version)
+    }
+
+    filing = reviewed(saved, state.window_of(saved), when_late, current, now)
     if filing != saved { state.filings.put(id, filing) }
   }
 }
@@ -147,13 +186,29 @@ spec fn was_reviewed(
     and is_now is some(later)
     and state.windows.row(earlier.window) is some(window)
     and is_review_of(earlier, later, window, current, now)
+    and if earlier.late_under(now) is some(version)
+        and conditions_under(state, version) returns when_late {
+          is_late_review_of(earlier, later, window, when_late, current, now)
+        }
 }
 
-fn reviewed(saved: Filing, window: Window, current: Conditions, now: Instant) -> Filing {
+// A late filing is credited on the calendar that it became late under, which `when_late` has. It
+// only follows the current one if that gives it time.
+fn reviewed(
+  saved: Filing,
+  window: Window,
+  when_late: Conditions,
+  current: Conditions,
+  now: Instant,
+) -> Filing {
   claim is_review_of(saved, result, window, current, now)
+  claim if saved.status(now) is :late {
+    is_late_review_of(saved, result, window, when_late, current, now)
+  }
 
   var filing = copy saved
   filing.postpone(window.closing, now)
-  filing.review(window.policy, current, now)
+  if filing.status(now) is :late { filing.review(window.policy, when_late, now) }
+  if filing.status(now) is not :late { filing.review(window.policy, current, now) }
   filing
 }

@@ -1,6 +1,6 @@
 // Compares the server with a model of README.md and NOTES.md, over days of drawn calendars, outages
 // and blocks. The model shares no code with the server. It walks time in slots of ten minutes, so
-// every office hour and outage here begins and ends on one.
+// every office hour and outage here begins and ends on one. The last test stands apart from it.
 import json
 import server/scenarios { checkpoint, move_clock, power_loss, start, wait }
 import ./extra_time { CapSeconds, Policy }

@@ -15,6 +15,10 @@ pub type Filing {
   pub readonly started_at: Instant? = none,    // the same, of the blocks that have arrived
   pub readonly extension: Extension? = none,
   pub readonly accepted_at: Instant? = none,
+
+  // The version of the last calendar under which it had time, from its first calculation on. That
+  // needn't be the one that gave its deadline.
+  pub readonly last_calendar: Int? = none,
 }
   claim if @attempted_at is some(at) { at < @closing }
   claim if @extension is some(extension) {
@@ -72,6 +76,17 @@ pub fn Filing.status(self, now: Instant) -> Status {
   }
 }
 
+// The version of the calendar that was in force when this filing became late, or none if it isn't
+// late. An earlier release didn't save that, so its calculation's calendar then stands in.
+pub fn Filing.late_under(self, now: Instant) -> Int? {
+  if @status(now) is :late { @last_calendar else @extension?.calendar_version } else { none }
+}
+
+// Notes the latest calendar, if the filing is in its extra time.
+pub fn Filing.note_calendar(edit self, version: Int, now: Instant) {
+  if @status(now) is :extra_time { @last_calendar = version }
+}
+
 // Takes the window's new closing, if that's later and this filing's own hasn't passed.
 pub fn Filing.postpone(edit self, closing: Instant, now: Instant) {
   claim self == Filing { ..old self, closing: @closing } and @deadline() >= (old self).deadline()
@@ -97,7 +112,7 @@ fn Filing.progress(self) -> Progress {
 // Calculates the extra time, once closing has passed. An earlier calculation stands unless the new
 // one gives a later deadline, or the same one from an attempt that the earlier one missed.
 pub fn Filing.review(edit self, policy: Policy, conditions: Conditions, now: Instant) {
-  claim self == Filing { ..old self, extension: @extension }
+  claim self == Filing { ..old self, extension: @extension, last_calendar: @last_calendar }
   claim @deadline() >= (old self).deadline() and @status(now) is not :calculating
   claim if (old self).status(now) is :uploading | :accepted { self == old self }
   claim if @extension != old @extension {
@@ -118,11 +133,15 @@ pub fn Filing.review(edit self, policy: Policy, conditions: Conditions, now: Ins
 
   if @status(now) is :uploading | :accepted { return }
 
+  if @status(now) is :calculating { @last_calendar = conditions.calendar_version }
+
   extension = extra_time.calculate(policy, @progress(), conditions)
   if extension.deadline > @deadline()
       or (extension.deadline == @deadline() and @extension?.progress != extension.progress) {
     @extension = extension
   }
+
+  @note_calendar(conditions.calendar_version, now)
 }
 
 // Whether an attempt that began then is what puts this upload under way.
@@ -141,7 +160,12 @@ pub fn Filing.attempt(
   conditions: Conditions,
   now: Instant,
 ) {
-  claim self == Filing { ..old self, attempted_at: @attempted_at, extension: @extension }
+  claim self == Filing {
+    ..old self,
+    attempted_at: @attempted_at,
+    extension: @extension,
+    last_calendar: @last_calendar,
+  }
 
   // It changes nothing if it began too late, or if a whole block was in by closing.
   spec counts = began_at < (old @closing)

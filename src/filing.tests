@@ -1,7 +1,10 @@
+import json
 import ./calendar { Calendar }
+import ./deadlines
 import ./declaration { Block }
-import ./samples { at, checksum, ramadan, sample_policy, verify }
+import ./samples { at, checksum, monday_window, ramadan, ramadan_json, sample_policy, verify }
 import ./spans { Span }
+import ./state { Outage, State }
 
 fn Filing.send(edit self, number: Size, when: Str) {
   verified =
@@ -110,4 +113,30 @@ test "an attempt still counts when closing is postponed, and in each later revie
   filing.send(0, "02T15:00:00")
   filing.review_at("02T16:00:00", ramadan())
   expect filing.deadline() == at("03T10:10:00")
+}
+
+fn enter_calendar(edit state: State, opens: Str, when: Str) {
+  calendar =
+    json.try_decode<Calendar>(ramadan_json.replace("10:00", opens)) else panic("it's valid")
+  state.calendars.insert(state.calendar_version() + 1, calendar)
+  deadlines.follow_calendar(edit state, at(when))
+}
+
+test "a filing that was late before an upgrade is credited on its calculation's calendar" {
+  var filing = under_way(), state = State {}
+  state.windows.insert("w", monday_window())
+  deadlines.settle(state, edit filing, at("01T14:30:00"))
+  state.filings.insert("f", filing)
+
+  // The first gives 08:10, and the second, which would give less, is in force when that passes.
+  for opens in ["08:00", "06:00"] { enter_calendar(edit state, opens, "01T15:00:00") }
+  expect state.filings.update("f", saved => saved.last_calendar = none)
+
+  (upgraded_at, deadline) = each(("02T08:09:59", "02T08:10:00"), ("02T08:10:00", "02T08:11:00"))
+  deadlines.note_latest_calendar(edit state, at(upgraded_at))
+  enter_calendar(edit state, "10:00", "02T08:30:00")
+  span = Span { start: at("02T08:05:00"), end: at("02T08:06:00") }
+  state.outages.insert("o", Outage { span, reason: "network", recorded_by: "cy" })
+  deadlines.credit_outage(edit state, span, at("02T08:30:00"))
+  expect state.filings.get("f")?.deadline() == at(deadline)
 }

@@ -71,6 +71,8 @@ fn sign_in(request: http.SignInRequest) -> auth.SignIn<Text> {
 }
 
 fn main() {
+  claim before http.serve(_) { deadlines.note_missing_calendars returned _ }
+
   system.private_file_modes()  // so that this machine's other users can't read what it saves
   host = settings.host("HOST") else "127.0.0.1"
   port = settings.port("PORT") else 8080
@@ -85,6 +87,7 @@ fn main() {
   with saved_state.Store = database.open(store_options),
       settings.Given = settings.give(BlockFiles.open(data_folder)) {
     members.add_admin_from_env("ADMIN_NAME", "ADMIN_PASSWORD", database, role: Role.admin.rank)
+    deadlines.note_missing_calendars()
     cores.each(config.core_count(port), _ => {
       http.serve(
         host,

@@ -226,6 +226,7 @@ pub State is saved_state.Stored {
     if not tx.skips_proof {
       proved require deadline_rules.calculates_rightly(before, after, now)
       proved require deadline_rules.reviews_on_news(before, after, now)
+      proved require deadline_rules.notes_calendars(before, after, now)
       proved require deadline_rules.late_stays_late(before, after, now)
       proved require deadline_rules.windows_follow_calendar(before, after, now)
     }
