@@ -2,6 +2,7 @@
 import error
 import server/http
 import server/private_rows
+import server/saved_state { Tx }
 import ./declaration { Declaration }
 import ./filing { Filing }
 import ./state { State }
@@ -17,6 +18,12 @@ pub type Clerk = http.Staff<Text>
 
 pub fn require_admin(caller: Clerk) {
   if caller.role < Role.admin.rank { fail error.forbidden("only an admin may do that") }
+}
+
+// `tx.role` is from when the request began, and its sender may have been made a clerk since.
+pub fn is_by_staff(tx: Tx) -> Bool {
+  tx.role >= Role.clerk.rank
+    or (tx.members.get(tx.user_id) is some(member) and member.role >= Role.clerk.rank)
 }
 
 // Staff may see any filing. To anyone else, another's gets 404, as if it didn't exist.

@@ -68,6 +68,11 @@ pub fn State.window_of(self, filing: Filing) -> Window {
   @windows.get(filing.window) else panic("a window is never removed")
 }
 
+pub fn State.has_unfinished(self, applicant: Str) -> Bool {
+  own = @filings.all_with_key(it => it.applicant, applicant).values()
+  own.any(filing => filing.accepted_at is none)
+}
+
 pub State is saved_state.Stored {
   keeps_members = true
   keeps_jobs = true
@@ -90,6 +95,8 @@ pub State is saved_state.Stored {
       }),
     )
     proved require declared_in_time
+
+    staff_rules(before, after, edit tx)
 
     starts_afresh = tx.keeps_rule(
       "a new filing waits for each declared block, and has no attempt and no extra time",
@@ -275,6 +282,21 @@ inline fn office_rules(before: State, after: State, edit tx: Tx) {
     }),
   )
   proved require moves_while_open
+}
+
+// Staff can read every filing, and can revive one by recording an outage.
+inline fn staff_rules(before: State, after: State, edit tx: Tx) {
+  not_by_staff = tx.keeps_rule(
+    "nobody declares a filing while they're staff",
+    all_new(before, after, (_, _) => false) or not access.is_by_staff(tx),
+  )
+  proved require not_by_staff
+
+  tx.guard_rule(
+    "nobody is made staff while they have an unfinished filing",
+    tx.members.new_roles()
+      .all(new => new.role < Role.clerk.rank or not after.has_unfinished(new.id)),
+  )
 }
 
 // Whether each block is outstanding as it was, or else has arrived.

@@ -110,6 +110,15 @@ test "a declaration is made by its applicant before closing, and never changes" 
     == rule
 }
 
+test "nobody declares a filing while they're staff" {
+  expect broken_rule(
+    with_window(),
+    "ann",
+    each(Role.clerk, Role.admin),
+    state => declare(edit state, "01T14:30:00"),
+  ) == "nobody declares a filing while they're staff"
+}
+
 fn send_block(edit state: State) { send_block_at(edit state, "01T14:00:00") }
 
 // Records Ann's first block as if it came at that time.
