@@ -13,8 +13,6 @@
 - Should a block count from its last byte? Today it counts from when it's saved, so one that came
   just before the deadline is refused if the disk is slow, or a calendar or an outage is being
   reviewed.
-- Should staff be able to file? Today a clerk can revive their own late filing by recording an outage,
-  and then retract it. Their receipt still shows it.
 
 ## Rules that must always hold
 
@@ -29,6 +27,7 @@
 9. Nothing that I begin at or after closing earns me any time.
 10. An outage revives my late filing only if it would have done so with no change of calendar since
     I became late.
+11. Nobody declares a filing while they're staff.
 
 ## Other rules
 
@@ -70,6 +69,10 @@
   can't overlap, and office hours don't cross midnight.
 - A window's title, due date and policy never change. Its cap is at most 24 office hours.
 - Anyone may sign up as an applicant, and an account can't be deleted.
+- An account with an unfinished filing, even a late one, can't be made a clerk. A dismissed clerk is
+  an applicant again.
+- Staff keep any filing that an earlier release let them declare. They can finish it or withdraw it,
+  but not replace it, since that's a new declaration.
 - A late filing's blocks are kept until its applicant withdraws it, since an outage may revive it.
 - A filing has 1 to 100 files, none empty, and up to 4,096 blocks, with a block size of 64 KiB to
   8 MiB. An applicant may have 20 unfinished filings, and 1,000 filings or 128 GiB in all.

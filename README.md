@@ -46,7 +46,7 @@ The office is open from Sunday to Thursday, 07:30 to 14:30 in Riyadh, until an a
 |-|-|-|
 | Anyone | `POST /join`, `POST /login`, `GET /healthz` | The first two return an `id` and a bearer `token` |
 | Signed in | `GET /windows`, `GET /windows/:id`, `GET /outages`, `GET /calendar?version=`, `POST /logout` | |
-| Applicant | `POST /windows/:id/filings` | Declares files, with a SHA-256 for each block |
+| Applicant | `POST /windows/:id/filings` | Declares files, with a SHA-256 for each block. Staff get 403 |
 | | `PUT /filings/:id/files/:file/blocks/:index` | Sends a block. Both count from 0, and it's safe to repeat |
 | | `GET /filings` | Lists their own |
 | | `POST /filings/:id/replacement` | Starts again with another declaration, before closing |
@@ -55,7 +55,7 @@ The office is open from Sunday to Thursday, 07:30 to 14:30 in Riyadh, until an a
 | | `GET /filings/:id/receipt`, `GET /filings/:id/files/:file` | Once it's accepted. A download takes `Range` |
 | Clerk | `GET /windows/:id/accepted` | Lists accepted filings, oldest first |
 | | `POST /outages`, `DELETE /outages/:id` | Records or retracts an outage |
-| Admin | `PUT /calendar`, `POST /windows`, `PUT /clerks/:id`, `DELETE /clerks/:id` | An admin is also a clerk |
+| Admin | `PUT /calendar`, `POST /windows`, `PUT /clerks/:id`, `DELETE /clerks/:id` | An admin is also a clerk. Appointing someone who has an unfinished filing gets 409 `has_filings` |
 
 A status is `uploading`, `calculating` (for a moment after closing), `extra_time`, `late` or
 `accepted`. A list takes `?limit=`, and `?from=` with the page before's `next`. A refusal is
@@ -91,7 +91,7 @@ in force when the filing became late, and only a filing that this revives follow
 ## What's proved, and what's only tested
 
 Proved for every route and job, of each change that it saves:
-- A declaration is made before the filing's closing, and never changes.
+- A declaration is made before the filing's closing, never by staff, and never changes.
 - A new filing has its window's closing, or that of the filing that it replaces. It waits for every
   declared block, and has no attempt and no extra time.
 - A filing stays in its window, and its closing moves only to that window's, until it has passed.
@@ -144,8 +144,9 @@ back, a closed window or a late filing is in time again. They say nothing of a r
 of data that an earlier release saved, of another program that changes the files, or of how long a
 reply takes.
 
-Checked at run time: on every change, that only staff record outages, and only an admin sets
-calendars and windows; and on every download, that each block still has its declared checksum.
+Checked at run time: on every change, that only staff record outages, only an admin sets calendars
+and windows, and nobody with an unfinished filing is made staff; and on every download, that each
+block still has its declared checksum.
 
 Only tested:
 - That a valid request is accepted, and that each route passes on the real caller and the real time,

@@ -26,6 +26,10 @@ pub fn is_by_staff(tx: Tx) -> Bool {
     or (tx.members.get(tx.user_id) is some(member) and member.role >= Role.clerk.rank)
 }
 
+pub fn require_applicant(tx: Tx) {
+  if is_by_staff(tx) { fail error.forbidden("staff may not file") }
+}
+
 // Staff may see any filing. To anyone else, another's gets 404, as if it didn't exist.
 pub fn to_see(state: State, by: http.MaybeStaff<Text>, id: Str) -> (Filing, Declaration) {
   claim if succeeds and by.staff is none {

@@ -41,9 +41,13 @@ fn dismiss_clerk(caller: Clerk, request: Request, id: Str) -> Response {
 
 fn set_role(caller: Clerk, request: Request, id: Str, role: Role) -> Response {
   access.require_admin(caller)
-  database.write(request, caller, (_, tx) => {
+  database.write(request, caller, (state, tx) => {
     _ = error.found(tx.members.get(id))
     members.set_role(edit tx, id, role.rank, members.as_staff(caller), database)
+    if role is :clerk and state.has_unfinished(id) {
+      fail error.conflict("that account has an unfinished filing", code: "has_filings")
+    }
+
     http.empty(204)
   })
 }

@@ -49,6 +49,7 @@ fn declare(
   declaration: Declaration,
 ) -> Response {
   database.write(request, caller, (state, tx) => {
+    access.require_applicant(tx)
     window = error.found(state.windows.get(id))
     if not window.is_open(tx.now.seconds()) {
       fail error.conflict("this window has closed", code: "closed")
@@ -69,6 +70,7 @@ fn replace_filing(
   declaration: Declaration,
 ) -> Response {
   database.write(request, caller, (state, tx) => {
+    access.require_applicant(tx)
     replaced = own_unfinished(state, tx, id)
     if replaced.status(tx.now.seconds()) is not :uploading {
       fail error.conflict("a declaration can't change after closing", code: "closed")

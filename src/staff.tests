@@ -1,6 +1,7 @@
 // Staff can read every filing and record outages, so nobody files while they're staff.
 import tasks
 import server/scenarios { stored_rows, wait }
+import ./samples { declaration_json }
 import ./scenes {
   begin_upload, declare, id_of, log_in, monday_window, new_clerk, pass, sign_up, with_server,
 }
@@ -9,8 +10,10 @@ test "a clerk or an admin who declares is refused, and nothing is saved" with sc
   with_server(() => {
     window = monday_window()
     for staff in [log_in("admin"), new_clerk("bob")] {
-      refused = declare(staff, window, [5])
-      expect refused.status() == 403 and refused.text_at("error") == "forbidden"
+      for path in ["/windows/{window}/filings", "/filings/any/replacement"] {
+        refused = staff.post(path, declaration_json([5]))
+        expect refused.status() == 403 and refused.text_at("error") == "forbidden"
+      }
     }
 
     expect stored_rows("filings").is_empty() and stored_rows("declarations").is_empty()
