@@ -56,6 +56,7 @@ The office is open from Sunday to Thursday, 07:30 to 14:30 in Riyadh, until an a
 | Clerk | `GET /windows/:id/accepted` | Lists accepted filings, oldest first |
 | | `POST /outages`, `DELETE /outages/:id` | Records or retracts an outage |
 | Admin | `PUT /calendar`, `POST /windows`, `PUT /clerks/:id`, `DELETE /clerks/:id` | An admin is also a clerk. Appointing someone who has an unfinished filing gets 409 `has_filings` |
+| | `POST /invitations` | Returns a `code` for one new account, and its `expires_at`, 14 days on |
 
 A status is `uploading`, `calculating` (for a moment after closing), `extra_time`, `late` or
 `accepted`. A list takes `?limit=`, and `?from=` with the page before's `next`. A refusal is

@@ -18,6 +18,7 @@ import ./deadlines
 import ./downloads
 import ./filing { Filing }
 import ./filings
+import ./invitations
 import ./office
 import ./outages
 import ./privacy
@@ -56,6 +57,7 @@ fn add_routes(edit router: http.Router<Text>) {
   accounts.add_routes(edit router)
   downloads.add_routes(edit router)
   filings.add_routes(edit router)
+  invitations.add_routes(edit router)
   office.add_routes(edit router)
   outages.add_routes(edit router)
   receipts.add_routes(edit router)

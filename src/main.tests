@@ -845,6 +845,7 @@ fn set_up_customer(name: Str) -> Customer {
     staff: [admin, clerk],
     staff_only: [
       "/clerks/*",
+      "POST /invitations",
       "PUT /calendar",
       "POST /windows",
       "/windows/:id/accepted",

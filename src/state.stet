@@ -14,6 +14,9 @@ import ./window { Window }
 // A time when applicants couldn't upload. Records may overlap.
 pub data Outage { span: Span, reason: Label, recorded_by: Text }
 
+// Lets one person make an account. It's removed when they do.
+pub data Invitation { expires_at: Instant }
+
 pub data WindowIndexes { closing: store.Index<Instant> }
 
 pub WindowIndexes is store.Indexes<Text, Window> {
@@ -47,6 +50,9 @@ pub type State {
 
   // By the filing's id. It's kept apart so that it isn't written again with each block.
   pub declarations: store.Table<Text, Private<Declaration>> = store.Table(),
+
+  // By the SHA-256 of the code, which isn't saved.
+  pub invitations: store.Table<[u8; 32], Invitation> = store.Table(),
 }
 
 pub State is store.Tables
@@ -79,8 +85,10 @@ pub State is saved_state.Stored {
 
   fn rules(before: State, after: State, edit tx: Tx) {
     // A new table won't compile until it's listed here.
-    State { calendars: _, outages: _, windows: _, filings: _, declarations: _ } = after
+    State { calendars: _, outages: _, windows: _, filings: _, declarations: _, invitations: _ } =
+      after
     office_rules(before, after, edit tx)
+    invitation_rules(before, after, edit tx)
 
     (user_id, now) = (copy tx.user_id, tx.now.seconds())
     declared_in_time = tx.keeps_rule(
@@ -282,6 +290,14 @@ inline fn office_rules(before: State, after: State, edit tx: Tx) {
     }),
   )
   proved require moves_while_open
+}
+
+inline fn invitation_rules(before: State, after: State, edit tx: Tx) {
+  is_admin = tx.role >= Role.admin.rank
+  tx.guard_rule(
+    "only an admin makes an invitation",
+    after.invitations.all_changes(before.invitations, (_, _, is_now) => is_now is none or is_admin),
+  )
 }
 
 // Staff can read every filing, and can revive one by recording an outage.

@@ -22,6 +22,16 @@ test "only staff record outages" {
   expect broken_rule(State {}, "ann", :applicant, add_outage) == "only staff record outages"
 }
 
+fn invite(edit state: State, expires_at: Str = "15T14:00:00") {
+  state.invitations.put([0; 32], Invitation { expires_at: at(expires_at) })
+}
+
+test "only an admin makes an invitation" {
+  expect broken_rule(State {}, "al", :admin, state => invite(edit state)) is none
+  expect broken_rule(State {}, "cy", :clerk, state => invite(edit state))
+    == "only an admin makes an invitation"
+}
+
 test "only an admin adds a calendar, and earlier ones are kept" {
   var before = State {}
   before.calendars.put(1, Calendar.usual())
