@@ -1,10 +1,20 @@
 // Signing up and logging in. An account can't be deleted, since its filings are official records.
 import error
+import settings
 import server/http { Anyone, NoLimit, Request, Response, SignedIn }
 import server/members
 import server/verbs { Verbs }
 import ./access { Clerk, Role }
 import ./state { database }
+
+// Who may make an account: anyone, or just those who have an invitation.
+pub type SignUp = open | invited
+
+// `settings` would take an empty value for an unset one, and so let anyone in by mistake.
+pub fn SignUp.from_setting() -> SignUp {
+  value = Env.get("SIGN_UP") else return :open
+  SignUp.from_name(value) else fail settings.invalid("SIGN_UP", "has to be open or invited")
+}
 
 pub fn add_routes(edit router: http.Router<Text>) {
   router.write("POST /logout", log_out)
@@ -20,6 +30,12 @@ pub fn add_routes(edit router: http.Router<Text>) {
 
 // server/members limits the rate of these two itself.
 fn join(_: Anyone<NoLimit>, request: Request) -> Response {
+  add_applicant(request, settings.Given<SignUp>.get())
+}
+
+pub fn add_applicant(request: Request, sign_up: SignUp) -> Response {
+  claim if sign_up is :invited { members.sign_up_by_name never called }
+
   members.sign_up_by_name(request, database)
 }
 

@@ -5,6 +5,7 @@ import cores
 import io
 import settings
 import system
+import server/account
 import server/auth
 import server/config
 import server/http
@@ -12,7 +13,7 @@ import server/members
 import server/private_rows
 import server/saved_state
 import ./access { Role }
-import ./accounts
+import ./accounts { SignUp }
 import ./block_files { BlockFiles }
 import ./deadlines
 import ./downloads
@@ -33,6 +34,10 @@ claim never uses private_rows.read_as except [access.declaration_of]
 // A block can only be saved or recorded by the route that checks it against its declaration.
 claim never uses Filing.receive except [uploads.upload]
 claim never uses BlockFiles.save except [uploads.upload]
+
+// Apart from the admin, every account is made by the function that knows who may have one.
+claim never uses account.sign_up_with_rules except [accounts.add_applicant]
+claim never uses members.add_account except [accounts.add_applicant, members.add_admin_from_env]
 
 // A client may be slow, so no route holds a whole block in memory.
 claim never uses http.Stream.body
@@ -79,6 +84,7 @@ fn main() {
   host = settings.host("HOST") else "127.0.0.1"
   port = settings.port("PORT") else 8080
   data_folder = settings.path("DATA") else "data"
+  sign_up = SignUp.from_setting()
   http_config = http.Config { max_body: 65_536, staff_role: Role.clerk.rank, logged_params: ["id"] }
 
   // A new calendar or outage may rewrite every unfinished filing.
@@ -87,7 +93,8 @@ fn main() {
   // Check the settings first, since opening the data may upgrade it, and that can't be undone.
   http_config.validate(host)
   with saved_state.Store = database.open(store_options),
-      settings.Given = settings.give(BlockFiles.open(data_folder)) {
+      settings.Given = settings.give(BlockFiles.open(data_folder)),
+      settings.Given = settings.give(sign_up) {
     members.add_admin_from_env("ADMIN_NAME", "ADMIN_PASSWORD", database, role: Role.admin.rank)
     deadlines.note_missing_calendars()
     cores.each(config.core_count(port), _ => {
