@@ -28,6 +28,7 @@
 10. An outage revives my late filing only if it would have done so with no change of calendar since
     I became late.
 11. Nobody declares a filing while they're staff.
+12. With sign-up by invitation, every new applicant has used an invitation of their own.
 
 ## Other rules
 
@@ -68,7 +69,10 @@
 - Staff enter Ramadan and the holidays by their Gregorian dates. A holiday outranks a season, seasons
   can't overlap, and office hours don't cross midnight.
 - A window's title, due date and policy never change. Its cap is at most 24 office hours.
-- Anyone may sign up as an applicant, and an account can't be deleted.
+- An account can't be deleted, and works under either setting of `SIGN_UP`. That setting has to be
+  spelled exactly, and an empty one is refused.
+- An invitation is for whoever sends its code first. The code is shown once and can't be revoked. It's
+  expired from its `expires_at` on. A join that's refused for its name or password doesn't use it up.
 - An account with an unfinished filing, even a late one, can't be made a clerk. A dismissed clerk is
   an applicant again.
 - Staff keep any filing that an earlier release let them declare. They can finish it or withdraw it,

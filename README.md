@@ -14,6 +14,12 @@ It listens on `HOST` and `PORT` (127.0.0.1:8080), and keeps its data in `DATA` (
 are in `DATA/blocks`, outside the store, so a backup has to copy that folder too, after the store. It
 can leave out `DATA/blocks/drafts`, which has those that are on their way.
 
+**For real filings, set `SIGN_UP=invited`.** With the default, `open`, anyone can make enough accounts
+to crowd out closing (see Limits under load). With `invited`, an admin calls `POST /invitations` for
+each applicant, who sends that code as `invitation` to `POST /join`, beside a name and a password of
+their own. A code that's missing, unknown, used or expired gets 403 `not_invited`. Invitations can be
+made under either setting, and with `open` a code is ignored.
+
 In another shell, open a window and file a document:
 
     api() { curl -s -H "Authorization: Bearer $1" "127.0.0.1:8080$2" "${@:3}"; }
@@ -111,6 +117,12 @@ Proved for every route and job, of each change that it saves:
 - An attempt is recorded only by its applicant, and only with a time before closing. It's never
   forgotten, or replaced by a later one.
 - A filing is accepted as its last block arrives, before its deadline, and never changes after that.
+- An invitation never changes, and is used only before it expires.
+
+Proved of sign-up:
+- Only the join route makes an applicant's account. With `invited`, it never takes the open path, and
+  only answers with an account after it has used up a code.
+- A code can be used up exactly if it's on record and hasn't expired. That removes it, and no other.
 
 Proved of blocks and files:
 - Only the upload route saves or records a block. It does so only if the file that it wrote has the
@@ -146,13 +158,14 @@ of data that an earlier release saved, of another program that changes the files
 reply takes.
 
 Checked at run time: on every change, that only staff record outages, only an admin sets calendars
-and windows, and nobody with an unfinished filing is made staff; and on every download, that each
-block still has its declared checksum.
+and windows or makes invitations, and nobody with an unfinished filing is made staff; and on every
+download, that each block still has its declared checksum.
 
 Only tested:
 - That a valid request is accepted, and that each route passes on the real caller and the real time,
   including when an attempt or a block began.
 - That each filing is given its extra time as its closing passes.
+- That the join route follows `SIGN_UP`, and that an account and the use of its code are saved together.
 - Which calendar is used for a late filing that an earlier release saved.
 - That a receipt shows its own filing's calculation, and how its times and its JSON are written.
 - Joining blocks into files, and ranges; lists, roles and the quotas on unfinished filings and bytes;

@@ -1,10 +1,13 @@
 // Signing up and logging in. An account can't be deleted, since its filings are official records.
 import error
 import settings
+import server/account
 import server/http { Anyone, NoLimit, Request, Response, SignedIn }
 import server/members
+import server/saved_state { Draft }
 import server/verbs { Verbs }
 import ./access { Clerk, Role }
+import ./invitations
 import ./state { database }
 
 // Who may make an account: anyone, or just those who have an invitation.
@@ -36,7 +39,36 @@ fn join(_: Anyone<NoLimit>, request: Request) -> Response {
 pub fn add_applicant(request: Request, sign_up: SignUp) -> Response {
   claim if sign_up is :invited { members.sign_up_by_name never called }
 
-  members.sign_up_by_name(request, database)
+  match sign_up {
+    :open => members.sign_up_by_name(request, database)
+    :invited => add_invited(request)
+  }
+}
+
+fn add_invited(request: Request) -> Response {
+  claim before members.Member.to_response(_) { invitations.use_up returned _ }
+
+  // The code is checked first, so that a stranger can't learn which names are taken.
+  code = code_in(request)
+  invitations.require_valid(database.state(), code, Clock.now().seconds())
+
+  login = members.login_in(request, "name")
+  members.sign_up_and_log_in(request, login, database, (Draft { state, tx }, member) => {
+    invitations.use_up(edit state, code, tx.now.seconds())
+    member.to_member().to_response()
+  }) catch e {
+    // Someone else may have just taken both the code and the name.
+    if e.status == 409 {
+      invitations.require_valid(database.state(), code, Clock.now().seconds())
+    }
+
+    fail e
+  }
+}
+
+// A code that's missing, or isn't text, is treated as an unknown one.
+fn code_in(request: Request) -> Text {
+  account.text_in(request, "invitation") catch error.Error { status: 400, .. } { "" }
 }
 
 fn log_in(_: Anyone<NoLimit>, request: Request) -> Response {

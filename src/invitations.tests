@@ -136,9 +136,10 @@ test "with open sign-up, a code is ignored and isn't used up" with scenarios {
   })
 }
 
+// A scene can't set an empty value, so test/run.py tries that.
 test "with any other SIGN_UP, the server says which it takes and leaves its data alone"
     with scenarios {
-  value = each("closed", "OPEN", "")
+  value = each("closed", "OPEN")
   settings = ["SIGN_UP={value}", "DATA=data", "ADMIN_NAME=admin", "ADMIN_PASSWORD=admin password"]
   scenarios.run(main.main, autostart: false, settings: settings.map(setting => setting[..]), () => {
     refused = run_command("")

@@ -298,6 +298,16 @@ inline fn invitation_rules(before: State, after: State, edit tx: Tx) {
     "only an admin makes an invitation",
     after.invitations.all_changes(before.invitations, (_, _, is_now) => is_now is none or is_admin),
   )
+
+  now = tx.now.seconds()
+  used_in_time = tx.keeps_rule(
+    "an invitation never changes, and is used only before it expires",
+    after.invitations.all_changes(before.invitations, (_, was, is_now) => match was {
+      some(invitation) => is_now is none and now < invitation.expires_at
+      none => true
+    }),
+  )
+  proved require used_in_time
 }
 
 // Staff can read every filing, and can revive one by recording an outage.

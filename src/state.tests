@@ -32,6 +32,16 @@ test "only an admin makes an invitation" {
     == "only an admin makes an invitation"
 }
 
+test "an invitation never changes, and is used only before it expires" {
+  rule = "an invitation never changes, and is used only before it expires"
+  var live = State {}, expired = State {}
+  invite(edit live, "01T14:00:01")
+  invite(edit expired, "01T14:00:00")
+  expect broken_rule(live, "ann", :applicant, state => state.invitations.remove([0; 32])) is none
+  expect broken_rule(expired, "ann", :applicant, state => state.invitations.remove([0; 32])) == rule
+  expect broken_rule(live, "al", :admin, state => invite(edit state)) == rule
+}
+
 test "only an admin adds a calendar, and earlier ones are kept" {
   var before = State {}
   before.calendars.put(1, Calendar.usual())

@@ -1,7 +1,9 @@
 #!/usr/bin/env python3
 """Tries the built server with real sockets and files, at the largest sizes that it allows."""
+import os
 import pathlib
 import random
+import subprocess
 from concurrent.futures import ThreadPoolExecutor
 
 from steps import KIB, MIB, call, declare, join, log_in_admin, open_window, split, start
@@ -18,6 +20,10 @@ def upload(token, window, files, block_size):
         list(pool.map(lambda block: call(token, "PUT", *block), blocks))
     return path
 
+
+# An empty SIGN_UP is a mistake, and mustn't let anyone in.
+refused = subprocess.run([os.environ["PROGRAM"]], env=dict(os.environ, DATA="data", SIGN_UP=""), capture_output=True, timeout=30)
+assert refused.returncode == 2 and b"open or invited" in refused.stderr and not os.path.exists("data")
 
 server = start()
 try:
