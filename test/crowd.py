@@ -1,43 +1,14 @@
 #!/usr/bin/env python3
 """Tries the built server, with little memory, while many slow transfers are open at once."""
-import http.client
-import os
 import random
-import socket
 import time
 
-from steps import MIB, call, declare, join, log_in_admin, open_window, start
+from steps import MIB, begin, call, finish, join, log_in_admin, new_file, open_window, start
 
 SMALL, LARGE = b"a" * 400, random.Random(1).randbytes(8 * MIB)
 
 # The server then runs 384 transfers at once, and 32 of the largest blocks are twice its memory.
 MEMORY, SLOTS, APPLICANTS = "128M", 384, 32
-
-
-def begin(token, method, path, body=b"", held_back=0):
-    """Sends a request but for its last bytes, and returns the connection."""
-    connection = http.client.HTTPConnection("127.0.0.1", int(os.environ["PORT"]), timeout=30)
-    connection.connect()
-
-    # Otherwise the system would take most of a download off the server's hands.
-    connection.sock.setsockopt(socket.SOL_SOCKET, socket.SO_RCVBUF, 64 << 10)
-    headers = {"authorization": f"Bearer {token}", "content-length": str(len(body))}
-    connection.request(method, path, body[:len(body) - held_back], headers)
-    return connection
-
-
-def finish(connection, rest=b""):
-    """Sends the rest of a request, and returns the reply, which has to be a success."""
-    connection.send(rest)
-    response = connection.getresponse()
-    assert response.status == 200, (response.status, response.read(200))
-    reply = response.read()
-    connection.close()
-    return reply
-
-
-def new_file(token, window, contents):
-    return "/filings/" + declare(token, window, [contents], 8 * MIB)["id"] + "/files/0"
 
 
 def check_large_blocks(admin, applicants, window):

@@ -4,14 +4,15 @@ import hashlib
 import http.client
 import json
 import os
+import socket
 import subprocess
 
 KIB, MIB = 1 << 10, 1 << 20
 
 
-def start(**more):
+def start(log=None, **more):
     settings = dict(os.environ, DATA="data", ADMIN_NAME="admin", ADMIN_PASSWORD="admin password", **more)
-    process = subprocess.Popen([os.environ["PROGRAM"]], env=settings, stdout=subprocess.PIPE)
+    process = subprocess.Popen([os.environ["PROGRAM"]], env=settings, stdout=subprocess.PIPE, stderr=log)
     assert process.stdout.readline(), "the server didn't start"
     return process
 
@@ -31,8 +32,8 @@ def call(token, method, path, body=None, status=200):
     return json.loads(reply) if "json" in response.getheader("content-type", "") else reply
 
 
-def join(name):
-    return call("", "POST", "/join", {"name": name, "password": "a long password"})["token"]
+def join(name, **more):
+    return call("", "POST", "/join", {"name": name, "password": "a long password", **more})["token"]
 
 
 def log_in_admin():
@@ -62,3 +63,29 @@ def declare(token, window, files, block_size, status=201):
     ]
     declaration = {"block_size": block_size, "files": declared}
     return call(token, "POST", f"/windows/{window}/filings", declaration, status)
+
+
+def begin(token, method, path, body=b"", held_back=0):
+    """Sends a request but for its last bytes, and returns the connection."""
+    connection = http.client.HTTPConnection("127.0.0.1", int(os.environ["PORT"]), timeout=30)
+    connection.connect()
+
+    # Otherwise the system would take most of a download off the server's hands.
+    connection.sock.setsockopt(socket.SOL_SOCKET, socket.SO_RCVBUF, 64 << 10)
+    headers = {"authorization": f"Bearer {token}", "content-length": str(len(body))}
+    connection.request(method, path, body[:len(body) - held_back], headers)
+    return connection
+
+
+def finish(connection, rest=b""):
+    """Sends the rest of a request, and returns the reply, which has to be a success."""
+    connection.send(rest)
+    response = connection.getresponse()
+    assert response.status == 200, (response.status, response.read(200))
+    reply = response.read()
+    connection.close()
+    return reply
+
+
+def new_file(token, window, contents):
+    return "/filings/" + declare(token, window, [contents], 8 * MIB)["id"] + "/files/0"
