@@ -86,14 +86,42 @@ fn upload(
     (copy declared, filing.is_started_by(began_at))
   })
 
-  received = if is_start {
-    read_first_block(caller, edit out, request, id, block, began_at)
-  } else {
-    read_block(caller, edit out, request, block)
+  // The attempt is saved before the body is read, which may break off or outlast the server. If the
+  // store can't save it then, the upload goes on, and it's saved however the body ends.
+  var is_unsaved = false
+  if is_start {
+    record_attempt(caller, id, began_at) catch error.Error { status: 500..=599, .. } {
+      is_unsaved = true
+    }
   }
 
+  summary = transfers.run(caller.id, () => {
+    received = read_block(edit out, request, block)
+    if is_unsaved { record_attempt(caller, id, began_at) }
+    keep_block(caller, id, received, began_at)
+  }) catch e {
+    if is_unsaved { record_attempt(caller, id, began_at) }
+    fail e
+  }
+
+  out.send(http.json_of(200, summary))
+}
+
+fn read_block(edit out: http.Stream, request: Request, block: Block) -> Received {
+  claim if succeeds { result.verified.block == block }
+
+  settings.Given<BlockFiles>.get().receive(block, () => out.next_chunk(request))
+    else fail error.new(422, "this block isn't the one that was declared", code: "mismatch")
+}
+
+fn keep_block(
+  caller: SignedIn<Text>,
+  id: Str,
+  take received: Received,
+  began_at: Instant,
+) -> Summary {
   blocks = settings.Given<BlockFiles>.get()
-  summary = {
+  {
     // If the filing is still there once it has a folder, any withdrawal will remove the block too.
     blocks.make_folder(id)
     if not database.state().filings.has(id) { fail error.not_found() }
@@ -107,46 +135,6 @@ fn upload(
     blocks.remove(id)
     fail error.not_found()
   }
-
-  out.send(http.json_of(200, summary))
-}
-
-fn read_block(
-  caller: SignedIn<Text>,
-  edit out: http.Stream,
-  request: Request,
-  block: Block,
-) -> Received {
-  claim if succeeds { result.verified.block == block }
-
-  blocks = settings.Given<BlockFiles>.get()
-  transfers.run(caller.id, () => {
-    blocks.receive(block, () => out.next_chunk(request))
-      else fail error.new(422, "this block isn't the one that was declared", code: "mismatch")
-  })
-}
-
-// Saves the attempt before reading the body, which may break off or outlast the server. If the
-// store can't save it then, the upload goes on, and it's saved however the body ends.
-fn read_first_block(
-  caller: SignedIn<Text>,
-  edit out: http.Stream,
-  request: Request,
-  id: Str,
-  block: Block,
-  began_at: Instant,
-) -> Received {
-  record_attempt(caller, id, began_at) catch error.Error { status: 500..=599, .. } {
-    received = read_block(caller, edit out, request, block) catch e {
-      record_attempt(caller, id, began_at)
-      fail e
-    }
-
-    record_attempt(caller, id, began_at)
-    return received
-  }
-
-  read_block(caller, edit out, request, block)
 }
 
 fn record_attempt(caller: SignedIn<Text>, id: Str, began_at: Instant) {
