@@ -8,6 +8,7 @@ import server/saved_state { Draft }
 import server/verbs { Verbs }
 import ./access { Clerk, Role }
 import ./invitations
+import ./password_slots
 import ./state { database }
 
 // Who may make an account: anyone, or just those who have an invitation.
@@ -32,8 +33,8 @@ pub fn add_routes(edit router: http.Router<Text>) {
 }
 
 // server/members limits the rate of these two itself.
-fn join(_: Anyone<NoLimit>, request: Request) -> Response {
-  add_applicant(request, settings.Given<SignUp>.get())
+pub fn join(_: Anyone<NoLimit>, request: Request) -> Response {
+  password_slots.run(request, () => add_applicant(request, settings.Given<SignUp>.get()))
 }
 
 pub fn add_applicant(request: Request, sign_up: SignUp) -> Response {
@@ -72,7 +73,7 @@ fn code_in(request: Request) -> Text {
 }
 
 fn log_in(_: Anyone<NoLimit>, request: Request) -> Response {
-  members.log_in_by_name(request, database)
+  password_slots.run(request, () => members.log_in_by_name(request, database))
 }
 
 fn log_out(caller: SignedIn<Text>, request: Request) -> Response {

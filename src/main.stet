@@ -37,6 +37,7 @@ claim never uses BlockFiles.save except [uploads.upload]
 
 // Apart from the admin, every account is made by the function that knows who may have one.
 claim never uses account.sign_up_with_rules except [accounts.add_applicant]
+claim never uses accounts.add_applicant except [accounts.join]
 claim never uses members.add_account except [accounts.add_applicant, members.add_admin_from_env]
 
 // A client may be slow, so no route holds a whole block in memory.

@@ -13,7 +13,7 @@ BLOCK = b"a" * 400
 MEMORY, APPLICANTS, SLOTS = "128M", 7, 384
 
 
-def check(what, make_request):
+def check(what, make_request, meanwhile=lambda: None):
     """Ann's uploads are taken during this flood, while the others stall all that they may."""
     stalled = [begin(token, "PUT", path, BLOCK, held_back=1) for token, path in others[:1] * (SLOTS // 2)]
     time.sleep(0.3)
@@ -23,6 +23,7 @@ def check(what, make_request):
         path = new_file(ann, window, BLOCK) + "/blocks/0"
         for upload in [begin(ann, "PUT", path, BLOCK, held_back=1) for _ in range(8)]:
             assert b'"accepted"' in finish(upload, BLOCK[-1:])
+        meanwhile()
     for connection in stalled:
         connection.close()
     time.sleep(0.5)
@@ -41,7 +42,7 @@ try:
     file = new_file(bo, window, BLOCK)
 
     check("logins from many addresses", lambda number: stranger("/login", number))
-    check("logins from one address", lambda number: stranger("/login", number, addresses=1))
+    check("logins from one address", lambda number: stranger("/login", number, addresses=1), meanwhile=log_in_admin)
     check("joins", lambda number: stranger("/join", number))
     check("uploads with no account", lambda _: request("PUT", f"{file}/blocks/0", BLOCK))
     check("a block that doesn't match", lambda _: request("PUT", f"{file}/blocks/0", BLOCK.upper(), bo))
