@@ -1,7 +1,7 @@
 #!/usr/bin/env python3
 """Checks that attempts count on the built server when stalled uploads try to fill it at closing.
 
-It waits for two real closings, of up to 80 seconds each, so the gate doesn't run it:
+It waits for four real closings, of up to 95 seconds each, so the gate doesn't run it:
 
     stet build && PROGRAM=tmp/main slow/busy_closing.py
 """
@@ -10,13 +10,18 @@ import hashlib
 import http.client
 import json
 import os
+import pathlib
 import resource
 import socket
 import subprocess
+import sys
 import tempfile
 import time
 
-PORT = int(os.environ.get("PORT", 8091))
+sys.path.append(str(pathlib.Path(__file__).parent.parent / "test"))
+from flooding import flood, request, stranger
+
+PORT = int(os.environ.setdefault("PORT", "8091"))
 RIYADH = datetime.timezone(datetime.timedelta(hours=3))
 WEEK = ["sunday", "monday", "tuesday", "wednesday", "thursday", "friday", "saturday"]
 BLOCK = b"a" * 400
@@ -26,6 +31,9 @@ MEMORY, STALLED_UPLOADS = "512M", 1600
 
 # One account can't take them all, but this many can.
 CROWD = 200
+
+# README.md says that this memory serves this many accounts, counting the admin's.
+CAPACITY = 32
 
 
 def call(token, method, path, body=None):
@@ -43,13 +51,26 @@ def call(token, method, path, body=None):
     return json.loads(reply)
 
 
-def join(name):
-    return call("", "POST", "/join", {"name": name, "password": "a long password"})["token"]
+def join(name, **more):
+    return call("", "POST", "/join", {"name": name, "password": "a long password", **more})["token"]
+
+
+def log_in_admin():
+    return call("", "POST", "/login", {"name": "admin", "password": "admin password"})["token"]
 
 
 def declare(token, window):
     file = {"name": "a", "size": len(BLOCK), "blocks": [hashlib.sha256(BLOCK).hexdigest()]}
     declaration = {"block_size": 65536, "files": [file]}
+    return token, "/filings/" + call(token, "POST", f"/windows/{window}/filings", declaration)["id"]
+
+
+def declare_largest(token, window):
+    files = [
+        {"name": f"{number:0255}", "size": blocks * 65536, "blocks": [os.urandom(32).hex() for _ in range(blocks)]}
+        for number, blocks in enumerate([3997] + [1] * 99)
+    ]
+    declaration = {"block_size": 65536, "files": files}
     return token, "/filings/" + call(token, "POST", f"/windows/{window}/filings", declaration)["id"]
 
 
@@ -64,9 +85,9 @@ def attempt(token, path):
     return connection
 
 
-def open_window(admin):
-    """Opens a window that closes on the first whole minute that's at least 15 seconds away."""
-    closing = (int(time.time()) + 75) // 60 * 60
+def open_window(admin, seconds=15):
+    """Opens a window that closes on the first whole minute that's at least that far away."""
+    closing = (int(time.time()) + seconds + 60) // 60 * 60
     if datetime.datetime.fromtimestamp(closing, RIYADH).strftime("%H:%M") == "00:00":
         closing += 60
     local = datetime.datetime.fromtimestamp(closing, RIYADH)
@@ -83,7 +104,7 @@ def sleep_until(moment):
 
 
 def check(stalls_through_closing):
-    admin = call("", "POST", "/login", {"name": "admin", "password": "admin password"})["token"]
+    admin = log_in_admin()
     applicants = [join(f"applicant-{number}") for number in range(30)]
     dawdlers = [join(f"dawdler-{number}") for number in range(1 if stalls_through_closing else CROWD)]
     window, closing = open_window(admin)
@@ -110,17 +131,43 @@ def check(stalls_through_closing):
     assert all(each["calculation"]["extra_seconds"] == 5 for each in shown)
 
 
-def run(stalls_through_closing):
+def check_capacity(is_by_strangers):
+    """Every account has the most that it may declare, and begins it all a second before closing."""
+    admin = log_in_admin()
+    codes = [call(admin, "POST", "/invitations")["code"] for _ in range(CAPACITY - 1)]
+    hog, *applicants = [join(f"applicant-{number}", invitation=code) for number, code in enumerate(codes)]
+    window, closing = open_window(admin, 30)
+    unsent, (_, resent) = declare(hog, window), declare(hog, window)
+    filings = [declare_largest(token, window) for token in applicants for _ in range(20)]
+
+    def make_request(number):
+        return stranger("/login", number) if is_by_strangers else request("PUT", f"{resent}/files/0/blocks/0", BLOCK, hog)
+
+    sleep_until(closing - 6)
+    with flood(3000, make_request):
+        stalled = [attempt(*unsent) for _ in range(STALLED_UPLOADS)]
+        sleep_until(closing - 1)
+        stalled += [attempt(*filing) for filing in filings]
+        sleep_until(closing + 2)
+    for connection in stalled:
+        connection.close()
+
+    sleep_until(closing + 5)
+    missed = [path for token, path in filings if call(token, "GET", path)["status"] != "extra_time"]
+    assert not missed, f"{len(missed)} of {len(filings)} attempts didn't count"
+
+
+def run(scene, **more):
     """Returns the server's log."""
     with tempfile.TemporaryDirectory() as folder, tempfile.TemporaryFile() as log:
         settings = dict(
             os.environ, PORT=str(PORT), DATA=folder, STET_MEMORY=MEMORY,
-            ADMIN_NAME="admin", ADMIN_PASSWORD="admin password",
+            ADMIN_NAME="admin", ADMIN_PASSWORD="admin password", **more,
         )
         server = subprocess.Popen([os.environ["PROGRAM"]], env=settings, stdout=subprocess.PIPE, stderr=log)
         try:
             assert server.stdout.readline(), "the server didn't start"
-            check(stalls_through_closing)
+            scene()
         finally:
             server.kill()
             server.wait()
@@ -130,5 +177,7 @@ def run(stalls_through_closing):
 
 _, most_files = resource.getrlimit(resource.RLIMIT_NOFILE)
 resource.setrlimit(resource.RLIMIT_NOFILE, (most_files, most_files))
-assert b"max_long_running" in run(False), "the server was never full, so this showed nothing"
-run(True)
+assert b"max_long_running" in run(lambda: check(False)), "the server was never full, so this showed nothing"
+run(lambda: check(True))
+for is_by_strangers in [True, False]:
+    run(lambda: check_capacity(is_by_strangers), SIGN_UP="invited", STET_BEHIND_PROXY="http", HOSTS="127.0.0.1")
