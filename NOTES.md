@@ -10,14 +10,12 @@
     let the same accounts keep everyone's blocks out for good.
   - With 64 MiB, six accounts that declare the largest filings fill the memory, so that nobody else
     can declare. Staff can't remove an account or its filings.
-- Should a block count from its last byte? Today it counts from when it's saved, so one that came
-  just before the deadline is refused if the disk is slow, or a calendar or an outage is being
-  reviewed.
 
 ## Rules that must always hold
 
 1. A deadline that I've been given never gets earlier, whatever happens to the calendar.
-2. My block is taken if it arrives before my deadline, and nobody's is taken after theirs.
+2. My block is taken if it arrives before my deadline, and nobody's is taken after theirs. It
+   arrives when it's saved, and not at its last byte.
 3. What's filed is exactly what was declared before closing: nobody uses extra time to change a file.
 4. Nobody's extra time is more than the cap, and none of mine is spent while the office is closed.
 5. Each second of an outage is credited once, however many records cover it.
@@ -46,8 +44,8 @@
   one that gets 503 from a full server, or is kept waiting until closing. One that gets 429 does count.
 - If an attempt can't be saved as it begins, as on a full disk, it's saved when its body ends or
   breaks off. It's lost if that fails too, or if the server stops first.
-- A block arrives when all of it has been received and saved. One that's still on its way at the
-  deadline is refused. It may take any time until then, but a minute's silence breaks it off.
+- A block that's still on its way at the deadline, or still being saved, is refused. It may take any
+  time until then, but a minute's silence breaks it off.
 - Blocks have to match the declaration before closing too. A replacement keeps the filing's
   closing, but starts its blocks, its pace and its outage credit again. Withdrawing gives up the
   closing.

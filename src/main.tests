@@ -225,6 +225,16 @@ test "a block that begins in time and ends too late is refused" with scenarios {
   })
 }
 
+test "a block counts from when it's saved, and not from its last byte" with scenarios {
+  with_server(() => {
+    upload = caught_upload(monday_window())
+    pass("02T07:32:20")
+    attempt = upload.attempt(0, 1, "b".repeat(block_size))
+    set_disk_fault(:slow(6s))
+    expect write(attempt.connection, attempt.rest, 2m)[0].text_at("error") == "too_late"
+  })
+}
+
 fn window_with_cap(cap_seconds: CapSeconds) -> Text {
   policy = Policy { cap_seconds, margin_percent: 25, slowest_pace: 10_000 }
   open_window(log_in("admin"), policy: policy).text_at("id")
