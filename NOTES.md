@@ -2,14 +2,12 @@
 
 ## Open questions
 
-- Should anyone be able to sign up? One account can't fill the server, but many can, and one address
-  may make 600 at once. The alternative is that the ministry issues accounts.
-  - With 512 MiB, 100 accounts can hold every upload slot. The server then cuts off its slowest
-    clients, but that takes some seconds, and an attempt that's kept waiting until closing earns
-    nothing, against rule 8. Refusing uploads before it's full would save those attempts, but would
-    let the same accounts keep everyone's blocks out for good.
-  - With 64 MiB, six accounts that declare the largest filings fill the memory, so that nobody else
-    can declare. Staff can't remove an account or its filings.
+- Is a failing disk an accepted limit on rule 8? The owner accepts only the server's capacity. But an
+  attempt that can't be saved as it begins or as it ends is lost, and a disk that stalls at closing
+  can keep attempts waiting for a slot. Staff can make up for that only by recording an outage.
+- Should an account's stored data be limited to fit that capacity? Accepted filings stay in memory,
+  as do a day's idempotency keys, so one account can store far more than its 16 MiB. Today the
+  operator has to watch for that.
 
 ## Rules that must always hold
 
@@ -21,7 +19,8 @@
 5. Each second of an outage is credited once, however many records cover it.
 6. A block that was acknowledged is never lost, and my receipt never changes.
 7. Only I and the ministry's staff can see my filing, and only I can add to it or withdraw it.
-8. If I began sending before closing, I get extra time to finish, as far as the cap allows.
+8. If I began sending before closing, I get extra time to finish, as far as the cap allows. This
+   holds while the server has no more accounts than README.md says that its memory can serve.
 9. Nothing that I begin at or after closing earns me any time.
 10. An outage revives my late filing only if it would have done so with no change of calendar since
     I became late.
@@ -41,7 +40,8 @@
   declared.
 - An attempt at a block begins when the server takes up its request, even if none of the body has
   come. A request whose stated length is over 8 MiB gets 413 before that, and doesn't count. Nor does
-  one that gets 503 from a full server, or is kept waiting until closing. One that gets 429 does count.
+  one that a server past its capacity gives 503, or keeps waiting until closing. One that gets 429
+  does count.
 - If an attempt can't be saved as it begins, as on a full disk, it's saved when its body ends or
   breaks off. It's lost if that fails too, or if the server stops first.
 - A block that's still on its way at the deadline, or still being saved, is refused. It may take any

@@ -106,7 +106,8 @@ Proved for every route and job, of each change that it saves:
 - Extra time is calculated from the window's policy, the progress that the filing had saved by
   closing, every outage on record and the latest calendar. But an outage is credited to a late filing
   on the calendar that it became late under, and the latest is used only if that revives it.
-- A filing notes each calendar under which it has extra time, and none while it stays late.
+- That calendar is the latest one as of the filing's first calculation, or of its last moment of
+  extra time. Nothing changes which it is while the filing stays late.
 - A new calendar reaches every filing that still has time, and a new outage every unfinished one
   whose deadline is after it began. If its closing has passed, it gets at least what the new
   calculation gives. A calendar alone can't revive a late filing.
@@ -120,7 +121,7 @@ Proved for every route and job, of each change that it saves:
 - An invitation never changes, and is used only before it expires.
 
 Proved of sign-up:
-- Only the join route makes an applicant's account. With `invited`, it never takes the open path, and
+- Only the join route signs anyone up with a password. With `invited`, it never uses open sign-up, and
   only answers with an account after it has used up a code.
 - A code can be used up exactly if it's on record and hasn't expired. That removes it, and no other.
 
@@ -165,7 +166,8 @@ Only tested:
 - That a valid request is accepted, and that each route passes on the real caller and the real time,
   including when an attempt or a block began.
 - That each filing is given its extra time as its closing passes.
-- That the join route follows `SIGN_UP`, and that an account and the use of its code are saved together.
+- That the join route passes on the real `SIGN_UP`, and that an account and the use of its code are
+  saved together.
 - Which calendar is used for a late filing that an earlier release saved.
 - That a receipt shows its own filing's calculation, and how its times and its JSON are written.
 - Joining blocks into files, and ranges; lists, roles and the quotas on unfinished filings and bytes;
@@ -173,27 +175,44 @@ Only tested:
 - That attempts and acknowledged blocks outlast crashes, power cuts and a full disk, and that only a
   withdrawn or replaced filing's blocks leave the disk.
 - That a block is saved under its own name, and that what's sent of it is the part that was asked for.
-- That an attempt which breaks off at once counts on a busy server, and that one account can't hold
-  up the others' uploads.
+- That an attempt which breaks off at once counts on a busy server, and that neither strangers nor
+  the accounts that the memory can serve keep others' uploads waiting for a slot.
 
 Two models are compared with the server on drawn runs. One has attempts around closing, and the other
 has days of calendar changes, overlapping and retracted outages, and blocks sent at the deadline.
 A third test gives a late filing the same outages with and without new calendars.
 
 test/run.py sends the largest blocks and the most blocks through the built server, and test/crowd.py
-keeps many transfers open on one that has little memory. slow/busy_closing.py, which the gate doesn't
-run, makes 600 attempts just before a real closing, while stalled uploads try to take every slot. A
-32 GiB filing and the quota of 1,000 filings have only been tried by hand.
+keeps many transfers open on one that has little memory. test/capacity.py floods one with logins,
+joins, blocks and downloads. slow/busy_closing.py, which the gate doesn't run, makes 600 attempts just
+before a real closing, while stalled uploads or floods try to take every slot. A 32 GiB filing and the
+quota of 1,000 filings have only been tried by hand.
 
 ## Limits under load
 
-The server runs three uploads or downloads at once for each MiB of its memory limit (`STET_MEMORY`),
-whatever the size of their blocks. Half of those slots go to whoever asks. Once they're taken, each
-account may have eight more, and then gets 429 `busy`, so it should send fewer at once and try again.
+**A server can serve one account for each 16 MiB of its memory limit (`STET_MEMORY`) at closing,
+without losing an attempt.** Count the staff too. Only `SIGN_UP=invited` lets a ministry keep to that.
 
-If enough accounts take every slot, the slowest clients are cut off. Meanwhile others wait, or get 503
-if too many are waiting. An upload that gets that, or is still waiting at closing, isn't an attempt,
-so give the server enough memory for every upload that closing may catch.
+| Memory limit | Accounts | `ulimit -Hn`, at least |
+|-|-|-|
+| 128 MiB | 8 | 1,536 |
+| 512 MiB | 32 | 6,144 |
+| 1 GiB | 64 | 12,288 |
+| 16 GiB | 1,024 | 196,608 |
+
+That's with every account declaring and stalling all that it may. The first three rows were tried at a
+real closing, and the last follows from the same sums:
+- The server has three slots for each MiB, if it may open enough files. An upload or a download takes
+  one, whatever the size of its blocks. Half of the slots go to whoever asks. Once they're taken, each
+  account may have eight more, and then gets 429 `busy`, so it should send fewer at once and try again.
+- Logins and sign-ups take at most a quarter of the slots, and then get 503. So strangers at many
+  addresses can hold up a login, though not an upload. A session lasts 30 days, so log in early.
+- An account's twenty unfinished filings take up to 9 MiB. Accepted filings stay in memory too, at
+  about 100 bytes for each block and 350 for each file, so add twice their size to the limit.
+
+With more accounts, stalled uploads can take every slot, and the slowest clients are then cut off.
+Meanwhile others wait, or get 503 if too many are waiting. An upload that gets that, or is still
+waiting at closing, isn't an attempt.
 
 A new calendar or outage holds up other writes while it reviews the unfinished filings, which took
 0.4 s for 12,000 of them and up to 7 s for 100,000.
