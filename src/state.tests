@@ -1,6 +1,7 @@
 // These tests break each rule in `State.rules` on purpose. The routes never do, so nothing else
 // would notice if a rule were weakened or removed.
 import json
+import server/members
 import ./extra_time { Conditions, Policy }
 import ./samples { sample_policy, at, block_of, declaration_json, monday_window, ramadan, verify }
 
@@ -137,6 +138,18 @@ test "nobody declares a filing while they're staff" {
     each(Role.clerk, Role.admin),
     state => declare(edit state, "01T14:30:00"),
   ) == "nobody declares a filing while they're staff"
+}
+
+test "nobody is made staff while they have an unfinished filing" {
+  var tx = saved_state.fake_tx("al", Moment.from_seconds(at("01T14:00:00")), role: Role.admin.rank)
+  id = members.add_account(edit tx, "bo", members.no_password(), database).id
+  members.set_role(edit tx, id, Role.clerk.rank, members.allowed_by_app(), database)
+
+  var state = with_window()
+  state.filings.put("f", Filing(id, "w", at("01T14:30:00"), [5], at("01T14:00:00")))
+  saved_state.run_rules(state, state, edit tx)
+  expect tx.broken_rule.map(rule => "{rule.text()}")
+    == "nobody is made staff while they have an unfinished filing"
 }
 
 fn send_block(edit state: State) { send_block_at(edit state, "01T14:00:00") }
