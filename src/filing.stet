@@ -79,6 +79,10 @@ pub fn Filing.status(self, now: Instant) -> Status {
 // The version of the calendar that was in force when this filing became late, or none if it isn't
 // late. An earlier release didn't save that, so its calculation's calendar then stands in.
 pub fn Filing.late_under(self, now: Instant) -> Int? {
+  claim (result is not none)
+    == (@accepted_at is none and @extension is some(given) and now >= given.deadline)
+  claim if result is not none and @last_calendar is not none { result == @last_calendar }
+
   if @status(now) is :late { @last_calendar else @extension?.calendar_version } else { none }
 }
 
