@@ -2,12 +2,9 @@
 
 ## Open questions
 
-- Is a failing disk an accepted limit on rule 8? The owner accepts only the server's capacity. But an
-  attempt that can't be saved as it begins or as it ends is lost, and a disk that stalls at closing
-  can keep attempts waiting for a slot. Staff can make up for that only by recording an outage.
-- Should an account's stored data be limited to fit that capacity? Accepted filings stay in memory,
-  as do a day's idempotency keys, so one account can store far more than its 16 MiB. Today the
-  operator has to watch for that.
+- Should a bidder be able to back out after closing? One who leaves a block unsent has all of their
+  extra time to decide whether to finish. They can't change the bid, and the opening records it as
+  `late`, but its files stay sealed. The ticket allows that, so today it's for the ministry to judge.
 
 ## Rules that must always hold
 
@@ -20,12 +17,17 @@
 6. A block that was acknowledged is never lost, and my receipt never changes.
 7. Only I and the ministry's staff can see my filing, and only I can add to it or withdraw it.
 8. If I began sending before closing, I get extra time to finish, as far as the cap allows. This
-   holds while the server has no more accounts than README.md says that its memory can serve.
+   holds while the server has no more accounts than README.md says that its memory can serve, and
+   its disk isn't full or stalled at closing. For a bid, the attempt has to be saved by the opening.
 9. Nothing that I begin at or after closing earns me any time.
 10. An outage revives my late filing only if it would have done so with no change of calendar since
     I became late.
 11. Nobody declares a filing while they're staff.
 12. With sign-up by invitation, every new applicant has used an invitation of their own.
+13. Staff can't read my bid until its window is opened, and from then on no bid there can be made,
+    finished or given more time.
+14. I have at most one standing bid in a window, and after my closing I can't change which it is.
+15. The record of an opening never changes.
 
 ## Other rules
 
@@ -50,10 +52,11 @@
   closing, but starts its blocks, its pace and its outage credit again. Withdrawing gives up the
   closing.
 - A filing is accepted by its last block, with no other step, and can't then be withdrawn. An
-  applicant may make several filings in one window.
+  applicant may make several filings in one window, unless it's sealed.
 - A new calendar recalculates the filings that still have time, and a new outage the unfinished ones
   whose deadline is after it began. Each keeps whichever calculation gives the later deadline. A
   calendar alone revives nothing. Retracting an outage recalculates nothing, and takes back no time.
+  Neither reaches a bid in a window that has been opened.
 - An outage is credited to a late filing on the calendar that was in force when it became late. If
   that gives a deadline that's still to come, it's revived, and follows the latest calendar at once.
   Otherwise it stays late, and still counts as late from the same moment.
@@ -66,7 +69,18 @@
 - A new calendar never reopens a window, and never moves its closing into the past.
 - Staff enter Ramadan and the holidays by their Gregorian dates. A holiday outranks a season, seasons
   can't overlap, and office hours don't cross midnight.
-- A window's title, due date and policy never change. Its cap is at most 24 office hours.
+- A window's title, due date, policy and `sealed` never change. Its cap is at most 24 office hours.
+- Once a sealed window has closed, a declaration gets `closed` and not `already_filed`, even from a
+  bidder whose own closing is later.
+- An accepted bid's own closing never moves. So the time to replace it follows the window's closing
+  both ways, but never ends before the bid's own.
+- An unfinished bid that's replaced or withdrawn before its closing leaves the register, as any filing
+  does. Whoever withdraws one may bid again while the window is open.
+- A superseded bid isn't one of its applicant's 20 unfinished filings, and never delays an opening. A
+  standing one delays it until its closing even if its bidder is now a clerk, who could be dismissed.
+- An opening outlasts a clock that's set back. A late bid may then show `extra_time`, but takes no
+  block.
+- An ordinary window has no record of an opening, so asking for that gets 404.
 - An account can't be deleted, and works under either setting of `SIGN_UP`. That setting has to be
   spelled exactly, and an empty one is refused.
 - An invitation is for whoever sends its code first. The code is shown once and can't be revoked. It's

@@ -214,5 +214,9 @@ With more accounts, stalled uploads can take every slot, and the slowest clients
 Meanwhile others wait, or get 503 if too many are waiting. An upload that gets that, or is still
 waiting at closing, isn't an attempt.
 
+A full or stalled disk at closing is an accepted limit on recording an attempt. Staff can make up for
+one by recording an outage. Stored data has no cap beyond each applicant's quotas, and needs none, so
+size the memory for what's filed.
+
 A new calendar or outage holds up other writes while it reviews the unfinished filings, which took
 0.4 s for 12,000 of them and up to 7 s for 100,000.
