@@ -60,6 +60,7 @@ The office is open from Sunday to Thursday, 07:30 to 14:30 in Riyadh, until an a
 | Applicant or clerk | `GET /filings/:id` | Status, deadline, calculation and missing blocks |
 | | `GET /filings/:id/receipt`, `GET /filings/:id/files/:file` | Once it's accepted. A download takes `Range` |
 | Clerk | `GET /windows/:id/accepted` | Lists accepted filings, oldest first |
+| | `GET /windows/:id/filings` | The register: every filing in the order declared, with its applicant, status, closing, deadline and calculation |
 | | `POST /outages`, `DELETE /outages/:id` | Records or retracts an outage |
 | Admin | `PUT /calendar`, `POST /windows`, `PUT /clerks/:id`, `DELETE /clerks/:id` | An admin is also a clerk. Appointing someone who has an unfinished filing gets 409 `has_filings` |
 | | `POST /invitations` | Returns a `code` for one new account, and its `expires_at`, 14 days on |

@@ -24,6 +24,7 @@ import ./office
 import ./outages
 import ./privacy
 import ./receipts
+import ./register
 import ./state { database }
 import ./uploads
 import ./windows
@@ -67,6 +68,7 @@ fn add_routes(edit router: http.Router<Text>) {
   office.add_routes(edit router)
   outages.add_routes(edit router)
   receipts.add_routes(edit router)
+  register.add_routes(edit router)
   uploads.add_routes(edit router)
   windows.add_routes(edit router)
   router.background(() => deadlines.settle_at_closing())

@@ -859,6 +859,7 @@ fn set_up_customer(name: Str) -> Customer {
       "PUT /calendar",
       "POST /windows",
       "/windows/:id/accepted",
+      "GET /windows/:id/filings",
       "POST /outages",
       "DELETE /outages/:id",
     ],

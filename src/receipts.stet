@@ -40,9 +40,9 @@ pub fn not_accepted() -> error.Error {
 }
 
 // The accounts are read second, so that they include every applicant in the state.
-fn snapshot() -> (Frozen<State>, Frozen<Members>) { (database.state(), database.members()) }
+pub fn snapshot() -> (Frozen<State>, Frozen<Members>) { (database.state(), database.members()) }
 
-fn applicant_name(accounts: Members, filing: Filing) -> Text {
+pub fn applicant_name(accounts: Members, filing: Filing) -> Text {
   accounts.get(filing.applicant)?.name else panic("an account is never removed")
 }
 

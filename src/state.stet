@@ -25,6 +25,7 @@ pub WindowIndexes is store.Indexes<Text, Window> {
 
 pub data FilingIndexes {
   applicant: store.Index<Text>,
+  window: store.Index<Text>,
   unfinished: store.Index<Instant>,  // by deadline
   closes: store.Due,
   accepted: store.Index<(Text, Instant)>,  // by window, and then by when
@@ -33,6 +34,7 @@ pub data FilingIndexes {
 pub FilingIndexes is store.Indexes<Text, Filing> {
   fn add_keys(edit self, _id: Text, filing: Filing) {
     @applicant.add(filing.applicant)
+    @window.add(filing.window)
     if filing.accepted_at is some(at) {
       @accepted.add((filing.window, at))
     } else {
