@@ -30,7 +30,8 @@ pub fn require_applicant(tx: Tx) {
   if is_by_staff(tx) { fail error.forbidden("staff may not file") }
 }
 
-// Staff may see any filing. To anyone else, another's gets 404, as if it didn't exist.
+// Staff may see any filing but another's sealed bid. To anyone else, another's filing gets 404, as
+// if it didn't exist.
 pub fn to_see(state: State, by: http.MaybeStaff<Text>, id: Str) -> (Filing, Declaration) {
   claim if succeeds and by.staff is none {
     state.declarations.row(id)?.owner == by.caller.id and result.0.applicant == by.caller.id
@@ -41,8 +42,14 @@ pub fn to_see(state: State, by: http.MaybeStaff<Text>, id: Str) -> (Filing, Decl
   }
 
   filing = error.found(state.filings.get(id))
+  if by.staff is not none and by.caller.id != filing.applicant and is_under_seal(state, filing) {
+    fail error.forbidden("this bid is sealed", code: "sealed")
+  }
+
   own(state, if by.staff is none { by.caller.id } else { filing.applicant }, id)
 }
+
+fn is_under_seal(state: State, filing: Filing) -> Bool { state.window_of(filing).is_sealed }
 
 // Fails with 404 unless the filing is this applicant's.
 pub fn own(state: State, applicant: Str, id: Str) -> (Filing, Declaration) {

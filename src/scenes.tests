@@ -38,8 +38,10 @@ pub fn open_window(
   admin: TestClient,
   due_on: Str = "2027-03-01",
   policy: Policy = sample_policy,
+  is_sealed: Bool = false,
 ) -> Reply {
-  window = json.object().put("title", "Licences").put("due_on", due_on).put("policy", policy)
+  var window = json.object().put("title", "Licences").put("due_on", due_on).put("policy", policy)
+  if is_sealed { window = window.put("sealed", true) }
   admin.post("/windows", window.finish())
 }
 

@@ -65,6 +65,12 @@ test "only an admin opens a window, and only its closing ever changes" {
   expect broken_rule(before, "al", :admin, state => {
     _ = state.windows.update("w", window => window.policy.cap_seconds = 0)
   }) == rule
+
+  expect broken_rule(before, "al", :admin, seal_window) == rule
+}
+
+fn seal_window(edit state: State) {
+  _ = state.windows.update("w", window => window.is_sealed = true)
 }
 
 fn move_window(edit state: State, closing: Str) {

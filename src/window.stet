@@ -3,7 +3,13 @@ import ./calendar { Calendar, Date, Label }
 import ./extra_time { Policy }
 import ./riyadh { Instant }
 
-pub data Window { title: Label, due_on: Date, policy: Policy, closing: Instant }
+pub data Window {
+  title: Label,
+  due_on: Date,
+  policy: Policy,
+  closing: Instant,
+  is_sealed: Bool = false,  // It's for a tender, and its filings are bids.
+}
 
 pub fn Window.is_open(self, now: Instant) -> Bool { now < @closing }
 

@@ -19,12 +19,20 @@ pub fn add_routes(edit router: http.Router<Text>) {
   router.write("POST /windows", create)
 }
 
-data NewWindow is Json { title: Label, due_on: Date, policy: Policy }
-data WindowView is Json { id: Text, title: Text, due_on: Date, policy: Policy, closing: Text }
+data NewWindow is Json { title: Label, due_on: Date, policy: Policy, sealed: Bool = false }
+
+data WindowView is Json {
+  id: Text,
+  title: Text,
+  due_on: Date,
+  policy: Policy,
+  closing: Text,
+  sealed: Bool,
+}
 
 fn view(id: Str, window: Window) -> WindowView {
-  Window { title, due_on, policy, closing } = window
-  WindowView { id, title, due_on, policy, closing: riyadh.text(closing) }
+  Window { title, due_on, policy, closing, is_sealed } = window
+  WindowView { id, title, due_on, policy, closing: riyadh.text(closing), sealed: is_sealed }
 }
 
 fn list(_: SignedIn<Text>, request: Request, wanted: Wanted) -> Page<WindowView> {
@@ -40,8 +48,9 @@ fn show(_: SignedIn<Text>, request: Request, id: Str) -> WindowView {
 fn create(caller: Clerk, request: Request, new: NewWindow) -> Response {
   access.require_admin(caller)
   database.write(request, caller, (state, tx) => {
-    NewWindow { title, due_on, policy } = new
-    window = Window { title, due_on, policy, closing: state.calendar().closing_for(due_on) }
+    NewWindow { title, due_on, policy, sealed } = new
+    closing = state.calendar().closing_for(due_on)
+    window = Window { title, due_on, policy, closing, is_sealed: sealed }
     if not window.is_open(tx.now.seconds()) {
       fail error.conflict("that day's closing time has passed", code: "closed")
     }
