@@ -49,7 +49,7 @@ pub fn to_see(state: State, by: http.MaybeStaff<Text>, id: Str) -> (Filing, Decl
   own(state, if by.staff is none { by.caller.id } else { filing.applicant }, id)
 }
 
-fn is_under_seal(state: State, filing: Filing) -> Bool { state.window_of(filing).is_sealed }
+fn is_under_seal(state: State, filing: Filing) -> Bool { state.is_bid(filing) }
 
 // Fails with 404 unless the filing is this applicant's.
 pub fn own(state: State, applicant: Str, id: Str) -> (Filing, Declaration) {

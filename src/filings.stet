@@ -55,6 +55,10 @@ fn declare(
       fail error.conflict("this window has closed", code: "closed")
     }
 
+    if window.is_sealed and state.count_standing(id, tx.user_id) > 0 {
+      fail error.conflict("you already have a bid in this window", code: "already_filed")
+    }
+
     response = add_filing(edit state, edit tx, id, window.closing, declaration)
     check_quota(state, tx.user_id)
     response
@@ -85,7 +89,11 @@ fn replace_filing(
 
 fn withdraw(caller: SignedIn<Text>, request: Request, id: Str) -> Response {
   database.write(request, caller, (state, tx) => {
-    _ = own_unfinished(state, tx, id)
+    filing = own_unfinished(state, tx, id)
+    if state.is_bid(filing) and filing.status(tx.now.seconds()) is not :uploading {
+      fail error.conflict("a bid can't be withdrawn from closing until the opening", code: "closed")
+    }
+
     remove_filing(edit state, edit tx, id)
     http.empty(204)
   })

@@ -26,7 +26,8 @@ pub WindowIndexes is store.Indexes<Text, Window> {
 pub data FilingIndexes {
   applicant: store.Index<Text>,
   window: store.Index<Text>,
-  unfinished: store.Index<Instant>,  // by deadline
+  standing: store.Index<(Text, Text)>,  // by window, and then by applicant
+  unfinished: store.Index<Instant>,     // by deadline
   closes: store.Due,
   accepted: store.Index<(Text, Instant)>,  // by window, and then by when
 }
@@ -35,6 +36,7 @@ pub FilingIndexes is store.Indexes<Text, Filing> {
   fn add_keys(edit self, _id: Text, filing: Filing) {
     @applicant.add(filing.applicant)
     @window.add(filing.window)
+    @standing.add((filing.window, filing.applicant))
     if filing.accepted_at is some(at) {
       @accepted.add((filing.window, at))
     } else {
@@ -74,6 +76,12 @@ pub fn State.calendar(self) -> Calendar {
 
 pub fn State.window_of(self, filing: Filing) -> Window {
   @windows.get(filing.window) else panic("a window is never removed")
+}
+
+pub fn State.is_bid(self, filing: Filing) -> Bool { @windows.get(filing.window)?.is_sealed == true }
+
+pub fn State.count_standing(self, window: Text, applicant: Text) -> Int {
+  @filings.count_by(it => it.standing, (window, applicant))
 }
 
 pub fn State.has_unfinished(self, applicant: Str) -> Bool {
@@ -239,6 +247,8 @@ pub State is saved_state.Stored {
     )
     proved require accepted_at_last
 
+    bid_rules(before, after, edit tx)
+
     // These would be too slow to check on every change, so they're only proved.
     if not tx.skips_proof {
       proved require deadline_rules.calculates_rightly(before, after, now)
@@ -325,6 +335,25 @@ inline fn staff_rules(before: State, after: State, edit tx: Tx) {
     tx.members.new_roles()
       .all(new => new.role < Role.clerk.rank or not after.has_unfinished(new.id)),
   )
+}
+
+inline fn bid_rules(before: State, after: State, edit tx: Tx) {
+  one_each = tx.keeps_rule(
+    "nobody gets a second standing bid in a window",
+    all_new(before, after, (_, filing) => {
+      not after.is_bid(filing)
+        or after.count_standing(filing.window, filing.applicant)
+          <= max(before.count_standing(filing.window, filing.applicant), 1)
+    }),
+  )
+  proved require one_each
+
+  now = tx.now.seconds()
+  stays_after_closing = tx.keeps_rule(
+    "a bid can't be withdrawn from its closing until the opening",
+    all_removed(before, after, filing => not before.is_bid(filing) or now < filing.closing),
+  )
+  proved require stays_after_closing
 }
 
 // Whether each block is outstanding as it was, or else has arrived.

@@ -343,3 +343,26 @@ test "a filing is accepted as its last block arrives" {
     state => send_block_at(edit state, "01T13:59:59"),
   ) == "a filing is accepted as its last block arrives"
 }
+
+fn with_bid(closing: Str = "01T14:30:00") -> State {
+  var state = with_filing(closing)
+  seal_window(edit state)
+  state
+}
+
+fn declare_again(edit state: State) { declare(edit state, "01T14:30:00", id: "g") }
+
+test "nobody gets a second standing bid in a window" {
+  var before = with_bid()
+  if each(false, true) { send_block(edit before) }
+  expect broken_rule(with_filing(), "ann", :applicant, declare_again) is none
+  expect broken_rule(before, "ann", :applicant, declare_again)
+    == "nobody gets a second standing bid in a window"
+}
+
+test "a bid can't be withdrawn from its closing until the opening" {
+  expect broken_rule(with_bid("01T14:00:01"), "ann", :applicant, withdraw) is none
+  expect broken_rule(with_filing("01T14:00:00"), "ann", :applicant, withdraw) is none
+  expect broken_rule(with_bid("01T14:00:00"), "ann", :applicant, withdraw)
+    == "a bid can't be withdrawn from its closing until the opening"
+}

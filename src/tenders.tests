@@ -1,10 +1,12 @@
 // Sealed windows: who may read a bid, which one stands, and the opening.
 import json
-import server/scenarios { Reply, TestClient }
+import tasks
+import server/scenarios { Reply, TestClient, close }
 import ./extra_time { Policy }
-import ./samples { checksum }
+import ./samples { block_size, checksum, declaration_json }
 import ./scenes {
-  Upload, begin_upload, id_of, jump_to, log_in, new_clerk, open_window, sign_up, with_server,
+  Upload, begin_upload, declare, id_of, jump_to, log_in, new_clerk, open_window, pass, sign_up,
+  with_server,
 }
 
 const policy = Policy { cap_seconds: 7200, margin_percent: 25, slowest_pace: 10_000 }
@@ -93,5 +95,69 @@ test "a bidder who becomes a clerk can read their own bid, and no other" with sc
     expect tender.admin.put("/clerks/{id_of("ann")}", "").status() == 204
     expect tender.first.is_readable_by(tender.first.client)
     expect other.is_sealed_from(tender.first.client)
+  })
+}
+
+fn Upload.replace(self, sizes: [Int] = [6]) -> Reply {
+  @client.post("{@path}/replacement", declaration_json(sizes))
+}
+
+fn Upload.replacement(self, size: Int = 6) -> Upload {
+  reply = @replace([size])
+  expect reply.status() == 201
+  Upload { client: @client, path: "/filings/{reply.text_at("id")}", sizes: [size] }
+}
+
+fn Upload.withdraw(self) -> Reply { @client.delete(@path) }
+
+fn Upload.status(self) -> Text { @show().text_at("status") }
+
+test "an applicant has one standing bid in each window, accepted or not" with scenarios {
+  with_tender(tender => {
+    (ann, bob, window) = (tender.first.client, tender.bob, tender.window)
+    expect refusal(declare(ann, window, [6])) == (409, "already_filed")
+    other_window = open_window(tender.admin, "2027-03-04", policy, is_sealed: true).text_at("id")
+    expect declare(ann, other_window, [6]).status() == 201
+
+    unfinished = begin_upload(bob, window, [6]).replacement()
+    expect refusal(declare(bob, window, [6])) == (409, "already_filed")
+    expect unfinished.withdraw().status() == 204 and declare(bob, window, [6]).status() == 201
+
+    jump_to("04T14:30:00")
+    expect refusal(declare(ann, window, [6])) == (409, "closed")
+  })
+}
+
+test "of twenty declarations at once, exactly one is taken" with scenarios {
+  with_tender(tender => {
+    replies = tasks.map_index(20, _ => declare(tender.bob, tender.window, [6]))
+    expect replies.count(reply => reply.status() == 201) == 1
+    expect replies.all(reply => reply.status() == 201 or refusal(reply) == (409, "already_filed"))
+  })
+}
+
+// In each window, Bob declares at 14:00, and his one attempt breaks off at 14:29. That earns 120
+// seconds, so he has until 07:32 on Sunday the 7th.
+fn Tender.broken_uploads(self, windows: [Text]) -> List<Upload> {
+  jump_to("04T14:00:00")
+  uploads = windows.map(window => begin_upload(@bob, window, [960_000]))
+  jump_to("04T14:29:00")
+  for upload in uploads {
+    close(upload.attempt(0, 0, "a".repeat(block_size)).connection)
+  }
+
+  uploads
+}
+
+fn Tender.broken_bid(self) -> Upload { @broken_uploads([@window])[0] }
+
+test "from its closing on, an unfinished bid can't be withdrawn or replaced" with scenarios {
+  with_tender(tender => {
+    bid = tender.broken_bid()
+    for now in ["04T14:30:00", "07T07:31:00", "07T07:32:00"] {
+      jump_to(now)
+      expect refusal(bid.withdraw()) == (409, "closed")
+      expect refusal(bid.replace()) == (409, "closed")
+    }
   })
 }
