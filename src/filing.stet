@@ -19,7 +19,10 @@ pub type Filing {
   // The version of the last calendar under which it had time, from its first calculation on. That
   // needn't be the one that gave its deadline.
   pub readonly last_calendar: Int? = none,
+
+  pub readonly is_superseded: Bool = false,  // It's a bid that was accepted, and then replaced.
 }
+  claim if @is_superseded { @accepted_at is not none }
   claim if @attempted_at is some(at) { at < @closing }
   claim if @extension is some(extension) {
     extension.progress.closing == @closing and extension.deadline >= @closing
@@ -66,9 +69,10 @@ pub fn Filing.received_bytes(self) -> Size { @total_bytes - @remaining_bytes() }
 pub fn Filing.has_block(self, number: Size) -> Bool { @outstanding[number] == 0 }
 
 // A filing is `calculating` from its closing until `review` has given it its extra time.
-pub type Status = uploading | calculating | extra_time | late | accepted
+pub type Status = uploading | calculating | extra_time | late | accepted | superseded
 
 pub fn Filing.status(self, now: Instant) -> Status {
+  if @is_superseded { return :superseded }
   if @accepted_at is not none { return :accepted }
   match @extension {
     none => if now < @closing { :uploading } else { :calculating }
@@ -118,7 +122,7 @@ fn Filing.progress(self) -> Progress {
 pub fn Filing.review(edit self, policy: Policy, conditions: Conditions, now: Instant) {
   claim self == Filing { ..old self, extension: @extension, last_calendar: @last_calendar }
   claim @deadline() >= (old self).deadline() and @status(now) is not :calculating
-  claim if (old self).status(now) is :uploading | :accepted { self == old self }
+  claim if (old self).status(now) is :uploading | :accepted | :superseded { self == old self }
   claim if @extension != old @extension {
     @extension is some(extension)
       and extension.extra_seconds <= policy.cap_seconds
@@ -135,7 +139,7 @@ pub fn Filing.review(edit self, policy: Policy, conditions: Conditions, now: Ins
     }
   }
 
-  if @status(now) is :uploading | :accepted { return }
+  if @status(now) is :uploading | :accepted | :superseded { return }
 
   if @status(now) is :calculating { @last_calendar = conditions.calendar_version }
 
@@ -184,6 +188,13 @@ pub fn Filing.attempt(
   if not @is_started_by(began_at) { return }
   @attempted_at = began_at
   @review(policy, conditions, now)
+}
+
+pub fn Filing.superseded(self) -> Filing {
+  require @accepted_at is not none
+  claim result == Filing { ..self, is_superseded: true }
+
+  Filing { ..self, is_superseded: true }
 }
 
 pub data TooLate {}

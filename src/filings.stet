@@ -66,7 +66,8 @@ fn declare(
 }
 
 // Corrects a declaration by starting again. The new filing has the old one's closing, which may be
-// later than the window's.
+// later than the window's. An accepted bid is kept as superseded. Its closing hasn't followed the
+// window's, so the new bid takes the later of the two.
 fn replace_filing(
   caller: SignedIn<Text>,
   request: Request,
@@ -75,21 +76,32 @@ fn replace_filing(
 ) -> Response {
   database.write(request, caller, (state, tx) => {
     access.require_applicant(tx)
-    replaced = own_unfinished(state, tx, id)
-    if replaced.status(tx.now.seconds()) is not :uploading {
-      fail error.conflict("a declaration can't change after closing", code: "closed")
+    (replaced, now) = (own_standing(state, tx, id), tx.now.seconds())
+    var closing = replaced.closing
+    if state.is_bid(replaced) and replaced.status(now) is :accepted {
+      closing = max(closing, state.window_of(replaced).closing)
+      if now >= closing { fail too_late_to_replace() }
+      state.filings.put(id, replaced.superseded())
+    } else {
+      require_unfinished(replaced)
+      if replaced.status(now) is not :uploading { fail too_late_to_replace() }
+      remove_filing(edit state, edit tx, id)
     }
 
-    response = add_filing(edit state, edit tx, replaced.window, replaced.closing, declaration)
-    remove_filing(edit state, edit tx, id)
+    response = add_filing(edit state, edit tx, replaced.window, closing, declaration)
     check_quota(state, tx.user_id)
     response
   })
 }
 
+fn too_late_to_replace() -> error.Error {
+  error.conflict("a declaration can't change after closing", code: "closed")
+}
+
 fn withdraw(caller: SignedIn<Text>, request: Request, id: Str) -> Response {
   database.write(request, caller, (state, tx) => {
-    filing = own_unfinished(state, tx, id)
+    filing = own_standing(state, tx, id)
+    require_unfinished(filing)
     if state.is_bid(filing) and filing.status(tx.now.seconds()) is not :uploading {
       fail error.conflict("a bid can't be withdrawn from closing until the opening", code: "closed")
     }
@@ -99,13 +111,19 @@ fn withdraw(caller: SignedIn<Text>, request: Request, id: Str) -> Response {
   })
 }
 
-fn own_unfinished(state: State, tx: Tx, id: Str) -> Filing {
+fn own_standing(state: State, tx: Tx, id: Str) -> Filing {
   (filing, _) = access.own(state, tx.user_id, id)
-  if filing.accepted_at is not none {
-    fail error.conflict("an accepted filing is final", code: "accepted")
+  if filing.is_superseded {
+    fail error.conflict("this bid has been replaced", code: "superseded")
   }
 
   filing
+}
+
+fn require_unfinished(filing: Filing) {
+  if filing.accepted_at is not none {
+    fail error.conflict("an accepted filing is final", code: "accepted")
+  }
 }
 
 fn remove_filing(edit state: State, edit tx: Tx, id: Str) {

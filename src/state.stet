@@ -36,6 +36,8 @@ pub FilingIndexes is store.Indexes<Text, Filing> {
   fn add_keys(edit self, _id: Text, filing: Filing) {
     @applicant.add(filing.applicant)
     @window.add(filing.window)
+    if filing.is_superseded { return }
+
     @standing.add((filing.window, filing.applicant))
     if filing.accepted_at is some(at) {
       @accepted.add((filing.window, at))
@@ -134,12 +136,17 @@ pub State is saved_state.Stored {
     closes_with_window = tx.keeps_rule(
       "a new filing closes with its window, or with the filing that it replaces",
       all_new(before, after, (_, filing) => {
-        if all_removed(before, after, _ => false) {
+        if all_removed(before, after, _ => false) and all_superseded(before, after, _ => false) {
           after.windows.get(filing.window)?.closing == filing.closing
         } else {
           all_removed(before, after, replaced => {
             replaced.window == filing.window and replaced.closing == filing.closing
           })
+            and all_superseded(before, after, replaced => {
+              replaced.window == filing.window
+                and after.windows.get(filing.window) is some(window)
+                and max(replaced.closing, window.closing) == filing.closing
+            })
         }
       }),
     )
@@ -182,8 +189,11 @@ pub State is saved_state.Stored {
     proved require never_earlier
 
     is_final = tx.keeps_rule(
-      "an accepted filing never changes",
-      after.filings.all_old_rows(before.filings, filing => filing.accepted_at is none),
+      "an accepted filing never changes, except to be superseded",
+      after.filings.all_changes(before.filings, (_, was, is_now) => match was {
+        some(earlier) => earlier.accepted_at is none or is_now == earlier.superseded()
+        none => true
+      }),
     )
     proved require is_final
 
@@ -354,6 +364,20 @@ inline fn bid_rules(before: State, after: State, edit tx: Tx) {
     all_removed(before, after, filing => not before.is_bid(filing) or now < filing.closing),
   )
   proved require stays_after_closing
+
+  user_id = copy tx.user_id
+  superseded_in_time = tx.keeps_rule(
+    "only an accepted bid is superseded, by its applicant's next, before its or its window's closing",
+    all_superseded(before, after, bid => {
+      before.windows.get(bid.window) is some(window)
+        and window.is_sealed
+        and bid.accepted_at is not none
+        and bid.applicant == user_id
+        and now < max(bid.closing, window.closing)
+        and after.count_standing(bid.window, user_id) == before.count_standing(bid.window, user_id)
+    }),
+  )
+  proved require superseded_in_time
 }
 
 // Whether each block is outstanding as it was, or else has arrived.
@@ -384,5 +408,12 @@ fn all_removed(before: State, after: State, rule: fn(Filing) -> Bool) -> Bool {
   after.filings.all_changes(before.filings, (_, was, is_now) => match (was, is_now) {
     (some(removed), none) => rule(removed)
     else => true
+  })
+}
+
+// Whether `rule` holds of each filing that the change supersedes, as it was.
+fn all_superseded(before: State, after: State, rule: fn(Filing) -> Bool) -> Bool {
+  all_edits(before, after, (earlier, later) => {
+    later.is_superseded == earlier.is_superseded or rule(earlier)
   })
 }

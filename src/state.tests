@@ -196,11 +196,11 @@ test "only its applicant puts an upload under way, and its earliest attempt is n
   expect broken_rule(before, "ann", :applicant, state => declare(edit state, "01T14:30:00")) == rule
 }
 
-test "an accepted filing never changes" {
+test "an accepted filing never changes, except to be superseded" {
   var before = with_filing()
   send_block(edit before)
   expect broken_rule(before, "ann", :applicant, state => declare(edit state, "01T14:30:00"))
-    == "an accepted filing never changes"
+    == "an accepted filing never changes, except to be superseded"
 }
 
 test "a deadline never gets earlier" {
@@ -365,4 +365,49 @@ test "a bid can't be withdrawn from its closing until the opening" {
   expect broken_rule(with_filing("01T14:00:00"), "ann", :applicant, withdraw) is none
   expect broken_rule(with_bid("01T14:00:00"), "ann", :applicant, withdraw)
     == "a bid can't be withdrawn from its closing until the opening"
+}
+
+fn with_accepted_bid(closing: Str = "01T14:30:00", window_closing: Str = "01T14:30:00") -> State {
+  var state = with_window(window_closing)
+  seal_window(edit state)
+  declare(edit state, closing)
+  send_block_at(edit state, "01T12:00:00")
+  state
+}
+
+fn supersede(edit state: State) {
+  state.filings.put("f", (state.filings.get("f") else panic("Ann has a filing")).superseded())
+}
+
+fn replace_bid(edit state: State, closing: Str = "01T14:30:00") {
+  supersede(edit state)
+  declare(edit state, closing, id: "g")
+}
+
+test "the bid that supersedes another has the later of its closing and the window's" {
+  (own, window) = each(("01T14:00:00", "01T15:00:00"), ("01T15:00:00", "01T14:00:00"))
+  before = with_accepted_bid(own, window)
+  expect broken_rule(before, "ann", :applicant, state => replace_bid(edit state, "01T15:00:00"))
+    is none
+  for closing in ["01T14:59:59", "01T15:00:01"] {
+    expect broken_rule(before, "ann", :applicant, state => replace_bid(edit state, closing))
+      == "a new filing closes with its window, or with the filing that it replaces"
+  }
+}
+
+test "only a bid is superseded, by its applicant's next, and for good" {
+  rule = "only an accepted bid is superseded, by its applicant's next, before its or its window's closing"
+  var ordinary = with_filing(), bid = with_accepted_bid()
+  send_block(edit ordinary)
+  expect broken_rule(ordinary, "ann", :applicant, state => replace_bid(edit state)) == rule
+  expect broken_rule(bid, "ann", :applicant, supersede) == rule
+  expect broken_rule(bid, "al", :admin, supersede) == rule
+
+  standing = bid.filings.get("f") else panic("Ann has a bid")
+  supersede(edit bid)
+  for is_removed in [false, true] {
+    expect broken_rule(bid, "ann", :applicant, state => {
+      if is_removed { withdraw(edit state) } else { state.filings.put("f", standing) }
+    }) == "an accepted filing never changes, except to be superseded"
+  }
 }

@@ -3,7 +3,7 @@ import json
 import tasks
 import server/scenarios { Reply, TestClient, close }
 import ./extra_time { Policy }
-import ./samples { block_size, checksum, declaration_json }
+import ./samples { block_size, checksum, declaration_json, march, ramadan_json }
 import ./scenes {
   Upload, begin_upload, declare, id_of, jump_to, log_in, new_clerk, open_window, pass, sign_up,
   with_server,
@@ -159,5 +159,108 @@ test "from its closing on, an unfinished bid can't be withdrawn or replaced" wit
       expect refusal(bid.withdraw()) == (409, "closed")
       expect refusal(bid.replace()) == (409, "closed")
     }
+  })
+}
+
+test "a replaced bid is superseded, and keeps its receipt and its files" with scenarios {
+  with_tender(tender => {
+    first = tender.first
+    receipt = first.client.get("{first.path}/receipt").body
+    jump_to("04T14:00:00")
+    second = first.replacement()
+    expect first.status() == "superseded" and first.send(0, 0).text_at("status") == "superseded"
+    expect tender.carl.get(tender.path("/accepted")).int_at("items.size") == 0
+    expect refusal(first.replace()) == (409, "superseded")
+
+    jump_to("04T14:10:00")
+    second.send_all()
+    expect refusal(second.withdraw()) == (409, "accepted")
+    expect "/filings/{tender.carl.get(tender.path("/accepted")).text_at("items.0.id")}"
+      == second.path
+    expect tender.carl.get(tender.path("/filings")).text_at("items.0.status") == "superseded"
+
+    pass("04T14:30:00")
+    expect refusal(second.replace()) == (409, "closed") and second.status() == "accepted"
+    expect [first.replace(), first.withdraw()].all(reply => refusal(reply) == (409, "superseded"))
+    expect first.client.get("{first.path}/receipt").body == receipt
+    expect first.is_readable_by(first.client)
+  })
+}
+
+test "a bid stays superseded if the next is withdrawn, and its applicant may bid again"
+    with scenarios {
+  with_tender(tender => {
+    expect tender.first.replacement().withdraw().status() == 204
+    expect tender.first.status() == "superseded"
+    expect declare(tender.first.client, tender.window, [7]).status() == 201
+  })
+}
+
+test "superseded bids count toward the quota, and a refused replacement changes nothing"
+    with scenarios {
+  with_tender(tender => {
+    ann = tender.first.client
+    second = tender.first.replacement()
+    second.send_all()
+
+    // With the 11 bytes of her two bids, these make exactly 128 GiB.
+    window = tender.ordinary_window()
+    for size in [32 << 30, 32 << 30, 32 << 30, (32 << 30) - 11] {
+      file = json.object()
+        .put("name", "a")
+        .put("size", size)
+        .put("blocks", List.filled(4096, checksum("a")))
+      declaration = `{"block_size": 8388608, "files": [FILE]}`.replace("FILE", file.finish())
+      expect ann.post("/windows/{window}/filings", declaration).status() == 201
+    }
+
+    before = tender.carl.get(tender.path("/filings")).body
+    expect refusal(second.replace([1])) == (403, "over_quota")
+    expect second.replace([]).status() == 400
+    expect tender.carl.get(tender.path("/filings")).body == before
+  })
+}
+
+test "of two replacements and a declaration at once, one replacement is taken" with scenarios {
+  with_tender(tender => {
+    first = tender.first
+    (one, other, declared) = simulate(
+      only: [],
+      () => tasks.all(
+        () => first.replace([6]).status(),
+        () => first.replace([7]).status(),
+        () => declare(first.client, tender.window, [8]).status(),
+      ),
+    )
+
+    expect (one, other, declared) is (201, 409, 409) | (409, 201, 409)
+    expect tender.carl.get(tender.path("/filings")).int_at("items.size") == 2
+  })
+}
+
+// At 11:00, the admin moves that day's closing.
+fn Tender.close_at(self, closes: Str) {
+  jump_to("04T11:00:00")
+  expect @admin.put("/calendar", ramadan_json.replace("14:00", closes)).status() == 200
+}
+
+test "when the office closes earlier, an accepted bid can be replaced until its own closing"
+    with scenarios {
+  with_tender(tender => {
+    tender.close_at("13:00")
+    jump_to("04T13:30:00")
+    expect refusal(declare(tender.bob, tender.window, [5])) == (409, "closed")
+    jump_to("04T14:00:00")
+    expect tender.first.replacement().show().text_at("closing") == march("04T14:30:00")
+  })
+}
+
+test "when the office closes later, an accepted bid can be replaced until then" with scenarios {
+  with_tender(tender => {
+    tender.close_at("16:00")
+    (now, field, answer) =
+      each(("04T15:00:00", "closing", march("04T16:00:00")), ("04T16:00:00", "error", "closed"))
+    jump_to(now)
+    expect tender.first.replace().text_at(field) == answer
   })
 }
