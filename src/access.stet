@@ -49,7 +49,11 @@ pub fn to_see(state: State, by: http.MaybeStaff<Text>, id: Str) -> (Filing, Decl
   own(state, if by.staff is none { by.caller.id } else { filing.applicant }, id)
 }
 
-fn is_under_seal(state: State, filing: Filing) -> Bool { state.is_bid(filing) }
+// The opening lifts the seal from standing, accepted bids alone.
+fn is_under_seal(state: State, filing: Filing) -> Bool {
+  state.is_bid(filing)
+    and (not state.is_opened(filing.window) or filing.accepted_at is none or filing.is_superseded)
+}
 
 // Fails with 404 unless the filing is this applicant's.
 pub fn own(state: State, applicant: Str, id: Str) -> (Filing, Declaration) {

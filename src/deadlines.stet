@@ -78,8 +78,8 @@ pub fn settle_at_closing() {
   )
 }
 
-// The limits for a route that calls one of the two functions below. They review every unfinished
-// filing in one change, so that a calendar or an outage reaches everyone at the same moment.
+// The limits for an opening, and for a route that calls one of the two functions below. They review
+// every unfinished filing in one change, so that a calendar or an outage reaches everyone at once.
 pub const review_limits = http.Options { cpu: 60s, time_limit: 2m, memory: system.no_limit }
 
 // Call this in the change that adds a calendar.

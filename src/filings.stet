@@ -102,7 +102,9 @@ fn withdraw(caller: SignedIn<Text>, request: Request, id: Str) -> Response {
   database.write(request, caller, (state, tx) => {
     filing = own_standing(state, tx, id)
     require_unfinished(filing)
-    if state.is_bid(filing) and filing.status(tx.now.seconds()) is not :uploading {
+    if state.is_bid(filing)
+        and filing.status(tx.now.seconds()) is not :uploading
+        and not state.is_opened(filing.window) {
       fail error.conflict("a bid can't be withdrawn from closing until the opening", code: "closed")
     }
 

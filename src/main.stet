@@ -21,6 +21,7 @@ import ./filing { Filing }
 import ./filings
 import ./invitations
 import ./office
+import ./openings
 import ./outages
 import ./privacy
 import ./receipts
@@ -66,6 +67,7 @@ fn add_routes(edit router: http.Router<Text>) {
   filings.add_routes(edit router)
   invitations.add_routes(edit router)
   office.add_routes(edit router)
+  openings.add_routes(edit router)
   outages.add_routes(edit router)
   receipts.add_routes(edit router)
   register.add_routes(edit router)

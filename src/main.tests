@@ -860,6 +860,7 @@ fn set_up_customer(name: Str) -> Customer {
       "POST /windows",
       "/windows/:id/accepted",
       "GET /windows/:id/filings",
+      "/windows/:id/opening",
       "POST /outages",
       "DELETE /outages/:id",
     ],

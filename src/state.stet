@@ -1,4 +1,5 @@
 // The stored data, and the rules that every change to it has to pass.
+import json { Json }
 import server/private_rows { Private }
 import server/saved_state { Tx }
 import server/store
@@ -16,6 +17,11 @@ pub data Outage { span: Span, reason: Label, recorded_by: Text }
 
 // Lets one person make an account. It's removed when they do.
 pub data Invitation { expires_at: Instant }
+
+// The record of a sealed window's opening. It has people's names, and not their ids.
+pub data Opening { opened_at: Instant, opened_by: Text, bids: List<OpenedBid> }
+pub data OpenedBid is Json { id: Text, applicant: Text, status: Outcome }
+pub type Outcome = accepted | late
 
 pub data WindowIndexes { closing: store.Index<Instant> }
 
@@ -59,6 +65,8 @@ pub type State {
 
   // By the SHA-256 of the code, which isn't saved.
   pub invitations: store.Table<[u8; 32], Invitation> = store.Table(),
+
+  pub openings: store.Table<Text, Opening> = store.Table(),  // by the window's id
 }
 
 pub State is store.Tables
@@ -82,6 +90,8 @@ pub fn State.window_of(self, filing: Filing) -> Window {
 
 pub fn State.is_bid(self, filing: Filing) -> Bool { @windows.get(filing.window)?.is_sealed == true }
 
+pub fn State.is_opened(self, window: Str) -> Bool { @openings.has(window) }
+
 pub fn State.count_standing(self, window: Text, applicant: Text) -> Int {
   @filings.count_by(it => it.standing, (window, applicant))
 }
@@ -97,8 +107,16 @@ pub State is saved_state.Stored {
 
   fn rules(before: State, after: State, edit tx: Tx) {
     // A new table won't compile until it's listed here.
-    State { calendars: _, outages: _, windows: _, filings: _, declarations: _, invitations: _ } =
-      after
+    State {
+      calendars: _,
+      outages: _,
+      windows: _,
+      filings: _,
+      declarations: _,
+      invitations: _,
+      openings: _,
+    } = after
+
     office_rules(before, after, edit tx)
     invitation_rules(before, after, edit tx)
 
@@ -258,6 +276,7 @@ pub State is saved_state.Stored {
     proved require accepted_at_last
 
     bid_rules(before, after, edit tx)
+    opening_rules(before, after, edit tx)
 
     // These would be too slow to check on every change, so they're only proved.
     if not tx.skips_proof {
@@ -361,7 +380,9 @@ inline fn bid_rules(before: State, after: State, edit tx: Tx) {
   now = tx.now.seconds()
   stays_after_closing = tx.keeps_rule(
     "a bid can't be withdrawn from its closing until the opening",
-    all_removed(before, after, filing => not before.is_bid(filing) or now < filing.closing),
+    all_removed(before, after, filing => {
+      not before.is_bid(filing) or now < filing.closing or before.is_opened(filing.window)
+    }),
   )
   proved require stays_after_closing
 
@@ -378,6 +399,32 @@ inline fn bid_rules(before: State, after: State, edit tx: Tx) {
     }),
   )
   proved require superseded_in_time
+}
+
+inline fn opening_rules(before: State, after: State, edit tx: Tx) {
+  is_admin = tx.role >= Role.admin.rank
+  tx.guard_rule(
+    "only an admin holds an opening",
+    after.openings.all_changes(before.openings, (_, _, _) => is_admin),
+  )
+
+  keeps_records = tx.keeps_rule(
+    "the record of an opening never changes",
+    after.openings.all_old_rows(before.openings, _ => false),
+  )
+  proved require keeps_records
+
+  now = tx.now.seconds()
+  follows_closing = tx.keeps_rule(
+    "only a sealed window has an opening, and only once it has closed",
+    after.openings.all_changes(before.openings, (id, _, opening) => {
+      after.windows.get(id) is some(window)
+        and window.is_sealed
+        and window.closing <= now
+        and opening?.opened_at == now
+    }),
+  )
+  proved require follows_closing
 }
 
 // Whether each block is outstanding as it was, or else has arrived.

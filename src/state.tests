@@ -365,6 +365,10 @@ test "a bid can't be withdrawn from its closing until the opening" {
   expect broken_rule(with_filing("01T14:00:00"), "ann", :applicant, withdraw) is none
   expect broken_rule(with_bid("01T14:00:00"), "ann", :applicant, withdraw)
     == "a bid can't be withdrawn from its closing until the opening"
+
+  var opened = with_bid("01T14:00:00")
+  hold_opening(edit opened)
+  expect broken_rule(opened, "ann", :applicant, withdraw) is none
 }
 
 fn with_accepted_bid(closing: Str = "01T14:30:00", window_closing: Str = "01T14:30:00") -> State {
@@ -409,5 +413,32 @@ test "only a bid is superseded, by its applicant's next, and for good" {
     expect broken_rule(bid, "ann", :applicant, state => {
       if is_removed { withdraw(edit state) } else { state.filings.put("f", standing) }
     }) == "an accepted filing never changes, except to be superseded"
+  }
+}
+
+fn hold_opening(edit state: State, when: Str = "01T14:00:00") {
+  state.openings.put("w", Opening { opened_at: at(when), opened_by: "al", bids: [] })
+}
+
+test "only an admin holds an opening, and its record never changes" {
+  var before = with_accepted_bid("01T14:00:00", "01T14:00:00")
+  expect broken_rule(before, "al", :admin, state => hold_opening(edit state)) is none
+  expect broken_rule(before, "cy", :clerk, state => hold_opening(edit state))
+    == "only an admin holds an opening"
+
+  rule = "the record of an opening never changes"
+  hold_opening(edit before, "01T13:00:00")
+  expect broken_rule(before, "al", :admin, state => hold_opening(edit state)) == rule
+  expect broken_rule(before, "al", :admin, state => state.openings.remove("w")) == rule
+}
+
+test "only a sealed window has an opening, and only once it has closed" {
+  for (before, when) in [
+    (with_window("01T14:00:00"), "01T14:00:00"),
+    (with_accepted_bid("01T14:00:00", "01T14:00:01"), "01T14:00:00"),
+    (with_accepted_bid("01T14:00:00", "01T14:00:00"), "01T14:00:01"),
+  ] {
+    expect broken_rule(before, "al", :admin, state => hold_opening(edit state, when))
+      == "only a sealed window has an opening, and only once it has closed"
   }
 }

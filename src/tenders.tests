@@ -1,12 +1,12 @@
 // Sealed windows: who may read a bid, which one stands, and the opening.
 import json
 import tasks
-import server/scenarios { Reply, TestClient, close }
+import server/scenarios { Reply, TestClient, close, kill, power_loss, start }
 import ./extra_time { Policy }
 import ./samples { block_size, checksum, declaration_json, march, ramadan_json }
 import ./scenes {
-  Upload, begin_upload, declare, id_of, jump_to, log_in, new_clerk, open_window, pass, sign_up,
-  with_server,
+  Upload, begin_upload, declare, id_of, jump_to, log_in, new_clerk, open_window, pass,
+  record_outage, sign_up, with_server,
 }
 
 const policy = Policy { cap_seconds: 7200, margin_percent: 25, slowest_pace: 10_000 }
@@ -56,7 +56,8 @@ test "a window is sealed only if it's made so" with scenarios {
   with_tender(tender => {
     expect tender.bob.get(tender.path()).json_at("sealed") == "true"
     plain = json.object().put("title", "a").put("due_on", "2027-03-04").put("policy", policy)
-    expect tender.admin.post("/windows", plain.finish()).json_at("sealed") == "false"
+    made = tender.admin.post("/windows", plain.finish())
+    expect made.json_at("sealed") == "false" and made.json_at("opened_at") == "null"
   })
 }
 
@@ -250,6 +251,7 @@ test "when the office closes earlier, an accepted bid can be replaced until its 
     tender.close_at("13:00")
     jump_to("04T13:30:00")
     expect refusal(declare(tender.bob, tender.window, [5])) == (409, "closed")
+    expect refusal(tender.open()) == (409, "still_open")
     jump_to("04T14:00:00")
     expect tender.first.replacement().show().text_at("closing") == march("04T14:30:00")
   })
@@ -262,5 +264,139 @@ test "when the office closes later, an accepted bid can be replaced until then" 
       each(("04T15:00:00", "closing", march("04T16:00:00")), ("04T16:00:00", "error", "closed"))
     jump_to(now)
     expect tender.first.replace().text_at(field) == answer
+  })
+}
+
+fn Tender.open(self) -> Reply { @admin.post(@path("/opening"), "") }
+
+// Each bid in the record of an opening, as its path, its applicant and its status.
+fn bids_in(record: Reply) -> List<(Text, Text, Text)> {
+  List.filled_by(
+    record.int_at("bids.size"),
+    i => (
+      "/filings/{record.text_at("bids.{i}.id")}",
+      record.text_at("bids.{i}.applicant"),
+      record.text_at("bids.{i}.status"),
+    ),
+  )
+}
+
+test "an admin opens a window once it has closed, and staff can then read the standing bid"
+    with scenarios {
+  with_tender(tender => {
+    (carl, path) = (tender.carl, tender.path("/opening"))
+    jump_to("04T14:00:00")
+    second = tender.first.replacement()
+    jump_to("04T14:10:00")
+    second.send_all()
+    jump_to("04T14:29:00")
+    expect refusal(tender.open()) == (409, "still_open")
+
+    jump_to("04T14:30:00")
+    for outsider in [carl, tender.bob] { expect outsider.post(path, "").status() == 403 }
+    expect carl.get(path).status() == 404 and second.is_sealed_from(carl)
+    expect tender.bob.get(tender.path()).json_at("opened_at") == "null"
+
+    record = tender.open()
+    expect record.status() == 201 and bids_in(record) == [(second.path, "ann", "accepted")]
+    expect record.text_at("opened_at") == march("04T14:30:00")
+      and record.text_at("opened_by") == "admin"
+    expect second.is_readable_by(carl) and tender.first.is_sealed_from(carl)
+    expect second.read_by(tender.bob).all(reply => reply.status() == 404)
+
+    if each(true, false) { kill() } else { power_loss() }
+    jump_to("04T15:00:00")
+    start([])
+    for again in [tender.open(), carl.get(path)] {
+      expect again.status() == 200 and again.body == record.body
+    }
+
+    expect tender.bob.get(path).status() == 403
+    expect tender.bob.get(tender.path()).text_at("opened_at") == march("04T14:30:00")
+    expect tender.bob.get("/windows").text_at("items.0.opened_at") == march("04T14:30:00")
+  })
+}
+
+test "a late bid is on the record for good, and stays sealed" with scenarios {
+  with_tender(tender => {
+    jump_to("04T14:00:00")
+    second = tender.first.replacement()
+    pass("04T14:31:00")
+    expect second.status() == "late" and tender.first.status() == "superseded"
+    expect refusal(second.withdraw()) == (409, "closed")
+
+    record = tender.open()
+    expect bids_in(record) == [(second.path, "ann", "late")]
+    expect tender.first.is_sealed_from(tender.carl) and second.is_sealed_from(tender.carl)
+    expect second.withdraw().status() == 204
+    expect tender.carl.get(tender.path("/opening")).body == record.body
+  })
+}
+
+test "an opening waits for a bid's extra time" with scenarios {
+  with_tender(tender => {
+    bid = tender.broken_bid()
+    pass("04T14:30:00")
+    register = tender.carl.get(tender.path("/filings"))
+    expect register.text_at("items.1.status") == "extra_time"
+      and register.text_at("items.1.deadline") == march("07T07:32:00")
+      and register.int_at("items.1.calculation.extra_seconds") == 120
+    for now in ["07T07:31:00", "07T07:31:59"] {
+      jump_to(now)
+      expect refusal(tender.open()) == (409, "still_open")
+    }
+
+    jump_to("07T07:32:00")
+    expect bids_in(tender.open())
+      == [(tender.first.path, "ann", "accepted"), (bid.path, "bob", "late")]
+  })
+}
+
+test "an outage that's recorded before the opening revives a bid" with scenarios {
+  with_tender(tender => {
+    bid = tender.broken_bid()
+    pass("04T14:30:00")
+    jump_to("07T08:05:00")
+    expect record_outage(tender.carl, "07T07:30:00", "07T08:30:00").status() == 201
+    expect bid.status() == "extra_time" and bid.deadline() == march("07T08:32:00")
+    jump_to("07T08:06:00")
+    expect refusal(tender.open()) == (409, "still_open")
+    jump_to("07T08:10:00")
+    bid.send_all()
+    jump_to("07T08:11:00")
+    expect bids_in(tender.open())
+      == [(tender.first.path, "ann", "accepted"), (bid.path, "bob", "accepted")]
+  })
+}
+
+test "a window that has no standing bid can be opened as soon as it closes" with scenarios {
+  with_tender(tender => {
+    expect tender.first.replacement().withdraw().status() == 204
+    tender.close_at("13:00")
+    jump_to("04T12:59:59")
+    expect refusal(tender.open()) == (409, "still_open")
+    jump_to("04T13:00:00")
+    expect tender.open().json_at("bids") == "[]"
+  })
+}
+
+test "an ordinary window takes several filings each, and has no seal and no opening"
+    with scenarios {
+  with_tender(tender => {
+    window = tender.ordinary_window()
+    for size in [5, 6] {
+      upload = begin_upload(tender.bob, window, [size])
+      upload.send_all()
+      expect upload.is_readable_by(tender.carl) and refusal(upload.replace()) == (409, "accepted")
+    }
+
+    expect tender.carl.get("/windows/{window}/filings").int_at("items.size") == 2
+    for now in ["04T10:05:00", "04T14:30:00"] {
+      jump_to(now)
+      expect refusal(tender.admin.post("/windows/{window}/opening", "")) == (409, "not_sealed")
+    }
+
+    expect tender.carl.get("/windows/{window}/opening").status() == 404
+    expect tender.admin.post("/windows/nowhere/opening", "").status() == 404
   })
 }

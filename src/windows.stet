@@ -8,7 +8,7 @@ import ./calendar { Date, Label }
 import ./extra_time { Policy }
 import ./paging { Page, Wanted }
 import ./riyadh
-import ./state { database }
+import ./state { database, State }
 import ./window { Window }
 
 pub fn add_routes(edit router: http.Router<Text>) {
@@ -21,28 +21,41 @@ pub fn add_routes(edit router: http.Router<Text>) {
 
 data NewWindow is Json { title: Label, due_on: Date, policy: Policy, sealed: Bool = false }
 
-data WindowView is Json {
+data WindowView {
   id: Text,
   title: Text,
   due_on: Date,
   policy: Policy,
   closing: Text,
   sealed: Bool,
+  opened_at: Text?,
 }
 
-fn view(id: Str, window: Window) -> WindowView {
+WindowView is Json { writes_null = true }
+
+fn view(state: State, id: Str, window: Window) -> WindowView {
   Window { title, due_on, policy, closing, is_sealed } = window
-  WindowView { id, title, due_on, policy, closing: riyadh.text(closing), sealed: is_sealed }
+  opened_at = state.openings.read(id, opening => riyadh.text(opening.opened_at))
+  WindowView {
+    id,
+    title,
+    due_on,
+    policy,
+    closing: riyadh.text(closing),
+    sealed: is_sealed,
+    opened_at,
+  }
 }
 
 fn list(_: SignedIn<Text>, request: Request, wanted: Wanted) -> Page<WindowView> {
   database.read(request, state => {
-    Page.of(state.windows.all().reversed().page(wanted.from, wanted.limit, view))
+    rows = state.windows.all().reversed()
+    Page.of(rows.page(wanted.from, wanted.limit, (id, window) => view(state, id, window)))
   })
 }
 
 fn show(_: SignedIn<Text>, request: Request, id: Str) -> WindowView {
-  database.read(request, state => view(id, error.found(state.windows.get(id))))
+  database.read(request, state => view(state, id, error.found(state.windows.get(id))))
 }
 
 fn create(caller: Clerk, request: Request, new: NewWindow) -> Response {
@@ -57,6 +70,6 @@ fn create(caller: Clerk, request: Request, new: NewWindow) -> Response {
 
     id = tx.new_id()
     state.windows.insert(id, window)
-    Created(view(id, window)).respond()
+    Created(view(state, id, window)).respond()
   })
 }

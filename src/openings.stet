@@ -1,0 +1,74 @@
+// The routes for the opening of a sealed window, which ends its tender and lets staff read the
+// bids.
+import error
+import json { Json }
+import server/http { Created, Reply, Request, Response }
+import server/members { Members }
+import server/private_rows
+import server/verbs { Verbs }
+import ./access { Clerk }
+import ./deadlines
+import ./receipts
+import ./riyadh { Instant }
+import ./state { database, OpenedBid, Opening, Outcome, State }
+
+pub fn add_routes(edit router: http.Router<Text>) {
+  // So a record can't show a file's name or a checksum.
+  claim never uses private_rows.read_as except [State.rules]
+
+  router.read("GET /windows/:id/opening", show)
+  router.with(deadlines.review_limits, group => group.write("POST /windows/:id/opening", open))
+}
+
+data OpeningView is Json { opened_at: Text, opened_by: Text, bids: List<OpenedBid> }
+
+fn view(opening: Opening) -> OpeningView {
+  Opening { opened_at, opened_by, bids } = opening
+  OpeningView { opened_at: riyadh.text(opened_at), opened_by, bids }
+}
+
+fn show(_: Clerk, request: Request, id: Str) -> OpeningView {
+  database.read(request, state => view(error.found(state.openings.get(id))))
+}
+
+fn open(caller: Clerk, request: Request, id: Str) -> Response {
+  access.require_admin(caller)
+  database.write(request, caller, (state, tx) => {
+    window = error.found(state.windows.get(id))
+    if not window.is_sealed {
+      fail error.conflict("this window isn't sealed", code: "not_sealed")
+    }
+
+    if state.openings.get(id) is some(opening) { return http.json_of(200, view(opening)) }
+
+    now = tx.now.seconds()
+    if window.is_open(now) { fail still_open() }
+    bids = final_bids(state, tx.members, id, now)
+    opened_by = tx.members.get(tx.user_id)?.name else panic("an account is never removed")
+    opening = Opening { opened_at: now, opened_by, bids }
+    state.openings.insert(id, opening)
+    Created(view(opening)).respond()
+  })
+}
+
+fn still_open() -> error.Error {
+  error.conflict("a bid can still be made, replaced or finished", code: "still_open")
+}
+
+// The standing bids of a window that has closed, in the register's order. It fails while any of
+// them can still be replaced or finished.
+fn final_bids(state: State, accounts: Members, window: Text, now: Instant) -> List<OpenedBid> {
+  var bids = List<OpenedBid>()
+  for id in state.filings.all_by(it => it.standing).under(window).keys().sorted() {
+    bid = state.filings.get(id) else panic("a row in an index is there")
+    status: Outcome = match bid.status(now) {
+      :accepted if now >= bid.closing => :accepted
+      :late => :late
+      else => fail still_open()
+    }
+
+    bids.push(OpenedBid { id, applicant: receipts.applicant_name(accounts, bid), status })
+  }
+
+  bids
+}
