@@ -28,11 +28,13 @@ pub spec fn calculates_rightly(before: State, after: State, now: Instant) -> Boo
   }
 }
 
-// A new calendar or outage reaches, in the same change, every unfinished filing that it could help.
+// A new calendar or outage reaches, in the same change, every unfinished filing that it could help,
+// apart from the bids in a window that has been opened.
 pub spec fn reviews_on_news(before: State, after: State, now: Instant) -> Bool {
   every id: Text {
     if before.filings.row(id) is some(earlier)
         and earlier.accepted_at is none
+        and not before.is_opened(earlier.window)
         and has_news(before, after, earlier, now)
         and deadlines.conditions(after) returns on_record {
       after.filings.row(id) is some(later)
@@ -58,7 +60,9 @@ pub spec fn notes_calendars(before: State, after: State, now: Instant) -> Bool {
         later.last_calendar == earlier.last_calendar
       } else if later.extension != earlier.extension
           or later.last_calendar != earlier.last_calendar
-          or (is_new_calendar and earlier.status(now) is :extra_time) {
+          or (is_new_calendar
+            and earlier.status(now) is :extra_time
+            and not before.is_opened(earlier.window)) {
         later.last_calendar == on_record.calendar_version
       }
     }

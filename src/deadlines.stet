@@ -46,7 +46,9 @@ pub fn note_missing_calendars() {
 pub fn note_latest_calendar(edit state: State, now: Instant) {
   for id in state.filings.all_by(it => it.unfinished).after(now).keys() {
     var filing = state.filings.get(id) else panic("a row in an index is there")
-    if filing.status(now) is :extra_time and filing.last_calendar is none {
+    if filing.status(now) is :extra_time
+        and filing.last_calendar is none
+        and not state.is_opened(filing.window) {
       filing.note_calendar(state.calendar_version(), now)
       state.filings.put(id, filing)
     }
@@ -56,12 +58,15 @@ pub fn note_latest_calendar(edit state: State, now: Instant) {
 // Gives a filing its extra time, if its closing has passed and it has none yet.
 pub fn settle(state: State, edit filing: Filing, now: Instant) {
   if filing.status(now) is :calculating {
+    if state.is_opened(filing.window) { panic("an opening waits for every bid's calculation") }
     filing.review(state.window_of(filing).policy, conditions(state), now)
   }
 }
 
-// Puts a filing under way, if this attempt at one of its blocks began before its closing.
+// Puts a filing under way, if this attempt at one of its blocks began before its closing, unless
+// its window has been opened since.
 pub fn credit_attempt(state: State, edit filing: Filing, began_at: Instant, now: Instant) {
+  if state.is_opened(filing.window) { return }
   filing.attempt(began_at, state.window_of(filing).policy, conditions(state), now)
 }
 
@@ -126,7 +131,7 @@ spec fn has_followed(was: Window?, is_now: Window?, calendar: Calendar, now: Ins
 }
 
 // Call this in the change that records an outage. One that's recorded afterward can give more time
-// to a filing that was already late.
+// to a filing that was already late, unless it's a bid whose window has been opened.
 pub fn credit_outage(edit state: State, outage: Span, now: Instant) {
   review_unfinished(edit state, outage.start, now)
 }
@@ -135,7 +140,7 @@ fn review_unfinished(edit state: State, deadlines_after: Instant, now: Instant) 
   claim identical(conditions(state), conditions(old state))
   claim every id: Text {
     (was, is_now) = ((old state).filings.row(id), state.filings.row(id))
-    if is_due(was, deadlines_after) {
+    if is_due(was, state, deadlines_after) {
       was_reviewed(was, is_now, state, conditions(state), now)
     } else {
       identical(is_now, was)
@@ -150,11 +155,14 @@ fn review_unfinished(edit state: State, deadlines_after: Instant, now: Instant) 
     invariant every key: Text {
       (was, is_now) = (original.row(key), state.filings.row(key))
       identical(is_now, was)
-        or (is_due(was, deadlines_after) and was_reviewed(was, is_now, old state, current, now))
+        or (is_due(was, old state, deadlines_after)
+          and was_reviewed(was, is_now, old state, current, now))
     }
 
     invariant every key in ids[..done] {
-      was_reviewed(original.row(key), state.filings.row(key), old state, current, now)
+      if is_due(original.row(key), old state, deadlines_after) {
+        was_reviewed(original.row(key), state.filings.row(key), old state, current, now)
+      }
     }
 
     invariant if conditions_under(old state, when_late.calendar_version) returns right {
@@ -162,6 +170,8 @@ fn review_unfinished(edit state: State, deadlines_after: Instant, now: Instant) 
     }
 
     saved = original.get(id) else panic("a row in an index is there")
+    if state.is_opened(saved.window) { continue }
+
     if saved.late_under(now) is some(version) and version != when_late.calendar_version {
       when_late = conditions_under(state, version)
     }
@@ -171,8 +181,11 @@ fn review_unfinished(edit state: State, deadlines_after: Instant, now: Instant) 
   }
 }
 
-spec fn is_due(row: Filing?, deadlines_after: Instant) -> Bool {
-  row is some(filing) and filing.accepted_at is none and filing.deadline() > deadlines_after
+spec fn is_due(row: Filing?, state: State, deadlines_after: Instant) -> Bool {
+  row is some(filing)
+    and filing.accepted_at is none
+    and filing.deadline() > deadlines_after
+    and not state.is_opened(filing.window)
 }
 
 spec fn was_reviewed(

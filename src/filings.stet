@@ -51,7 +51,7 @@ fn declare(
   database.write(request, caller, (state, tx) => {
     access.require_applicant(tx)
     window = error.found(state.windows.get(id))
-    if not window.is_open(tx.now.seconds()) {
+    if not window.is_open(tx.now.seconds()) or state.is_opened(id) {
       fail error.conflict("this window has closed", code: "closed")
     }
 
@@ -77,6 +77,8 @@ fn replace_filing(
   database.write(request, caller, (state, tx) => {
     access.require_applicant(tx)
     (replaced, now) = (own_standing(state, tx, id), tx.now.seconds())
+    if state.is_opened(replaced.window) { fail too_late_to_replace() }
+
     var closing = replaced.closing
     if state.is_bid(replaced) and replaced.status(now) is :accepted {
       closing = max(closing, state.window_of(replaced).closing)

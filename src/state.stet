@@ -425,6 +425,16 @@ inline fn opening_rules(before: State, after: State, edit tx: Tx) {
     }),
   )
   proved require follows_closing
+
+  // This doesn't ask the clock, which may have been set back.
+  ends_tender = tx.keeps_rule(
+    "from the opening on, no bid is made or changed",
+    after.filings.all_changes(before.filings, (_, _, is_now) => match is_now {
+      some(filing) => not after.is_opened(filing.window)
+      none => true
+    }),
+  )
+  proved require ends_tender
 }
 
 // Whether each block is outstanding as it was, or else has arrived.

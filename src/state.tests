@@ -442,3 +442,18 @@ test "only a sealed window has an opening, and only once it has closed" {
       == "only a sealed window has an opening, and only once it has closed"
   }
 }
+
+test "from the opening on, no bid is made or changed" {
+  var before = with_bid()
+  hold_opening(edit before)
+  change = each(0..4)
+  expect broken_rule(before, "ann", :applicant, state => match change {
+    0 => attempt_block(edit state)
+    1 => send_block(edit state)
+    2 => extend(edit state, 7200)
+    else => {
+      withdraw(edit state)
+      declare_again(edit state)
+    }
+  }) == "from the opening on, no bid is made or changed"
+}

@@ -1,7 +1,7 @@
 // Sealed windows: who may read a bid, which one stands, and the opening.
 import json
 import tasks
-import server/scenarios { Reply, TestClient, close, kill, power_loss, start }
+import server/scenarios { Reply, TestClient, close, kill, power_loss, set_disk_fault, start, wait }
 import ./extra_time { Policy }
 import ./samples { block_size, checksum, declaration_json, march, ramadan_json }
 import ./scenes {
@@ -398,5 +398,91 @@ test "an ordinary window takes several filings each, and has no seal and no open
 
     expect tender.carl.get("/windows/{window}/opening").status() == 404
     expect tender.admin.post("/windows/nowhere/opening", "").status() == 404
+  })
+}
+
+test "after the opening, an outage helps only the filings in other windows" with scenarios {
+  with_tender(tender => {
+    [bid, ordinary] = tender.broken_uploads([tender.window, tender.ordinary_window()])
+      else panic("there's one in each")
+    pass("04T14:30:00")
+    jump_to("07T07:32:00")
+    expect tender.open().status() == 201
+    shown = bid.show().body
+
+    jump_to("07T08:05:00")
+    expect record_outage(tender.carl, "07T07:30:00", "07T08:30:00").status() == 201
+    expect ordinary.status() == "extra_time" and ordinary.deadline() == march("07T08:32:00")
+    expect tender.admin.put("/calendar", ramadan_json).status() == 200
+    expect bid.status() == "late" and bid.deadline() == march("07T07:32:00")
+    expect bid.show().body == shown and refusal(bid.send(0, 0)) == (409, "too_late")
+  })
+}
+
+test "an attempt that's only saved after the opening earns nothing" with scenarios {
+  with_tender(tender => {
+    bid = begin_upload(tender.bob, tender.window, [400])
+    set_disk_fault(:full)
+    jump_to("04T14:29:50")
+    attempt = bid.attempt(0, 0, "a".repeat(400))
+    pass("04T14:30:00")
+    set_disk_fault(:ok)
+    wait(30s)
+    expect tender.open().text_at("bids.1.status") == "late"
+
+    shown = bid.show().body
+    expect refusal(attempt.finish()) == (409, "too_late") and bid.show().body == shown
+  })
+}
+
+test "an opening is final even if the clock is then set back" with scenarios {
+  with_tender(tender => {
+    (bid, di) = (begin_upload(tender.bob, tender.window, [400]), sign_up("di"))
+    pass("04T14:30:00")
+    record = tender.open()
+    calculation = bid.show().json_at("calculation")
+
+    jump_to("04T14:00:00")
+    expect refusal(declare(di, tender.window, [5])) == (409, "closed")
+    expect [tender.first, bid].all(own => refusal(own.replace()) == (409, "closed"))
+    expect refusal(bid.send(0, 0)) == (409, "too_late")
+    tender.close_at("16:00")
+    expect record_outage(tender.carl, "04T12:00:00", "04T13:00:00").status() == 201
+    expect bid.deadline() == march("04T14:30:00")
+    expect bid.show().json_at("calculation") == calculation
+    expect tender.open().body == record.body
+  })
+}
+
+test "of two openings and an outage at the same time, the record agrees with the bid"
+    with scenarios {
+  with_tender(tender => {
+    bid = tender.broken_bid()
+    pass("04T14:30:00")
+    jump_to("07T08:05:00")
+    (one, other, _) = simulate(
+      only: [],
+      () => tasks.all(
+        () => tender.open().status(),
+        () => tender.open().status(),
+        () => record_outage(tender.carl, "07T07:30:00", "07T08:30:00"),
+      ),
+    )
+
+    expect (min(one, other), max(one, other), bid.status()) is (200, 201, "late")
+      | (409, 409, "extra_time")
+  })
+}
+
+test "a last block that's on its way at the opening isn't taken" with scenarios {
+  with_tender(tender => {
+    bid = begin_upload(tender.bob, tender.window, [400])
+    jump_to("04T14:29:00")
+    close(bid.attempt(0, 0, "a".repeat(400)).connection)
+    pass("07T07:29:50")
+    attempt = bid.attempt(0, 0, "a".repeat(400))
+    jump_to("07T07:30:01")
+    expect tender.open().text_at("bids.1.status") == "late"
+    expect refusal(attempt.finish()) == (409, "too_late")
   })
 }

@@ -176,6 +176,10 @@ fn receive_block(
   }
 
   var filing = access.own(state, applicant, id).0
+  if state.is_opened(filing.window) and not filing.has_block(verified.block.number) {
+    fail too_late()
+  }
+
   deadlines.settle(state, edit filing, now)
   filing.receive(verified, began_at, now) catch TooLate(_) { fail too_late() }
   state.filings.put(id, filing)
