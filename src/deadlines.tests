@@ -185,6 +185,10 @@ data Run {
   admin: scenarios.TestClient,
   applicants: List<scenarios.TestClient>,
   filings: Map<Who, Filed> = Map(),
+  is_sealed: Bool = false,
+  superseded: List<Upload> = [],
+  register: List<Text> = [],  // each filing's path, in the order that they were declared
+  record: Text? = none,       // the reply to the opening
 }
 
 // Requests take a few milliseconds, so each step begins by going back to the whole second.
@@ -223,6 +227,8 @@ fn Filed.keep_later(edit self, earned: Earned) {
 }
 
 fn Run.review(edit self, deadlines_after: Int) {
+  if @record is not none { return }
+
   for who in @filings.keys() {
     edit filed = @filings[who]
     if filed.is_accepted() or filed.deadline() <= deadlines_after { continue }
@@ -260,16 +266,28 @@ fn Run.record_outage(edit self, start: Int, end: Int) {
 // Declares the files, or replaces the declaration if there is one.
 fn Run.declare(edit self, who: Who) {
   client = @applicants[Int(who)]
+  is_accepted = @filings.get(who)?.is_accepted() == true
   (reply, closing) = match @filings.get(who) {
     none => (declare(client, @window, file_sizes), @window_closing)
-    some(filed) =>
-      (client.post("{filed.upload.path}/replacement", declaration_json(file_sizes)), filed.closing)
+    some(filed) => (
+      client.post("{filed.upload.path}/replacement", declaration_json(file_sizes)),
+      if is_accepted { max(filed.closing, @window_closing) } else { filed.closing },
+    )
   }
 
-  is_allowed = @now < closing and @filings.get(who)?.is_accepted() != true
+  is_allowed = @now < closing and (@is_sealed or not is_accepted)
   expect reply.status() == if is_allowed { 201 } else { 409 }
   if is_allowed {
+    if @filings.get(who)?.upload is some(replaced) {
+      if is_accepted {
+        @superseded.push(replaced)
+      } else {
+        @register.retain(path => path != replaced.path)
+      }
+    }
+
     upload = Upload { client, path: "/filings/{reply.text_at("id")}", sizes: copy file_sizes[..] }
+    @register.push(upload.path)
     @filings[who] = Filed { upload, declared_at: @now, closing }
   }
 }
@@ -291,7 +309,65 @@ fn Run.send(edit self, who: Who, is_spoiled: Bool = false) {
   if reply.status() == 200 { filed.arrivals.push(@now) }
 }
 
+fn Run.withdraw(edit self, who: Who) {
+  filed = @filings.get(who) else return
+  is_held = @is_sealed and @now >= filed.closing and @record is none
+  is_allowed = not filed.is_accepted() and not is_held
+  expect filed.upload.client.delete(filed.upload.path).status()
+    == if is_allowed { 204 } else { 409 }
+  if is_allowed {
+    @register.retain(path => path != filed.upload.path)
+    _ = @filings.swap_remove(who)
+  }
+}
+
+fn Run.open(edit self) {
+  reply = @admin.post("/windows/{@window}/opening", "")
+  if @record is some(record) {
+    expect reply.status() == 200 and reply.body == record
+    return
+  }
+
+  // A deadline is the bid's closing, unless it was given extra time.
+  can_act = @now < @window_closing
+    or @filings.any(
+      (_, filed) => @now < if filed.is_accepted() { filed.closing } else { filed.deadline() }
+    )
+  expect reply.status() == if can_act { 409 } else { 201 }
+  if can_act { return }
+
+  @record = reply.body
+  standing = @register.filter_map(
+    path => @filings.keys().first_where(who => @filings[who].upload.path == path).map(who => who)
+  )
+  expect reply.int_at("bids.size") == standing.size
+  for i, who in standing {
+    expect "/filings/{reply.text_at("bids.{i}.id")}" == @filings[who].upload.path
+    expect reply.text_at("bids.{i}.applicant") == who.name
+    expect reply.text_at("bids.{i}.status")
+      == if @filings[who].is_accepted() { "accepted" } else { "late" }
+  }
+}
+
+fn Run.compare_tender(self) {
+  register = @admin.get("/windows/{@window}/filings")
+  expect @register == List.filled_by(
+    register.int_at("items.size"),
+    i => "/filings/{register.text_at("items.{i}.id")}",
+  )
+  for _, filed in @filings {
+    is_readable = @record is not none and filed.is_accepted()
+    expect @admin.get(filed.upload.path).status() == if is_readable { 200 } else { 403 }
+  }
+
+  for upload in @superseded {
+    expect upload.show().text_at("status") == "superseded"
+    expect @admin.get(upload.path).status() == 403
+  }
+}
+
 fn Run.compare(self) {
+  if @is_sealed { @compare_tender() }
   expect @admin.get("/windows/{@window}").text_at("closing") == riyadh.text(@window_closing)
   for _, filed in @filings {
     shown = filed.upload.show()
@@ -309,7 +385,8 @@ fn Run.compare(self) {
       }
 
     // An accepted filing's calculation is read from its receipt.
-    source = if filed.is_accepted() { @admin.get("{filed.upload.path}/receipt") } else { shown }
+    reader = if @is_sealed { filed.upload.client } else { @admin }
+    source = if filed.is_accepted() { reader.get("{filed.upload.path}/receipt") } else { shown }
     if filed.earned is some(earned) {
       expect earned == Earned {
         deadline: filed.deadline(),
@@ -329,7 +406,7 @@ fn Run.compare(self) {
 type Landmark = now | closing | next_opening | deadline
 
 fn Run.time_of(self, landmark: Landmark) -> Int {
-  filed = @filings[Who.ann]
+  filed = @filings.get(Who.ann) else return max(@now, @window_closing)
   match landmark {
     :now => @now
     :closing => filed.closing
@@ -398,21 +475,28 @@ table Cap   | seconds: CapSeconds {
   zero      | 0
 }
 
-// Ann declares at 13:00 on the due date. `before` begins then, and `after` at her closing.
+// Ann declares at 13:00 on the due date.
+fn begin_run(cap: Cap, is_sealed: Bool = false) -> Run {
+  admin = log_in("admin")
+  policy = Policy { cap_seconds: cap.seconds, margin_percent: 25, slowest_pace: 1 }
+  var run = Run {
+    ministry: Ministry { cap: cap.seconds },
+    window: open_window(admin, "2027-03-04", policy, is_sealed).text_at("id"),
+    window_closing: at("04T14:30:00"),
+    now: at("04T13:00:00"),
+    admin,
+    applicants: [sign_up("ann"), sign_up("bo")],
+    is_sealed,
+  }
+
+  run.take_step(:declare(:ann))
+  run
+}
+
+// `before` begins at Ann's declaration, and `after` at her closing.
 fn play(cap: Cap, before: [Step], after: [Step]) {
   with_server(() => {
-    admin = log_in("admin")
-    policy = Policy { cap_seconds: cap.seconds, margin_percent: 25, slowest_pace: 1 }
-    var run = Run {
-      ministry: Ministry { cap: cap.seconds },
-      window: open_window(admin, "2027-03-04", policy).text_at("id"),
-      window_closing: at("04T14:30:00"),
-      now: at("04T13:00:00"),
-      admin,
-      applicants: [sign_up("ann"), sign_up("bo")],
-    }
-
-    run.take_step(:declare(:ann))
+    var run = begin_run(cap)
     for step in before { run.take_step(step) }
     run.take_step(:go_near(:closing, 0))
     for step in after { run.take_step(step) }
@@ -488,6 +572,64 @@ test "extra time crosses a weekend, a new holiday, and outages that overlap or a
       :send_rest(:bo),
     ],
   )
+}
+
+// How far a bid has come when the calendar first changes.
+type FirstStep = declared | under_way | accepted
+
+fn Run.begin_bid(edit self, who: Who, first: FirstStep) {
+  @take_step(:declare(who))
+  match first {
+    :declared => {}
+    :under_way => @take_step(:send(who))
+    :accepted => @take_step(:send_rest(who))
+  }
+}
+
+type Move = step(Step) | finish_and_replace(Who) | withdraw(Who) | open
+type Moves = List<Move> where it.size <= 6
+
+fn Run.make_move(edit self, move: Move) {
+  @set_clock()
+  match move {
+    :step(step) => @take_step(step)
+    :finish_and_replace(who) => for step in [Step.send_rest(who), :declare(who)] {
+      @take_step(step)
+    }
+    :withdraw(who) => @withdraw(who)
+    :open => @open()
+  }
+
+  @compare()
+}
+
+test "a tender goes as in the model, before closing, in extra time and after its opening" (
+  cap: Cap,
+  first_steps: (FirstStep, FirstStep),
+  office: Office,
+  phases: [Moves; 3],
+) with scenarios {
+  set_time_limit(5m)
+  with_server(() => {
+    var run = begin_run(cap, is_sealed: true)
+    run.begin_bid(:ann, first_steps.0)
+    run.begin_bid(:bo, first_steps.1)
+    run.take_step(:set_calendar(office))
+    for move in phases[0] + [Move.step(:go_near(:closing, 0))] + phases[1] { run.make_move(move) }
+
+    // The admin tries to open it on each side of every closing and deadline.
+    while run.record is none {
+      times = run.filings.values().flat_map(filed => [filed.closing, filed.deadline()])
+      next = (times + [run.window_closing]).filter(time => time > run.now).min() else run.now
+      for offset in [-1, 0] {
+        run.go_to(next + offset)
+        run.make_move(:open)
+      }
+    }
+
+    run.take_step(:record_outage(:deadline, -1, :three_days))
+    for move in phases[2] { run.make_move(move) }
+  })
 }
 
 fn State.enter(edit self, office: Office, now: Int) {

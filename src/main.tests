@@ -832,8 +832,8 @@ test "a declaration can be replaced until the applicant's own closing, and not a
   })
 }
 
-// An applicant with one filing that's accepted and one that's under way, and the staff who serve
-// them. The next two tests find every route by themselves.
+// An applicant with one filing that's accepted, one that's under way and a bid that they've
+// replaced, and the staff who serve them. The next two tests find every route by themselves.
 fn set_up_customer(name: Str) -> Customer {
   (applicant, spare) = (sign_up(name), log_in(name))
   (admin, clerk, window) = (log_in("admin"), new_clerk("clerk-{name}"), monday_window())
@@ -849,6 +849,10 @@ fn set_up_customer(name: Str) -> Customer {
 
     expect Upload { client: applicant, path: "/filings/{id}", sizes }.send(0, 0).status() == 200
   }
+
+  bid = begin_upload(applicant, open_window(admin, is_sealed: true).text_at("id"), [5])
+  bid.send_all()
+  expect applicant.post("{bid.path}/replacement", declaration_json([6])).status() == 201
 
   Customer {
     people: [applicant],
