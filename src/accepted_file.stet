@@ -26,6 +26,7 @@ pub fn AcceptedFile.find(
       and state.filings.row(id) is some(filing)
       and filing.accepted_at is not none
       and (by.staff is not none or by.caller.id == filing.applicant)
+      and access.may_read(state, by, filing)
       and access.declaration_of(state, filing.applicant, id) is some(declared)
       and result.blocks.size == declared.files.get(position)?.blocks.size
       and every index, block in result.blocks { declared.has_at(position, index, block) }

@@ -41,12 +41,29 @@ pub fn to_see(state: State, by: http.MaybeStaff<Text>, id: Str) -> (Filing, Decl
     result.0 == state.filings.row(id) and result.1 == declaration_of(state, result.0.applicant, id)
   }
 
+  claim if state.filings.row(id) is some(filing)
+      and state.declarations.row(id)?.owner == filing.applicant {
+    succeeds == may_read(state, by, filing)
+  }
+
+  claim if succeeds { may_read(state, by, result.0) }
+
   filing = error.found(state.filings.get(id))
   if by.staff is not none and by.caller.id != filing.applicant and is_under_seal(state, filing) {
     fail error.forbidden("this bid is sealed", code: "sealed")
   }
 
   own(state, if by.staff is none { by.caller.id } else { filing.applicant }, id)
+}
+
+pub spec fn may_read(state: State, by: http.MaybeStaff<Text>, filing: Filing) -> Bool {
+  if by.caller.id == filing.applicant { return true }
+  by.staff is not none
+    and if state.windows.row(filing.window) is some(window) and window.is_sealed {
+      state.openings.row(filing.window) is not none
+        and filing.accepted_at is not none
+        and not filing.is_superseded
+    }
 }
 
 // The opening lifts the seal from standing, accepted bids alone.

@@ -192,7 +192,6 @@ pub fn Filing.attempt(
 
 pub fn Filing.superseded(self) -> Filing {
   require @accepted_at is not none
-  claim result == Filing { ..self, is_superseded: true }
 
   Filing { ..self, is_superseded: true }
 }

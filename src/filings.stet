@@ -65,9 +65,7 @@ fn declare(
   })
 }
 
-// Corrects a declaration by starting again. The new filing has the old one's closing, which may be
-// later than the window's. An accepted bid is kept as superseded. Its closing hasn't followed the
-// window's, so the new bid takes the later of the two.
+// Corrects a declaration by starting again. A bid that was accepted is kept, as superseded.
 fn replace_filing(
   caller: SignedIn<Text>,
   request: Request,
@@ -76,28 +74,33 @@ fn replace_filing(
 ) -> Response {
   database.write(request, caller, (state, tx) => {
     access.require_applicant(tx)
-    (replaced, now) = (own_standing(state, tx, id), tx.now.seconds())
-    if state.is_opened(replaced.window) { fail too_late_to_replace() }
-
-    var closing = replaced.closing
-    if state.is_bid(replaced) and replaced.status(now) is :accepted {
-      closing = max(closing, state.window_of(replaced).closing)
-      if now >= closing { fail too_late_to_replace() }
-      state.filings.put(id, replaced.superseded())
-    } else {
-      require_unfinished(replaced)
-      if replaced.status(now) is not :uploading { fail too_late_to_replace() }
-      remove_filing(edit state, edit tx, id)
-    }
+    replaced = own_standing(state, tx, id)
+    if not state.is_bid(replaced) { require_unfinished(replaced) }
+    closing = closing_for_replacement(state, replaced, tx.now.seconds())
+      else fail error.conflict("a declaration can't change after closing", code: "closed")
 
     response = add_filing(edit state, edit tx, replaced.window, closing, declaration)
+    if replaced.accepted_at is none {
+      remove_filing(edit state, edit tx, id)
+    } else {
+      state.filings.put(id, replaced.superseded())
+    }
+
     check_quota(state, tx.user_id)
     response
   })
 }
 
-fn too_late_to_replace() -> error.Error {
-  error.conflict("a declaration can't change after closing", code: "closed")
+// Returns none if it's too late. An unfinished filing's closing has followed its window's, and may
+// be later. An accepted one's has stood still, so the window's may be the later.
+fn closing_for_replacement(state: State, replaced: Filing, now: Instant) -> Instant? {
+  if state.is_opened(replaced.window) { return none }
+  latest = max(replaced.closing, state.window_of(replaced).closing)
+  match replaced.status(now) {
+    :uploading => replaced.closing
+    :accepted if now < latest => latest
+    else => none
+  }
 }
 
 fn withdraw(caller: SignedIn<Text>, request: Request, id: Str) -> Response {

@@ -26,12 +26,17 @@ import ./outages
 import ./privacy
 import ./receipts
 import ./register
-import ./state { database }
+import ./state { database, State }
 import ./uploads
 import ./windows
 
 // A declaration can only be read through access.stet.
 claim never uses private_rows.read_as except [access.declaration_of]
+
+// Only `to_see` knows of the seal, so the other ways to a declaration are for its applicant's
+// writes.
+claim never uses access.declaration_of except [access.own, State.rules]
+claim never uses access.own except [access.to_see, filings.own_standing, uploads.upload]
 
 // A block can only be saved or recorded by the route that checks it against its declaration.
 claim never uses Filing.receive except [uploads.upload]

@@ -11,6 +11,7 @@ import ./deadlines
 import ./receipts
 import ./riyadh { Instant }
 import ./state { database, OpenedBid, Opening, Outcome, State }
+import ./tender_rules { are_all_over, is_over, lists_standing, stands_in }
 
 pub fn add_routes(edit router: http.Router<Text>) {
   // So a record can't show a file's name or a checksum.
@@ -58,8 +59,20 @@ fn still_open() -> error.Error {
 // The standing bids of a window that has closed, in the register's order. It fails while any of
 // them can still be replaced or finished.
 fn final_bids(state: State, accounts: Members, window: Text, now: Instant) -> List<OpenedBid> {
+  claim succeeds == are_all_over(state, window, now)
+  claim if succeeds { lists_standing(result, state, window) }
+
+  ids = standing_ids(state, window)
   var bids = List<OpenedBid>()
-  for id in state.filings.all_by(it => it.standing).under(window).keys().sorted() {
+  for done, id in ids {
+    invariant bids.size == done
+    invariant every i in 0..done {
+      bids[i].id == ids[i]
+        and state.filings.row(ids[i]) is some(earlier)
+        and is_over(earlier, now)
+        and (bids[i].status is :accepted) == (earlier.accepted_at is not none)
+    }
+
     bid = state.filings.get(id) else panic("a row in an index is there")
     status: Outcome = match bid.status(now) {
       :accepted if now >= bid.closing => :accepted
@@ -71,4 +84,16 @@ fn final_bids(state: State, accounts: Members, window: Text, now: Instant) -> Li
   }
 
   bids
+}
+
+fn standing_ids(state: State, window: Text) -> List<Text> {
+  claim every id in result {
+    state.filings.row(id) is some(bid) and stands_in(bid, window)
+  }
+
+  claim every id: Text {
+    if state.filings.row(id) is some(bid) and stands_in(bid, window) { result.has(id) }
+  }
+
+  state.filings.all_by(it => it.standing).under(window).keys().sorted()
 }

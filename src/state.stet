@@ -10,6 +10,7 @@ import ./declaration { Declaration }
 import ./filing { Filing }
 import ./riyadh { Instant }
 import ./spans { Span }
+import ./tender_rules
 import ./window { Window }
 
 // A time when applicants couldn't upload. Records may overlap.
@@ -285,6 +286,8 @@ pub State is saved_state.Stored {
       proved require deadline_rules.notes_calendars(before, after, now)
       proved require deadline_rules.late_stays_late(before, after, now)
       proved require deadline_rules.windows_follow_calendar(before, after, now)
+      proved require tender_rules.records_rightly(before, after, now)
+      proved require tender_rules.binds_after_closing(before, after, now)
     }
   }
 }
