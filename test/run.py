@@ -6,7 +6,7 @@ import random
 import subprocess
 from concurrent.futures import ThreadPoolExecutor
 
-from steps import KIB, MIB, call, declare, join, log_in_admin, open_window, split, start
+from steps import KIB, MIB, call, declaration, declare, join, log_in_admin, open_window, split, start
 
 
 def upload(token, window, files, block_size):
@@ -37,6 +37,11 @@ try:
     filings = [(upload(ann, window, large, 8 * MIB), large), (upload(ann, window, many, 64 * KIB), many)]
     declare(ann, window, many[:-1] + [many[-1] + b"one block too many"], 64 * KIB, 400)
 
+    # A bid with the largest blocks is superseded by one with the most.
+    tender = open_window(admin, sealed=True)
+    bid = upload(ann, tender, large, 8 * MIB)
+    call(ann, "POST", f"{bid}/replacement", declaration(many, 64 * KIB), 201)
+
     server.kill()
     server.wait()
     server = start()
@@ -45,6 +50,12 @@ try:
         assert len(call(ann, "GET", f"{path}/receipt")["declaration"]["files"]) == len(files)
         for number, contents in enumerate(files):
             assert call(admin, "GET", f"{path}/files/{number}") == contents
+
+    register = call(admin, "GET", f"/windows/{tender}/filings")["items"]
+    assert [entry["status"] for entry in register] == ["superseded", "uploading"]
+    assert call(ann, "GET", f"{bid}/files/0") == large[0]
+    assert call(admin, "GET", f"{bid}/files/0", status=403)["error"] == "sealed"
+    assert declare(ann, tender, many, 64 * KIB, 409)["error"] == "already_filed"
 
     # A block that the disk has damaged isn't sent, and sending it again repairs it.
     path = filings[0][0]

@@ -40,11 +40,12 @@ def log_in_admin():
     return call("", "POST", "/login", {"name": "admin", "password": "admin password"})["token"]
 
 
-def open_window(admin):
+def open_window(admin, **more):
     return call(admin, "POST", "/windows", {
         "title": "Licences",
         "due_on": str(datetime.date.today() + datetime.timedelta(days=7)),
         "policy": {"cap_seconds": 7200, "margin_percent": 25, "slowest_pace": 1000},
+        **more,
     }, 201)["id"]
 
 
@@ -52,7 +53,7 @@ def split(contents, block_size):
     return [contents[at:at + block_size] for at in range(0, len(contents), block_size)]
 
 
-def declare(token, window, files, block_size, status=201):
+def declaration(files, block_size):
     declared = [
         {
             "name": f"{number:03}" + "م" * 126,
@@ -61,8 +62,11 @@ def declare(token, window, files, block_size, status=201):
         }
         for number, contents in enumerate(files)
     ]
-    declaration = {"block_size": block_size, "files": declared}
-    return call(token, "POST", f"/windows/{window}/filings", declaration, status)
+    return {"block_size": block_size, "files": declared}
+
+
+def declare(token, window, files, block_size, status=201):
+    return call(token, "POST", f"/windows/{window}/filings", declaration(files, block_size), status)
 
 
 def begin(token, method, path, body=b"", held_back=0):
