@@ -3,7 +3,8 @@
 An HTTP filing box that lets uploads already under way finish after closing. Applicants declare
 their files and block checksums, and then send the blocks in any order. An upload that closing
 catches gets extra time, which is carried across the hours when the office is closed. Applicants
-get a receipt that shows the calculation, and clerks download the accepted files.
+get a receipt that shows the calculation, and clerks download the accepted files. A window can be
+sealed for a tender, so that staff can't read its bids until an admin opens it.
 
 ## Running it
 
@@ -55,18 +56,20 @@ The office is open from Sunday to Thursday, 07:30 to 14:30 in Riyadh, until an a
 | Applicant | `POST /windows/:id/filings` | Declares files, with a SHA-256 for each block. Staff get 403 |
 | | `PUT /filings/:id/files/:file/blocks/:index` | Sends a block. Both count from 0, and it's safe to repeat |
 | | `GET /filings` | Lists their own |
-| | `POST /filings/:id/replacement` | Starts again with another declaration, before closing |
+| | `POST /filings/:id/replacement` | Starts again with another declaration, before closing. It also takes an accepted bid |
 | | `DELETE /filings/:id` | Withdraws a filing that isn't accepted |
 | Applicant or clerk | `GET /filings/:id` | Status, deadline, calculation and missing blocks |
 | | `GET /filings/:id/receipt`, `GET /filings/:id/files/:file` | Once it's accepted. A download takes `Range` |
-| Clerk | `GET /windows/:id/accepted` | Lists accepted filings, oldest first |
+| Clerk | `GET /windows/:id/accepted` | Lists accepted filings, oldest first, without superseded bids |
 | | `GET /windows/:id/filings` | The register: every filing in the order declared, with its applicant, status, closing, deadline and calculation |
+| | `GET /windows/:id/opening` | The record of the opening, or 404 until there is one |
 | | `POST /outages`, `DELETE /outages/:id` | Records or retracts an outage |
 | Admin | `PUT /calendar`, `POST /windows`, `PUT /clerks/:id`, `DELETE /clerks/:id` | An admin is also a clerk. Appointing someone who has an unfinished filing gets 409 `has_filings` |
+| | `POST /windows/:id/opening` | Opens a sealed window, for good |
 | | `POST /invitations` | Returns a `code` for one new account, and its `expires_at`, 14 days on |
 
-A status is `uploading`, `calculating` (for a moment after closing), `extra_time`, `late` or
-`accepted`. A list takes `?limit=`, and `?from=` with the page before's `next`. A refusal is
+A status is `uploading`, `calculating` (for a moment after closing), `extra_time`, `late`, `accepted`
+or `superseded`. A list takes `?limit=`, and `?from=` with the page before's `next`. A refusal is
 `{"error", "message"}`, with a code such as `closed`, `too_late`, `mismatch`, `busy` or `over_quota`.
 
 ## Extra time
@@ -96,12 +99,33 @@ minutes from Thursday's closing end at 07:40 on Sunday.
 An outage that's recorded afterward can revive a late filing. It's credited on the calendar that was
 in force when the filing became late, and only a filing that this revives follows a later calendar.
 
+## Tenders
+
+Make the window with `"sealed": true`, which can't be changed later. Its filings are bids, and get
+extra time like any other. A window shows `sealed`, and an `opened_at` that's null until its opening.
+
+- **One bid each.** An applicant has one standing bid, and another declaration gets 409
+  `already_filed`. They can replace it even once it's accepted, until the later of its closing and
+  the window's, which is then the new bid's closing. The accepted bid is `superseded` for good,
+  whatever becomes of the new one. It keeps its receipt and its files, and counts toward the quotas.
+  An unfinished bid can't be withdrawn from its closing until the opening.
+- **The seal.** Staff get 403 `sealed` for another's bid, its receipt and its files. They can see who
+  has bid, how far each has come, and the sizes. The opening lifts the seal from standing, accepted
+  bids alone. The files aren't encrypted, so the seal doesn't stop someone who can read `DATA` or a
+  backup.
+- **The opening.** `POST /windows/:id/opening` gets 409 `still_open` while anyone can still declare,
+  replace or finish a bid, and the register shows who that is. Then it returns 201 with `opened_at`,
+  `opened_by` and the standing `bids`, each `accepted` or `late`. A repeat gets the same with 200.
+
+**Staff should record every outage before the window is opened.** The opening is final, so no outage,
+calendar or attempt that's saved after it gives a bid there more time.
+
 ## What's proved, and what's only tested
 
 Proved for every route and job, of each change that it saves:
 - A declaration is made before the filing's closing, never by staff, and never changes.
-- A new filing has its window's closing, or that of the filing that it replaces. It waits for every
-  declared block, and has no attempt and no extra time.
+- A new filing has its window's closing, or that of the filing that it replaces, or the later of the
+  two if it supersedes a bid. It waits for every declared block, and has no attempt and no extra time.
 - A filing stays in its window, and its closing moves only to that window's, until it has passed.
 - A filing's saved deadline never gets earlier, and its extra time is never over the window's cap.
 - Extra time is calculated from the window's policy, the progress that the filing had saved by
@@ -111,15 +135,28 @@ Proved for every route and job, of each change that it saves:
   extra time. Nothing changes which it is while the filing stays late.
 - A new calendar reaches every filing that still has time, and a new outage every unfinished one
   whose deadline is after it began. If its closing has passed, it gets at least what the new
-  calculation gives. A calendar alone can't revive a late filing.
+  calculation gives. A calendar alone can't revive a late filing, and neither reaches a bid after
+  its window's opening.
 - A window closes as its calendar says, follows each new one unless either closing has passed, and
-  is never reopened. Its title and policy never change, and nor does an earlier calendar.
+  is never reopened. Its title, policy and `sealed` never change, and nor does an earlier calendar.
 - A block is added only by its applicant, before their deadline, and its record is never lost unless
   they withdraw or replace the filing. Only they can do that.
 - An attempt is recorded only by its applicant, and only with a time before closing. It's never
   forgotten, or replaced by a later one.
-- A filing is accepted as its last block arrives, before its deadline, and never changes after that.
+- A filing is accepted as its last block arrives, before its deadline, and never changes after that,
+  except that a bid may be superseded.
 - An invitation never changes, and is used only before it expires.
+
+Proved of tenders, for every route and job:
+- Nobody gets a second standing bid in a window.
+- Only an accepted bid is superseded, for good, and only by its applicant's next, before the later of
+  its closing and the window's. An unfinished bid can't be withdrawn from its closing until the
+  opening. So once both closings have passed, the same bid stands until the opening.
+- Only a sealed window has an opening, and only once it and each standing bid have closed, and each
+  unfinished bid has been calculated and has run out of time.
+- The record lists the standing bids and no others, with whether each was accepted. It never changes.
+- From the opening on, no bid there is made or changed, even if the clock is set back. A late one
+  can only be withdrawn.
 
 Proved of sign-up:
 - Only the join route signs anyone up with a password. With `invited`, it never uses open sign-up, and
@@ -133,7 +170,10 @@ Proved of blocks and files:
 - No two places in a filing share a block, and a filing's blocks add up to its files' sizes.
 - Before it reads a body or refuses it as `busy`, the upload route has tried to save an attempt that
   puts the upload under way. It sets no time limit on a block.
-- Blocks are read back only for an accepted filing, and only for its applicant or staff.
+- Blocks are read back only for a filing that was accepted, and only for its applicant or staff.
+- Staff can look up another's bid by its id exactly if it's standing and accepted and its window has
+  been opened, and can't download it otherwise. An applicant can always look up their own. The register
+  and the record of an opening read no declaration, so they have no file names or checksums.
 - Someone who isn't staff can look up only their own filing by its id, and gets the same refusal
   whether or not another's exists.
 
@@ -155,13 +195,13 @@ Proved of the calculation:
 - A new block is refused as late only from the deadline on.
 
 The proofs take the store, SHA-256, sign-in and the machine's clock on trust. If the clock is set
-back, a closed window or a late filing is in time again. They say nothing of a request that panics,
-of data that an earlier release saved, of another program that changes the files, or of how long a
-reply takes.
+back, a closed window or a late filing is in time again, unless its window has been opened. They say
+nothing of a request that panics, of data that an earlier release saved, of another program that
+changes the files, or of how long a reply takes.
 
 Checked at run time: on every change, that only staff record outages, only an admin sets calendars
-and windows or makes invitations, and nobody with an unfinished filing is made staff; and on every
-download, that each block still has its declared checksum.
+and windows, holds an opening or makes invitations, and nobody with an unfinished filing is made
+staff; and on every download, that each block still has its declared checksum.
 
 Only tested:
 - That a valid request is accepted, and that each route passes on the real caller and the real time,
@@ -173,6 +213,7 @@ Only tested:
 - That a receipt shows its own filing's calculation, and how its times and its JSON are written.
 - Joining blocks into files, and ranges; lists, roles and the quotas on unfinished filings and bytes;
   and that no other reply tells an applicant of another's filing.
+- What the register shows, and the order and the names in the record of an opening.
 - That attempts and acknowledged blocks outlast crashes, power cuts and a full disk, and that only a
   withdrawn or replaced filing's blocks leave the disk.
 - That a block is saved under its own name, and that what's sent of it is the part that was asked for.
@@ -181,13 +222,14 @@ Only tested:
 
 Two models are compared with the server on drawn runs. One has attempts around closing, and the other
 has days of calendar changes, overlapping and retracted outages, and blocks sent at the deadline.
-A third test gives a late filing the same outages with and without new calendars.
+That one also runs tenders, with replacements, withdrawals and openings. A third test gives a late
+filing the same outages with and without new calendars.
 
 test/run.py sends the largest blocks and the most blocks through the built server, and test/crowd.py
 keeps many transfers open on one that has little memory. test/capacity.py floods one with logins,
 joins, blocks and downloads. slow/busy_closing.py, which the gate doesn't run, makes 600 attempts just
-before a real closing, while stalled uploads or floods try to take every slot. A 32 GiB filing and the
-quota of 1,000 filings have only been tried by hand.
+before a real closing, while stalled uploads or floods try to take every slot. A 32 GiB filing, the
+quota of 1,000 filings and the opening of 1,000 bids have only been tried by hand.
 
 ## Limits under load
 
@@ -208,8 +250,9 @@ real closing, and the last follows from the same sums:
   account may have eight more, and then gets 429 `busy`, so it should send fewer at once and try again.
 - Logins and sign-ups take at most a quarter of the slots, and then get 503. So strangers at many
   addresses can hold up a login, though not an upload. A session lasts 30 days, so log in early.
-- An account's twenty unfinished filings take up to 9 MiB. Accepted filings stay in memory too, at
-  about 100 bytes for each block and 350 for each file, so add twice their size to the limit.
+- An account's twenty unfinished filings take up to 9 MiB. Accepted filings and superseded bids stay
+  in memory too, at about 100 bytes for each block and 350 for each file, so add twice their size to
+  the limit.
 
 With more accounts, stalled uploads can take every slot, and the slowest clients are then cut off.
 Meanwhile others wait, or get 503 if too many are waiting. An upload that gets that, or is still
