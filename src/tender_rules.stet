@@ -59,3 +59,10 @@ pub spec fn binds_after_closing(before: State, after: State, now: Instant) -> Bo
     }
   }
 }
+
+// The routes and the rule against a second bid both rest on this count.
+pub proof fn counts_standing(state: State, window: Text, applicant: Text) {
+  claim (state.count_standing(window, applicant) > 0) == any id: Text {
+    state.filings.row(id) is some(bid) and stands_in(bid, window) and bid.applicant == applicant
+  }
+}
