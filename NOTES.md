@@ -48,9 +48,9 @@
   breaks off. It's lost if that fails too, or if the server stops first.
 - A block that's still on its way at the deadline, or still being saved, is refused. It may take any
   time until then, but a minute's silence breaks it off.
-- Blocks have to match the declaration before closing too. A replacement keeps the filing's
-  closing, but starts its blocks, its pace and its outage credit again. Withdrawing gives up the
-  closing.
+- Blocks have to match the declaration before closing too. A replacement keeps an unfinished
+  filing's closing, but starts its blocks, its pace and its outage credit again. Withdrawing gives up
+  the closing.
 - A filing is accepted by its last block, with no other step, and can't then be withdrawn. An
   applicant may make several filings in one window, unless it's sealed.
 - A new calendar recalculates the filings that still have time, and a new outage the unfinished ones
