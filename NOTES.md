@@ -2,9 +2,12 @@
 
 ## Open questions
 
-- Should a bidder be able to back out after closing? One who leaves a block unsent has all of their
-  extra time to decide whether to finish. They can't change the bid, and the opening records it as
-  `late`, but its files stay sealed. The ticket allows that, so today it's for the ministry to judge.
+- Should a receipt that was already issued show a corrected title? The ticket says that everyone sees
+  the corrected one, but rule 6 says that a receipt never changes. Today rule 6 wins, so a receipt
+  keeps the title that its window had when the filing was accepted.
+- Should an admin be able to take back a mistyped extension? By rule 1, whoever was given the later
+  closing keeps it, even once the due date is put right. So one bid that was given a closing in 2130
+  holds up its window's opening until then.
 
 ## Rules that must always hold
 
@@ -28,6 +31,9 @@
     finished or given more time.
 14. I have at most one standing bid in a window, and after my closing I can't change which it is.
 15. The record of an opening never changes.
+16. Only an admin can correct a window, and its policy and its seal stay as they were.
+17. If my window is extended before my closing, I can upload until its new closing.
+18. A refused correction changes nothing.
 
 ## Other rules
 
@@ -38,8 +44,8 @@
 - A given deadline outranks the cap. If office hours grow after a deadline was given, it stays,
   though the new calendar may count more than the cap before it.
 - A deadline is given when the applicant declares their files. The closing time that a window
-  advertises follows the calendar both ways, so it can still get earlier for those who haven't
-  declared.
+  advertises follows the calendar and its due date both ways, so it can still get earlier for those
+  who haven't declared.
 - An attempt at a block begins when the server takes up its request, even if none of the body has
   come. A request whose stated length is over 8 MiB gets 413 before that, and doesn't count. Nor does
   one that a server past its capacity gives 503, or keeps waiting until closing. One that gets 429
@@ -69,7 +75,12 @@
 - A new calendar never reopens a window, and never moves its closing into the past.
 - Staff enter Ramadan and the holidays by their Gregorian dates. A holiday outranks a season, seasons
   can't overlap, and office hours don't cross midnight.
-- A window's title, due date, policy and `sealed` never change. Its cap is at most 24 office hours.
+- A window's cap is at most 24 office hours.
+- A closed window can't be extended, even while someone's own closing is still to come. Nor can one
+  that has been opened, even if the clock is set back. The title of either can still be corrected.
+- Sending the due date that a window already has moves nothing, and gets `closed` as any other would.
+- A correction recalculates nobody's extra time. So if the clock is set back, an extension doesn't
+  reach a filing that has already had its calculation.
 - Once a sealed window has closed, a declaration gets `closed` and not `already_filed`, even from a
   bidder whose own closing is later.
 - An accepted bid's own closing never moves. So the time to replace it follows the window's closing

@@ -108,7 +108,8 @@ extra time like any other. A window shows `sealed`, and an `opened_at` that's nu
   `already_filed`. They can replace it even once it's accepted, until the later of its closing and
   the window's, which is then the new bid's closing. The accepted bid is `superseded` for good,
   whatever becomes of the new one. It keeps its receipt and its files, and counts toward the quotas.
-  An unfinished bid can't be withdrawn from its closing until the opening.
+  An unfinished bid can't be withdrawn from its closing until the opening. A bidder may leave it
+  unfinished, though. The opening then records it as `late`, and any penalty is for the ministry.
 - **The seal.** Staff get 403 `sealed` for another's bid, its receipt and its files. They can see who
   has bid, how far each has come, and the sizes. The opening lifts the seal from standing, accepted
   bids alone. The files aren't encrypted, so the seal doesn't stop someone who can read `DATA` or a
