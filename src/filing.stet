@@ -1,5 +1,6 @@
 // One applicant's upload: which blocks have arrived, and how long the rest may take.
 import server/store
+import ./calendar { Label }
 import ./declaration { Verified }
 import ./extra_time { Conditions, Extension, Policy, Progress }
 import ./riyadh { Instant }
@@ -21,6 +22,9 @@ pub type Filing {
   pub readonly last_calendar: Int? = none,
 
   pub readonly is_superseded: Bool = false,  // It's a bid that was accepted, and then replaced.
+
+  // Its window's title when it was accepted. An earlier release didn't save that.
+  pub readonly window_title: Label? = none,
 }
   claim if @is_superseded { @accepted_at is not none }
   claim if @attempted_at is some(at) { at < @closing }
@@ -200,7 +204,13 @@ pub data TooLate {}
 
 // Records a block that began to arrive at `began_at`, and accepts the filing if it was the last.
 // Sending a block again changes nothing, so a client whose reply was lost can always retry.
-pub fn Filing.receive(edit self, verified: Verified, began_at: Instant, now: Instant) {
+pub fn Filing.receive(
+  edit self,
+  verified: Verified,
+  window_title: Label,
+  began_at: Instant,
+  now: Instant,
+) {
   require @status(now) is not :calculating, verified.block.number < @outstanding.size
   spec is_new = old @outstanding[verified.block.number] > 0
   claim fails == (is_new and now >= (old self).deadline())
@@ -221,5 +231,8 @@ pub fn Filing.receive(edit self, verified: Verified, began_at: Instant, now: Ins
 
   @outstanding[number] = 0
   @started_at = min(@started_at else began_at, began_at)
-  if @outstanding.all(size => size == 0) { @accepted_at = now }
+  if @outstanding.all(size => size == 0) {
+    @accepted_at = now
+    @window_title = window_title
+  }
 }

@@ -9,7 +9,7 @@ import ./state { Outage, State }
 fn Filing.send(edit self, number: Size, when: Str) {
   verified =
     verify(Block { number, size: 1, checksum: checksum("a") }, "a") else panic("it matches")
-  @receive(verified, at(when), at(when))
+  @receive(verified, "Licences", at(when), at(when))
 }
 
 fn Filing.review_at(edit self, when: Str, calendar: Calendar, take outages: List<Span> = []) {

@@ -276,6 +276,15 @@ pub State is saved_state.Stored {
     )
     proved require accepted_at_last
 
+    saves_title = tx.keeps_rule(
+      "a filing is accepted under the title that its window has then",
+      all_edits(before, after, (earlier, later) => {
+        later.accepted_at == earlier.accepted_at
+          or later.window_title == after.windows.get(later.window)?.title
+      }),
+    )
+    proved require saves_title
+
     bid_rules(before, after, edit tx)
     opening_rules(before, after, edit tx)
 

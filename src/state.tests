@@ -161,11 +161,11 @@ test "nobody is made staff while they have an unfinished filing" {
 fn send_block(edit state: State) { send_block_at(edit state, "01T14:00:00") }
 
 // Records Ann's first block as if it came at that time.
-fn send_block_at(edit state: State, when: Str) {
+fn send_block_at(edit state: State, when: Str, title: Label = "Licences") {
   (block, bytes) = ((one_file(5).blocks_of(0) else panic("it has a file"))[0], block_of(0, 0, 5))
   verified = verify(block, bytes) else panic("it matches")
   _ = state.filings.update("f", filing => {
-    filing.receive(verified, at(when), at(when)) catch _ { panic("it's in time") }
+    filing.receive(verified, title, at(when), at(when)) catch _ { panic("it's in time") }
   })
 }
 
@@ -342,6 +342,15 @@ test "a filing is accepted as its last block arrives" {
     :applicant,
     state => send_block_at(edit state, "01T13:59:59"),
   ) == "a filing is accepted as its last block arrives"
+}
+
+test "a filing is accepted under the title that its window has then" {
+  expect broken_rule(
+    with_filing(),
+    "ann",
+    :applicant,
+    state => send_block_at(edit state, "01T14:00:00", "Permits"),
+  ) == "a filing is accepted under the title that its window has then"
 }
 
 fn with_bid(closing: Str = "01T14:30:00") -> State {

@@ -181,7 +181,8 @@ fn receive_block(
   }
 
   deadlines.settle(state, edit filing, now)
-  filing.receive(verified, began_at, now) catch TooLate(_) { fail too_late() }
+  title = state.window_of(filing).title
+  filing.receive(verified, title, began_at, now) catch TooLate(_) { fail too_late() }
   state.filings.put(id, filing)
   views.summary(id, filing, now)
 }
