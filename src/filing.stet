@@ -4,6 +4,7 @@ import ./calendar { Label }
 import ./declaration { Verified }
 import ./extra_time { Conditions, Extension, Policy, Progress }
 import ./riyadh { Instant }
+import ./window { Window }
 
 pub type Filing {
   pub readonly applicant: Text,
@@ -71,6 +72,11 @@ pub fn Filing.remaining_bytes(self) -> Size { @outstanding.sum() }
 pub fn Filing.received_bytes(self) -> Size { @total_bytes - @remaining_bytes() }
 
 pub fn Filing.has_block(self, number: Size) -> Bool { @outstanding[number] == 0 }
+
+// The releases that didn't save a filing's title couldn't correct a window's either.
+pub fn Filing.receipt_title(self, window: Window) -> Label {
+  @window_title else window.original_title()
+}
 
 // A filing is `calculating` from its closing until `review` has given it its extra time.
 pub type Status = uploading | calculating | extra_time | late | accepted | superseded

@@ -140,3 +140,15 @@ test "a filing that was late before an upgrade is credited on its calculation's 
   deadlines.credit_outage(edit state, span, at("02T08:30:00"))
   expect state.filings.get("f")?.deadline() == at(deadline)
 }
+
+test "a filing that was accepted before an upgrade keeps its window's original title" {
+  var filing = under_way(), window = monday_window()
+  for number in 1..3 { filing.send(Size(number), "01T14:00:00") }
+  filing.window_title = none
+  for title in ["Permits", "Grants"] {
+    expect filing.receipt_title(window) == "Licences"
+    window.retitle(title)
+  }
+
+  expect filing.receipt_title(window) == "Licences"
+}

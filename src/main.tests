@@ -853,6 +853,7 @@ fn set_up_customer(name: Str) -> Customer {
   bid = begin_upload(applicant, open_window(admin, is_sealed: true).text_at("id"), [5])
   bid.send_all()
   expect applicant.post("{bid.path}/replacement", declaration_json([6])).status() == 201
+  expect admin.patch("/windows/{window}", `{"title": "Permits"}`).status() == 200
 
   Customer {
     people: [applicant],
@@ -862,6 +863,7 @@ fn set_up_customer(name: Str) -> Customer {
       "POST /invitations",
       "PUT /calendar",
       "POST /windows",
+      "PATCH /windows/:id",
       "/windows/:id/accepted",
       "GET /windows/:id/filings",
       "/windows/:id/opening",

@@ -56,7 +56,7 @@ fn show(caller: MaybeStaff<Text>, request: Request, id: Str) -> Receipt {
       id,
       applicant: applicant_name(accounts, filing),
       window: filing.window,
-      window_title: filing.window_title else window.title,
+      window_title: filing.receipt_title(window),
       declared_at: riyadh.text(filing.declared_at),
       closing: riyadh.text(filing.closing),
       deadline: riyadh.text(filing.deadline()),

@@ -29,6 +29,8 @@ pub fn new_clerk(name: Str) -> TestClient {
   clerk
 }
 
+pub fn refusal(reply: Reply) -> (Int, Text) { (reply.status(), reply.text_at("error")) }
+
 // Moves the clock to that time in March.
 pub fn jump_to(day_and_time: Str) {
   move_clock(Duration.from_ms(at(day_and_time) * 1000 - checkpoint().at))

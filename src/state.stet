@@ -301,7 +301,8 @@ pub State is saved_state.Stored {
   }
 }
 
-// A receipt shows its window's title and policy, and names a calendar, so those can't change.
+// A receipt shows its window's policy, names a calendar and may show its window's original title,
+// so those can't change.
 inline fn office_rules(before: State, after: State, edit tx: Tx) {
   (is_clerk, is_admin) = (tx.role >= Role.clerk.rank, tx.role >= Role.admin.rank)
   tx.guard_rule(
@@ -310,7 +311,7 @@ inline fn office_rules(before: State, after: State, edit tx: Tx) {
   )
 
   tx.guard_rule(
-    "only an admin opens a window or moves its closing",
+    "only an admin makes or changes a window",
     after.windows.all_changes(before.windows, (_, _, _) => is_admin),
   )
 
@@ -326,9 +327,12 @@ inline fn office_rules(before: State, after: State, edit tx: Tx) {
   proved require keeps_calendars
 
   keeps_windows = tx.keeps_rule(
-    "a window is kept, and only its closing ever changes",
+    "a window is kept, with its policy, its seal and its original title",
     after.windows.all_changes(before.windows, (_, was, is_now) => match (was, is_now) {
-      (some(earlier), some(later)) => later == Window { ..earlier, closing: later.closing }
+      (some(earlier), some(later)) => later.policy == earlier.policy
+        and later.is_sealed == earlier.is_sealed
+        and later.due_on == earlier.due_on
+        and later.original_title() == earlier.original_title()
       (_, later) => later is not none
     }),
   )
@@ -338,8 +342,9 @@ inline fn office_rules(before: State, after: State, edit tx: Tx) {
   moves_while_open = tx.keeps_rule(
     "a window is never reopened, and its closing is never put in the past",
     after.windows.all_changes(before.windows, (_, was, is_now) => {
-      (if was is some(earlier) { now < earlier.closing } else { true })
-        and (if is_now is some(later) { now < later.closing } else { true })
+      was?.closing == is_now?.closing
+        or ((if was is some(earlier) { now < earlier.closing } else { true })
+          and (if is_now is some(later) { now < later.closing } else { true }))
     }),
   )
   proved require moves_while_open

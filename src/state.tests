@@ -55,18 +55,27 @@ test "only an admin adds a calendar, and earlier ones are kept" {
   expect broken_rule(before, "al", :admin, state => state.calendars.remove(1)) == rule
 }
 
-test "only an admin opens a window, and only its closing ever changes" {
-  before = with_window()
-  expect broken_rule(before, "cy", :clerk, state => state.windows.put("x", monday_window()))
-    == "only an admin opens a window or moves its closing"
+fn retitle(edit state: State) {
+  _ = state.windows.update("w", window => window.retitle("Permits"))
+}
 
-  rule = "a window is kept, and only its closing ever changes"
+test "only an admin makes or changes a window, and its policy, seal and original title stay" {
+  before = with_window()
+  expect broken_rule(before, "al", :admin, retitle) is none
+  expect broken_rule(before, "cy", :clerk, retitle) == "only an admin makes or changes a window"
+  expect broken_rule(before, "cy", :clerk, state => state.windows.put("x", monday_window()))
+    == "only an admin makes or changes a window"
+
+  rule = "a window is kept, with its policy, its seal and its original title"
   expect broken_rule(before, "al", :admin, state => state.windows.remove("w")) == rule
   expect broken_rule(before, "al", :admin, state => {
     _ = state.windows.update("w", window => window.policy.cap_seconds = 0)
   }) == rule
 
   expect broken_rule(before, "al", :admin, seal_window) == rule
+  expect broken_rule(before, "al", :admin, state => {
+    _ = state.windows.update("w", window => window.title = "Permits")
+  }) == rule
 }
 
 fn seal_window(edit state: State) {

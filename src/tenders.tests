@@ -6,7 +6,7 @@ import ./extra_time { Policy }
 import ./samples { block_size, checksum, declaration_json, march, ramadan_json }
 import ./scenes {
   Upload, begin_upload, declare, id_of, jump_to, log_in, new_clerk, open_window, pass,
-  record_outage, sign_up, with_server,
+  record_outage, refusal, sign_up, with_server,
 }
 
 const policy = Policy { cap_seconds: 7200, margin_percent: 25, slowest_pace: 10_000 }
@@ -29,8 +29,6 @@ fn with_tender(scene: fn(Tender)) {
 fn Tender.path(self, rest: Str = "") -> Text { "/windows/{@window}{rest}" }
 
 fn Tender.ordinary_window(self) -> Text { open_window(@admin, "2027-03-04", policy).text_at("id") }
-
-fn refusal(reply: Reply) -> (Int, Text) { (reply.status(), reply.text_at("error")) }
 
 // Asks for the bid, its receipt, and its file without a range and with one.
 fn Upload.read_by(self, reader: TestClient) -> List<Reply> {

@@ -8,7 +8,15 @@ pub data Window {
   due_on: Date,
   policy: Policy,
   closing: Instant,
-  is_sealed: Bool = false,  // It's for a tender, and its filings are bids.
+  is_sealed: Bool = false,     // It's for a tender, and its filings are bids.
+  first_title: Label? = none,  // the one that it was made with, once that has been corrected
+}
+
+pub fn Window.original_title(self) -> Label { @first_title else @title }
+
+pub fn Window.retitle(edit self, title: Label) {
+  @first_title = @original_title()
+  @title = title
 }
 
 pub fn Window.is_open(self, now: Instant) -> Bool { now < @closing }

@@ -17,9 +17,12 @@ pub fn add_routes(edit router: http.Router<Text>) {
 
   // allow(mass-assignment): the admin sets every field of a policy.
   router.write("POST /windows", create)
+  router.write("PATCH /windows/:id", correct)
 }
 
 data NewWindow is Json { title: Label, due_on: Date, policy: Policy, sealed: Bool = false }
+
+data Correction is Json { title: Label }
 
 data WindowView {
   id: Text,
@@ -34,7 +37,7 @@ data WindowView {
 WindowView is Json { writes_null = true }
 
 fn view(state: State, id: Str, window: Window) -> WindowView {
-  Window { title, due_on, policy, closing, is_sealed } = window
+  Window { title, due_on, policy, closing, is_sealed, .. } = window
   opened_at = state.openings.read(id, opening => riyadh.text(opening.opened_at))
   WindowView {
     id,
@@ -71,5 +74,15 @@ fn create(caller: Clerk, request: Request, new: NewWindow) -> Response {
     id = tx.new_id()
     state.windows.insert(id, window)
     Created(view(state, id, window)).respond()
+  })
+}
+
+fn correct(caller: Clerk, request: Request, id: Str, correction: Correction) -> Response {
+  access.require_admin(caller)
+  database.write(request, caller, (state, _) => {
+    var window = error.found(state.windows.get(id))
+    window.retitle(correction.title)
+    state.windows.put(id, window)
+    http.json_of(200, view(state, id, window))
   })
 }
