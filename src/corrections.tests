@@ -1,9 +1,12 @@
 // Corrections to a window's title and due date.
 import json
+import tasks
 import time
-import server/scenarios { Reply, TestClient, checkpoint, kill, move_clock, power_loss, start, wait }
+import server/scenarios {
+  Reply, TestClient, checkpoint, close, kill, move_clock, power_loss, start, wait,
+}
 import ./extra_time { Policy }
-import ./samples { declaration_json }
+import ./samples { block_size, declaration_json }
 import ./scenes { Upload, begin_upload, declare, log_in, new_clerk, refusal, sign_up, with_server }
 
 // A time in January 2030 in Riyadh, as in "03T14:30:00". The 1st is a Tuesday.
@@ -40,6 +43,12 @@ fn Scene.show(self) -> Reply { @ann.get(@path()) }
 fn Scene.correct(self, body: Str) -> Reply { @admin.patch(@path(), body) }
 
 fn Scene.retitle(self, title: Str) -> Reply { @correct(json.object().put("title", title).finish()) }
+
+fn Scene.make_due(self, due_on: Str) -> Reply {
+  @correct(json.object().put("due_on", due_on).finish())
+}
+
+fn Scene.open(self) -> Reply { @admin.post(@path("/opening"), "") }
 
 fn Upload.receipt(self) -> Reply { @client.get("{@path}/receipt") }
 
@@ -81,15 +90,13 @@ test "a receipt keeps the title that it was issued with, even within one second"
   })
 }
 
-test "a title can be corrected after closing and after the opening, and reopens nothing"
-    with scenarios {
+test "after closing and after the opening, only the title can be corrected" with scenarios {
   is_sealed = each(false, true)
   with_window(is_sealed, scene => {
     go_to("03T14:30:00")
-    if is_sealed {
-      expect scene.admin.post(scene.path("/opening"), "").status() == 201
-    }
+    if is_sealed { expect scene.open().status() == 201 }
 
+    expect refusal(scene.make_due("2030-01-10")) == (409, "closed")
     expect scene.retitle("Licences 2030").text_at("closing") == january("03T14:30:00")
     expect scene.show().text_at("title") == "Licences 2030"
     expect refusal(declare(scene.bob, scene.window, [5])) == (409, "closed")
@@ -99,9 +106,11 @@ test "a title can be corrected after closing and after the opening, and reopens 
 test "a correction is refused unless it's an admin's and is valid, and then changes nothing"
     with scenarios {
   with_window(scene => {
-    before = scene.show().body
+    upload = begin_upload(scene.ann, scene.window, [5])
+    before = (scene.show().body, upload.show().body)
     for outsider in [scene.ann, scene.carl] {
       expect outsider.patch(scene.path(), `{"title": "a"}`).status() == 403
+      expect outsider.patch(scene.path(), `{"due_on": "2030-01-10"}`).status() == 403
     }
 
     expect scene.admin.patch("/windows/nowhere", `{"title": "a"}`).status() == 404
@@ -110,12 +119,189 @@ test "a correction is refused unless it's an admin's and is valid, and then chan
       `{}`,
       `{"title": ""}`,
       `{"title": null}`,
+      `{"title": null, "due_on": "2030-01-10"}`,
+      `{"title": "", "due_on": "2030-01-10"}`,
+      `{"title": "a", "due_on": null}`,
+      `{"title": "a", "due_on": ""}`,
+      `{"due_on": "2030-02-30"}`,
+      `{"due_on": "2201-01-01"}`,
       `{"title": "a", "sealed": true}`,
       `{"title": "a", "policy": {"cap_seconds": 1, "margin_percent": 1, "slowest_pace": 1}}`,
     ] {
       expect scene.correct(body).status() == 400
     }
 
-    expect scene.show().body == before
+    expect refusal(scene.correct(`{"title": "a", "due_on": "2029-12-31"}`)) == (409, "closed")
+    expect (scene.show().body, upload.show().body) == before
+  })
+}
+
+test "an extension reaches an upload at once, and keeps its blocks" with scenarios {
+  with_window(scene => {
+    upload = begin_upload(scene.ann, scene.window, [2 * block_size])
+    elsewhere = begin_upload(scene.ann, new_window(scene.admin), [5])
+    expect upload.send(0, 0).status() == 200
+    go_to("01T10:00:00")
+    sunday = january("06T14:30:00")
+    corrected = scene.correct(`{"title": "Licences 2030", "due_on": "2030-01-04"}`)
+    expect corrected.text_at("closing") == sunday and upload.show().text_at("closing") == sunday
+    expect elsewhere.deadline() == january("03T14:30:00")
+
+    power_loss()
+    start([])
+    go_to("03T15:00:00")
+    wait(3s)
+    expect upload.show().text_at("status") == "uploading"
+    expect upload.show().json_at("files.0.missing_blocks") == "[1]"
+    expect declare(scene.bob, scene.window, [5]).status() == 201
+
+    go_to("06T14:00:00")
+    expect upload.send(0, 1).status() == 200
+    receipt = upload.receipt()
+    expect receipt.text_at("window_title") == "Licences 2030"
+    expect receipt.text_at("closing") == sunday and receipt.json_at("calculation") == "null"
+  })
+}
+
+// Ann's one attempt breaks off at 09:05, which earns 120 seconds.
+fn Scene.broken_upload(self) -> Upload {
+  upload = begin_upload(@ann, @window, [960_000])
+  go_to("01T09:05:00")
+  close(upload.attempt(0, 0, "a".repeat(block_size)).connection)
+  upload
+}
+
+test "extra time is calculated from the new closing" with scenarios {
+  with_window(scene => {
+    upload = scene.broken_upload()
+    go_to("01T10:00:00")
+    expect scene.make_due("2030-01-10").text_at("title") == "Licenses 2029"
+    go_to("10T14:31:00")
+    wait(3s)
+    expect upload.show().text_at("status") == "extra_time"
+    expect upload.deadline() == january("13T07:32:00")
+    expect upload.show().int_at("calculation.extra_seconds") == 120
+  })
+}
+
+test "an earlier due date closes the window to those who haven't declared" with scenarios {
+  with_window(scene => {
+    expect scene.make_due("2030-01-02").text_at("closing") == january("02T14:30:00")
+    go_to("02T14:30:00")
+    expect refusal(declare(scene.bob, scene.window, [5])) == (409, "closed")
+  })
+}
+
+test "an earlier due date takes no time from whoever has declared" with scenarios {
+  with_window(is_sealed: true, scene => {
+    upload = begin_upload(scene.ann, scene.window, [5])
+    for due_on in ["2030-01-10", "2030-01-02", "2030-01-03"] {
+      expect scene.make_due(due_on).status() == 200
+      expect upload.deadline() == january("10T14:30:00")
+    }
+
+    go_to("10T14:29:59")
+    expect refusal(scene.make_due("2030-01-17")) == (409, "closed")
+    expect refusal(scene.open()) == (409, "still_open")
+    expect upload.send(0, 0).text_at("status") == "accepted"
+  })
+}
+
+test "a due date may be any day whose closing is still to come" with scenarios {
+  with_window(scene => {
+    expect scene.make_due("2200-12-31").text_at("closing") == "2200-12-31T14:30:00+03:00"
+    go_to("01T14:30:00")
+    expect refusal(scene.make_due("2030-01-01")) == (409, "closed")
+
+    // That Friday has passed, but its closing hasn't.
+    go_to("06T14:29:59")
+    expect scene.make_due("2030-01-04").text_at("closing") == january("06T14:30:00")
+  })
+}
+
+fn Scene.set_holiday(self, day: Str) {
+  calendar = `
+    {
+      "working_days": ["sunday", "monday", "tuesday", "wednesday", "thursday"],
+      "hours": {"opens": "07:30", "closes": "14:30"},
+      "seasons": [],
+      "holidays": [{"name": "a", "dates": {"first": "DAY", "last": "DAY"}}]
+    }
+    `
+  expect @admin.put("/calendar", calendar.replace("DAY", day)).status() == 200
+}
+
+test "a new due date follows the latest calendar, and later ones" with scenarios {
+  with_window(scene => {
+    is_holiday_first = each(false, true)
+    if is_holiday_first { scene.set_holiday("2030-01-10") }
+    expect scene.make_due("2030-01-10").status() == 200
+    if not is_holiday_first { scene.set_holiday("2030-01-10") }
+    expect scene.show().text_at("due_on") == "2030-01-10"
+    expect scene.show().text_at("closing") == january("13T14:30:00")
+  })
+}
+
+test "a new title leaves a closing that the latest calendar couldn't move" with scenarios {
+  with_window(scene => {
+    scene.set_holiday("2030-01-03")
+    go_to("04T09:00:00")
+    scene.set_holiday("2030-01-10")
+    expect refusal(scene.make_due("2030-01-03")) == (409, "closed")
+    expect scene.retitle("Licences 2030").text_at("closing") == january("06T14:30:00")
+  })
+}
+
+test "an extended tender stays sealed, and its accepted bids can be replaced" with scenarios {
+  with_window(is_sealed: true, scene => {
+    go_to("01T09:30:00")
+    bid = begin_upload(scene.ann, scene.window, [5])
+    bid.send_all()
+    receipt = bid.receipt().body
+    go_to("01T10:00:00")
+    expect scene.make_due("2030-01-10").status() == 200
+
+    go_to("03T15:00:00")
+    expect refusal(scene.open()) == (409, "still_open")
+    expect refusal(scene.carl.get(bid.path)) == (403, "sealed")
+    go_to("09T09:00:00")
+    replaced = scene.ann.post("{bid.path}/replacement", declaration_json([6]))
+    expect replaced.text_at("closing") == january("10T14:30:00") and bid.receipt().body == receipt
+  })
+}
+
+test "a window that has been opened can't be extended, even if the clock is set back"
+    with scenarios {
+  with_window(is_sealed: true, scene => {
+    go_to("03T14:30:00")
+    expect scene.open().status() == 201
+    go_to("03T14:00:00")
+    expect refusal(scene.make_due("2030-01-10")) == (409, "closed")
+  })
+}
+
+test "an extension that races closing, a declaration and a new title reaches all or nobody"
+    with scenarios {
+  with_window(scene => {
+    upload = begin_upload(scene.ann, scene.window, [5, 6])
+    go_to(each("03T14:29:58", "03T14:29:59.999", "03T14:30:00"))
+    (extended, declared, _, _) = simulate(
+      only: [],
+      () => tasks.all(
+        () => scene.make_due("2030-01-10").status(),
+        () => declare(scene.bob, scene.window, [5]).status(),
+        () => scene.retitle("Licences 2030"),
+        () => upload.send(0, 0),
+      ),
+    )
+
+    expect (extended, declared) is (200, 201) | (409, 201) | (409, 409)
+    closing = january(if extended == 200 { "10T14:30:00" } else { "03T14:30:00" })
+    expect scene.show().text_at("closing") == closing
+    expect scene.show().text_at("title") == "Licences 2030"
+    register = scene.carl.get(scene.path("/filings"))
+    for i in 0..if declared == 201 { 2 } else { 1 } {
+      expect register.text_at("items.{i}.closing") == closing
+    }
   })
 }

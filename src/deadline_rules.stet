@@ -87,17 +87,19 @@ pub spec fn late_stays_late(before: State, after: State, now: Instant) -> Bool {
   }
 }
 
-// A window is opened with the calendar's closing, and takes a new calendar's unless that or its own
-// has passed. Nothing else moves it.
+// A new window or a new due date has the calendar's closing. A window takes a new calendar's unless
+// that or its own has passed. Nothing else moves it.
 pub spec fn windows_follow_calendar(before: State, after: State, now: Instant) -> Bool {
   is_new_calendar = after.calendars.size() != before.calendars.size()
   every id: Text {
     if after.windows.row(id) is some(window)
         and after.calendar() returns calendar
         and calendar.closing_for(window.due_on) returns closing {
-      window.closing == match before.windows.row(id)?.closing {
-        some(was) => if is_new_calendar and now < min(was, closing) { closing } else { was }
-        none => closing
+      window.closing == match before.windows.row(id) {
+        some(was) if was.due_on == window.due_on => {
+          if is_new_calendar and now < min(was.closing, closing) { closing } else { was.closing }
+        }
+        else => closing
       }
     }
   }

@@ -83,9 +83,20 @@ pub fn settle_at_closing() {
   )
 }
 
-// The limits for an opening, and for a route that calls one of the two functions below. They review
-// every unfinished filing in one change, so that a calendar or an outage reaches everyone at once.
+// The limits for an opening, and for a route that calls one of the three functions below. They go
+// through the filings in one change, so that a due date, a calendar or an outage reaches everyone
+// at once.
 pub const review_limits = http.Options { cpu: 60s, time_limit: 2m, memory: system.no_limit }
+
+// Call this in the change that gives a window a new due date. It recalculates no extra time.
+pub fn postpone_filings(edit state: State, window: Text, closing: Instant, now: Instant) {
+  for id in state.filings.all_with_key(it => it.window, window).keys() {
+    saved = state.filings.get(id) else panic("a row in an index is there")
+    var filing = copy saved
+    filing.postpone(closing, now)
+    if filing != saved { state.filings.put(id, filing) }
+  }
+}
 
 // Call this in the change that adds a calendar.
 pub fn follow_calendar(edit state: State, now: Instant) {

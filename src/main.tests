@@ -853,7 +853,8 @@ fn set_up_customer(name: Str) -> Customer {
   bid = begin_upload(applicant, open_window(admin, is_sealed: true).text_at("id"), [5])
   bid.send_all()
   expect applicant.post("{bid.path}/replacement", declaration_json([6])).status() == 201
-  expect admin.patch("/windows/{window}", `{"title": "Permits"}`).status() == 200
+  expect admin.patch("/windows/{window}", `{"title": "Permits", "due_on": "2027-03-02"}`).status()
+    == 200
 
   Customer {
     people: [applicant],

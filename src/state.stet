@@ -331,7 +331,6 @@ inline fn office_rules(before: State, after: State, edit tx: Tx) {
     after.windows.all_changes(before.windows, (_, was, is_now) => match (was, is_now) {
       (some(earlier), some(later)) => later.policy == earlier.policy
         and later.is_sealed == earlier.is_sealed
-        and later.due_on == earlier.due_on
         and later.original_title() == earlier.original_title()
       (_, later) => later is not none
     }),
@@ -342,7 +341,7 @@ inline fn office_rules(before: State, after: State, edit tx: Tx) {
   moves_while_open = tx.keeps_rule(
     "a window is never reopened, and its closing is never put in the past",
     after.windows.all_changes(before.windows, (_, was, is_now) => {
-      was?.closing == is_now?.closing
+      (was?.closing == is_now?.closing and was?.due_on == is_now?.due_on)
         or ((if was is some(earlier) { now < earlier.closing } else { true })
           and (if is_now is some(later) { now < later.closing } else { true }))
     }),
@@ -452,6 +451,14 @@ inline fn opening_rules(before: State, after: State, edit tx: Tx) {
     }),
   )
   proved require ends_tender
+
+  keeps_due_date = tx.keeps_rule(
+    "from the opening on, a window keeps its due date",
+    after.windows.all_changes(before.windows, (id, was, is_now) => {
+      not before.is_opened(id) or was?.due_on == is_now?.due_on
+    }),
+  )
+  proved require keeps_due_date
 }
 
 // Whether each block is outstanding as it was, or else has arrived.

@@ -1,6 +1,7 @@
 // These tests break each rule in `State.rules` on purpose. The routes never do, so nothing else
 // would notice if a rule were weakened or removed.
 import json
+import time
 import server/members
 import ./extra_time { Conditions, Policy }
 import ./samples { sample_policy, at, block_of, declaration_json, monday_window, ramadan, verify }
@@ -92,6 +93,16 @@ test "a window is never reopened, and its closing is never put in the past" {
   expect broken_rule(open, "al", :admin, state => move_window(edit state, "01T14:00:01")) is none
   expect broken_rule(open, "al", :admin, state => move_window(edit state, "01T14:00:00")) == rule
   expect broken_rule(closed, "al", :admin, state => move_window(edit state, "01T15:00:00")) == rule
+  expect broken_rule(closed, "al", :admin, retitle) is none
+  expect broken_rule(closed, "al", :admin, change_due_date) == rule
+}
+
+fn change_due_date(edit state: State) {
+  _ = state.windows.update("w", window => window.due_on = time.Date {
+    year: 2027,
+    month: 3,
+    day: 2,
+  })
 }
 
 fn one_file(size: Int) -> Declaration {
@@ -474,4 +485,12 @@ test "from the opening on, no bid is made or changed" {
       declare_again(edit state)
     }
   }) == "from the opening on, no bid is made or changed"
+}
+
+test "from the opening on, a window keeps its due date" {
+  var before = with_bid()
+  expect broken_rule(before, "al", :admin, change_due_date) is none
+  hold_opening(edit before)
+  expect broken_rule(before, "al", :admin, change_due_date)
+    == "from the opening on, a window keeps its due date"
 }

@@ -5,9 +5,10 @@ import server/http { Created, Reply, Request, Response, SignedIn }
 import server/verbs { Verbs }
 import ./access { Clerk }
 import ./calendar { Date, Label }
+import ./deadlines
 import ./extra_time { Policy }
 import ./paging { Page, Wanted }
-import ./riyadh
+import ./riyadh { Instant }
 import ./state { database, State }
 import ./window { Window }
 
@@ -17,12 +18,15 @@ pub fn add_routes(edit router: http.Router<Text>) {
 
   // allow(mass-assignment): the admin sets every field of a policy.
   router.write("POST /windows", create)
-  router.write("PATCH /windows/:id", correct)
+  router.with(deadlines.review_limits, group => group.write("PATCH /windows/:id", correct))
 }
 
 data NewWindow is Json { title: Label, due_on: Date, policy: Policy, sealed: Bool = false }
 
-data Correction is Json { title: Label }
+data Correction { title: Label?, due_on: Date? }
+  where title is not none or due_on is not none, "must have a title or a due date"
+
+Correction is Json { null_is_none = false }
 
 data WindowView {
   id: Text,
@@ -65,12 +69,8 @@ fn create(caller: Clerk, request: Request, new: NewWindow) -> Response {
   access.require_admin(caller)
   database.write(request, caller, (state, tx) => {
     NewWindow { title, due_on, policy, sealed } = new
-    closing = state.calendar().closing_for(due_on)
+    closing = closing_to_come(state, due_on, tx.now.seconds())
     window = Window { title, due_on, policy, closing, is_sealed: sealed }
-    if not window.is_open(tx.now.seconds()) {
-      fail error.conflict("that day's closing time has passed", code: "closed")
-    }
-
     id = tx.new_id()
     state.windows.insert(id, window)
     Created(view(state, id, window)).respond()
@@ -79,10 +79,32 @@ fn create(caller: Clerk, request: Request, new: NewWindow) -> Response {
 
 fn correct(caller: Clerk, request: Request, id: Str, correction: Correction) -> Response {
   access.require_admin(caller)
-  database.write(request, caller, (state, _) => {
+  database.write(request, caller, (state, tx) => {
     var window = error.found(state.windows.get(id))
-    window.retitle(correction.title)
+    if correction.due_on is some(due_on) {
+      now = tx.now.seconds()
+      if not window.is_open(now) or state.is_opened(id) {
+        fail error.conflict("this window has closed", code: "closed")
+      }
+
+      closing = closing_to_come(state, due_on, now)
+      if due_on != window.due_on {
+        window = Window { ..window, due_on, closing }
+        deadlines.postpone_filings(edit state, id, closing, now)
+      }
+    }
+
+    if correction.title is some(title) { window.retitle(title) }
     state.windows.put(id, window)
     http.json_of(200, view(state, id, window))
   })
+}
+
+fn closing_to_come(state: State, due_on: Date, now: Instant) -> Instant {
+  closing = state.calendar().closing_for(due_on)
+  if now >= closing {
+    fail error.conflict("that day's closing time has passed", code: "closed")
+  }
+
+  closing
 }
