@@ -1,6 +1,7 @@
-// Compares the server with a model of README.md and NOTES.md, over days of drawn calendars, outages
-// and blocks. The model shares no code with the server. It walks time in slots of ten minutes, so
-// every office hour and outage here begins and ends on one. The last test stands apart from it.
+// Compares the server with a model of README.md and NOTES.md, over days of drawn calendars,
+// outages, corrections and blocks. The model shares no code with the server. It walks time in slots
+// of ten minutes, so every office hour and outage here begins and ends on one. The last test stands
+// apart.
 import json
 import server/scenarios { checkpoint, move_clock, power_loss, start, wait }
 import ./extra_time { CapSeconds, Policy }
@@ -12,7 +13,7 @@ const slot = 600
 const day = 24 * 3600
 const file_sizes = [900, 3000, 300, 20_000, 100, 100]
 
-// The day of March. The 7th is a Sunday, and the window is due on Thursday the 4th.
+// The day of March. The 7th is a Sunday, and the window is first due on Thursday the 4th.
 fn day_at(time: Int) -> Int { (time - at("01T00:00:00")).floor_div(day) + 1 }
 
 fn midnight_on(date: Int) -> Int { at("01T00:00:00") + (date - 1) * day }
@@ -45,8 +46,8 @@ fn Office.is_open(self, time: Int) -> Bool {
   @shift_on(day_at(time)) is some(shift) and shift.first_minute <= minute < shift.end_minute
 }
 
-fn Office.closing(self) -> Int {
-  var date = 4
+fn Office.closing(self, due_on: Int) -> Int {
+  var date = due_on
   loop {
     if @shift_on(date) is some(shift) { return midnight_on(date) + shift.end_minute * 60 }
     date += 1
@@ -104,6 +105,7 @@ data Filed {
   arrivals: List<Int> = [],  // when each file did, in order
   earned: Earned? = none,
   late_under: (Office, Int)? = none,  // while it's late, the calendar of when it became so
+  title: Text = "",                   // its window's, when its latest file arrived
 }
 
 fn Filed.deadline(self) -> Int { @earned?.deadline else @closing }
@@ -185,6 +187,8 @@ data Run {
   admin: scenarios.TestClient,
   applicants: List<scenarios.TestClient>,
   filings: Map<Who, Filed> = Map(),
+  title: Text = "Licences",
+  due_on: Int = 4,
   is_sealed: Bool = false,
   superseded: List<Upload> = [],
   register: List<Text> = [],  // each filing's path, in the order that they were declared
@@ -252,8 +256,32 @@ fn Run.set_calendar(edit self, office: Office) {
   expect @admin.put("/calendar", office.json()).status() == 200
   @ministry.office = office
   @ministry.calendar_version += 1
-  if @now < min(@window_closing, office.closing()) { @window_closing = office.closing() }
+  closing = office.closing(@due_on)
+  if @now < min(@window_closing, closing) { @window_closing = closing }
   @review(@now)
+}
+
+fn Run.correct(edit self, is_retitled: Bool, due_on: MarchDate?) {
+  title = if is_retitled { "{@title}!" } else { copy @title }
+  var body = json.object(), status = if is_retitled or due_on is not none { 200 } else { 400 }
+  if is_retitled { body = body.put("title", title) }
+  if due_on is some(date) {
+    body = body.put("due_on", "2027-03-0{date}")
+    if @now >= @window_closing or @now >= @ministry.office.closing(date) { status = 409 }
+  }
+
+  expect @admin.patch("/windows/{@window}", body.finish()).status() == status
+  if status != 200 { return }
+
+  @title = title
+  @due_on = due_on else return
+  @window_closing = @ministry.office.closing(@due_on)
+  for who in @filings.keys() {
+    edit filed = @filings[who]
+    if not filed.is_accepted() and @now < filed.closing < @window_closing {
+      filed.closing = @window_closing
+    }
+  }
 }
 
 fn Run.record_outage(edit self, start: Int, end: Int) {
@@ -306,7 +334,10 @@ fn Run.send(edit self, who: Who, is_spoiled: Bool = false) {
   expect reply.status()
     == if @now >= filed.deadline() { 409 } else if is_spoiled { 422 } else { 200 }
   filed.attempts.push(@now)
-  if reply.status() == 200 { filed.arrivals.push(@now) }
+  if reply.status() == 200 {
+    filed.arrivals.push(@now)
+    filed.title = @title
+  }
 }
 
 fn Run.withdraw(edit self, who: Who) {
@@ -368,7 +399,9 @@ fn Run.compare_tender(self) {
 
 fn Run.compare(self) {
   if @is_sealed { @compare_tender() }
-  expect @admin.get("/windows/{@window}").text_at("closing") == riyadh.text(@window_closing)
+  window = @admin.get("/windows/{@window}")
+  expect window.text_at("closing") == riyadh.text(@window_closing)
+  expect window.text_at("title") == @title and window.text_at("due_on") == "2027-03-0{@due_on}"
   for _, filed in @filings {
     shown = filed.upload.show()
     expect shown.text_at("closing") == riyadh.text(filed.closing)
@@ -387,6 +420,7 @@ fn Run.compare(self) {
     // An accepted filing's calculation is read from its receipt.
     reader = if @is_sealed { filed.upload.client } else { @admin }
     source = if filed.is_accepted() { reader.get("{filed.upload.path}/receipt") } else { shown }
+    if filed.is_accepted() { expect source.text_at("window_title") == filed.title }
     if filed.earned is some(earned) {
       expect earned == Earned {
         deadline: filed.deadline(),
@@ -430,6 +464,7 @@ table Length | slots: Int {
 
 type Step =
   | set_calendar(Office)
+  | correct(Bool, MarchDate?)
   | record_outage(Landmark, Slots, Length)
   | retract_oldest
   | retract_newest
@@ -444,6 +479,7 @@ fn Run.take_step(edit self, step: Step) {
   @set_clock()
   match step {
     :set_calendar(office) => @set_calendar(office)
+    :correct(is_retitled, due_on) => @correct(is_retitled, due_on)
     :record_outage(landmark, offset, length) => {
       start = (@time_of(landmark) / slot + offset) * slot
       @record_outage(start, start + length.slots * slot)
@@ -542,6 +578,24 @@ test "a late filing is credited as in the model, whatever the calendars before a
   ]
 
   play(:two_hours, [:go_near(:closing, -2), :send(:ann)], first + after)
+}
+
+// Nor do they often move the due date both ways, on each side of a calendar.
+test "a due date that's moved twice gives the model's deadlines" (
+  dates: (MarchDate, MarchDate),
+  office: Office,
+  after: Steps,
+) with scenarios {
+  set_time_limit(5m)
+  before: List<Step> = [
+    :send(:ann),
+    :correct(true, dates.0),
+    :set_calendar(office),
+    :correct(false, dates.1),
+    :declare(:bo),
+  ]
+
+  play(:two_hours, before, after)
 }
 
 // Drawn runs seldom have all of these at once.
