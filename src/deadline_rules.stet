@@ -207,6 +207,7 @@ pub spec fn is_review_of(
     and later.started_at == earlier.started_at
     and later.accepted_at == earlier.accepted_at
     and later.is_superseded == earlier.is_superseded
+    and later.window_title == earlier.window_title
   is_postponed = now < earlier.closing and later.closing == window.closing
   is_within_cap =
     later.extension is some(given) and given.extra_seconds <= window.policy.cap_seconds

@@ -90,12 +90,33 @@ pub const review_limits = http.Options { cpu: 60s, time_limit: 2m, memory: syste
 
 // Call this in the change that gives a window a new due date. It recalculates no extra time.
 pub fn postpone_filings(edit state: State, window: Text, closing: Instant, now: Instant) {
-  for id in state.filings.all_with_key(it => it.window, window).keys() {
-    saved = state.filings.get(id) else panic("a row in an index is there")
-    var filing = copy saved
-    filing.postpone(closing, now)
-    if filing != saved { state.filings.put(id, filing) }
+  claim every id: Text {
+    identical(state.filings.row(id), postponed((old state).filings.row(id), window, closing, now))
   }
+
+  original = copy state.filings  // It shares the rows, so this copies none.
+  ids = original.all_with_key(it => it.window, window).keys()
+  for done, id in ids {
+    invariant every key: Text {
+      identical(state.filings.row(key), original.row(key))
+        or identical(state.filings.row(key), postponed(original.row(key), window, closing, now))
+    }
+
+    invariant every key in ids[..done] {
+      identical(state.filings.row(key), postponed(original.row(key), window, closing, now))
+    }
+
+    var filing = original.get(id) else panic("a row in an index is there")
+    was = filing.closing
+    filing.postpone(closing, now)
+    if filing.closing != was { state.filings.put(id, filing) }
+  }
+}
+
+spec fn postponed(row: Filing?, window: Text, closing: Instant, now: Instant) -> Filing? {
+  var filing = try row
+  if filing.window == window { filing.postpone(closing, now) }
+  filing
 }
 
 // Call this in the change that adds a calendar.
@@ -113,7 +134,7 @@ fn move_windows(edit state: State, calendar: Calendar, now: Instant) {
     }
   }
 
-  original = copy state.windows  // It shares the rows, so this copies none.
+  original = copy state.windows
   ids = original.all_by(it => it.closing).after(now).keys()
   for done, id in ids {
     invariant every key: Text {

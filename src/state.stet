@@ -5,6 +5,7 @@ import server/saved_state { Tx }
 import server/store
 import ./access { Role }
 import ./calendar { Calendar, Label }
+import ./correction_rules
 import ./deadline_rules
 import ./declaration { Declaration }
 import ./filing { Filing }
@@ -295,6 +296,8 @@ pub State is saved_state.Stored {
       proved require deadline_rules.notes_calendars(before, after, now)
       proved require deadline_rules.late_stays_late(before, after, now)
       proved require deadline_rules.windows_follow_calendar(before, after, now)
+      proved require correction_rules.extends_uploads(before, after, now)
+      proved require correction_rules.keeps_receipt_titles(before, after)
       proved require tender_rules.records_rightly(before, after, now)
       proved require tender_rules.binds_after_closing(before, after, now)
     }
@@ -455,7 +458,7 @@ inline fn opening_rules(before: State, after: State, edit tx: Tx) {
   keeps_due_date = tx.keeps_rule(
     "from the opening on, a window keeps its due date",
     after.windows.all_changes(before.windows, (id, was, is_now) => {
-      not before.is_opened(id) or was?.due_on == is_now?.due_on
+      was is none or not before.is_opened(id) or was?.due_on == is_now?.due_on
     }),
   )
   proved require keeps_due_date
