@@ -42,17 +42,24 @@ try:
     bid = upload(ann, tender, large, 8 * MIB)
     call(ann, "POST", f"{bid}/replacement", declaration(many, 64 * KIB), 201)
 
+    # Both windows get the longest title and the latest due date.
+    title = "\U0001f4c4" * 200
+    for corrected in [window, tender]:
+        closing = call(admin, "PATCH", f"/windows/{corrected}", {"title": title, "due_on": "2200-12-31"})["closing"]
+
     server.kill()
     server.wait()
     server = start()
     assert len(call(admin, "GET", f"/windows/{window}/accepted")["items"]) == 2
     for path, files in filings:
-        assert len(call(ann, "GET", f"{path}/receipt")["declaration"]["files"]) == len(files)
+        receipt = call(ann, "GET", f"{path}/receipt")
+        assert len(receipt["declaration"]["files"]) == len(files) and receipt["window_title"] == "Licences"
         for number, contents in enumerate(files):
             assert call(admin, "GET", f"{path}/files/{number}") == contents
 
     register = call(admin, "GET", f"/windows/{tender}/filings")["items"]
     assert [entry["status"] for entry in register] == ["superseded", "uploading"]
+    assert register[1]["closing"] == closing and call(ann, "GET", f"/windows/{tender}")["title"] == title
     assert call(ann, "GET", f"{bid}/files/0") == large[0]
     assert call(admin, "GET", f"{bid}/files/0", status=403)["error"] == "sealed"
     assert declare(ann, tender, many, 64 * KIB, 409)["error"] == "already_filed"
