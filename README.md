@@ -36,6 +36,10 @@ In another shell, open a window and file a document:
     api $ann /filings/$filing/receipt
     api $admin /filings/$filing/files/0
 
+To extend the window, send a later due date (see Correcting a window):
+
+    api $admin /windows/$window -X PATCH --json '{"due_on": "2030-01-13"}'
+
 The office is open from Sunday to Thursday, 07:30 to 14:30 in Riyadh, until an admin sets a calendar:
 
     api $admin /calendar -X PUT --json '{
@@ -65,6 +69,7 @@ The office is open from Sunday to Thursday, 07:30 to 14:30 in Riyadh, until an a
 | | `GET /windows/:id/opening` | The record of the opening, or 404 until there is one |
 | | `POST /outages`, `DELETE /outages/:id` | Records or retracts an outage |
 | Admin | `PUT /calendar`, `POST /windows`, `PUT /clerks/:id`, `DELETE /clerks/:id` | An admin is also a clerk. Appointing someone who has an unfinished filing gets 409 `has_filings` |
+| | `PATCH /windows/:id` | Corrects its `title`, its `due_on` or both, and returns the window |
 | | `POST /windows/:id/opening` | Opens a sealed window, for good |
 | | `POST /invitations` | Returns a `code` for one new account, and its `expires_at`, 14 days on |
 
@@ -98,6 +103,20 @@ minutes from Thursday's closing end at 07:40 on Sunday.
 
 An outage that's recorded afterward can revive a late filing. It's credited on the calendar that was
 in force when the filing became late, and only a filing that this revives follows a later calendar.
+
+## Correcting a window
+
+`PATCH /windows/:id` takes `title`, `due_on` or both, each checked as for a new window, sealed or not.
+A body with neither, a null or any other field gets 400.
+
+- **The title** can be corrected at any time. A receipt has the title that the window had when its
+  filing was accepted, so one that was already issued doesn't change.
+- **The due date** may be any day whose closing is still to come. It gets 409 `closed` if that has
+  passed, or if the window has closed. Whoever is still uploading gets a later closing at once, keeps
+  their blocks, and has any extra time calculated from it. An accepted bid can be replaced until then.
+
+**Check the date before you extend a window.** An earlier date binds only those who haven't declared,
+so it doesn't take an extension back from anyone who was given it, and an opening waits for them.
 
 ## Tenders
 
@@ -138,8 +157,14 @@ Proved for every route and job, of each change that it saves:
   whose deadline is after it began. If its closing has passed, it gets at least what the new
   calculation gives. A calendar alone can't revive a late filing, and neither reaches a bid after
   its window's opening.
-- A window closes as its calendar says, follows each new one unless either closing has passed, and
-  is never reopened. Its title, policy and `sealed` never change, and nor does an earlier calendar.
+- A new window, or one with a new due date, closes as the latest calendar says. It follows each new
+  calendar unless either closing has passed, and is never reopened. Its policy and `sealed` never
+  change, and nor does an earlier calendar.
+- A window's due date can't change once it has closed or been opened, or to a day that has closed.
+- When a window's closing gets later, each unfinished filing there whose own hasn't passed closes no
+  earlier than that, and keeps its blocks. If the clock has been set back, that leaves out a filing
+  that has already had its calculation, and a window that has been opened.
+- The title that's kept for a receipt is its window's when the filing was accepted, and never changes.
 - A block is added only by its applicant, before their deadline, and its record is never lost unless
   they withdraw or replace the filing. Only they can do that.
 - An attempt is recorded only by its applicant, and only with a time before closing. It's never
@@ -200,9 +225,9 @@ back, a closed window or a late filing is in time again, unless its window has b
 nothing of a request that panics, of data that an earlier release saved, of another program that
 changes the files, or of how long a reply takes.
 
-Checked at run time: on every change, that only staff record outages, only an admin sets calendars
-and windows, holds an opening or makes invitations, and nobody with an unfinished filing is made
-staff; and on every download, that each block still has its declared checksum.
+Checked at run time: on every change, that only staff record outages, only an admin sets calendars,
+makes or corrects windows, holds an opening or makes invitations, and nobody with an unfinished filing
+is made staff; and on every download, that each block still has its declared checksum.
 
 Only tested:
 - That a valid request is accepted, and that each route passes on the real caller and the real time,
@@ -211,7 +236,9 @@ Only tested:
 - That the join route passes on the real `SIGN_UP`, and that an account and the use of its code are
   saved together.
 - Which calendar is used for a late filing that an earlier release saved.
-- That a receipt shows its own filing's calculation, and how its times and its JSON are written.
+- That a correction saves what was sent and leaves the rest, and that a refused one changes nothing.
+- That a receipt shows its own filing's calculation and title, and how its times and its JSON are
+  written.
 - Joining blocks into files, and ranges; lists, roles and the quotas on unfinished filings and bytes;
   and that no other reply tells an applicant of another's filing.
 - What the register shows, and the order and the names in the record of an opening.
@@ -222,9 +249,9 @@ Only tested:
   the accounts that the memory can serve keep others' uploads waiting for a slot.
 
 Two models are compared with the server on drawn runs. One has attempts around closing, and the other
-has days of calendar changes, overlapping and retracted outages, and blocks sent at the deadline.
-That one also runs tenders, with replacements, withdrawals and openings. A third test gives a late
-filing the same outages with and without new calendars.
+has days of calendar changes, corrections, overlapping and retracted outages, and blocks sent at the
+deadline. That one also runs tenders, with replacements, withdrawals and openings. A third test gives
+a late filing the same outages with and without new calendars.
 
 test/run.py sends the largest blocks and the most blocks through the built server, and test/crowd.py
 keeps many transfers open on one that has little memory. test/capacity.py floods one with logins,
@@ -252,8 +279,8 @@ real closing, and the last follows from the same sums:
 - Logins and sign-ups take at most a quarter of the slots, and then get 503. So strangers at many
   addresses can hold up a login, though not an upload. A session lasts 30 days, so log in early.
 - An account's twenty unfinished filings take up to 9 MiB. Accepted filings and superseded bids stay
-  in memory too, at about 100 bytes for each block and 350 for each file, so add twice their size to
-  the limit.
+  in memory too, at about 100 bytes for each block and 350 for each file, plus their window's title,
+  so add twice their size to the limit.
 
 With more accounts, stalled uploads can take every slot, and the slowest clients are then cut off.
 Meanwhile others wait, or get 503 if too many are waiting. An upload that gets that, or is still
@@ -265,3 +292,5 @@ size the memory for what's filed.
 
 A new calendar or outage holds up other writes while it reviews the unfinished filings, which took
 0.4 s for 12,000 of them and up to 7 s for 100,000.
+An extension does the same for its own window's filings, which took 1.5 s for 10,000 with the most
+blocks.
