@@ -115,8 +115,10 @@ A body with neither, a null or any other field gets 400.
   passed, or if the window has closed. Whoever is still uploading gets a later closing at once, keeps
   their blocks, and has any extra time calculated from it. An accepted bid can be replaced until then.
 
-**Check the date before you extend a window.** An earlier date binds only those who haven't declared,
-so it doesn't take an extension back from anyone who was given it, and an opening waits for them.
+**Check the date before you extend a window.** Whoever was still uploading keeps the later closing even
+if you then send an earlier date, and an opening waits for them. The earlier date binds those who
+haven't declared. It also shortens the time to replace a bid that was accepted before the extension,
+though never to before that bid's own closing.
 
 ## Tenders
 
@@ -144,26 +146,28 @@ calendar or attempt that's saved after it gives a bid there more time.
 
 Proved for every route and job, of each change that it saves:
 - A declaration is made before the filing's closing, never by staff, and never changes.
-- A new filing has its window's closing, or that of the filing that it replaces, or the later of the
-  two if it supersedes a bid. It waits for every declared block, and has no attempt and no extra time.
-- A filing stays in its window, and its closing moves only to that window's, until it has passed.
-- A filing's saved deadline never gets earlier, and its extra time is never over the window's cap.
+- A new filing has its window's closing. A replacement has the closing of the filing that it replaces,
+  or the window's if that's later and the filing was an accepted bid.
+- A new filing waits for every declared block, and has no attempt and no extra time.
+- A filing stays in its window. Its closing can move only to the window's, and not once it has passed.
+- A filing's saved deadline never gets earlier. Its extra time is never over the window's cap, as
+  counted on the calendar that gave the deadline.
 - Extra time is calculated from the window's policy, the progress that the filing had saved by
   closing, every outage on record and the latest calendar. But an outage is credited to a late filing
   on the calendar that it became late under, and the latest is used only if that revives it.
-- That calendar is the latest one as of the filing's first calculation, or of its last moment of
-  extra time. Nothing changes which it is while the filing stays late.
+- A filing becomes late under the calendar that's in force when its extra time ends, or at its first
+  calculation if that's later. Nothing changes which one that is while the filing stays late.
 - A new calendar reaches every filing that still has time, and a new outage every unfinished one
   whose deadline is after it began. If its closing has passed, it gets at least what the new
   calculation gives. A calendar alone can't revive a late filing, and neither reaches a bid after
   its window's opening.
 - A new window, or one with a new due date, closes as the latest calendar says. It follows each new
-  calendar unless either closing has passed, and is never reopened. Its policy and `sealed` never
-  change, and nor does an earlier calendar.
+  calendar, unless it has already closed or that would put its closing in the past.
+- A window is never reopened. Its policy and `sealed` never change, and nor does an earlier calendar.
 - A window's due date can't change once it has closed or been opened, or to a day that has closed.
-- When a window's closing gets later, each unfinished filing there whose own hasn't passed closes no
-  earlier than that, and keeps its blocks. If the clock has been set back, that leaves out a filing
-  that has already had its calculation, and a window that has been opened.
+- When a window's closing gets later, whoever is still uploading there has at least until then, and
+  keeps their blocks. If the clock has been set back, that leaves out a filing that has already had
+  its calculation, and a window that has been opened.
 - The title that's kept for a receipt is its window's when the filing was accepted, and never changes.
 - A block is added only by its applicant, before their deadline, and its record is never lost unless
   they withdraw or replace the filing. Only they can do that.
@@ -174,10 +178,11 @@ Proved for every route and job, of each change that it saves:
 - An invitation never changes, and is used only before it expires.
 
 Proved of tenders, for every route and job:
-- Nobody gets a second standing bid in a window.
-- Only an accepted bid is superseded, for good, and only by its applicant's next, before the later of
-  its closing and the window's. An unfinished bid can't be withdrawn from its closing until the
-  opening. So once both closings have passed, the same bid stands until the opening.
+- No account gets a second standing bid in a window.
+- Only an accepted bid is superseded, and that's for good. Only its applicant's next bid does that,
+  before the later of its closing and the window's.
+- An unfinished bid can't be withdrawn from its closing until the opening. Once a bid and its window
+  have both closed, that bid stands until the opening.
 - Only a sealed window has an opening, and only once it and each standing bid have closed, and each
   unfinished bid has been calculated and has run out of time.
 - The record lists the standing bids and no others, with whether each was accepted. It never changes.
@@ -185,8 +190,8 @@ Proved of tenders, for every route and job:
   can only be withdrawn.
 
 Proved of sign-up:
-- Only the join route signs anyone up with a password. With `invited`, it never uses open sign-up, and
-  only answers with an account after it has used up a code.
+- Apart from the admin, only the join route signs anyone up with a password. With `invited`, it never
+  uses open sign-up, and only answers with an account after it has used up a code.
 - A code can be used up exactly if it's on record and hasn't expired. That removes it, and no other.
 
 Proved of blocks and files:
@@ -194,8 +199,11 @@ Proved of blocks and files:
   size and the checksum that this filing declared for that place, and it records one only once that
   file has been synced and moved.
 - No two places in a filing share a block, and a filing's blocks add up to its files' sizes.
-- Before it reads a body or refuses it as `busy`, the upload route has tried to save an attempt that
-  puts the upload under way. It sets no time limit on a block.
+- If an attempt puts an upload under way, the route passes it on to be saved before it reads the body
+  or refuses it as `busy`. That it's then saved is only tested.
+- The upload route sets no time limit of its own on a block. A minute's silence still breaks one off.
+- A filing refuses a new block as late only from its deadline on. The route can also refuse one, before
+  it reads the body or once the window has been opened, and those two checks are only tested.
 - Blocks are read back only for a filing that was accepted, and only for its applicant or staff.
 - Staff can look up another's bid by its id exactly if it's standing and accepted and its window has
   been opened, and can't download it otherwise. An applicant can always look up their own. The register
@@ -203,9 +211,9 @@ Proved of blocks and files:
 - Someone who isn't staff can look up only their own filing by its id, and gets the same refusal
   whether or not another's exists.
 
-Proved of the calculation:
-- The transfer time follows the formula, and is enough for someone who keeps up an observed pace
-  that isn't below the slowest.
+Proved of each calculation, by the calendar and the outages on record when it was made:
+- The transfer time follows the formula. It's enough to send the rest at the observed pace, unless
+  that's below the slowest, though the cap may cut it short.
 - With no whole block in by closing, a recorded attempt gets a deadline after closing, unless the
   cap is 0, and a filing without one gets no transfer time.
 - An attempt changes nothing if it began at or after closing, or if a whole block was in by then.
@@ -216,9 +224,14 @@ Proved of the calculation:
 - The `outages` that it shows were on record, are in order and don't overlap. They add up to
   `outage_seconds`, which is all the time lost from the declaration to closing, and all the office
   time lost from then to the deadline. `is_capped` is true exactly if the applicant got less than
-  they were owed. That's by the record as it was when the deadline was given. So a receipt still
-  shows an outage that was retracted, and leaves out a later record that didn't move the deadline.
-- A new block is refused as late only from the deadline on.
+  they were owed.
+
+A filing keeps the calculation that gave it the latest deadline. So a receipt still shows an outage
+that was retracted, and leaves out a later record that didn't move the deadline.
+
+**It isn't proved that an outage never costs anyone time, and one can.** If blocks arrive during an
+outage that's on record at closing, the observed pace is faster than the real one, so the transfer
+time may be far too short. Retracting the outage after closing doesn't give that time back.
 
 The proofs take the store, SHA-256, sign-in and the machine's clock on trust. If the clock is set
 back, a closed window or a late filing is in time again, unless its window has been opened. They say
