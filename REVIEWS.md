@@ -74,3 +74,81 @@ Each of these was tried, and is as README.md or NOTES.md says, but could hurt so
 - In a scene: an extension while a block is on its way, and then a power cut across the new closing.
 
 Data that an earlier release saved wasn't tried.
+
+## 2027-01-09, a second review, of 88efbb9
+
+The code is as it was, so the three bugs above are still open. These three are new.
+
+### Bugs, worst first
+
+Bugs 4 and 5 were seen on the built server, with four cores and `SIGN_UP=invited`, at real closings.
+The largest declaration has 100 files with 255-byte names, and 4,096 blocks of 64 KiB. No client sent
+a refused block again before closing.
+
+**4. A rush of first blocks just before closing leaves many of them late, on a server within capacity.**
+- Input: `STET_MEMORY=1G`, with the admin and 63 applicants. Each makes eight of the largest
+  declarations. Five seconds before closing, the first block of all 504 filings is sent, within 30 ms.
+  Nothing else is going on.
+- Right: all 504 get extra time, as they do when each filing has just two blocks. Rule 8 promises it,
+  and README.md says that this memory serves 64 accounts "without losing an attempt".
+- Seen, in two runs of two: 206 got 504 `unsure` before closing, and were `late` after it. With 512 MiB
+  and 31 applicants who had twenty filings each, 65 to 78 of the 620 got 503 and were `late`, in three
+  runs of three. When the 504 blocks were spread over 0.4 s, none was refused.
+
+**5. One applicant's stalled downloads cost the others their extra time.**
+- Input: `STET_MEMORY=128M`, with the admin and seven applicants. One has an accepted file of 256 MiB
+  in blocks of 64 KiB. Fifteen seconds before closing he asks for it 200 times, and doesn't read it.
+  The other six have twenty of the largest declarations each. Five seconds before closing they send
+  the first block of each, 48 at a time between them.
+- Right: all 120 get extra time, as they do with no downloads. Rule 8 promises it, and README.md's
+  capacity is "with every account declaring and stalling all that it may".
+- Seen, in two runs: 62 and 71 got 500 or 503 ("low on memory"), or had their connection closed with
+  no reply. They were `late` after closing, and the block then got 409. With only 64 downloads, 36 were
+  late. With 512 MiB, 32 accounts and 776 downloads, 311 of 600 were. None was late when the others
+  had only eight filings each.
+
+**6. The server won't start while its disk is full, so nobody can get a receipt or a file.**
+- Input: Bob's filing is accepted, and the disk then fills. The server is restarted.
+- Right: it goes on serving receipts and downloads, as it did until the restart, and takes blocks again
+  once there's room. README.md accepts only that an attempt may be lost. This isn't the store's own
+  way of starting: a scratch copy without the startup step for old filings did serve, and did recover.
+- Seen, in a scene, after a SIGTERM, a kill and a power cut alike: it exits with 1, and "it's read-only
+  until the copy at startup has been made: full". Every connection is refused until someone has made
+  room and started it again.
+
+### For the owner to decide
+
+Each of these was tried, and breaks nothing that README.md or NOTES.md says, but could hurt someone.
+- **An outage can take all of the time that someone was given, and earn nothing.** Sunday was a holiday,
+  so Ann was given until 07:32 on Monday. The server was down from 07:00 to 08:30 that day, and
+  recording that gave her until 08:32. But if the holiday had been cancelled meanwhile, she stayed
+  late. The same happens to time that was given for an outage which is then retracted.
+- **A window can close on a holiday.** One was due on a Thursday holiday, and so closed on Sunday. On
+  Saturday the admin sent a calendar that made Sunday a holiday, and left out the one that had passed.
+  It got 200. The window still closed on Sunday, and then couldn't be extended.
+- **A replacement gives up the credit for an outage, with no warning.** Ann and Bob declared at 09:00,
+  and the server was down from 09:05 to 14:25. Ann then corrected her declaration, and sent no block
+  before closing. She was late at 14:30. Bob, who had sent none either, had until 09:30 on Sunday.
+- **A clock that runs ahead for a moment freezes a bid.** It passed the closing, and was put right,
+  three days early. Ann then got 409 `closed` for replacing or withdrawing her bid, and an extension
+  didn't reach her.
+- **A password that has leaked works for good, even the admin's.** No route changes one, a new
+  `ADMIN_PASSWORD` is ignored, and a second admin gets 403 `outranked` for dismissing the first.
+- **Two applicants can have names that look the same.** "аnn" with a Cyrillic а could join beside "ann".
+  The name is all that a receipt, the register or the record of an opening says of who filed.
+
+### What else was tried, with no fault found
+
+These were all on the built server.
+- Upgrades from each of the five earlier releases (50c131f, b444621, e13d00c, 9790dc2 and 6950288),
+  after a real closing and a kill. Receipts, files, sessions and repeats were as before, and unfinished
+  filings could be extended, revived and finished. Each old release then refused the new data.
+- A store that had filled its memory, through a closing: blocks, extra time, an outage, an opening,
+  logins and a restart all worked.
+- One account beside another's uploads, with 900 stalled declarations, 500 connections of unread
+  receipts, 450 of pipelined downloads, and 3,000 that flooded its own largest filing.
+- 500 applicants with 16 GiB, each sending one first block at once, just before closing.
+- `Idempotency-Key` on blocks; `HEAD` and several ranges on a download; a misspelled, null or repeated
+  `sealed`; and an admin who demotes themselves.
+
+A real full disk, and HTTP/2 over TLS, weren't tried.
