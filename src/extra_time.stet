@@ -92,6 +92,9 @@ pub fn calculate(policy: Policy, progress: Progress, conditions: Conditions) -> 
   spec usable =
     count_usable(conditions.calendar, conditions.outages, progress.closing, result.deadline)
   claim usable == owed or (usable < owed and result.extra_seconds == policy.cap_seconds)
+  claim result.deadline == progress.closing
+    or count_usable(conditions.calendar, conditions.outages, progress.closing, result.deadline - 1)
+      < owed
 
   // The credits are the outages from the declaration to the deadline. One before closing earns its
   // length, and one after it earns the office time that it took.
@@ -149,6 +152,60 @@ pub fn calculate(policy: Policy, progress: Progress, conditions: Conditions) -> 
   }
 }
 
+// The harm: an outage never leaves me with an earlier deadline than I'd have without it.
+pub proof fn outages_cost_no_time(
+  policy: Policy,
+  progress: Progress,
+  fewer: Conditions,
+  more: Conditions,
+  given_fewer: Extension,
+  given_more: Extension,
+) {
+  require more.calendar == fewer.calendar, covers_all(more.outages, fewer.outages)
+  require given_fewer == calculate(policy, progress, fewer)
+  require given_more == calculate(policy, progress, more)
+  claim given_more.deadline >= given_fewer.deadline
+
+  spec (calendar, closing) = (fewer.calendar, progress.closing)
+  spec (sooner, last) = (given_more.deadline, given_fewer.deadline - 1)
+  prove given_more.transfer?.seconds == given_fewer.transfer?.seconds
+  covers_no_less(more.outages, fewer.outages, progress.declared_at, closing)
+  if sooner <= last {
+    calendar.count_adds_up(closing, sooner, last)
+    leaves_no_more(calendar, more.outages, fewer.outages, closing, sooner, last)
+  }
+}
+
+spec fn covers_all(more: [Span], fewer: [Span]) -> Bool {
+  every at: Int { is_covered(more, at) or not is_covered(fewer, at) }
+}
+
+proof fn covers_no_less(more: [Span], fewer: [Span], from: Int, until: Int) {
+  require covers_all(more, fewer)
+  claim count_covered(more, from, until) >= count_covered(fewer, from, until)
+  decreases max(until - from, 0)
+
+  if from < until { covers_no_less(more, fewer, from, until - 1) }
+}
+
+// With more outages, or in less time, no more seconds can be used.
+proof fn leaves_no_more(
+  calendar: Calendar,
+  more: [Span],
+  fewer: [Span],
+  from: Int,
+  at: Int,
+  until: Int,
+) {
+  require covers_all(more, fewer), from <= at <= until
+  claim count_usable(calendar, more, from, at) <= count_usable(calendar, fewer, from, until)
+  decreases until - from
+
+  if from < until {
+    leaves_no_more(calendar, more, fewer, from, min(at, until - 1), until - 1)
+  }
+}
+
 // The pace is the observed one or the policy's slowest, and the time is the least that covers the
 // remaining bytes and the margin at that pace.
 spec fn is_fair(transfer: Transfer, policy: Policy, progress: Progress) -> Bool {
@@ -198,6 +255,7 @@ fn run_out(
   claim result.end == closing or (result.end > closing and calendar.is_open(result.end - 1))
   spec usable = count_usable(calendar, outages, closing, result.end)
   claim usable == owed or (usable < owed and result.seconds == cap)
+  claim result.end == closing or count_usable(calendar, outages, closing, result.end - 1) < owed
   claim are_distinct_outages(result.credits, outages, closing, result.end)
   claim every credit in result.credits {
     credit.seconds == calendar.count_open(credit.span.start, credit.span.end)
