@@ -34,11 +34,14 @@
 16. Only an admin can correct a window, and its policy and its seal stay as they were.
 17. If my window is extended before my closing, I can upload until its new closing.
 18. A refused correction changes nothing.
+19. An outage never leaves me with less time than I'd have without it.
 
 ## Other rules
 
 - Extra time is the time that the remaining bytes need at the observed pace, plus a margin, plus the
   outages, up to the cap. Each filing window sets its own cap, margin and slowest pace.
+- An earlier release left outages out of the measured time. A calculation that it saved stays until
+  the filing is next recalculated, and for good on a receipt.
 - The cap also limits credit for an outage. So an outage that lasts through all of the capped time,
   or is only recorded after it, leaves an upload late. The remedy is a new window.
 - A given deadline outranks the cap. If office hours grow after a deadline was given, it stays,

@@ -87,7 +87,7 @@ sent it, or for naming no declared block, doesn't count. A replacement starts ag
 A window closes when the office does on its due date, or on the next day that it's open. Then, in
 whole seconds and bytes a second:
 
-    measured = closing − started_at − outages in between, and at least 1
+    measured = closing − started_at, and at least 1
     pace     = bytes received by closing ÷ measured, rounded down, and at least slowest_pace
     transfer = remaining bytes ÷ pace, plus margin_percent, rounded up
     outages  = outage time from the declaration to closing, plus office time lost during extra time
@@ -220,6 +220,7 @@ Proved of each calculation, by the calendar and the outages on record when it wa
 - Between closing and the deadline, the office is open with no outage for exactly the transfer time
   plus the outage time before closing, unless the cap comes first. A second that several outages
   cover counts once.
+- For the same progress on the same calendar, more outages never give an earlier deadline.
 - Extra time is counted in office hours to the second, on any calendar.
 - The `outages` that it shows were on record, are in order and don't overlap. They add up to
   `outage_seconds`, which is all the time lost from the declaration to closing, and all the office
@@ -228,10 +229,6 @@ Proved of each calculation, by the calendar and the outages on record when it wa
 
 A filing keeps the calculation that gave it the latest deadline. So a receipt still shows an outage
 that was retracted, and leaves out a later record that didn't move the deadline.
-
-**It isn't proved that an outage never costs anyone time, and one can.** If blocks arrive during an
-outage that's on record at closing, the observed pace is faster than the real one, so the transfer
-time may be far too short. Retracting the outage after closing doesn't give that time back.
 
 The proofs take the store, SHA-256, sign-in and the machine's clock on trust. If the clock is set
 back, a closed window or a late filing is in time again, unless its window has been opened. They say

@@ -139,7 +139,7 @@ fn Ministry.transfer_seconds(self, filed: Filed) -> Int {
   in_time = filed.arrivals.filter(time => time < filed.closing)
   started_at =
     in_time.min() else filed.attempts.filter(time => time < filed.closing).min() else return 0
-  measured = filed.closing - started_at - @seconds_down(started_at, filed.closing)
+  measured = filed.closing - started_at
   pace = max(file_sizes[..in_time.size].sum() / max(measured, 1), 1)
   (file_sizes[in_time.size..].sum() * 125).ceil_div(pace * 100)
 }

@@ -124,8 +124,7 @@ pub fn calculate(policy: Policy, progress: Progress, conditions: Conditions) -> 
 
   claim match (progress.started_at, result.transfer) {
     (some(started_at), some(transfer)) => {
-      lost = count_covered(conditions.outages, started_at, progress.closing)
-      transfer.measured_seconds == max(progress.closing - started_at - lost, 1)
+      transfer.measured_seconds == max(progress.closing - started_at, 1)
         and is_fair(transfer, policy, progress)
     }
     (none, none) => true
@@ -133,9 +132,10 @@ pub fn calculate(policy: Policy, progress: Progress, conditions: Conditions) -> 
   }
 
   Conditions { calendar, calendar_version, outages } = conditions
+
+  // Blocks may get through an outage, so the pace is measured over outages too.
   transfer = progress.started_at.map(started_at => {
-    lost = distinct_parts(outages, started_at, progress.closing).sum(part => part.seconds())
-    estimate(policy, progress, max(progress.closing - started_at - lost, 1))
+    estimate(policy, progress, max(progress.closing - started_at, 1))
   })
 
   // Uploads are taken at any hour before closing, so an outage at night counts too.

@@ -35,12 +35,12 @@ test "a crawl counts as the slowest pace, and nothing earns more than the cap" {
   expect extend(caught(480_000), [("01T14:00:00", "20T00:00:00")]).deadline == at("02T09:30:00")
 }
 
-test "overlapping outages are credited once, and left out of the pace" {
+test "overlapping outages are credited once, and don't change the pace" {
   extension =
     extend(caught(480_000), [("01T13:50:00", "01T14:10:00"), ("01T13:40:00", "01T14:00:00")])
-  expect extension.transfer?.pace == 2000
+  expect extension.transfer?.pace == 1000
   expect extension.credits.map(credit => credit.seconds) == [1200, 600]
-  expect extension.extra_seconds == 300 + 1800
+  expect extension.extra_seconds == 600 + 1800
 }
 
 test "an outage earns nothing before the declaration, after the deadline or overnight" {

@@ -56,13 +56,13 @@ test "a later review uses the progress at closing, and only ever adds time" {
   expect filing.deadline() == at("02T10:10:00")
 }
 
-test "an outage that speeds up the measured pace doesn't take away time that was given" {
+test "an outage that's recorded after closing adds to the time that was given" {
   var filing = Filing("ann", "w", at("01T14:30:00"), [60_000, 600_000], at("01T14:29:00"))
   filing.send(0, "01T14:29:00")
   filing.review_at("01T14:30:00", Calendar.usual())
   outage = Span { start: at("01T14:29:30"), end: at("01T14:30:00") }
   filing.review_at("01T15:00:00", Calendar.usual(), [outage])
-  expect filing.extension?.extra_seconds == 750
+  expect filing.extension?.extra_seconds == 750 + 30
 }
 
 test "closing moves only later, and only until it has passed" {

@@ -657,7 +657,7 @@ test "a receipt shows the calculation, and nothing changes it afterward" with sc
     receipt = upload.client.get("{upload.path}/receipt")
     expect receipt.text_at("applicant") == "ann"
       and receipt.text_at("accepted_at") == march("01T14:40:03")
-    expect receipt.text_at("deadline") == march("02T07:31:46")
+    expect receipt.text_at("deadline") == march("02T07:33:01")
     expect receipt.json_at("declaration") == declaration_json(upload.sizes)
     expect receipt.json_at("calculation") == promised
     expect promised == json.encode(
@@ -668,17 +668,17 @@ test "a receipt shows the calculation, and nothing changes it afterward" with sc
           "started_at": "2027-03-01T14:29:00+03:00",
           "received_bytes_at_closing": 65536,
           "remaining_bytes_at_closing": 131072,
-          "measured_seconds": 30,
-          "observed_pace": 2184,
-          "pace_used": 2184,
-          "transfer_seconds": 76,
+          "measured_seconds": 60,
+          "observed_pace": 1092,
+          "pace_used": 1092,
+          "transfer_seconds": 151,
           "outages": [
             {"start": "2027-03-01T14:29:10+03:00", "end": "2027-03-01T14:29:30+03:00", "seconds": 20},
             {"start": "2027-03-01T14:29:30+03:00", "end": "2027-03-01T14:29:40+03:00", "seconds": 10}
           ],
           "outage_seconds": 30,
           "is_capped": false,
-          "extra_seconds": 106,
+          "extra_seconds": 181,
           "closed_seconds": 61200
         }
         `)
