@@ -219,16 +219,50 @@ test "a due date may be any day whose closing is still to come" with scenarios {
   })
 }
 
-fn Scene.set_holiday(self, day: Str) {
+test "a due date moves at most 60 days later at a time" with scenarios {
+  with_window(is_sealed: each(false, true), scene => {
+    upload = begin_upload(scene.bob, scene.window, [5])
+    before = (scene.show().body, upload.show().body)
+    expect refusal(scene.make_due("2031-01-09")) == (409, "too_far")
+    expect refusal(scene.correct(`{"title": "a", "due_on": "2030-03-05"}`)) == (409, "too_far")
+    expect (scene.show().body, upload.show().body) == before
+
+    for due_on in ["2030-03-04", "2030-05-03", "2030-01-10"] {
+      expect scene.make_due(due_on).status() == 200
+    }
+
+    expect upload.show().text_at("closing") == "2030-05-05T14:30:00+03:00"
+    go_to("10T14:30:00")
+    expect refusal(scene.make_due("2031-01-09")) == (409, "closed")
+  })
+}
+
+fn Scene.send_holiday(self, first: Str, last: Str) -> Reply {
   calendar = `
     {
       "working_days": ["sunday", "monday", "tuesday", "wednesday", "thursday"],
       "hours": {"opens": "07:30", "closes": "14:30"},
       "seasons": [],
-      "holidays": [{"name": "a", "dates": {"first": "DAY", "last": "DAY"}}]
+      "holidays": [{"name": "a", "dates": {"first": "FIRST", "last": "LAST"}}]
     }
     `
-  expect @admin.put("/calendar", calendar.replace("DAY", day)).status() == 200
+  @admin.put("/calendar", calendar.replace("FIRST", first).replace("LAST", last))
+}
+
+fn Scene.set_holiday(self, day: Str) { expect @send_holiday(day, day).status() == 200 }
+
+test "a new calendar's holiday lasts at most 60 days" with scenarios {
+  with_window(scene => {
+    upload = begin_upload(scene.bob, scene.window, [5])
+    before = (scene.show().body, upload.show().body, scene.ann.get("/calendar").body)
+    for last in ["2030-03-04", "2031-01-03"] {
+      expect refusal(scene.send_holiday("2030-01-03", last)) == (400, "bad_request")
+    }
+
+    expect (scene.show().body, upload.show().body, scene.ann.get("/calendar").body) == before
+    expect scene.send_holiday("2030-01-03", "2030-03-03").status() == 200
+    expect scene.show().text_at("closing") == "2030-03-04T14:30:00+03:00"
+  })
 }
 
 test "a new due date follows the latest calendar, and later ones" with scenarios {
