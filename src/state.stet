@@ -350,6 +350,27 @@ inline fn office_rules(before: State, after: State, edit tx: Tx) {
     }),
   )
   proved require moves_while_open
+
+  // A closing that was given stands, so these two keep a mistyped year from giving one.
+  moves_in_steps = tx.keeps_rule(
+    "a due date moves at most 60 days later at a time",
+    after.windows.all_changes(before.windows, (_, was, is_now) => match (was, is_now) {
+      (some(earlier), some(later)) => later.due_on.day_number() <= earlier.due_on.day_number() + 60
+      else => true
+    }),
+  )
+  proved require moves_in_steps
+
+  has_short_holidays = tx.keeps_rule(
+    "a new calendar has no holiday of more than 60 days",
+    after.calendars.all_changes(before.calendars, (_, _, is_now) => match is_now {
+      some(calendar) => calendar.holidays.all(holiday => {
+        holiday.dates.last.day_number() < holiday.dates.first.day_number() + 60
+      })
+      none => true
+    }),
+  )
+  proved require has_short_holidays
 }
 
 inline fn invitation_rules(before: State, after: State, edit tx: Tx) {

@@ -4,7 +4,9 @@ import json
 import time
 import server/members
 import ./extra_time { Conditions, Policy }
-import ./samples { sample_policy, at, block_of, declaration_json, monday_window, ramadan, verify }
+import ./samples {
+  sample_policy, at, block_of, declaration_json, monday_window, ramadan, ramadan_json, verify,
+}
 
 // Returns the name of the rule that this edit of `before` breaks, at 14:00 on 1 March.
 fn broken_rule(before: State, user_id: Str, role: Role, make_edit: fn(edit State)) -> Text? {
@@ -103,6 +105,41 @@ fn change_due_date(edit state: State) {
     month: 3,
     day: 2,
   })
+}
+
+fn monday_plus(days: Int) -> time.Date {
+  monday_window().due_on.plus_days(days) else panic("that's a date")
+}
+
+test "a due date moves at most 60 days later at a time" {
+  days = each(-365, 60, 61)
+  expect broken_rule(with_window(), "al", :admin, state => {
+    _ = state.windows.update("w", window => window.due_on = monday_plus(days))
+  }) == if days > 60 { some("a due date moves at most 60 days later at a time") } else { none }
+}
+
+fn holiday_until(last: Str) -> Calendar {
+  json.try_decode<Calendar>(ramadan_json.replace("2027-03-11", last)) else panic("it's valid")
+}
+
+test "a new calendar has no holiday of more than 60 days, though a saved one may" {
+  var before = State {}
+  before.calendars.put(1, holiday_until("2028-03-06"))
+  closing = before.calendar().closing_for(monday_plus(6))
+  expect riyadh.text(closing) == "2028-03-07T14:30:00+03:00"
+
+  expect broken_rule(
+    before,
+    "al",
+    :admin,
+    state => state.calendars.put(2, holiday_until("2027-05-05")),
+  ) is none
+  expect broken_rule(
+    before,
+    "al",
+    :admin,
+    state => state.calendars.put(2, holiday_until("2027-05-06")),
+  ) == "a new calendar has no holiday of more than 60 days"
 }
 
 fn one_file(size: Int) -> Declaration {
