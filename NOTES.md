@@ -1,14 +1,5 @@
 # Notes
 
-## Open questions
-
-- Should a receipt that was already issued show a corrected title? The ticket says that everyone sees
-  the corrected one, but rule 6 says that a receipt never changes. Today rule 6 wins, so a receipt
-  keeps the title that its window had when the filing was accepted.
-- Should an admin be able to take back a mistyped extension? By rule 1, whoever was given the later
-  closing keeps it, even once the due date is put right. So one bid that was given a closing in 2130
-  holds up its window's opening until then.
-
 ## Rules that must always hold
 
 1. A deadline that I've been given never gets earlier, whatever happens to the calendar.
@@ -106,5 +97,7 @@
 - A late filing's blocks are kept until its applicant withdraws it, since an outage may revive it.
 - A filing has 1 to 100 files, none empty, and up to 4,096 blocks, with a block size of 64 KiB to
   8 MiB. An applicant may have 20 unfinished filings, and 1,000 filings or 128 GiB in all.
-- An outage lasts at most 90 days. A calendar has up to 100 seasons and 200 holidays, each of up to
-  366 days.
+- An outage lasts at most 90 days. A calendar has up to 200 holidays, and up to 100 seasons of up to
+  366 days each.
+- A calendar that an earlier release saved may have a holiday of up to 366 days, which still applies.
+  The next calendar has to split it, or leave it out.

@@ -115,8 +115,14 @@ A body with neither, a null or any other field gets 400.
   passed, or if the window has closed. Whoever is still uploading gets a later closing at once, keeps
   their blocks, and has any extra time calculated from it. An accepted bid can be replaced until then.
 
-**Check the date before you extend a window.** Whoever was still uploading keeps the later closing even
-if you then send an earlier date, and an opening waits for them. The earlier date binds those who
+Two limits catch a mistyped year. A correction that moves `due_on` more than 60 days later gets 409
+`too_far`, unless it gets `closed`. A new calendar with a holiday of more than 60 days, counting both
+ends, gets 400. Anything longer can be done in steps, by several corrections or by holidays that follow
+one another.
+
+**A smaller slip still can't be taken back, so check each date.** Nor can a new window's first due
+date, which has no such limit. Whoever was uploading keeps the later closing even if you then send an
+earlier date or remove the holiday, and an opening waits for them. The earlier date binds those who
 haven't declared. It also shortens the time to replace a bid that was accepted before the extension,
 though never to before that bid's own closing.
 
@@ -165,6 +171,7 @@ Proved for every route and job, of each change that it saves:
   calendar, unless it has already closed or that would put its closing in the past.
 - A window is never reopened. Its policy and `sealed` never change, and nor does an earlier calendar.
 - A window's due date can't change once it has closed or been opened, or to a day that has closed.
+- No change moves a due date more than 60 days later, or adds a calendar with a longer holiday.
 - When a window's closing gets later, whoever is still uploading there has at least until then, and
   keeps their blocks. If the clock has been set back, that leaves out a filing that has already had
   its calculation, and a window that has been opened.

@@ -19,6 +19,12 @@ pub data Hours { opens: ClockTime, closes: ClockTime }
 pub data Dates { first: Date, last: Date }
   where 0 <= last.day_number() - first.day_number() < 366, "must be 1 to 366 days, in order"
 
+// The most days that a new holiday may last, or that a correction may add to a due date. A closing
+// that was given stands, so a mistyped year has to be refused. A saved holiday may be longer.
+pub const longest_delay = 60
+
+pub fn Dates.days(self) -> Int { @last.day_number() - @first.day_number() + 1 }
+
 fn Dates.has(self, day: Day) -> Bool { @first.day_number() <= day <= @last.day_number() }
 
 // Dates on which working days have other hours, such as Ramadan. Its dates depend on the sighting

@@ -7,7 +7,9 @@ import server/scenarios {
 }
 import ./extra_time { Policy }
 import ./samples { block_size, declaration_json }
-import ./scenes { Upload, begin_upload, declare, log_in, new_clerk, refusal, sign_up, with_server }
+import ./scenes {
+  Upload, begin_upload, declare, log_in, new_clerk, open_window, refusal, sign_up, with_server,
+}
 
 // A time in January 2030 in Riyadh, as in "03T14:30:00". The 1st is a Tuesday.
 fn january(day_and_time: Str) -> Text { "2030-01-{day_and_time}+03:00" }
@@ -209,7 +211,9 @@ test "an earlier due date takes no time from whoever has declared" with scenario
 
 test "a due date may be any day whose closing is still to come" with scenarios {
   with_window(scene => {
-    expect scene.make_due("2200-12-31").text_at("closing") == "2200-12-31T14:30:00+03:00"
+    distant = Scene { ..scene, window: open_window(scene.admin, "2200-11-01").text_at("id") }
+    expect distant.make_due("2200-12-31").text_at("closing") == "2200-12-31T14:30:00+03:00"
+    expect scene.make_due("2030-01-10").status() == 200
     go_to("01T14:30:00")
     expect refusal(scene.make_due("2030-01-01")) == (409, "closed")
 

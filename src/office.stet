@@ -4,7 +4,7 @@ import json { Json }
 import server/http { Request, Response, SignedIn }
 import server/verbs { Verbs }
 import ./access { Clerk }
-import ./calendar { Calendar }
+import ./calendar { Calendar, longest_delay }
 import ./deadlines
 import ./state { database }
 
@@ -32,6 +32,10 @@ fn show(_: SignedIn<Text>, request: Request, wanted: Wanted) -> CalendarView {
 fn replace_calendar(caller: Clerk, request: Request, calendar: Calendar) -> Response {
   access.require_admin(caller)
   database.write(request, caller, (state, tx) => {
+    if calendar.holidays.find_where(holiday => holiday.dates.days() > longest_delay) is some(i) {
+      fail error.with_field(error.bad_request("must be at most 60 days"), "holidays[{i}].dates")
+    }
+
     version = state.calendar_version() + 1
     state.calendars.insert(version, calendar)
     deadlines.follow_calendar(edit state, tx.now.seconds())

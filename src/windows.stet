@@ -4,7 +4,7 @@ import json { Json }
 import server/http { Created, Reply, Request, Response, SignedIn }
 import server/verbs { Verbs }
 import ./access { Clerk }
-import ./calendar { Date, Label }
+import ./calendar { Date, Label, longest_delay }
 import ./deadlines
 import ./extra_time { Policy }
 import ./paging { Page, Wanted }
@@ -88,6 +88,10 @@ fn correct(caller: Clerk, request: Request, id: Str, correction: Correction) -> 
       }
 
       closing = closing_to_come(state, due_on, now)
+      if due_on.day_number() - window.due_on.day_number() > longest_delay {
+        fail error.conflict("a due date can move at most 60 days later at a time", code: "too_far")
+      }
+
       if due_on != window.due_on {
         window = Window { ..window, due_on, closing }
         deadlines.postpone_filings(edit state, id, closing, now)

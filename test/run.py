@@ -28,7 +28,7 @@ assert refused.returncode == 2 and b"open or invited" in refused.stderr and not 
 server = start()
 try:
     admin, ann = log_in_admin(), join("ann")
-    window = open_window(admin)
+    window = open_window(admin, due_on="2200-11-01")
 
     # One filing has the largest blocks, and the other has the most files and blocks.
     source = random.Random(1)
@@ -38,7 +38,7 @@ try:
     declare(ann, window, many[:-1] + [many[-1] + b"one block too many"], 64 * KIB, 400)
 
     # A bid with the largest blocks is superseded by one with the most.
-    tender = open_window(admin, sealed=True)
+    tender = open_window(admin, due_on="2200-11-01", sealed=True)
     bid = upload(ann, tender, large, 8 * MIB)
     call(ann, "POST", f"{bid}/replacement", declaration(many, 64 * KIB), 201)
 
