@@ -136,6 +136,24 @@ test "an applicant declares files until closing, and only they and staff see tha
   })
 }
 
+test "a declaration or a replacement is refused if a file's name can't be saved" with scenarios {
+  with_server(() => {
+    window = monday_window()
+    upload = begin_upload(sign_up("ann"), window, [5, 6])
+    expect upload.send(0, 0).status() == 200
+    before = (upload.show().body, upload.client.get("/filings").body)
+    path = each("/windows/{window}/filings", "{upload.path}/replacement")
+    for name in ["../a", ".", ".."] {
+      refused = upload.client.post(path, declaration_json([5, 6]).replace("file-1", name))
+      expect refused.status() == 400 and refused.text_at("field") == "files[1].name"
+    }
+
+    expect (upload.show().body, upload.client.get("/filings").body) == before
+    dotted = declaration_json([5, 6]).replace("file-0", "...").replace("file-1", ".a")
+    expect upload.client.post(path, dotted).status() == 201
+  })
+}
+
 test "an applicant may have twenty unfinished filings" with scenarios {
   with_server(() => {
     (window, ann) = (monday_window(), sign_up("ann"))
