@@ -97,6 +97,8 @@
 - A late filing's blocks are kept until its applicant withdraws it, since an outage may revive it.
 - A filing has 1 to 100 files, none empty, and up to 4,096 blocks, with a block size of 64 KiB to
   8 MiB. An applicant may have 20 unfinished filings, and 1,000 filings or 128 GiB in all.
+- A file's name has 1 to 255 bytes, with no slash, backslash or control character. It can't be `.` or
+  `..`, except in a filing that an earlier release saved.
 - An outage lasts at most 90 days. A calendar has up to 200 holidays, and up to 100 seasons of up to
   366 days each.
 - A calendar that an earlier release saved may have a holiday of up to 366 days, which still applies.

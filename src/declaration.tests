@@ -32,6 +32,12 @@ test "a declaration that doesn't add up is refused" {
     and "{e}".contains("must")
 }
 
+test "a declaration that an earlier release saved may have a file called . or .." {
+  name = each(".", "..")
+  expect json.decode<Declaration>(declaration_json([5]).replace("file-0", name)).files[0].name
+    == name
+}
+
 test "a declaration has from 1 to 100 files" {
   expect declared(List.filled(100, 1)).files.size == 100
   expect declared(List.filled(each(0, 101), 1)) fails json.Error { path: "files", .. }

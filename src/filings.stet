@@ -1,5 +1,6 @@
 // The routes for declaring a filing, following its progress and withdrawing it.
 import error
+import system
 import server/http { Created, MaybeStaff, Reply, Request, Response, SignedIn }
 import server/private_rows { Private }
 import server/saved_state { Tx }
@@ -48,6 +49,7 @@ fn declare(
   id: Str,
   declaration: Declaration,
 ) -> Response {
+  check_names(declaration)
   database.write(request, caller, (state, tx) => {
     access.require_applicant(tx)
     window = error.found(state.windows.get(id))
@@ -72,6 +74,7 @@ fn replace_filing(
   id: Str,
   declaration: Declaration,
 ) -> Response {
+  check_names(declaration)
   database.write(request, caller, (state, tx) => {
     access.require_applicant(tx)
     replaced = own_standing(state, tx, id)
@@ -89,6 +92,13 @@ fn replace_filing(
     check_quota(state, tx.user_id)
     response
   })
+}
+
+// This isn't part of a name's type, because an earlier release saved files called . and ..
+fn check_names(declaration: Declaration) {
+  for i, file in declaration.files {
+    _ = error.check_field("files[{i}].name", system.FileName.of(file.name), "can't be . or ..")
+  }
 }
 
 // Returns none if it's too late. An unfinished filing's closing has followed its window's, and may
