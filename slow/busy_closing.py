@@ -1,7 +1,7 @@
 #!/usr/bin/env python3
-"""Checks that attempts count on the built server when stalled uploads try to fill it at closing.
+"""Checks that attempts count on the built server when others try to fill it at closing.
 
-It waits for four real closings, of up to 95 seconds each, so the gate doesn't run it:
+It waits for seven real closings, of up to two minutes each, so the gate doesn't run it:
 
     stet build && PROGRAM=tmp/main slow/busy_closing.py
 """
@@ -19,6 +19,7 @@ import tempfile
 import time
 
 sys.path.append(str(pathlib.Path(__file__).parent.parent / "test"))
+import rushing
 from flooding import flood, request, stranger
 
 PORT = int(os.environ.setdefault("PORT", "8091"))
@@ -152,9 +153,39 @@ def check_capacity(is_by_strangers):
     for connection in stalled:
         connection.close()
 
+    check_extra_time(filings, closing)
+
+
+def check_extra_time(filings, closing):
     sleep_until(closing + 5)
     missed = [path for token, path in filings if call(token, "GET", path)["status"] != "extra_time"]
     assert not missed, f"{len(missed)} of {len(filings)} attempts didn't count"
+
+
+def check_rush(memory_mib, each):
+    """Every account sends the first block of all its filings at once, five seconds before closing."""
+    with rushing.server(memory_mib):
+        admin = log_in_admin()
+        applicants = rushing.invite_all(admin, memory_mib)
+        window, closing = open_window(admin, 30)
+        filings = rushing.declare_largest(applicants, window, each)
+        sleep_until(closing - 5)
+        rushing.send_together(filings)
+        check_extra_time(filings, closing)
+
+
+def check_downloads(memory_mib):
+    """One account leaves its downloads unread while the others send their first blocks."""
+    with rushing.server(memory_mib):
+        admin = log_in_admin()
+        hog, *others = rushing.invite_all(admin, memory_mib)
+        window, closing = open_window(admin, 45)
+        file, filings = rushing.accepted_file(hog, window, 4096), rushing.declare_largest(others, window, 20)
+        sleep_until(closing - 15)
+        with rushing.leave_unread(hog, file, 200):
+            sleep_until(closing - 5)
+            rushing.send_in_turns(filings, 48)
+            check_extra_time(filings, closing)
 
 
 def run(scene, **more):
@@ -181,3 +212,6 @@ assert b"max_long_running" in run(lambda: check(False)), "the server was never f
 run(lambda: check(True))
 for is_by_strangers in [True, False]:
     run(lambda: check_capacity(is_by_strangers), SIGN_UP="invited", STET_BEHIND_PROXY="http", HOSTS="127.0.0.1")
+check_rush(1024, 8)
+check_rush(512, 20)
+check_downloads(128)

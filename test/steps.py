@@ -11,7 +11,7 @@ KIB, MIB = 1 << 10, 1 << 20
 
 
 def start(log=None, **more):
-    settings = dict(os.environ, DATA="data", ADMIN_NAME="admin", ADMIN_PASSWORD="admin password", **more)
+    settings = dict(os.environ, DATA="data", ADMIN_NAME="admin", ADMIN_PASSWORD="admin password") | more
     process = subprocess.Popen([os.environ["PROGRAM"]], env=settings, stdout=subprocess.PIPE, stderr=log)
     assert process.stdout.readline(), "the server didn't start"
     return process
