@@ -182,7 +182,7 @@ def check_downloads(memory_mib):
         window, closing = open_window(admin, 45)
         file, filings = rushing.accepted_file(hog, window, 4096), rushing.declare_largest(others, window, 20)
         sleep_until(closing - 15)
-        with rushing.leave_unread(hog, file, 200):
+        with rushing.stall(200, hog, "GET", file):
             sleep_until(closing - 5)
             rushing.send_in_turns(filings, 48)
             check_extra_time(filings, closing)

@@ -3,7 +3,9 @@ import settings
 import server/http { MaybeStaff, Request }
 import server/verbs { Verbs }
 import ./accepted_file { AcceptedFile }
+import ./access
 import ./block_files { BlockFiles }
+import ./declaration { Declaration }
 import ./state { database }
 import ./transfers
 
@@ -12,6 +14,10 @@ pub fn add_routes(edit router: http.Router<Text>) {
 }
 
 fn download(caller: MaybeStaff<Text>, edit out: http.Stream, request: Request, id: Str, file: Int) {
+  // It lasts as long as its client likes, so it holds no declaration and no list of blocks.
+  claim never uses access.declaration_of
+  claim never uses Declaration.blocks_of
+
   accepted = database.read(request, state => AcceptedFile.find(state, caller, id, file))
 
   // An accepted file never changes, so a download that breaks off can resume with a Range.

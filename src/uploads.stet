@@ -3,11 +3,12 @@ import error
 import settings
 import server/http { Request, SignedIn }
 import server/rules
+import server/saved_state
 import server/verbs { Verbs }
 import ./access
 import ./block_files { BlockFiles, Received }
 import ./deadlines
-import ./declaration { Block, Verified, max_block_bytes }
+import ./declaration { Block, Declaration, Verified, max_block_bytes }
 import ./filing { Filing, TooLate }
 import ./riyadh { Instant }
 import ./state { database, State }
@@ -72,6 +73,11 @@ fn upload(
   claim before transfers.run(_) {
     record_attempt(_, id, _) called or Filing.is_started_by returned false
   }
+
+  // A busy server may refuse a long read, so nothing here is one, or copies all of a declaration.
+  claim never uses saved_state.read
+  claim never uses access.declaration_of except [State.rules]
+  claim never uses Declaration.blocks_of except [State.rules]
 
   began_at = Clock.now().seconds()
   (block, is_start) = database.read(request, state => {

@@ -4,30 +4,44 @@
 A block that's taken, or refused as busy, counts as an attempt. slow/busy_closing.py does the same at
 real closings.
 """
+import pathlib
 import time
 
-from rushing import accepted_file, declare_largest, invite_all, leave_unread, send_in_turns, send_together, server
-from steps import log_in_admin, open_window
+from rushing import BLOCK, accepted_file, declare_largest, invite_all, send_in_turns, send_together, server, stall
+from steps import MIB, call, log_in_admin, open_window
 
 
 def check_rush(memory_mib):
-    with server(memory_mib):
+    with server(memory_mib, open("log", "wb")):
         admin = log_in_admin()
         filings = declare_largest(invite_all(admin, memory_mib), open_window(admin), 20)
+
+        # From then on, the server would turn away part of any rush.
+        assert b"half of memory is used" not in pathlib.Path("log").read_bytes(), "declarations took half of the memory"
         replies = send_together(filings)
         assert set(replies) <= {200, 429}, f"in a rush, first blocks got {replies}"
 
 
-def check_downloads(memory_mib):
+def check_hog(memory_mib):
+    """One account stalls as many transfers as it's given, of each kind that's costly."""
     with server(memory_mib):
         admin = log_in_admin()
         window, (hog, *others) = open_window(admin), invite_all(admin, memory_mib)
-        file, filings = accepted_file(hog, window, 4096), declare_largest(others, window, 20)
-        with leave_unread(hog, file, 200):
-            time.sleep(2)
-            replies = send_in_turns(filings, 48)
-        assert set(replies) <= {200, 429}, f"beside unread downloads, first blocks got {replies}"
+        most, largest = accepted_file(hog, window, 4096), accepted_file(hog, window, 2, bytes(8 * MIB))
+        (_, unsent), *_ = declare_largest([hog], window, 18)
+        for what, *transfer in [
+            ("downloads of the most blocks", "GET", most),
+            ("downloads of the largest blocks", "GET", largest),
+            ("uploads to the largest declaration", "PUT", f"{unsent}/files/0/blocks/0", BLOCK),
+        ]:
+            filings = declare_largest(others, window, 20)
+            with stall(200, hog, *transfer):
+                time.sleep(2)
+                replies = send_in_turns(filings, 48)
+            assert set(replies) <= {200, 429}, f"beside stalled {what}, first blocks got {replies}"
+            for token, path in filings:
+                call(token, "DELETE", path, status=204)
 
 
 check_rush(512)
-check_downloads(128)
+check_hog(128)

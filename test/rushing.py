@@ -17,11 +17,11 @@ BLOCK = b"a" * 64 * KIB
 
 
 @contextlib.contextmanager
-def server(memory_mib):
+def server(memory_mib, log=subprocess.DEVNULL):
     _, most_files = resource.getrlimit(resource.RLIMIT_NOFILE)
     resource.setrlimit(resource.RLIMIT_NOFILE, (most_files, most_files))
     with tempfile.TemporaryDirectory() as folder:
-        process = start(subprocess.DEVNULL, DATA=folder, STET_MEMORY=f"{memory_mib}M", SIGN_UP="invited")
+        process = start(log, DATA=folder, STET_MEMORY=f"{memory_mib}M", SIGN_UP="invited")
         try:
             yield
         finally:
@@ -58,11 +58,12 @@ def accepted_file(token, window, count, block=BLOCK):
 
 
 @contextlib.contextmanager
-def leave_unread(token, path, count):
-    downloads = [begin(token, "GET", path) for _ in range(count)]
+def stall(count, token, method, path, body=b""):
+    """Until the block ends, each request waits for its last byte to be sent, or its reply to be read."""
+    stalled = [begin(token, method, path, body, held_back=1) for _ in range(count)]
     yield
-    for download in downloads:
-        download.close()
+    for connection in stalled:
+        connection.close()
 
 
 def connect():
