@@ -3,7 +3,7 @@ import error
 import server/http
 import server/private_rows
 import server/saved_state { Tx }
-import ./declaration { Declaration }
+import ./declaration { Block, Declaration }
 import ./filing { Filing }
 import ./state { State }
 
@@ -31,14 +31,21 @@ pub fn require_applicant(tx: Tx) {
 }
 
 // Staff may see any filing but another's sealed bid. To anyone else, another's filing gets 404, as
-// if it didn't exist.
-pub fn to_see(state: State, by: http.MaybeStaff<Text>, id: Str) -> (Filing, Declaration) {
+// if it didn't exist. Returns the filing, and what `look` takes from its declaration.
+pub fn to_see<R: Owned>(
+  state: State,
+  by: http.MaybeStaff<Text>,
+  id: Str,
+  look: pure fn(Declaration) -> R,
+) -> (Filing, R) {
   claim if succeeds and by.staff is none {
     state.declarations.row(id)?.owner == by.caller.id and result.0.applicant == by.caller.id
   }
 
   claim if succeeds {
-    result.0 == state.filings.row(id) and result.1 == declaration_of(state, result.0.applicant, id)
+    result.0 == state.filings.row(id)
+      and declaration_of(state, result.0.applicant, id) is some(declared)
+      and identical(result.1, look(declared))
   }
 
   claim if state.filings.row(id) is some(filing)
@@ -53,7 +60,8 @@ pub fn to_see(state: State, by: http.MaybeStaff<Text>, id: Str) -> (Filing, Decl
     fail error.forbidden("this bid is sealed", code: "sealed")
   }
 
-  own(state, if by.staff is none { by.caller.id } else { filing.applicant }, id)
+  applicant = if by.staff is none { by.caller.id } else { filing.applicant }
+  (own(state, applicant, id), error.found(read_declaration(state, applicant, id, look)))
 }
 
 pub spec fn may_read(state: State, by: http.MaybeStaff<Text>, filing: Filing) -> Bool {
@@ -73,25 +81,45 @@ fn is_under_seal(state: State, filing: Filing) -> Bool {
 }
 
 // Fails with 404 unless the filing is this applicant's.
-pub fn own(state: State, applicant: Str, id: Str) -> (Filing, Declaration) {
+pub fn own(state: State, applicant: Str, id: Str) -> Filing {
   claim if succeeds {
-    state.declarations.row(id)?.owner == applicant and result.0.applicant == applicant
+    state.declarations.row(id)?.owner == applicant and result.applicant == applicant
   }
 
-  claim if succeeds {
-    result.0 == state.filings.row(id) and result.1 == declaration_of(state, applicant, id)
-  }
+  claim if succeeds { result == state.filings.row(id) }
 
-  declaration = error.found(declaration_of(state, applicant, id))
+  error.found(read_declaration(state, applicant, id, _ => ()))
   filing = state.filings.get(id) else panic("a filing is saved with its declaration")
   if filing.applicant != applicant { panic("a filing and its declaration have one owner") }
-  (filing, declaration)
+  filing
+}
+
+// Returns none unless the filing is this applicant's, and declares a block at that place.
+pub fn own_block(state: State, applicant: Str, id: Str, position: Int, index: Int) -> Block? {
+  claim if result is some(block) {
+    declaration_of(state, applicant, id) is some(declared)
+      and declared.has_at(position, index, block)
+  }
+
+  try read_declaration(state, applicant, id, declared => declared.block_at(position, index))
 }
 
 // Returns none unless the filing is this applicant's.
 pub fn declaration_of(state: State, applicant: Str, id: Str) -> Declaration? {
   claim (result is not none) == (state.declarations.row(id)?.owner == applicant)
 
-  stored = try state.declarations.get(id)
-  stored.read(private_rows.read_as(applicant))
+  read_declaration(state, applicant, id, declared => copy declared)
+}
+
+// A declaration can take half a megabyte, so this lends it to `look` where it's stored.
+pub fn read_declaration<R: Owned>(
+  state: State,
+  applicant: Str,
+  id: Str,
+  look: pure fn(Declaration) -> R,
+) -> R? {
+  try state.declarations.read(
+    id,
+    stored => some(look(try stored.read(private_rows.read_as(applicant)))),
+  )
 }

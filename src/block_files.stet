@@ -125,11 +125,14 @@ pub fn BlockFiles.send(
 ) {
   claim before io.File.read_exact(stored, _, _) {
     any verify(path, block) returned some(_) {
-      path.display() == stored.name and block == file.blocks[index]
+      path.display() == stored.name
+        and any AcceptedFile.block(of, _, at) returned declared {
+          of.filing_id == file.filing_id and at == index and block == declared
+        }
     }
   }
 
-  (filing_id, block) = (file.filing_id, file.blocks[index])
+  (filing_id, block) = (file.filing_id, file.block(database.state(), index))
   path: Path = "{@root}/{filing_id}/{block.number}"
   damaged = error.other("block {block.number} of filing {filing_id} is damaged")
   if verify(path, block) is none { fail damaged }

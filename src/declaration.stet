@@ -80,6 +80,19 @@ pub fn Declaration.blocks_of(self, position: Int) -> List<Block>? {
   })
 }
 
+// Returns none if there's no such file, or it has no such block.
+pub fn Declaration.block_at(self, position: Int, index: Int) -> Block? {
+  claim (result is not none)
+    == (0 <= position < @files.size and 0 <= index < @files[position].blocks.size)
+  claim if result is some(block) { @has_at(position, index, block) and block.size > 0 }
+
+  file = try @files.get(position)
+  checksum = try file.blocks.get(index)
+  first = @files[..position].sum(earlier => earlier.blocks.size)
+  size = min(file.size - index * @block_size, @block_size)
+  Block { number: first + index, size, checksum }
+}
+
 // No two places share a number, so one block can't stand in for another, in a filing or on disk.
 pub proof fn numbers_are_distinct(declaration: Declaration, earlier: Int, index: Int, later: Int) {
   require 0 <= earlier < later <= declaration.files.size

@@ -18,7 +18,7 @@ fn download(caller: MaybeStaff<Text>, edit out: http.Stream, request: Request, i
   claim never uses access.declaration_of
   claim never uses Declaration.blocks_of
 
-  accepted = database.read(request, state => AcceptedFile.find(state, caller, id, file))
+  accepted = AcceptedFile.find(database.state(), caller, id, file)
 
   // An accepted file never changes, so a download that breaks off can resume with a Range.
   (size, block_size) = (accepted.size, accepted.block_size)
@@ -36,7 +36,7 @@ fn download(caller: MaybeStaff<Text>, edit out: http.Stream, request: Request, i
     if range is none { to.set_length(size) } else { to.set_range(first, upto, size) }
     for index in first / block_size..upto.ceil_div(block_size) {
       offset = index * block_size
-      (from, until) = (max(first - offset, 0), min(upto - offset, accepted.blocks[index].size))
+      (from, until) = (max(first - offset, 0), min(upto - offset, block_size))
       settings.Given<BlockFiles>.get().send(accepted, index, from, until, chunk => to.add(chunk))
     }
   }))

@@ -38,7 +38,7 @@ fn list(caller: SignedIn<Text>, request: Request, wanted: Wanted) -> Page<Summar
 fn show(caller: MaybeStaff<Text>, request: Request, id: Str) -> Detail {
   now = Clock.now().seconds()
   database.read(request, state => {
-    (filing, declaration) = access.to_see(state, caller, id)
+    (filing, declaration) = access.to_see(state, caller, id, declared => copy declared)
     views.detail(state, id, filing, declaration, now)
   })
 }
@@ -129,7 +129,7 @@ fn withdraw(caller: SignedIn<Text>, request: Request, id: Str) -> Response {
 }
 
 fn own_standing(state: State, tx: Tx, id: Str) -> Filing {
-  (filing, _) = access.own(state, tx.user_id, id)
+  filing = access.own(state, tx.user_id, id)
   if filing.is_superseded {
     fail error.conflict("this bid has been replaced", code: "superseded")
   }

@@ -12,6 +12,7 @@ import server/http
 import server/members
 import server/private_rows
 import server/saved_state
+import ./accepted_file { AcceptedFile }
 import ./access { Role }
 import ./accounts { SignUp }
 import ./block_files { BlockFiles }
@@ -31,11 +32,18 @@ import ./uploads
 import ./windows
 
 // A declaration can only be read through access.stet.
-claim never uses private_rows.read_as except [access.declaration_of]
+claim never uses private_rows.read_as except [access.read_declaration]
 
 // Only `to_see` knows of the seal, so the other ways to a declaration are for its applicant's
-// writes.
-claim never uses access.declaration_of except [access.own, State.rules]
+// writes, and for a file that `to_see` has let through.
+claim never uses access.read_declaration except [
+  access.to_see,
+  access.own,
+  access.own_block,
+  State.rules,
+]
+
+claim never uses access.own_block except [uploads.upload, AcceptedFile.block]
 claim never uses access.own except [access.to_see, filings.own_standing, uploads.upload]
 
 // A block can only be saved or recorded by the route that checks it against its declaration.

@@ -6,19 +6,17 @@ import ./declaration { Declaration }
 import ./filing { Filing }
 import ./state { State }
 
-type Outcome = found(Filing, Declaration) | refused(error.Error)
+type Outcome = own(Filing) | seen(Filing, Declaration) | refused(error.Error)
 
 // Every route that takes a filing's id begins with one of these two.
 fn look_up(state: State, by: http.MaybeStaff<Text>, id: Str, is_to_change: Bool) -> Outcome {
-  (filing, declaration) = (if is_to_change {
-    access.own(state, by.caller.id, id)
-  } else {
-    access.to_see(state, by, id)
-  }) catch refusal {
-    return :refused(refusal)
+  {
+    if is_to_change { return :own(access.own(state, by.caller.id, id)) }
+    (filing, declaration) = access.to_see(state, by, id, declared => copy declared)
+    Outcome.seen(filing, declaration)
+  } catch refusal {
+    :refused(refusal)
   }
-
-  :found(filing, declaration)
 }
 
 // Someone who isn't staff gets the same answer or refusal whether or not another's filing exists.

@@ -57,8 +57,8 @@ fn upload(
 
   // What's saved and recorded was checked against this filing's declaration for this place.
   claim before BlockFiles.save(_, filing_id, saved) {
-    filing_id == id and any access.own(_, _, own_id) returned (_, declared) {
-      own_id == id and declared.has_at(file, index, saved.verified.block)
+    filing_id == id and any access.own_block(_, _, own_id, own_file, own_index) returned declared {
+      own_id == id and own_file == file and own_index == index and declared == saved.verified.block
     }
   }
 
@@ -80,16 +80,16 @@ fn upload(
   claim never uses Declaration.blocks_of except [State.rules]
 
   began_at = Clock.now().seconds()
-  (block, is_start) = database.read(request, state => {
-    (filing, declaration) = access.own(state, caller.id, id)
-    declared = error.found(declaration.blocks_of(file)?.get(index))
+  (block, is_start) = database.state().read(state => {
+    filing = access.own(state, caller.id, id)
+    declared = error.found(access.own_block(state, caller.id, id, file, index))
 
     // This only spares the client from sending the body. `record` decides.
     if filing.status(began_at) is :late and not filing.has_block(declared.number) {
       fail too_late()
     }
 
-    (copy declared, filing.is_started_by(began_at))
+    (declared, filing.is_started_by(began_at))
   })
 
   // The attempt is saved before the body is read, which may break off or outlast the server. If the
@@ -146,7 +146,7 @@ fn keep_block(
 fn record_attempt(caller: SignedIn<Text>, id: Str, began_at: Instant) {
   database.change(rules.caller(caller), (state, tx) => {
     tx.allow_when_full()  // It adds a few bytes to a row, and the applicant's time depends on it.
-    var filing = access.own(state, tx.user_id, id).0
+    var filing = access.own(state, tx.user_id, id)
     deadlines.credit_attempt(state, edit filing, began_at, tx.now.seconds())
     state.filings.put(id, filing)
   })
@@ -181,7 +181,7 @@ fn receive_block(
       and later.outstanding == earlier.outstanding.with_item_at(verified.block.number, 0)
   }
 
-  var filing = access.own(state, applicant, id).0
+  var filing = access.own(state, applicant, id)
   if state.is_opened(filing.window) and not filing.has_block(verified.block.number) {
     fail too_late()
   }
