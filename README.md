@@ -295,8 +295,8 @@ real closing, and the last follows from the same sums:
   account may have eight more, and then gets 429 `busy`, so it should send fewer at once and try again.
 - Logins and sign-ups take at most a quarter of the slots, and then get 503. So strangers at many
   addresses can hold up a login, though not an upload. A session lasts 30 days, so log in early.
-- An account's twenty unfinished filings take up to 9 MiB. Accepted filings and superseded bids stay
-  in memory too, at about 100 bytes for each block and 350 for each file, plus their window's title,
+- An account's twenty unfinished filings take up to 4.5 MiB. Accepted filings and superseded bids stay
+  in memory too, at about 40 bytes for each block and 350 for each file, plus their window's title,
   so add twice their size to the limit.
 
 With more accounts, stalled uploads can take every slot, and the slowest clients are then cut off.

@@ -93,7 +93,7 @@ fn verify(path: Path, block: Block) -> Verified? {
   claim every contents: List<u8> {
     if succeeds and io.holds(path.display(), contents) {
       (result is not none)
-        == (contents.size == block.size and codec.hex(sha256.sha256_of(contents)) == block.checksum)
+        == (contents.size == block.size and sha256.sha256_of(contents) == block.checksum.digest)
     }
   }
 

@@ -1,4 +1,5 @@
 // What an applicant says that they'll send, and the test that a block is what they said.
+import arrays
 import codec
 import json { Json }
 import sha256 { Sha256 }
@@ -9,9 +10,22 @@ pub const max_blocks = 4096
 pub type BlockSize = Int where 64 << 10 <= it <= max_block_bytes
 pub type FileSize = Int where 1 <= it <= max_blocks * max_block_bytes
 
-pub type Checksum = Text
-  where it.size == 64 and it.bytes.all(c => c is '0'..='9' | 'a'..='f'),
-    "must be a SHA-256 in lower-case hex"
+// It's sent and saved in hex. Checksums are most of what the server keeps in memory, and as text
+// they'd leave too little for the transfers.
+pub data Checksum { digest: [u8; 32] }
+
+pub Checksum is Shown, FromText {
+  misfit = "must be a SHA-256 in lower-case hex"
+
+  fn text(self) -> Text { codec.hex(@digest) }
+
+  fn read(text: Str) -> Checksum? {
+    claim if result is some(checksum) { codec.hex(checksum.digest) == text }
+
+    digest = try arrays.from_list<32, u8>(try codec.from_hex(text))
+    if codec.hex(digest) == text { Checksum { digest } } else { none }
+  }
+}
 
 fn is_file_name(name: Str) -> Bool {
   1 <= name.size <= 255 and name.bytes.all(c => c >= ' ' and c != 0x7f and c != '/' and c != '\\')
@@ -156,9 +170,9 @@ pub fn Verifier.add(edit self, bytes: [u8]) {
 
 pub fn Verifier.finish(self) -> Verified? {
   claim (result is not none)
-    == (@seen.size == @block.size and codec.hex(sha256.sha256_of(@seen)) == @block.checksum)
+    == (@seen.size == @block.size and sha256.sha256_of(@seen) == @block.checksum.digest)
   claim if result is some(verified) { verified.block == @block }
 
-  if @size != @block.size or codec.hex(@hash.digest()) != @block.checksum { return none }
+  if @size != @block.size or @hash.digest() != @block.checksum.digest { return none }
   Verified { block: @block }
 }

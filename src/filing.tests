@@ -2,13 +2,13 @@ import json
 import ./calendar { Calendar }
 import ./deadlines
 import ./declaration { Block }
-import ./samples { at, checksum, monday_window, ramadan, ramadan_json, sample_policy, verify }
+import ./samples { at, checksum_of, monday_window, ramadan, ramadan_json, sample_policy, verify }
 import ./spans { Span }
 import ./state { Outage, State }
 
 fn Filing.send(edit self, number: Size, when: Str) {
   verified =
-    verify(Block { number, size: 1, checksum: checksum("a") }, "a") else panic("it matches")
+    verify(Block { number, size: 1, checksum: checksum_of("a") }, "a") else panic("it matches")
   @receive(verified, "Licences", at(when), at(when))
 }
 

@@ -4,7 +4,7 @@ import json
 import sha256
 import time
 import ./calendar { Calendar }
-import ./declaration { Block, Verified, Verifier }
+import ./declaration { Block, Checksum, Verified, Verifier }
 import ./extra_time { Policy }
 import ./riyadh { Instant }
 import ./window { Window }
@@ -48,6 +48,8 @@ pub fn block_of(file: Int, block: Int, file_size: Int) -> List<u8> {
 }
 
 pub fn checksum(bytes: [u8]) -> Text { codec.hex(sha256.sha256(bytes)) }
+
+pub fn checksum_of(bytes: [u8]) -> Checksum { Checksum { digest: sha256.sha256(bytes) } }
 
 pub fn verify(block: Block, bytes: [u8]) -> Verified? {
   var verifier = Verifier(block)
