@@ -291,8 +291,9 @@ without losing an attempt.** Count the staff too. Only `SIGN_UP=invited` lets a 
 That's with every account declaring and stalling all that it may. The first three rows were tried at a
 real closing, and the last follows from the same sums:
 - The server has three slots for each MiB, if it may open enough files. An upload or a download takes
-  one, whatever the size of its blocks. Half of the slots go to whoever asks. Once they're taken, each
-  account may have eight more, and then gets 429 `busy`, so it should send fewer at once and try again.
+  one, whatever the size of its blocks. Half of the slots go to whoever asks, or an eighth while
+  over 3/8 of the memory is in use. Once they're taken, each account may have eight more, and then gets
+  429 `busy`, so it should send fewer at once and try again.
 - Logins and sign-ups take at most a quarter of the slots, and then get 503. So strangers at many
   addresses can hold up a login, though not an upload. A session lasts 30 days, so log in early.
 - An account's twenty unfinished filings take up to 4.5 MiB. Accepted filings and superseded bids stay
