@@ -43,7 +43,7 @@
 - An attempt at a block begins when the server takes up its request, even if none of the body has
   come. A request whose stated length is over 8 MiB gets 413 before that, and doesn't count. Nor does
   one that a server past its capacity gives 503, or keeps waiting until closing. One that gets 429
-  does count.
+  `busy` does count, but not the 429 for an account that makes over 3,000 requests a second.
 - If an attempt can't be saved as it begins, as on a full disk, it's saved when its body ends or
   breaks off. It's lost if that fails too, or if the server stops first.
 - A block that's still on its way at the deadline, or still being saved, is refused. It may take any

@@ -294,6 +294,8 @@ real closing, and the last follows from the same sums:
   one, whatever the size of its blocks. Half of the slots go to whoever asks, or an eighth while
   over 3/8 of the memory is in use. Once they're taken, each account may have eight more, and then gets
   429 `busy`, so it should send fewer at once and try again.
+- An account may make 3,000 requests a second, or 15,000 in a burst. Any more get a 429 that's sent
+  slowly and isn't an attempt, so that its flood can't fill the queue that others wait in.
 - Logins and sign-ups take at most a quarter of the slots, and then get 503. So strangers at many
   addresses can hold up a login, though not an upload. A session lasts 30 days, so log in early.
 - An account's twenty unfinished filings take up to 4.5 MiB. Accepted filings and superseded bids stay

@@ -8,6 +8,7 @@ import error
 import io
 import settings
 import sha256
+import tasks
 import server/jobs { Queue }
 import server/saved_state { Tx }
 import ./accepted_file { AcceptedFile }
@@ -111,6 +112,7 @@ fn verify(path: Path, block: Block) -> Verified? {
     if count == 0 { return verifier.finish() }
     verifier.add(buffer[..count])
     at += count
+    _ = tasks.yield_now()  // Otherwise a flood of large blocks would keep others' attempts waiting.
   }
 }
 

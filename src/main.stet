@@ -103,7 +103,16 @@ fn main() {
   port = settings.port("PORT") else 8080
   data_folder = settings.path("DATA") else "data"
   sign_up = SignUp.from_setting()
-  http_config = http.Config { max_body: 65_536, staff_role: Role.clerk.rank, logged_params: ["id"] }
+  http_config = http.Config {
+    max_body: 65_536,
+    staff_role: Role.clerk.rank,
+    logged_params: ["id"],
+
+    // An account that floods the server has to wait for its refusals, or it would fill the queue
+    // that others' attempts wait in. That's still 190 MB a second in the smallest blocks.
+    calls_per_tenant_per_second: 3000,
+    max_refusals_per_second: 250,
+  }
 
   // A new calendar or outage may rewrite every unfinished filing.
   store_options = saved_state.Options { max_change_bytes: system.no_limit }
