@@ -1,0 +1,1 @@
+// After a restore, the store may record blocks that the disk lacks.
