@@ -8,7 +8,8 @@
 3. What's filed is exactly what was declared before closing: nobody uses extra time to change a file.
 4. Nobody's extra time is more than the cap, and none of mine is spent while the office is closed.
 5. Each second of an outage is credited once, however many records cover it.
-6. A block that was acknowledged is never lost, and my receipt never changes.
+6. A block that was acknowledged is never lost, unless a restored backup lacks it, and my receipt never
+   changes.
 7. Only I and the ministry's staff can see my filing, and only I can add to it or withdraw it.
 8. If I began sending before closing, I get extra time to finish, as far as the cap allows. This
    holds while the server has no more accounts than README.md says that its memory can serve, and
@@ -26,6 +27,7 @@
 17. If my window is extended before my closing, I can upload until its new closing.
 18. A refused correction changes nothing.
 19. An outage never leaves me with less time than I'd have without it.
+20. My filing is accepted only once the server has every block of it, even after a restore.
 
 ## Other rules
 
@@ -94,6 +96,8 @@
   an applicant again.
 - Staff keep any filing that an earlier release let them declare. They can finish it or withdraw it,
   but not replace it, since that's a new declaration.
+- A block that a restore lacks earns no time once the filing has had its calculation. Until then it
+  counts as not received. A bid whose window has been opened isn't asked for one.
 - A late filing's blocks are kept until its applicant withdraws it, since an outage may revive it.
 - A filing has 1 to 100 files, none empty, and up to 4,096 blocks, with a block size of 64 KiB to
   8 MiB. An applicant may have 20 unfinished filings, and 1,000 filings or 128 GiB in all.

@@ -13,7 +13,9 @@ sealed for a tender, so that staff can't read its bids until an admin opens it.
 
 It listens on `HOST` and `PORT` (127.0.0.1:8080), and keeps its data in `DATA` (data/). The blocks
 are in `DATA/blocks`, outside the store, so a backup has to copy that folder too, after the store. It
-can leave out `DATA/blocks/drafts`, which has those that are on their way.
+can leave out `DATA/blocks/drafts`, which has those that are on their way. Restore both before you
+start the server. At each start it looks for the blocks of every unfinished filing, and any that's
+gone or has the wrong size is listed as missing again. The filing keeps its deadline and its attempt.
 
 **For real filings, set `SIGN_UP=invited`.** With the default, `open`, anyone can make enough accounts
 to crowd out closing (see Limits under load). With `invited`, an admin calls `POST /invitations` for
@@ -176,10 +178,10 @@ Proved for every route and job, of each change that it saves:
   keeps their blocks. If the clock has been set back, that leaves out a filing that has already had
   its calculation, and a window that has been opened.
 - The title that's kept for a receipt is its window's when the filing was accepted, and never changes.
-- A block is added only by its applicant, before their deadline, and its record is never lost unless
-  they withdraw or replace the filing. Only they can do that.
-- An attempt is recorded only by its applicant, and only with a time before closing. It's never
-  forgotten, or replaced by a later one.
+- A block is added only by its applicant, before their deadline. No route or job loses its record
+  unless they withdraw or replace the filing, and only they can do that.
+- An attempt is recorded only by its applicant, or from when their first block began, and only with a
+  time before closing. It's never forgotten, or replaced by a later one.
 - A filing is accepted as its last block arrives, before its deadline, and never changes after that,
   except that a bid may be superseded.
 - An invitation never changes, and is used only before it expires.
@@ -261,6 +263,8 @@ Only tested:
 - What the register shows, and the order and the names in the record of an opening.
 - That attempts and acknowledged blocks outlast crashes, power cuts and a full disk, and that only a
   withdrawn or replaced filing's blocks leave the disk.
+- That a start asks again for exactly the blocks that a restore lacks. It's proved that this step runs
+  before any request is served, and that it changes no accepted filing and shortens no deadline.
 - That a block is saved under its own name, and that what's sent of it is the part that was asked for.
 - That an attempt which breaks off at once counts on a busy server, and that neither strangers nor
   the accounts that the memory can serve keep others' uploads waiting for a slot.

@@ -104,6 +104,12 @@ pub fn own_block(state: State, applicant: Str, id: Str, position: Int, index: In
   try read_declaration(state, applicant, id, declared => declared.block_at(position, index))
 }
 
+// The seal doesn't cover sizes.
+pub fn block_sizes(state: State, applicant: Str, id: Str) -> List<Size> {
+  read_declaration(state, applicant, id, declared => declared.block_sizes())
+    else panic("a filing is saved with its declaration")
+}
+
 // Returns none unless the filing is this applicant's.
 pub fn declaration_of(state: State, applicant: Str, id: Str) -> Declaration? {
   claim (result is not none) == (state.declarations.row(id)?.owner == applicant)

@@ -87,6 +87,11 @@ pub fn BlockFiles.save(self, filing_id: Str, received: Received) {
   io.sync_parent(path)
 }
 
+// Whether a block of that size is saved under that number. It doesn't read the block.
+pub fn BlockFiles.has(self, filing_id: Str, number: Size, size: Size) -> Bool {
+  io.stat("{@root}/{filing_id}/{number}")?.size == size
+}
+
 // Returns none unless the file holds exactly that block.
 fn verify(path: Path, block: Block) -> Verified? {
   claim never uses files except [files.read]

@@ -242,3 +242,19 @@ pub fn Filing.receive(
     @window_title = window_title
   }
 }
+
+// Waits again for the blocks with these numbers and sizes, which had arrived. The upload stays
+// under way, and keeps its deadline.
+pub fn Filing.lose_blocks(edit self, lost: [(Size, Size)]) {
+  require @accepted_at is none
+  claim self == Filing { ..old self, outstanding: @outstanding, attempted_at: @attempted_at }
+  claim @outstanding.size == (old @outstanding).size
+    and every i, was in old @outstanding { was == 0 or @outstanding[i] == was }
+
+  for (number, size) in lost {
+    if @has_block(number) { @outstanding[number] = size }
+  }
+
+  // An earlier release saved no attempt, so the first block stands in for one.
+  if @attempted_at is none and @started_at is some(at) and at < @closing { @attempted_at = at }
+}

@@ -115,6 +115,14 @@ test "an attempt still counts when closing is postponed, and in each later revie
   expect filing.deadline() == at("03T10:10:00")
 }
 
+test "an upload that loses its only block is still under way, even if it has no saved attempt" {
+  var filing = declared()
+  filing.send(0, "01T14:00:00")
+  filing.lose_blocks([(0, 24_000)])
+  filing.review_at("01T14:30:00", Calendar.usual())
+  expect filing.deadline() == at("02T07:40:00")
+}
+
 fn enter_calendar(edit state: State, opens: Str, when: Str) {
   calendar =
     json.try_decode<Calendar>(ramadan_json.replace("10:00", opens)) else panic("it's valid")

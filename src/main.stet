@@ -27,6 +27,7 @@ import ./outages
 import ./privacy
 import ./receipts
 import ./register
+import ./restores
 import ./state { database, State }
 import ./uploads
 import ./windows
@@ -40,15 +41,20 @@ claim never uses access.read_declaration except [
   access.to_see,
   access.own,
   access.own_block,
+  access.block_sizes,
   State.rules,
 ]
 
 claim never uses access.own_block except [uploads.upload, AcceptedFile.block]
+claim never uses access.block_sizes except [restores.ask_for_lost_blocks]
 claim never uses access.own except [access.to_see, filings.own_standing, uploads.upload]
 
 // A block can only be saved or recorded by the route that checks it against its declaration.
 claim never uses Filing.receive except [uploads.upload]
 claim never uses BlockFiles.save except [uploads.upload]
+
+// A block is forgotten only by the step that looks for it on the disk.
+claim never uses Filing.lose_blocks except [restores.ask_for_lost_blocks]
 
 // Apart from the admin, every account is made by the function that knows who may have one.
 claim never uses account.sign_up_with_rules except [accounts.add_applicant]
@@ -75,6 +81,9 @@ fn add_routes(edit router: http.Router<Text>) {
     saved_state.Store,
   ]
 
+  // Only startup forgets a block.
+  claim never uses Filing.lose_blocks
+
   accounts.add_routes(edit router)
   downloads.add_routes(edit router)
   filings.add_routes(edit router)
@@ -97,6 +106,7 @@ fn sign_in(request: http.SignInRequest) -> auth.SignIn<Text> {
 
 fn main() {
   claim before http.serve(_) { deadlines.note_missing_calendars returned _ }
+  claim before http.serve(_) { restores.ask_for_lost_blocks returned _ }
 
   system.private_file_modes()  // so that this machine's other users can't read what it saves
   host = settings.host("HOST") else "127.0.0.1"
@@ -124,6 +134,7 @@ fn main() {
       settings.Given = settings.give(sign_up) {
     members.add_admin_from_env("ADMIN_NAME", "ADMIN_PASSWORD", database, role: Role.admin.rank)
     deadlines.note_missing_calendars()
+    restores.ask_for_lost_blocks()
     cores.each(config.core_count(port), _ => {
       http.serve(
         host,

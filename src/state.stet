@@ -177,6 +177,7 @@ pub State is saved_state.Stored {
       all_edits(before, after, (earlier, later) => {
         later.outstanding == earlier.outstanding
           or (earlier.applicant == user_id and now < later.deadline())
+          or only_loses(earlier, later)
       }),
     )
     proved require sent_in_time
@@ -188,6 +189,7 @@ pub State is saved_state.Stored {
           or (earlier.applicant == user_id
             and later.attempted_at is some(at)
             and at < (earlier.attempted_at else earlier.closing))
+          or (earlier.attempted_at is none and later.attempted_at == earlier.started_at)
       }),
     )
     proved require attempt_is_kept
@@ -248,13 +250,13 @@ pub State is saved_state.Stored {
     )
     proved require follows_window
 
+    // main.stet claims that no route or job forgets one either.
     keeps_blocks = tx.keeps_rule(
-      "a block that has arrived is never forgotten",
-      all_edits(
-        before,
-        after,
-        (earlier, later) => only_arrives(earlier.outstanding, later.outstanding),
-      ),
+      "no caller makes the server forget a block that has arrived",
+      all_edits(before, after, (earlier, later) => {
+        only_arrives(earlier.outstanding, later.outstanding)
+          or (user_id == "" and only_loses(earlier, later))
+      }),
     )
     proved require keeps_blocks
 
@@ -490,6 +492,14 @@ fn only_arrives(was: [Size], is_now: [Size]) -> Bool {
   claim if is_now == was { result }
 
   is_now.size == was.size and every i, size in is_now { size == 0 or size == was[i] }
+}
+
+// Whether the filing gains no block, and keeps its pace, though it may wait again for some that it
+// had.
+fn only_loses(earlier: Filing, later: Filing) -> Bool {
+  only_arrives(later.outstanding, earlier.outstanding)
+    and later.started_at == earlier.started_at
+    and later.accepted_at == earlier.accepted_at
 }
 
 // Whether `rule` holds of each filing that the change edits, as it was and as it is.

@@ -371,8 +371,12 @@ fn wait_for_blocks(edit state: State, take sizes: List<Size>) {
   state.filings.put("f", Filing("ann", "w", at("01T14:30:00"), sizes, at("01T14:00:00")))
 }
 
-test "a block that has arrived is never forgotten" {
-  rule = "a block that has arrived is never forgotten"
+fn lose_block(edit state: State) {
+  _ = state.filings.update("f", filing => filing.lose_blocks([(0, 5)]))
+}
+
+test "no caller makes the server forget a block that has arrived" {
+  rule = "no caller makes the server forget a block that has arrived"
   var before = with_filing()
   wait_for_blocks(edit before, [5, 6])
   expect broken_rule(before, "ann", :applicant, state => wait_for_blocks(edit state, [11])) == rule
@@ -380,6 +384,9 @@ test "a block that has arrived is never forgotten" {
   send_block(edit before)
   expect broken_rule(before, "ann", :applicant, state => wait_for_blocks(edit state, [5, 6]))
     == rule
+  expect broken_rule(before, "ann", :applicant, lose_block) == rule
+  expect broken_rule(before, "al", :admin, lose_block) == rule
+  expect broken_rule(before, "", :applicant, lose_block) is none
 }
 
 test "only a block that arrives starts the pace or makes a filing accepted" {
