@@ -117,7 +117,7 @@ pub fn declaration_of(state: State, applicant: Str, id: Str) -> Declaration? {
   read_declaration(state, applicant, id, declared => copy declared)
 }
 
-// A declaration can take half a megabyte, so this lends it to `look` where it's stored.
+// A declaration can take 200 KB, so this lends it to `look` where it's stored.
 pub fn read_declaration<R: Owned>(
   state: State,
   applicant: Str,

@@ -1,5 +1,4 @@
 // What an applicant says that they'll send, and the test that a block is what they said.
-import arrays
 import codec
 import json { Json }
 import sha256 { Sha256 }
@@ -22,7 +21,10 @@ pub Checksum is Shown, FromText {
   fn read(text: Str) -> Checksum? {
     claim if result is some(checksum) { codec.hex(checksum.digest) == text }
 
-    digest = try arrays.from_list<32, u8>(try codec.from_hex(text))
+    bytes = try codec.from_hex(text)
+    var digest: [u8; 32] = [0; 32]
+    if bytes.size != digest.size { return none }
+    for i, byte in bytes { digest[i] = byte }
     if codec.hex(digest) == text { Checksum { digest } } else { none }
   }
 }
