@@ -1,5 +1,17 @@
 # Notes
 
+## Open questions
+
+- Should an outage also be credited on the earlier calendars that a filing had time under? Today it
+  isn't, and that's the one known way to break rule 19. Sunday is a holiday, so Ann has until 07:32 on
+  Monday. An outage moves that to 07:42, and at 07:35 the holiday leaves the calendar. An outage from
+  07:00 to 08:30, recorded at 08:00, then earns her nothing. Without the first one she'd have become
+  late under the old calendar, and been given until 08:32.
+- Does rule 21 have to hold against an account that floods the server with connections? Its library
+  then gives part of a rush 503 before any route can save an attempt (see README.md, Limits under load).
+- Should a new window's due date have a limit too? A mistyped year there still gives whoever declares
+  a closing that stands, and that holds up the opening.
+
 ## Rules that must always hold
 
 1. A deadline that I've been given never gets earlier, whatever happens to the calendar.
@@ -28,6 +40,7 @@
 18. A refused correction changes nothing.
 19. An outage never leaves me with less time than I'd have without it.
 20. My filing is accepted only once the server has every block of it, even after a restore.
+21. Within README.md's capacity, nobody else's uploads or downloads cost me my attempt.
 
 ## Other rules
 
@@ -44,7 +57,7 @@
   who haven't declared.
 - An attempt at a block begins when the server takes up its request, even if none of the body has
   come. A request whose stated length is over 8 MiB gets 413 before that, and doesn't count. Nor does
-  one that a server past its capacity gives 503, or keeps waiting until closing. One that gets 429
+  one that an overloaded server gives 503, or keeps waiting until closing. One that gets 429
   `busy` does count, but not the 429 for an account that makes over 3,000 requests a second.
 - If an attempt can't be saved as it begins, as on a full disk, it's saved when its body ends or
   breaks off. It's lost if that fails too, or if the server stops first.

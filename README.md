@@ -229,7 +229,8 @@ Proved of each calculation, by the calendar and the outages on record when it wa
 - Between closing and the deadline, the office is open with no outage for exactly the transfer time
   plus the outage time before closing, unless the cap comes first. A second that several outages
   cover counts once.
-- For the same progress on the same calendar, more outages never give an earlier deadline.
+- For the same progress on the same calendar, more outages never give an earlier deadline. Across a
+  change of calendar one can, as NOTES.md's first question shows.
 - Extra time is counted in office hours to the second, on any calendar.
 - The `outages` that it shows were on record, are in order and don't overlap. They add up to
   `outage_seconds`, which is all the time lost from the declaration to closing, and all the office
@@ -267,7 +268,8 @@ Only tested:
   before any request is served, and that it changes no accepted filing and shortens no deadline.
 - That a block is saved under its own name, and that what's sent of it is the part that was asked for.
 - That an attempt which breaks off at once counts on a busy server, and that neither strangers nor
-  the accounts that the memory can serve keep others' uploads waiting for a slot.
+  the accounts that the memory can serve keep others' uploads waiting for a slot, or use up the memory.
+- That a new file can't be called `.` or `..`.
 
 Two models are compared with the server on drawn runs. One has attempts around closing, and the other
 has days of calendar changes, corrections, overlapping and retracted outages, and blocks sent at the
@@ -276,9 +278,11 @@ a late filing the same outages with and without new calendars.
 
 test/run.py sends the largest blocks and the most blocks through the built server, and test/crowd.py
 keeps many transfers open on one that has little memory. test/capacity.py floods one with logins,
-joins, blocks and downloads. slow/busy_closing.py, which the gate doesn't run, makes 600 attempts just
-before a real closing, while stalled uploads or floods try to take every slot. A 32 GiB filing, the
-quota of 1,000 filings and the opening of 1,000 bids have only been tried by hand.
+joins, blocks and downloads. test/rush.py sends every first block of a full server at once, and again
+beside one account's stalled transfers. test/restore.py restores a real backup. slow/busy_closing.py,
+which the gate doesn't run, makes up to 620 attempts just before real closings, in a rush or while
+stalled transfers or floods try to take every slot. A 32 GiB filing, the quota of 1,000 filings, the
+opening of 1,000 bids and an upgrade of saved data have only been tried by hand.
 
 ## Limits under load
 
@@ -303,8 +307,14 @@ real closing, and the last follows from the same sums:
 - Logins and sign-ups take at most a quarter of the slots, and then get 503. So strangers at many
   addresses can hold up a login, though not an upload. A session lasts 30 days, so log in early.
 - An account's twenty unfinished filings take up to 4.5 MiB. Accepted filings and superseded bids stay
-  in memory too, at about 40 bytes for each block and 350 for each file, plus their window's title,
+  in memory too, at about 45 bytes for each block and 350 for each file, plus their window's title,
   so add twice their size to the limit.
+
+**Limit each address's connections in a proxy, and set `STET_BEHIND_PROXY`.** The server allows eight for
+each MiB. If most of those are busy, or half of the memory is in use, it gives part of a sudden rush 503,
+which isn't an attempt. One account can bring that about by flooding it, or by leaving hundreds of large
+receipts unread. In trials that cost others attempts if they sent from the flooder's own address.
+From another address, only a flood of downloads on 128 MiB did.
 
 With more accounts, stalled uploads can take every slot, and the slowest clients are then cut off.
 Meanwhile others wait, or get 503 if too many are waiting. An upload that gets that, or is still
