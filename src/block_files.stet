@@ -106,7 +106,6 @@ fn verify(path: Path, block: Block) -> Verified? {
   stored = io.open(path)
   var buffer = List.filled(64 << 10, u8(0)), at = 0, verifier = Verifier(block)
   loop {
-    invariant verifier.block == block and buffer.size > 0 and at >= 0
     invariant every contents: List<u8> {
       if io.holds(path.display(), contents) {
         at <= contents.size and verifier.seen == contents[..at]
