@@ -7,8 +7,9 @@
   Monday. An outage moves that to 07:42, and at 07:35 the holiday leaves the calendar. An outage from
   07:00 to 08:30, recorded at 08:00, then earns her nothing. Without the first one she'd have become
   late under the old calendar, and been given until 08:32.
-- Does rule 21 have to hold against an account that floods the server with connections? Its library
-  then gives part of a rush 503 before any route can save an attempt (see README.md, Limits under load).
+- Is a proxy that limits each address's connections an acceptable part of rule 21? The server's library
+  can give part of a rush 503 before any route can save an attempt. README.md's Limits under load lists
+  when it still did.
 - Should a new window's due date have a limit too? A mistyped year there still gives whoever declares
   a closing that stands, and that holds up the opening.
 

@@ -312,9 +312,12 @@ real closing, and the last follows from the same sums:
 
 **Limit each address's connections in a proxy, and set `STET_BEHIND_PROXY`.** The server allows eight for
 each MiB. If most of those are busy, or half of the memory is in use, it gives part of a sudden rush 503,
-which isn't an attempt. One account can bring that about by flooding it, or by leaving hundreds of large
-receipts unread. In trials that cost others attempts if they sent from the flooder's own address.
-From another address, only a flood of downloads on 128 MiB did.
+which isn't an attempt. These cost others attempts in trials:
+- One account kept most of the connections busy, and the others sent from its own address. From another
+  address, only a flood of downloads with 128 MiB did that.
+- With 128 MiB, one account left receipts of the largest filing unread on 512 connections.
+- With 128 MiB and 200 unread downloads, all 120 first blocks came at the same instant. Up to five were
+  lost, in about one rush of ten. None was when they came 48 at a time.
 
 With more accounts, stalled uploads can take every slot, and the slowest clients are then cut off.
 Meanwhile others wait, or get 503 if too many are waiting. An upload that gets that, or is still
