@@ -105,6 +105,8 @@ minutes from Thursday's closing end at 07:40 on Sunday.
 
 An outage that's recorded afterward can revive a late filing. It's credited on the calendar that was
 in force when the filing became late, and only a filing that this revives follows a later calendar.
+An outage isn't credited on the earlier calendars that a filing had time under. So one that keeps a
+filing in time across a change of calendar can leave it with less time after a second outage.
 
 ## Correcting a window
 
@@ -230,7 +232,7 @@ Proved of each calculation, by the calendar and the outages on record when it wa
   plus the outage time before closing, unless the cap comes first. A second that several outages
   cover counts once.
 - For the same progress on the same calendar, more outages never give an earlier deadline. Across a
-  change of calendar one can, as NOTES.md's first question shows.
+  change of calendar one can, which is the exception in NOTES.md's rule 19.
 - Extra time is counted in office hours to the second, on any calendar.
 - The `outages` that it shows were on record, are in order and don't overlap. They add up to
   `outage_seconds`, which is all the time lost from the declaration to closing, and all the office
@@ -301,7 +303,7 @@ real closing, and the last follows from the same sums:
 - The server has three slots for each MiB, if it may open enough files. An upload or a download takes
   one, whatever the size of its blocks. Half of the slots go to whoever asks, or an eighth while
   over 3/8 of the memory is in use. Once they're taken, each account may have eight more, and then gets
-  429 `busy`, so it should send fewer at once and try again.
+  429 `busy`. That counts as an attempt, and it should send fewer at once and try again.
 - An account may make 3,000 requests a second, or 15,000 in a burst. Any more get a 429 that's sent
   slowly and isn't an attempt, so that its flood can't fill the queue that others wait in.
 - Logins and sign-ups take at most a quarter of the slots, and then get 503. So strangers at many
@@ -310,9 +312,9 @@ real closing, and the last follows from the same sums:
   in memory too, at about 45 bytes for each block and 350 for each file, plus their window's title,
   so add twice their size to the limit.
 
-**Limit each address's connections in a proxy, and set `STET_BEHIND_PROXY`.** The server allows eight for
-each MiB. If most of those are busy, or half of the memory is in use, it gives part of a sudden rush 503,
-which isn't an attempt. These cost others attempts in trials:
+**This capacity needs a proxy that limits each address's connections, and `STET_BEHIND_PROXY`.** The server
+allows eight for each MiB. If most of those are busy, or half of the memory is in use, it gives part of a sudden rush 503,
+which isn't an attempt. These cost others attempts in trials, and are accepted limits:
 - One account kept most of the connections busy, and the others sent from its own address. From another
   address, only a flood of downloads with 128 MiB did that.
 - With 128 MiB, one account left receipts of the largest filing unread on 512 connections.
