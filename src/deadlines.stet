@@ -5,10 +5,10 @@ import server/http
 import server/jobs
 import server/rules
 import ./calendar { Calendar }
-import ./deadline_rules { is_late_review_of, is_review_of }
 import ./extra_time { Conditions }
 import ./filing { Filing }
 import ./riyadh { Instant }
+import ./rules/deadline_rules { is_late_review_of, is_review_of }
 import ./spans { Span }
 import ./state { database, State }
 import ./window { Window }

@@ -10,8 +10,8 @@ import ./access { Clerk }
 import ./deadlines
 import ./receipts
 import ./riyadh { Instant }
+import ./rules/tender_rules { are_all_over, is_over, lists_standing, stands_in }
 import ./state { database, OpenedBid, Opening, Outcome, State }
-import ./tender_rules { are_all_over, is_over, lists_standing, stands_in }
 
 pub fn add_routes(edit router: http.Router<Text>) {
   // So a record can't show a file's name or a checksum.

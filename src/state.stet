@@ -5,13 +5,19 @@ import server/saved_state { Tx }
 import server/store
 import ./access { Role }
 import ./calendar { Calendar, Label }
-import ./correction_rules
-import ./deadline_rules
 import ./declaration { Declaration }
 import ./filing { Filing }
 import ./riyadh { Instant }
+import ./rules/calendar_rules
+import ./rules/correction_rules
+import ./rules/deadline_rules
+import ./rules/filing_changes { all_edits, all_new, all_removed, all_superseded }
+import ./rules/invitation_rules
+import ./rules/outage_rules
+import ./rules/staff_rules
+import ./rules/tender_rules
+import ./rules/window_rules
 import ./spans { Span }
-import ./tender_rules
 import ./window { Window }
 
 // A time when applicants couldn't upload. Records may overlap.
@@ -119,8 +125,10 @@ pub State is saved_state.Stored {
       openings: _,
     } = after
 
-    office_rules(before, after, edit tx)
-    invitation_rules(before, after, edit tx)
+    invitation_rules.enforce(before, after, edit tx)
+    calendar_rules.enforce(before, after, edit tx)
+    outage_rules.enforce(before, after, edit tx)
+    window_rules.enforce(before, after, edit tx)
 
     (user_id, now) = (copy tx.user_id, tx.now.seconds())
     declared_in_time = tx.keeps_rule(
@@ -135,8 +143,6 @@ pub State is saved_state.Stored {
       }),
     )
     proved require declared_in_time
-
-    staff_rules(before, after, edit tx)
 
     starts_afresh = tx.keeps_rule(
       "a new filing waits for each declared block, and has no attempt and no extra time",
@@ -288,6 +294,7 @@ pub State is saved_state.Stored {
     )
     proved require saves_title
 
+    staff_rules.enforce(before, after, edit tx)
     bid_rules(before, after, edit tx)
     opening_rules(before, after, edit tx)
 
@@ -297,115 +304,11 @@ pub State is saved_state.Stored {
       proved require deadline_rules.reviews_on_news(before, after, now)
       proved require deadline_rules.notes_calendars(before, after, now)
       proved require deadline_rules.late_stays_late(before, after, now)
-      proved require deadline_rules.windows_follow_calendar(before, after, now)
-      proved require correction_rules.extends_uploads(before, after, now)
       proved require correction_rules.keeps_receipt_titles(before, after)
       proved require tender_rules.records_rightly(before, after, now)
       proved require tender_rules.binds_after_closing(before, after, now)
     }
   }
-}
-
-// A receipt shows its window's policy, names a calendar and may show its window's original title,
-// so those can't change.
-inline fn office_rules(before: State, after: State, edit tx: Tx) {
-  (is_clerk, is_admin) = (tx.role >= Role.clerk.rank, tx.role >= Role.admin.rank)
-  tx.guard_rule(
-    "only an admin adds a calendar",
-    after.calendars.all_changes(before.calendars, (_, _, _) => is_admin),
-  )
-
-  tx.guard_rule(
-    "only an admin makes or changes a window",
-    after.windows.all_changes(before.windows, (_, _, _) => is_admin),
-  )
-
-  tx.guard_rule(
-    "only staff record outages",
-    after.outages.all_changes(before.outages, (_, _, _) => is_clerk),
-  )
-
-  keeps_calendars = tx.keeps_rule(
-    "earlier calendars are kept",
-    after.calendars.all_old_rows(before.calendars, _ => false),
-  )
-  proved require keeps_calendars
-
-  keeps_windows = tx.keeps_rule(
-    "a window is kept, with its policy, its seal and its original title",
-    after.windows.all_changes(before.windows, (_, was, is_now) => match (was, is_now) {
-      (some(earlier), some(later)) => later.policy == earlier.policy
-        and later.is_sealed == earlier.is_sealed
-        and later.original_title() == earlier.original_title()
-      (_, later) => later is not none
-    }),
-  )
-  proved require keeps_windows
-
-  now = tx.now.seconds()
-  moves_while_open = tx.keeps_rule(
-    "a window is never reopened, and its closing is never put in the past",
-    after.windows.all_changes(before.windows, (_, was, is_now) => {
-      (was?.closing == is_now?.closing and was?.due_on == is_now?.due_on)
-        or ((if was is some(earlier) { now < earlier.closing } else { true })
-          and (if is_now is some(later) { now < later.closing } else { true }))
-    }),
-  )
-  proved require moves_while_open
-
-  // A closing that was given stands, so these two keep a mistyped year from giving one.
-  moves_in_steps = tx.keeps_rule(
-    "a due date moves at most 60 days later at a time",
-    after.windows.all_changes(before.windows, (_, was, is_now) => match (was, is_now) {
-      (some(earlier), some(later)) => later.due_on.day_number() <= earlier.due_on.day_number() + 60
-      else => true
-    }),
-  )
-  proved require moves_in_steps
-
-  has_short_holidays = tx.keeps_rule(
-    "a new calendar has no holiday of more than 60 days",
-    after.calendars.all_changes(before.calendars, (_, _, is_now) => match is_now {
-      some(calendar) => calendar.holidays.all(holiday => {
-        holiday.dates.last.day_number() < holiday.dates.first.day_number() + 60
-      })
-      none => true
-    }),
-  )
-  proved require has_short_holidays
-}
-
-inline fn invitation_rules(before: State, after: State, edit tx: Tx) {
-  is_admin = tx.role >= Role.admin.rank
-  tx.guard_rule(
-    "only an admin makes an invitation",
-    after.invitations.all_changes(before.invitations, (_, _, is_now) => is_now is none or is_admin),
-  )
-
-  now = tx.now.seconds()
-  used_in_time = tx.keeps_rule(
-    "an invitation never changes, and is used only before it expires",
-    after.invitations.all_changes(before.invitations, (_, was, is_now) => match was {
-      some(invitation) => is_now is none and now < invitation.expires_at
-      none => true
-    }),
-  )
-  proved require used_in_time
-}
-
-// Staff can read every filing, and can revive one by recording an outage.
-inline fn staff_rules(before: State, after: State, edit tx: Tx) {
-  not_by_staff = tx.keeps_rule(
-    "nobody declares a filing while they're staff",
-    all_new(before, after, (_, _) => false) or not access.is_by_staff(tx),
-  )
-  proved require not_by_staff
-
-  tx.guard_rule(
-    "nobody is made staff while they have an unfinished filing",
-    tx.members.new_roles()
-      .all(new => new.role < Role.clerk.rank or not after.has_unfinished(new.id)),
-  )
 }
 
 inline fn bid_rules(before: State, after: State, edit tx: Tx) {
@@ -500,35 +403,4 @@ fn only_loses(earlier: Filing, later: Filing) -> Bool {
   only_arrives(later.outstanding, earlier.outstanding)
     and later.started_at == earlier.started_at
     and later.accepted_at == earlier.accepted_at
-}
-
-// Whether `rule` holds of each filing that the change edits, as it was and as it is.
-fn all_edits(before: State, after: State, rule: fn(Filing, Filing) -> Bool) -> Bool {
-  after.filings.all_changes(before.filings, (_, was, is_now) => match (was, is_now) {
-    (some(earlier), some(later)) => rule(earlier, later)
-    else => true
-  })
-}
-
-// Whether `rule` holds of each filing that the change adds, and its id.
-fn all_new(before: State, after: State, rule: fn(Text, Filing) -> Bool) -> Bool {
-  after.filings.all_changes(before.filings, (id, was, is_now) => match (was, is_now) {
-    (none, some(added)) => rule(id, added)
-    else => true
-  })
-}
-
-// Whether `rule` holds of each filing that the change removes.
-fn all_removed(before: State, after: State, rule: fn(Filing) -> Bool) -> Bool {
-  after.filings.all_changes(before.filings, (_, was, is_now) => match (was, is_now) {
-    (some(removed), none) => rule(removed)
-    else => true
-  })
-}
-
-// Whether `rule` holds of each filing that the change supersedes, as it was.
-fn all_superseded(before: State, after: State, rule: fn(Filing) -> Bool) -> Bool {
-  all_edits(before, after, (earlier, later) => {
-    later.is_superseded == earlier.is_superseded or rule(earlier)
-  })
 }

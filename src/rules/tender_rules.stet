@@ -1,8 +1,8 @@
 // What every change has to do about tenders, beyond the rules in state.stet. `State.rules` has
 // these proved for every route and job, and none of them runs.
-import ./filing { Filing }
-import ./riyadh { Instant }
-import ./state { OpenedBid, State }
+import ../filing { Filing }
+import ../riyadh { Instant }
+import ../state { OpenedBid, State }
 
 // A window is opened only once nobody can replace or finish a bid, and its record is of those bids.
 pub spec fn records_rightly(before: State, after: State, now: Instant) -> Bool {

@@ -1,11 +1,11 @@
 // What every change has to do about deadlines. `State.rules` has these proved for every route and
 // job, and none of them runs.
-import ./deadlines
-import ./extra_time { Conditions, Policy, Progress, calculate }
-import ./filing { Filing }
-import ./riyadh { Instant }
-import ./state { State }
-import ./window { Window }
+import ../deadlines
+import ../extra_time { Conditions, Policy, Progress, calculate }
+import ../filing { Filing }
+import ../riyadh { Instant }
+import ../state { State }
+import ../window { Window }
 
 // Any extra time that the change gives is calculated from what's on record when the change ends.
 // That's on the latest calendar, unless the filing is late and has no new attempt.
@@ -83,24 +83,6 @@ pub spec fn late_stays_late(before: State, after: State, now: Instant) -> Bool {
         and identical(after.outages, before.outages)
         and later.attempted_at == earlier.attempted_at {
       later.extension == given
-    }
-  }
-}
-
-// A new window or a new due date has the calendar's closing. A window takes a new calendar's unless
-// that or its own has passed. Nothing else moves it.
-pub spec fn windows_follow_calendar(before: State, after: State, now: Instant) -> Bool {
-  is_new_calendar = after.calendars.size() != before.calendars.size()
-  every id: Text {
-    if after.windows.row(id) is some(window)
-        and after.calendar() returns calendar
-        and calendar.closing_for(window.due_on) returns closing {
-      window.closing == match before.windows.row(id) {
-        some(was) if was.due_on == window.due_on => {
-          if is_new_calendar and now < min(was.closing, closing) { closing } else { was.closing }
-        }
-        else => closing
-      }
     }
   }
 }
