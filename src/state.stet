@@ -9,11 +9,11 @@ import ./declaration { Declaration }
 import ./filing { Filing }
 import ./riyadh { Instant }
 import ./rules/calendar_rules
-import ./rules/correction_rules
 import ./rules/deadline_rules
 import ./rules/filing_changes { all_edits, all_new, all_removed, all_superseded }
 import ./rules/invitation_rules
 import ./rules/outage_rules
+import ./rules/receipt_rules
 import ./rules/staff_rules
 import ./rules/tender_rules
 import ./rules/window_rules
@@ -285,18 +285,10 @@ pub State is saved_state.Stored {
     )
     proved require accepted_at_last
 
-    saves_title = tx.keeps_rule(
-      "a filing is accepted under the title that its window has then",
-      all_edits(before, after, (earlier, later) => {
-        later.accepted_at == earlier.accepted_at
-          or later.window_title == after.windows.get(later.window)?.title
-      }),
-    )
-    proved require saves_title
-
+    receipt_rules.enforce(before, after, edit tx)
     staff_rules.enforce(before, after, edit tx)
-    bid_rules(before, after, edit tx)
-    opening_rules(before, after, edit tx)
+    tender_rules.enforce_on_bids(before, after, edit tx)
+    tender_rules.enforce_on_openings(before, after, edit tx)
 
     // These would be too slow to check on every change, so they're only proved.
     if not tx.skips_proof {
@@ -304,90 +296,8 @@ pub State is saved_state.Stored {
       proved require deadline_rules.reviews_on_news(before, after, now)
       proved require deadline_rules.notes_calendars(before, after, now)
       proved require deadline_rules.late_stays_late(before, after, now)
-      proved require correction_rules.keeps_receipt_titles(before, after)
-      proved require tender_rules.records_rightly(before, after, now)
-      proved require tender_rules.binds_after_closing(before, after, now)
     }
   }
-}
-
-inline fn bid_rules(before: State, after: State, edit tx: Tx) {
-  one_each = tx.keeps_rule(
-    "nobody gets a second standing bid in a window",
-    all_new(before, after, (_, filing) => {
-      not after.is_bid(filing)
-        or after.count_standing(filing.window, filing.applicant)
-          <= max(before.count_standing(filing.window, filing.applicant), 1)
-    }),
-  )
-  proved require one_each
-
-  now = tx.now.seconds()
-  stays_after_closing = tx.keeps_rule(
-    "a bid can't be withdrawn from its closing until the opening",
-    all_removed(before, after, filing => {
-      not before.is_bid(filing) or now < filing.closing or before.is_opened(filing.window)
-    }),
-  )
-  proved require stays_after_closing
-
-  user_id = copy tx.user_id
-  superseded_in_time = tx.keeps_rule(
-    "only an accepted bid is superseded, by its applicant's next, before its or its window's closing",
-    all_superseded(before, after, bid => {
-      before.windows.get(bid.window) is some(window)
-        and window.is_sealed
-        and bid.accepted_at is not none
-        and bid.applicant == user_id
-        and now < max(bid.closing, window.closing)
-        and after.count_standing(bid.window, user_id) == before.count_standing(bid.window, user_id)
-    }),
-  )
-  proved require superseded_in_time
-}
-
-inline fn opening_rules(before: State, after: State, edit tx: Tx) {
-  is_admin = tx.role >= Role.admin.rank
-  tx.guard_rule(
-    "only an admin holds an opening",
-    after.openings.all_changes(before.openings, (_, _, _) => is_admin),
-  )
-
-  keeps_records = tx.keeps_rule(
-    "the record of an opening never changes",
-    after.openings.all_old_rows(before.openings, _ => false),
-  )
-  proved require keeps_records
-
-  now = tx.now.seconds()
-  follows_closing = tx.keeps_rule(
-    "only a sealed window has an opening, and only once it has closed",
-    after.openings.all_changes(before.openings, (id, _, opening) => {
-      after.windows.get(id) is some(window)
-        and window.is_sealed
-        and window.closing <= now
-        and opening?.opened_at == now
-    }),
-  )
-  proved require follows_closing
-
-  // This doesn't ask the clock, which may have been set back.
-  ends_tender = tx.keeps_rule(
-    "from the opening on, no bid is made or changed",
-    after.filings.all_changes(before.filings, (_, _, is_now) => match is_now {
-      some(filing) => not after.is_opened(filing.window)
-      none => true
-    }),
-  )
-  proved require ends_tender
-
-  keeps_due_date = tx.keeps_rule(
-    "from the opening on, a window keeps its due date",
-    after.windows.all_changes(before.windows, (id, was, is_now) => {
-      was is none or not before.is_opened(id) or was?.due_on == is_now?.due_on
-    }),
-  )
-  proved require keeps_due_date
 }
 
 // Whether each block is outstanding as it was, or else has arrived.
