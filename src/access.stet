@@ -20,6 +20,9 @@ pub fn require_admin(caller: Clerk) {
   if caller.role < Role.admin.rank { fail error.forbidden("only an admin may do that") }
 }
 
+// The store gives a change an empty id unless it's made for someone who's signed in.
+pub fn has_no_caller(tx: Tx) -> Bool { tx.user_id == "" }
+
 // `tx.role` is from when the request began, and its sender may have been made a clerk since.
 pub fn is_by_staff(tx: Tx) -> Bool {
   tx.role >= Role.clerk.rank

@@ -3,6 +3,7 @@
 import json
 import time
 import server/members
+import ./access { Role }
 import ./extra_time { Conditions, Policy }
 import ./samples {
   sample_policy, at, block_of, declaration_json, monday_window, ramadan, ramadan_json, verify,

@@ -1,15 +1,54 @@
-// What every change has to do about deadlines. `State.rules` has these proved for every route and
-// job, and none of them runs.
+// What every change has to do about a filing's closing, its extra time and its deadline.
+import server/saved_state { Tx }
 import ../deadlines
 import ../extra_time { Conditions, Policy, Progress, calculate }
 import ../filing { Filing }
 import ../riyadh { Instant }
 import ../state { State }
 import ../window { Window }
+import ./filing_changes { all_edits }
+
+pub inline fn enforce(before: State, after: State, edit tx: Tx) {
+  now = tx.now.seconds()
+  never_earlier = tx.keeps_rule(
+    "a deadline never gets earlier",
+    all_edits(before, after, (earlier, later) => later.deadline() >= earlier.deadline()),
+  )
+  proved require never_earlier
+
+  within_cap = tx.keeps_rule(
+    "extra time is never more than the window's cap",
+    all_edits(before, after, (earlier, later) => {
+      later.extension == earlier.extension
+        or (after.windows.get(later.window) is some(window)
+          and later.extension is some(extension)
+          and extension.extra_seconds <= window.policy.cap_seconds)
+    }),
+  )
+  proved require within_cap
+
+  // Otherwise a later closing would be a way round the cap.
+  follows_window = tx.keeps_rule(
+    "a filing's closing moves only to its window's, and only until it has passed",
+    all_edits(before, after, (earlier, later) => {
+      later.closing == earlier.closing
+        or (now < earlier.closing and after.windows.get(later.window)?.closing == later.closing)
+    }),
+  )
+  proved require follows_window
+
+  // These would be too slow to check on every change, so they're only proved.
+  if not tx.skips_proof {
+    proved require calculates_rightly(before, after, now)
+    proved require reviews_on_news(before, after, now)
+    proved require notes_calendars(before, after, now)
+    proved require late_stays_late(before, after, now)
+  }
+}
 
 // Any extra time that the change gives is calculated from what's on record when the change ends.
 // That's on the latest calendar, unless the filing is late and has no new attempt.
-pub spec fn calculates_rightly(before: State, after: State, now: Instant) -> Bool {
+spec fn calculates_rightly(before: State, after: State, now: Instant) -> Bool {
   every id: Text {
     if before.filings.row(id) is some(earlier)
         and after.filings.row(id) is some(later)
@@ -30,7 +69,7 @@ pub spec fn calculates_rightly(before: State, after: State, now: Instant) -> Boo
 
 // A new calendar or outage reaches, in the same change, every unfinished filing that it could help,
 // apart from the bids in a window that has been opened.
-pub spec fn reviews_on_news(before: State, after: State, now: Instant) -> Bool {
+spec fn reviews_on_news(before: State, after: State, now: Instant) -> Bool {
   every id: Text {
     if before.filings.row(id) is some(earlier)
         and earlier.accepted_at is none
@@ -50,7 +89,7 @@ pub spec fn reviews_on_news(before: State, after: State, now: Instant) -> Bool {
 
 // A filing notes the latest calendar at its first calculation, at each new calendar while it has
 // time, and when it's revived. So a late one has the calendar that it became late under.
-pub spec fn notes_calendars(before: State, after: State, now: Instant) -> Bool {
+spec fn notes_calendars(before: State, after: State, now: Instant) -> Bool {
   is_new_calendar = after.calendars.size() != before.calendars.size()
   every id: Text {
     if before.filings.row(id) is some(earlier)
@@ -74,7 +113,7 @@ spec fn stays_late(earlier: Filing, later: Filing, now: Instant) -> Bool {
 }
 
 // Only an outage, or an attempt that's saved after closing, can give a late filing more time.
-pub spec fn late_stays_late(before: State, after: State, now: Instant) -> Bool {
+spec fn late_stays_late(before: State, after: State, now: Instant) -> Bool {
   every id: Text {
     if before.filings.row(id) is some(earlier)
         and after.filings.row(id) is some(later)
