@@ -278,9 +278,9 @@ has days of calendar changes, corrections, overlapping and retracted outages, an
 deadline. That one also runs tenders, with replacements, withdrawals and openings. A third test gives
 a late filing the same outages with and without new calendars.
 
-test/run.py sends the largest blocks and the most blocks through the built server, and test/crowd.py
-keeps many transfers open on one that has little memory. test/capacity.py floods one with logins,
-joins, blocks and downloads. test/rush.py sends every first block of a full server at once, and again
+test/run.py sends the largest blocks and the most blocks through the built server, and test/slow_transfers.py
+keeps many transfers open on one that has little memory. test/request_floods.py floods one with logins,
+joins, blocks and downloads. test/first_block_rush.py sends every first block of a full server at once, and again
 beside one account's stalled transfers. test/restore.py restores a real backup. slow/busy_closing.py,
 which the gate doesn't run, makes up to 620 attempts just before real closings, in a rush or while
 stalled transfers or floods try to take every slot. A 32 GiB filing, the quota of 1,000 filings, the

@@ -19,8 +19,8 @@ import tempfile
 import time
 
 sys.path.append(str(pathlib.Path(__file__).parent.parent / "test"))
-import rushing
-from flooding import flood, request, stranger
+from helpers import rushes
+from helpers.floods import flood, request, stranger
 
 PORT = int(os.environ.setdefault("PORT", "8091"))
 RIYADH = datetime.timezone(datetime.timedelta(hours=3))
@@ -164,27 +164,27 @@ def check_extra_time(filings, closing):
 
 def check_rush(memory_mib, each):
     """Every account sends the first block of all its filings at once, five seconds before closing."""
-    with rushing.server(memory_mib):
+    with rushes.server(memory_mib):
         admin = log_in_admin()
-        applicants = rushing.invite_all(admin, memory_mib)
+        applicants = rushes.invite_all(admin, memory_mib)
         window, closing = open_window(admin, 30)
-        filings = rushing.declare_largest(applicants, window, each)
+        filings = rushes.declare_largest(applicants, window, each)
         sleep_until(closing - 5)
-        rushing.send_together(filings)
+        rushes.send_together(filings)
         check_extra_time(filings, closing)
 
 
 def check_downloads(memory_mib):
     """One account leaves its downloads unread while the others send their first blocks."""
-    with rushing.server(memory_mib):
+    with rushes.server(memory_mib):
         admin = log_in_admin()
-        hog, *others = rushing.invite_all(admin, memory_mib)
+        hog, *others = rushes.invite_all(admin, memory_mib)
         window, closing = open_window(admin, 45)
-        file, filings = rushing.accepted_file(hog, window, 4096), rushing.declare_largest(others, window, 20)
+        file, filings = rushes.accepted_file(hog, window, 4096), rushes.declare_largest(others, window, 20)
         sleep_until(closing - 15)
-        with rushing.stall(200, hog, "GET", file):
+        with rushes.stall(200, hog, "GET", file):
             sleep_until(closing - 5)
-            rushing.send_in_turns(filings, 48)
+            rushes.send_in_turns(filings, 48)
             check_extra_time(filings, closing)
 
 

@@ -1,5 +1,5 @@
 // Uploads when the server or the client is slow. A scene's server never runs out of slots, so
-// test/crowd.py and slow/busy_closing.py try that on the built one.
+// test/slow_transfers.py and slow/busy_closing.py try that on the built one.
 import tasks
 import server/scenarios { close, set_disk_fault, wait, write }
 import ./samples { march }

@@ -6,7 +6,7 @@ import random
 import subprocess
 from concurrent.futures import ThreadPoolExecutor
 
-from steps import KIB, MIB, call, declaration, declare, join, log_in_admin, open_window, split, start
+from helpers.client import KIB, MIB, call, declaration, declare, join, log_in_admin, open_window, split, start
 
 
 def upload(token, window, files, block_size):

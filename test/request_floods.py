@@ -4,8 +4,8 @@ import pathlib
 import resource
 import time
 
-from flooding import flood, request, stranger
-from steps import begin, call, finish, join, log_in_admin, new_file, open_window, start
+from helpers.floods import flood, request, stranger
+from helpers.client import begin, call, finish, join, log_in_admin, new_file, open_window, start
 
 BLOCK = b"a" * 400
 

@@ -3,7 +3,7 @@
 import random
 import time
 
-from steps import MIB, begin, call, finish, join, log_in_admin, new_file, open_window, start
+from helpers.client import MIB, begin, call, finish, join, log_in_admin, new_file, open_window, start
 
 SMALL, LARGE = b"a" * 400, random.Random(1).randbytes(8 * MIB)
 

@@ -10,8 +10,8 @@ import subprocess
 import tempfile
 from concurrent.futures import ThreadPoolExecutor
 
-from flooding import request
-from steps import KIB, begin, call, join, start
+from .floods import request
+from .client import KIB, begin, call, join, start
 
 BLOCK = b"a" * 64 * KIB
 

@@ -7,8 +7,8 @@ real closings.
 import pathlib
 import time
 
-from rushing import BLOCK, accepted_file, declare_largest, invite_all, send_in_turns, send_together, server, stall
-from steps import MIB, call, log_in_admin, open_window
+from helpers.rushes import BLOCK, accepted_file, declare_largest, invite_all, send_in_turns, send_together, server, stall
+from helpers.client import MIB, call, log_in_admin, open_window
 
 
 def check_rush(memory_mib):
