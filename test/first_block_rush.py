@@ -7,12 +7,13 @@ real closings.
 import pathlib
 import time
 
-from helpers.rushes import BLOCK, accepted_file, declare_largest, invite_all, send_in_turns, send_together, server, stall
-from helpers.client import MIB, call, log_in_admin, open_window
+from helpers.client import MIB, call, invite_all, log_in_admin, open_window
+from helpers.rushes import BLOCK, accepted_file, declare_largest, send_in_turns, send_together, stall
+from helpers.server import server_for_load
 
 
 def check_rush(memory_mib):
-    with server(memory_mib, open("log", "wb")):
+    with server_for_load(memory_mib, open("log", "wb")):
         admin = log_in_admin()
         filings = declare_largest(invite_all(admin, memory_mib), open_window(admin), 20)
 
@@ -24,7 +25,7 @@ def check_rush(memory_mib):
 
 def check_hog(memory_mib):
     """One account stalls as many transfers as it's given, of each kind that's costly."""
-    with server(memory_mib):
+    with server_for_load(memory_mib):
         admin = log_in_admin()
         window, (hog, *others) = open_window(admin), invite_all(admin, memory_mib)
         most, largest = accepted_file(hog, window, 4096), accepted_file(hog, window, 2, bytes(8 * MIB))

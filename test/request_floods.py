@@ -1,16 +1,17 @@
 #!/usr/bin/env python3
 """Checks that neither strangers nor the accounts that README.md allows can take every upload slot."""
 import pathlib
-import resource
 import time
 
-from helpers.floods import flood, request, stranger
-from helpers.client import begin, call, finish, join, log_in_admin, new_file, open_window, start
+from helpers.client import begin, finish, invite_all, log_in_admin, new_file, open_window
+from helpers.floods import flood, stranger
+from helpers.server import BEHIND_PROXY, server_for_load
+from helpers.sockets import request
 
 BLOCK = b"a" * 400
 
 # That's enough memory for eight accounts, counting the admin's, and it gives 384 slots.
-MEMORY, APPLICANTS, SLOTS = "128M", 7, 384
+MEMORY_MIB, SLOTS = 128, 384
 
 
 def check(what, make_request, meanwhile=lambda: None):
@@ -30,14 +31,10 @@ def check(what, make_request, meanwhile=lambda: None):
     assert b"of Config.max_long_running" not in pathlib.Path("log").read_bytes(), f"{what} took every slot"
 
 
-_, most_files = resource.getrlimit(resource.RLIMIT_NOFILE)
-resource.setrlimit(resource.RLIMIT_NOFILE, (most_files, most_files))
-server = start(open("log", "wb"), STET_MEMORY=MEMORY, SIGN_UP="invited", STET_BEHIND_PROXY="http", HOSTS="127.0.0.1")
-try:
+with server_for_load(MEMORY_MIB, open("log", "wb"), **BEHIND_PROXY):
     admin = log_in_admin()
     window = open_window(admin)
-    codes = [call(admin, "POST", "/invitations", status=201)["code"] for _ in range(APPLICANTS)]
-    ann, bo, *rest = [join(f"applicant-{number}", invitation=code) for number, code in enumerate(codes)]
+    ann, bo, *rest = invite_all(admin, MEMORY_MIB)
     others = [(token, new_file(token, window, BLOCK) + "/blocks/0") for token in rest]
     file = new_file(bo, window, BLOCK)
 
@@ -48,5 +45,3 @@ try:
     check("a block that doesn't match", lambda _: request("PUT", f"{file}/blocks/0", BLOCK.upper(), bo))
     check("a block that's sent again", lambda _: request("PUT", f"{file}/blocks/0", BLOCK, bo))
     check("downloads", lambda _: request("GET", file, token=bo))
-finally:
-    server.kill()

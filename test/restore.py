@@ -4,7 +4,8 @@ import os
 import shutil
 import time
 
-from helpers.client import KIB, call, declaration, declare, join, log_in_admin, open_window, split, start
+from helpers.client import KIB, call, declaration, declare, join, log_in_admin, open_window, split
+from helpers.server import start
 
 BLOCK_SIZE = 64 * KIB
 FILE = b"a" * BLOCK_SIZE + b"b" * BLOCK_SIZE

@@ -6,7 +6,8 @@ import random
 import subprocess
 from concurrent.futures import ThreadPoolExecutor
 
-from helpers.client import KIB, MIB, call, declaration, declare, join, log_in_admin, open_window, split, start
+from helpers.client import KIB, MIB, call, declaration, declare, join, log_in_admin, open_window, split
+from helpers.server import start
 
 
 def upload(token, window, files, block_size):

@@ -3,7 +3,8 @@
 import random
 import time
 
-from helpers.client import MIB, begin, call, finish, join, log_in_admin, new_file, open_window, start
+from helpers.client import MIB, begin, call, finish, join, log_in_admin, new_file, open_window
+from helpers.server import start
 
 SMALL, LARGE = b"a" * 400, random.Random(1).randbytes(8 * MIB)
 

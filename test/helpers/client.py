@@ -1,20 +1,12 @@
-"""Steps for the scripts that try the built server."""
+"""What applicants and staff ask of the built server."""
 import datetime
 import hashlib
 import http.client
 import json
 import os
 import socket
-import subprocess
 
 KIB, MIB = 1 << 10, 1 << 20
-
-
-def start(log=None, **more):
-    settings = dict(os.environ, DATA="data", ADMIN_NAME="admin", ADMIN_PASSWORD="admin password") | more
-    process = subprocess.Popen([os.environ["PROGRAM"]], env=settings, stdout=subprocess.PIPE, stderr=log)
-    assert process.stdout.readline(), "the server didn't start"
-    return process
 
 
 def call(token, method, path, body=None, status=200):
@@ -38,6 +30,12 @@ def join(name, **more):
 
 def log_in_admin():
     return call("", "POST", "/login", {"name": "admin", "password": "admin password"})["token"]
+
+
+def invite_all(admin, memory_mib):
+    """Signs up every applicant that README.md allows: one for each 16 MiB, less the admin's."""
+    codes = [call(admin, "POST", "/invitations", status=201)["code"] for _ in range(memory_mib // 16 - 1)]
+    return [join(f"applicant-{number}", invitation=code) for number, code in enumerate(codes)]
 
 
 def open_window(admin, **more):

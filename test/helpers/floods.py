@@ -1,21 +1,10 @@
 """Keeps requests coming at the built server, as fast as it answers them."""
 import contextlib
 import itertools
-import json
 import multiprocessing
-import os
 import selectors
-import socket
 
-
-def request(method, path, body=b"", token="", address="10.0.0.1"):
-    """The address only counts on a server that has STET_BEHIND_PROXY."""
-    head = f"{method} {path} HTTP/1.1\r\nhost: 127.0.0.1\r\nx-forwarded-for: {address}\r\n"
-    if token:
-        head += f"authorization: Bearer {token}\r\n"
-    if isinstance(body, dict):
-        head, body = head + "content-type: application/json\r\n", json.dumps(body).encode()
-    return f"{head}content-length: {len(body)}\r\n\r\n".encode() + body
+from .sockets import connect, request
 
 
 def stranger(path, number, addresses=20_000):
@@ -28,14 +17,14 @@ def stranger(path, number, addresses=20_000):
 def keep_sending(connections, make_request):
     numbers, waiting = itertools.count(), selectors.DefaultSelector()
 
-    def connect():
-        connection = socket.create_connection(("127.0.0.1", int(os.environ["PORT"])), timeout=30)
+    def add_connection():
+        connection = connect(timeout=30)
         waiting.register(connection, selectors.EVENT_READ)
         with contextlib.suppress(ConnectionError):
             connection.sendall(make_request(next(numbers)))
 
     for _ in range(connections):
-        connect()
+        add_connection()
     while True:
         for key, _ in waiting.select():
             with contextlib.suppress(ConnectionError):
@@ -44,7 +33,7 @@ def keep_sending(connections, make_request):
                     continue
             waiting.unregister(key.fileobj)
             key.fileobj.close()
-            connect()
+            add_connection()
 
 
 @contextlib.contextmanager
