@@ -2,9 +2,9 @@
 import server/scenarios {
   close, count_files_containing, kill, power_loss, set_disk_fault, start, wait, write,
 }
-import ./samples { checksum }
 import ./scenes {
-  Attempt, Upload, begin_upload, jump_to, monday_window, pass, sign_up, with_server,
+  Attempt, Upload, begin_one_block, begin_upload, jump_to, monday_window, pass, sign_up,
+  with_server,
 }
 
 // A later block finds its folders there, so only the first can show that they're safe too.
@@ -23,14 +23,8 @@ test "whatever fails as the server's first block is saved, it outlasts a power c
 
 // Its one block is large enough to reach the disk while the rest is still on its way.
 fn long_upload() -> Upload {
-  declaration =
-    `{"block_size": 300000, "files": [{"name": "a", "size": 300000, "blocks": ["SUM"]}]}`.replace(
-      "SUM",
-      checksum(long_block("a")),
-    )
   (window, ann) = (monday_window(), sign_up("ann"))
-  id = ann.post("/windows/{window}/filings", declaration).text_at("id")
-  Upload { client: ann, path: "/filings/{id}", sizes: [300_000] }
+  begin_one_block(ann, window, long_block("a"))
 }
 
 fn long_block(letter: Str) -> Text { letter.repeat(300_000) }

@@ -1,4 +1,4 @@
-import ./samples { at, ramadan, ramadan_json }
+import ./samples { at, ramadan, ramadan_json, season }
 
 fn closing(calendar: Calendar, day: Int) -> Instant {
   calendar.closing_for(time.Date.of(2027, 3, day) else panic("that's a date"))
@@ -30,23 +30,16 @@ test "only office hours are counted" {
 }
 
 test "a calendar that makes no sense is refused" {
-  second_season = `
-    "seasons": [{
-      "name": "Overlapping",
-      "dates": {"first": "2027-03-08", "last": "2027-03-20"},
-      "hours": {"opens": "09:00", "closes": "10:00"}
-    },
-    `
-
+  overlapping = json.encode(season("2027-03-08", "2027-03-20", "09:00", "10:00"))
   (good, bad) = each(
-    (`"sunday", "monday", "tuesday", "wednesday", "thursday"`, ""),
+    (`"sunday","monday","tuesday","wednesday","thursday"`, ""),
     (`"14:30"`, `"07:30"`),
     (`"14:30"`, `"14:30:05"`),
     ("2027-03-11", "2027-03-06"),
     ("2027-03-11", "2028-03-11"),
     ("2027-", "9999-"),
-    (`"seasons": [`, second_season),
+    (`"seasons":[`, `"seasons":[` + "{overlapping},"),
   )
 
-  expect json.decode<Calendar>(ramadan_json.replace(good, bad)) fails e and "{e}".contains("must")
+  expect json.decode<Calendar>(ramadan_json().replace(good, bad)) fails e and "{e}".contains("must")
 }

@@ -6,7 +6,7 @@ import server/scenarios {
   Reply, TestClient, checkpoint, close, kill, move_clock, power_loss, start, wait,
 }
 import ./extra_time { Policy }
-import ./samples { block_size, declaration_json }
+import ./samples { block_size, calendar_json, declaration_json, holiday }
 import ./scenes {
   Upload, begin_upload, declare, log_in, new_clerk, open_window, refusal, sign_up, with_server,
 }
@@ -242,15 +242,7 @@ test "a due date moves at most 60 days later at a time" with scenarios {
 }
 
 fn Scene.send_holiday(self, first: Str, last: Str) -> Reply {
-  calendar = `
-    {
-      "working_days": ["sunday", "monday", "tuesday", "wednesday", "thursday"],
-      "hours": {"opens": "07:30", "closes": "14:30"},
-      "seasons": [],
-      "holidays": [{"name": "a", "dates": {"first": "FIRST", "last": "LAST"}}]
-    }
-    `
-  @admin.put("/calendar", calendar.replace("FIRST", first).replace("LAST", last))
+  @admin.put("/calendar", calendar_json(holidays: [holiday(first, last)]))
 }
 
 fn Scene.set_holiday(self, day: Str) { expect @send_holiday(day, day).status() == 200 }

@@ -6,7 +6,9 @@ import json
 import server/scenarios { checkpoint, move_clock, power_loss, start, wait }
 import ./extra_time { CapSeconds, Policy }
 import ./riyadh
-import ./samples { at, declaration_json, monday_window }
+import ./samples {
+  CalendarJson, HoursJson, at, calendar_from, declaration_json, holiday, sample_window, season,
+}
 import ./scenes { Upload, declare, log_in, open_window, sign_up, with_server }
 
 const slot = 600
@@ -54,35 +56,17 @@ fn Office.closing(self, due_on: Int) -> Int {
   }
 }
 
-data HoursJson { opens: Text, closes: Text }
-data DatesJson { first: Text, last: Text }
-data PeriodJson is json.Json { name: Text = "a", dates: DatesJson, hours: HoursJson? = none }
-
-fn Shift.hours(self) -> HoursJson { HoursJson { opens: @opens, closes: @closes } }
-
-fn dates_from(first: Int, days: Int) -> DatesJson {
-  DatesJson {
-    first: "2027-03-{first.zero_pad(2)}",
-    last: "2027-03-{(first + days - 1).zero_pad(2)}",
-  }
-}
-
-data CalendarJson is json.Json {
-  working_days: List<Text> = ["sunday", "monday", "tuesday", "wednesday", "thursday"],
-  hours: HoursJson,
-  seasons: List<PeriodJson> = [],
-  holidays: List<PeriodJson> = [],
-}
+fn march_date(date: Int) -> Text { "2027-03-{date.zero_pad(2)}" }
 
 fn Office.json(self) -> Text {
-  var calendar = CalendarJson { hours: @shift.hours() }
+  var calendar = CalendarJson { hours: HoursJson { opens: @shift.opens, closes: @shift.closes } }
   if @works_fridays { calendar.working_days.push("friday") }
   if @season is some((first, shift)) {
-    calendar.seasons.push(PeriodJson { dates: dates_from(first, 3), hours: shift.hours() })
+    calendar.seasons = [season(march_date(first), march_date(first + 2), shift.opens, shift.closes)]
   }
 
   if @holiday is some(first) {
-    calendar.holidays.push(PeriodJson { dates: dates_from(first, 2) })
+    calendar.holidays = [holiday(march_date(first), march_date(first + 1))]
   }
 
   json.encode(calendar)
@@ -687,7 +671,7 @@ test "a tender goes as in the model, before closing, in extra time and after its
 }
 
 fn State.enter(edit self, office: Office, now: Int) {
-  calendar = json.try_decode<Calendar>(office.json()) else panic("that's a calendar")
+  calendar = calendar_from(office.json())
   @calendars.insert(@calendar_version() + 1, calendar)
   follow_calendar(edit self, now)
 }
@@ -709,7 +693,7 @@ test "an outage revives a late filing exactly if it would have with no calendar 
 ) {
   closing = at("01T14:30:00")
   var changed = State {}, filing = Filing("ann", "w", closing, [9600], closing - slot)
-  changed.windows.insert("w", monday_window())
+  changed.windows.insert("w", sample_window())
   credit_attempt(changed, edit filing, closing - 1, closing)
   changed.filings.insert("f", filing)
   for office in in_time { changed.enter(office, closing) }

@@ -1,8 +1,9 @@
-import json
 import ./calendar { Calendar }
 import ./deadlines
 import ./declaration { Block }
-import ./samples { at, checksum_of, monday_window, ramadan, ramadan_json, sample_policy, verify }
+import ./samples {
+  at, calendar_from, checksum_of, ramadan, ramadan_json, sample_policy, sample_window, verify,
+}
 import ./spans { Span }
 import ./state { Outage, State }
 
@@ -124,15 +125,13 @@ test "an upload that loses its only block is still under way, even if it has no 
 }
 
 fn enter_calendar(edit state: State, opens: Str, when: Str) {
-  calendar =
-    json.try_decode<Calendar>(ramadan_json.replace("10:00", opens)) else panic("it's valid")
-  state.calendars.insert(state.calendar_version() + 1, calendar)
+  state.calendars.insert(state.calendar_version() + 1, calendar_from(ramadan_json(opens)))
   deadlines.follow_calendar(edit state, at(when))
 }
 
 test "a filing that was late before an upgrade is credited on its calculation's calendar" {
   var filing = under_way(), state = State {}
-  state.windows.insert("w", monday_window())
+  state.windows.insert("w", sample_window())
   deadlines.settle(state, edit filing, at("01T14:30:00"))
   state.filings.insert("f", filing)
 
@@ -150,7 +149,7 @@ test "a filing that was late before an upgrade is credited on its calculation's 
 }
 
 test "a filing that was accepted before an upgrade keeps its window's original title" {
-  var filing = under_way(), window = monday_window()
+  var filing = under_way(), window = sample_window()
   for number in 1..3 { filing.send(Size(number), "01T14:00:00") }
   filing.window_title = none
   for title in ["Permits", "Grants"] {

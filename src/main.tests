@@ -13,11 +13,12 @@ import ./declaration { max_block_bytes }
 import ./extra_time { CapSeconds, Policy }
 import ./riyadh
 import ./samples {
-  at, block_of, block_size, checksum, declaration_json, march, ramadan_json, sample_policy,
+  at, block_of, block_size, checksum, declaration_json, huge_file_json, march, one_block_json,
+  ramadan_json, sample_policy,
 }
 import ./scenes {
-  Attempt, Upload, begin_upload, caught_upload, declare, id_of, jump_to, log_in, monday_window,
-  new_clerk, open_window, pass, record_outage, sign_up, with_server,
+  Attempt, Upload, begin_one_block, begin_upload, caught_upload, declare, id_of, jump_to, log_in,
+  monday_window, new_clerk, open_window, pass, record_outage, sign_up, with_server,
 }
 
 test "only staff record an outage, and it has to end after it starts" with scenarios {
@@ -79,9 +80,9 @@ test "only an admin appoints and dismisses clerks" with scenarios {
 test "an admin sets the calendar, and each version can still be read" with scenarios {
   with_server(() => {
     (admin, ann) = (log_in("admin"), sign_up("ann"))
-    expect new_clerk("cy").put("/calendar", ramadan_json).status() == 403
-    expect admin.put("/calendar", ramadan_json.replace("14:00", "09:00")).status() == 400
-    expect admin.put("/calendar", ramadan_json).int_at("version") == 1
+    expect new_clerk("cy").put("/calendar", ramadan_json()).status() == 403
+    expect admin.put("/calendar", ramadan_json(closes: "09:00")).status() == 400
+    expect admin.put("/calendar", ramadan_json()).int_at("version") == 1
     expect ann.get("/calendar").text_at("calendar.seasons.0.name") == "Ramadan"
     expect ann.get("/calendar?version=0").int_at("calendar.seasons.size") == 0
     expect ann.get("/calendar?version=2").status() == 404
@@ -110,7 +111,7 @@ test "a window follows the calendar, which neither reopens it nor closes it at o
       ("01T15:00:00", "16:00", "01T15:00:00"),
     ] {
       jump_to(now)
-      expect admin.put("/calendar", ramadan_json.replace("14:00", closes)).status() == 200
+      expect admin.put("/calendar", ramadan_json(closes: closes)).status() == 200
       expect admin.get(path).text_at("closing") == march(closing)
     }
   })
@@ -260,19 +261,11 @@ fn window_with_cap(cap_seconds: CapSeconds) -> Text {
 
 fn large_block() -> Text { "a".repeat(max_block_bytes) }
 
-fn large_declaration() -> Text {
-  `{"block_size": 8388608, "files": [{"name": "a", "size": 8388608, "blocks": ["SUM"]}]}`.replace(
-    "SUM",
-    checksum(large_block()),
-  )
-}
-
 // At 13:00, Ann declares one file of 8 MiB as one block.
 fn large_upload(cap_seconds: CapSeconds = 7200) -> Upload {
   (window, ann) = (window_with_cap(cap_seconds), sign_up("ann"))
   jump_to("01T13:00:00")
-  id = ann.post("/windows/{window}/filings", large_declaration()).text_at("id")
-  Upload { client: ann, path: "/filings/{id}", sizes: [max_block_bytes] }
+  begin_one_block(ann, window, large_block())
 }
 
 fn Upload.attempt_large(self, when: Str) -> Attempt {
@@ -384,7 +377,7 @@ test "a replacement isn't under way until one of its own blocks has begun" with 
     first = large_upload()
     close(first.attempt_large("01T14:00:00").connection)
     jump_to("01T14:10:00")
-    id = first.client.post("{first.path}/replacement", large_declaration()).text_at("id")
+    id = first.client.post("{first.path}/replacement", one_block_json(large_block())).text_at("id")
     pass("01T14:30:00")
     shown = first.client.get("/filings/{id}")
     expect shown.text_at("status") == "late" and shown.json_at("calculation.started_at") == "null"
@@ -602,11 +595,11 @@ test "shorter hours bind only those who haven't declared, and a holiday moves ev
   with_server(() => {
     (admin, window) = (log_in("admin"), monday_window())
     early = begin_upload(sign_up("ann"), window, [5])
-    expect admin.put("/calendar", ramadan_json).status() == 200
+    expect admin.put("/calendar", ramadan_json()).status() == 200
     later = begin_upload(sign_up("bo"), window, [5])
     expect early.deadline() == march("01T14:30:00") and later.deadline() == march("01T14:00:00")
 
-    for calendar in [ramadan_json.replace("2027-03-07", "2027-03-01"), ramadan_json] {
+    for calendar in [ramadan_json(eid_first: "2027-03-01"), ramadan_json()] {
       expect admin.put("/calendar", calendar).status() == 200
       expect early.deadline() == march("14T14:30:00") and later.deadline() == march("14T14:30:00")
     }
@@ -621,7 +614,7 @@ test "a new calendar can postpone extra time, and can't bring it forward" with s
     upload = caught_upload(monday_window())
     pass("01T14:30:00")
     for opens in ["10:00", "06:00"] {
-      expect log_in("admin").put("/calendar", ramadan_json.replace("10:00", opens)).status() == 200
+      expect log_in("admin").put("/calendar", ramadan_json(opens: opens)).status() == 200
       expect upload.deadline() == march("02T10:02:31")
     }
   })
@@ -652,7 +645,7 @@ test "a block, a calendar and an outage that meet at closing agree on the deadli
       only: [],
       () => tasks.all(
         () => upload.send(0, 1),
-        () => admin.put("/calendar", ramadan_json),
+        () => admin.put("/calendar", ramadan_json()),
         () => record_outage(admin, "01T13:00:00", "01T13:10:00"),
       ),
     )
@@ -704,7 +697,7 @@ test "a receipt shows the calculation, and nothing changes it afterward" with sc
         .tree()
     )
 
-    expect admin.put("/calendar", ramadan_json).status() == 200
+    expect admin.put("/calendar", ramadan_json()).status() == 200
     expect record_outage(admin, "01T13:00:00", "01T14:00:00").status() == 201
     power_loss()
     start([])
@@ -835,7 +828,7 @@ test "a declaration can be replaced until the applicant's own closing, and not a
     with scenarios {
   with_server(() => {
     first = begin_upload(sign_up("ann"), monday_window(), [5])
-    expect log_in("admin").put("/calendar", ramadan_json).status() == 200
+    expect log_in("admin").put("/calendar", ramadan_json()).status() == 200
     jump_to("01T14:15:00")
     replaced = first.client.post("{first.path}/replacement", declaration_json([6, 7]))
     expect replaced.text_at("deadline") == march("01T14:30:00") and first.show().status() == 404
@@ -855,7 +848,7 @@ test "a declaration can be replaced until the applicant's own closing, and not a
 fn set_up_customer(name: Str) -> Customer {
   (applicant, spare) = (sign_up(name), log_in(name))
   (admin, clerk, window) = (log_in("admin"), new_clerk("clerk-{name}"), monday_window())
-  expect admin.put("/calendar", ramadan_json).status() == 200
+  expect admin.put("/calendar", ramadan_json()).status() == 200
   expect record_outage(clerk, "01T12:00:00", "01T12:30:00").status() == 201
   for is_replaced in [true, false] {
     sizes: List<Int> = if is_replaced { [5, block_size + 1] } else { [5] }
@@ -914,13 +907,8 @@ test "no sequence of requests breaks a rule or gets a 500" (seed: request_search
 test "an applicant may have 128 GiB in all" with scenarios {
   with_server(() => {
     (window, ann) = (monday_window(), sign_up("ann"))
-    file = json.object()
-      .put("name", "a")
-      .put("size", 32 << 30)
-      .put("blocks", List.filled(4096, checksum("a")))
-    largest = `{"block_size": 8388608, "files": [FILE]}`.replace("FILE", file.finish())
     for _ in 0..4 {
-      expect ann.post("/windows/{window}/filings", largest).status() == 201
+      expect ann.post("/windows/{window}/filings", huge_file_json()).status() == 201
     }
 
     expect declare(ann, window, [1]).text_at("error") == "over_quota"

@@ -1,7 +1,7 @@
 // What an outage does for a filing that's already late, when the calendar changes around it.
 import server/scenarios { close, power_loss, start }
 import ./extra_time { Policy }
-import ./samples { block_size, march }
+import ./samples { block_size, calendar_json, march, season }
 import ./scenes {
   Upload, begin_upload, jump_to, log_in, open_window, pass, record_outage, sign_up, with_server,
 }
@@ -21,20 +21,9 @@ fn broken_upload() -> Upload {
 
 // Enters a season that begins on that Sunday, and in which the office closes at 14:00.
 fn enter_season(when: Str, opens: Str = "10:00") {
-  calendar = `
-    {
-      "working_days": ["sunday", "monday", "tuesday", "wednesday", "thursday"],
-      "hours": {"opens": "07:30", "closes": "14:30"},
-      "seasons": [{
-        "name": "Ramadan",
-        "dates": {"first": "2027-03-07", "last": "2027-04-05"},
-        "hours": {"opens": "OPENS", "closes": "14:00"}
-      }],
-      "holidays": []
-    }
-    `
+  calendar = calendar_json([season("2027-03-07", "2027-04-05", opens, "14:00")])
   jump_to(when)
-  expect log_in("admin").put("/calendar", calendar.replace("OPENS", opens)).status() == 200
+  expect log_in("admin").put("/calendar", calendar).status() == 200
 }
 
 fn enter_outage(when: Str, from: Str, until: Str) {

@@ -18,24 +18,53 @@ pub fn at(day_and_time: Str) -> Instant {
   (time.parse(march(day_and_time)) else panic("that's a time")).seconds()
 }
 
-pub const ramadan_json = `
-  {
-    "working_days": ["sunday", "monday", "tuesday", "wednesday", "thursday"],
-    "hours": {"opens": "07:30", "closes": "14:30"},
-    "seasons": [{
-      "name": "Ramadan",
-      "dates": {"first": "2027-02-08", "last": "2027-03-08"},
-      "hours": {"opens": "10:00", "closes": "14:00"}
-    }],
-    "holidays": [{"name": "Eid al-Fitr", "dates": {"first": "2027-03-07", "last": "2027-03-11"}}]
-  }
-  `
+// A calendar as an admin sends it. These aren't the program's types, so they can hold a bad one.
+pub data HoursJson { opens: Text, closes: Text }
+pub data DatesJson { first: Text, last: Text }
+pub data PeriodJson is json.Json { name: Text, dates: DatesJson, hours: HoursJson? = none }
 
-pub fn ramadan() -> Calendar {
-  json.try_decode<Calendar>(ramadan_json) else panic("that's a calendar")
+pub data CalendarJson is json.Json {
+  working_days: List<Text> = ["sunday", "monday", "tuesday", "wednesday", "thursday"],
+  hours: HoursJson = HoursJson { opens: "07:30", closes: "14:30" },
+  seasons: List<PeriodJson> = [],
+  holidays: List<PeriodJson> = [],
 }
 
-pub fn monday_window() -> Window {
+pub fn season(first: Str, last: Str, opens: Str, closes: Str) -> PeriodJson {
+  hours = HoursJson { opens, closes }
+  PeriodJson { name: "Ramadan", dates: DatesJson { first, last }, hours }
+}
+
+pub fn holiday(first: Str, last: Str) -> PeriodJson {
+  PeriodJson { name: "Eid al-Fitr", dates: DatesJson { first, last } }
+}
+
+// The usual week, with these seasons and holidays.
+pub fn calendar_json(
+  take seasons: List<PeriodJson> = [],
+  take holidays: List<PeriodJson> = [],
+) -> Text {
+  json.encode(CalendarJson { seasons, holidays })
+}
+
+// Ramadan's hours last until Monday the 8th, but the office is closed for Eid from the day before.
+pub fn ramadan_json(
+  opens: Str = "10:00",
+  closes: Str = "14:00",
+  eid_first: Str = "2027-03-07",
+  eid_last: Str = "2027-03-11",
+) -> Text {
+  calendar_json([season("2027-02-08", "2027-03-08", opens, closes)], [holiday(eid_first, eid_last)])
+}
+
+pub fn calendar_from(text: Str) -> Calendar {
+  json.try_decode<Calendar>(text) else panic("that's a calendar")
+}
+
+pub fn ramadan() -> Calendar { calendar_from(ramadan_json()) }
+
+// A saved window that closes on Monday the 1st.
+pub fn sample_window() -> Window {
   due_on = time.Date { year: 2027, month: 3, day: 1 }
   Window { title: "Licences", due_on, policy: sample_policy, closing: at("01T14:30:00") }
 }
@@ -69,4 +98,16 @@ pub fn declaration_json(sizes: [Int]) -> Text {
   })
 
   json.object().put("block_size", block_size).put("files", files).finish()
+}
+
+// Declares one file, which has just that block.
+pub fn one_block_json(block: [u8]) -> Text {
+  file = SampleFile { name: "a", size: block.size, blocks: [checksum(block)] }
+  json.object().put("block_size", block.size).put("files", [file]).finish()
+}
+
+// Declares one file of about 32 GiB, which has the most blocks of the largest size. None is sent.
+pub fn huge_file_json(size: Int = 32 << 30) -> Text {
+  file = SampleFile { name: "a", size, blocks: List.filled(4096, checksum("a")) }
+  json.object().put("block_size", 8 << 20).put("files", [file]).finish()
 }

@@ -6,7 +6,9 @@ import server/scenarios {
 }
 import ./extra_time { Policy }
 import ./main
-import ./samples { at, block_of, block_size, declaration_json, march, sample_policy }
+import ./samples {
+  at, block_of, block_size, declaration_json, march, one_block_json, sample_policy,
+}
 
 pub fn with_server(scene: fn()) {
   scenarios.run(main.main, settings: ["ADMIN_NAME=admin", "ADMIN_PASSWORD=admin password"], scene)
@@ -62,6 +64,12 @@ pub fn begin_upload(client: TestClient, window: Str, sizes: [Int]) -> Upload {
     path: "/filings/{declare(client, window, sizes).text_at("id")}",
     sizes: copy sizes,
   }
+}
+
+// Declares one file, which has just that block.
+pub fn begin_one_block(client: TestClient, window: Str, block: [u8]) -> Upload {
+  id = client.post("/windows/{window}/filings", one_block_json(block)).text_at("id")
+  Upload { client, path: "/filings/{id}", sizes: [block.size] }
 }
 
 pub fn Upload.send_bytes(self, file: Int, block: Int, bytes: [u8]) -> Reply {

@@ -6,7 +6,8 @@ import server/members
 import ./access { Role }
 import ./extra_time { Conditions, Policy }
 import ./samples {
-  sample_policy, at, block_of, declaration_json, monday_window, ramadan, ramadan_json, verify,
+  at, block_of, calendar_from, declaration_json, ramadan, ramadan_json, sample_policy,
+  sample_window, verify,
 }
 
 // Returns the name of the rule that this edit of `before` breaks, at 14:00 on 1 March.
@@ -67,7 +68,7 @@ test "only an admin makes or changes a window, and its policy, seal and original
   before = with_window()
   expect broken_rule(before, "al", :admin, retitle) is none
   expect broken_rule(before, "cy", :clerk, retitle) == "only an admin makes or changes a window"
-  expect broken_rule(before, "cy", :clerk, state => state.windows.put("x", monday_window()))
+  expect broken_rule(before, "cy", :clerk, state => state.windows.put("x", sample_window()))
     == "only an admin makes or changes a window"
 
   rule = "a window is kept, with its policy, its seal and its original title"
@@ -87,7 +88,7 @@ fn seal_window(edit state: State) {
 }
 
 fn move_window(edit state: State, closing: Str) {
-  state.windows.put("w", Window { ..monday_window(), closing: at(closing) })
+  state.windows.put("w", Window { ..sample_window(), closing: at(closing) })
 }
 
 test "a window is never reopened, and its closing is never put in the past" {
@@ -109,7 +110,7 @@ fn change_due_date(edit state: State) {
 }
 
 fn monday_plus(days: Int) -> time.Date {
-  monday_window().due_on.plus_days(days) else panic("that's a date")
+  sample_window().due_on.plus_days(days) else panic("that's a date")
 }
 
 test "a due date moves at most 60 days later at a time" {
@@ -119,9 +120,7 @@ test "a due date moves at most 60 days later at a time" {
   }) == if days > 60 { some("a due date moves at most 60 days later at a time") } else { none }
 }
 
-fn holiday_until(last: Str) -> Calendar {
-  json.try_decode<Calendar>(ramadan_json.replace("2027-03-11", last)) else panic("it's valid")
-}
+fn holiday_until(last: Str) -> Calendar { calendar_from(ramadan_json(eid_last: last)) }
 
 test "a new calendar has no holiday of more than 60 days, though a saved one may" {
   var before = State {}

@@ -3,7 +3,7 @@ import json
 import tasks
 import server/scenarios { Reply, TestClient, close, kill, power_loss, set_disk_fault, start, wait }
 import ./extra_time { Policy }
-import ./samples { block_size, checksum, declaration_json, march, ramadan_json }
+import ./samples { block_size, checksum, declaration_json, huge_file_json, march, ramadan_json }
 import ./scenes {
   Upload, begin_upload, declare, id_of, jump_to, log_in, new_clerk, open_window, pass,
   record_outage, refusal, sign_up, with_server,
@@ -205,12 +205,7 @@ test "superseded bids count toward the quota, and a refused replacement changes 
     // With the 11 bytes of her two bids, these make exactly 128 GiB.
     window = tender.ordinary_window()
     for size in [32 << 30, 32 << 30, 32 << 30, (32 << 30) - 11] {
-      file = json.object()
-        .put("name", "a")
-        .put("size", size)
-        .put("blocks", List.filled(4096, checksum("a")))
-      declaration = `{"block_size": 8388608, "files": [FILE]}`.replace("FILE", file.finish())
-      expect ann.post("/windows/{window}/filings", declaration).status() == 201
+      expect ann.post("/windows/{window}/filings", huge_file_json(size)).status() == 201
     }
 
     before = tender.carl.get(tender.path("/filings")).body
@@ -240,7 +235,7 @@ test "of two replacements and a declaration at once, one replacement is taken" w
 // At 11:00, the admin moves that day's closing.
 fn Tender.close_at(self, closes: Str) {
   jump_to("04T11:00:00")
-  expect @admin.put("/calendar", ramadan_json.replace("14:00", closes)).status() == 200
+  expect @admin.put("/calendar", ramadan_json(closes: closes)).status() == 200
 }
 
 test "when the office closes earlier, an accepted bid can be replaced until its own closing"
@@ -411,7 +406,7 @@ test "after the opening, an outage helps only the filings in other windows" with
     jump_to("07T08:05:00")
     expect record_outage(tender.carl, "07T07:30:00", "07T08:30:00").status() == 201
     expect ordinary.status() == "extra_time" and ordinary.deadline() == march("07T08:32:00")
-    expect tender.admin.put("/calendar", ramadan_json).status() == 200
+    expect tender.admin.put("/calendar", ramadan_json()).status() == 200
     expect bid.status() == "late" and bid.deadline() == march("07T07:32:00")
     expect bid.show().body == shown and refusal(bid.send(0, 0)) == (409, "too_late")
   })
