@@ -13,8 +13,8 @@ import ./declaration { max_block_bytes }
 import ./extra_time { CapSeconds, Policy }
 import ./riyadh
 import ./samples {
-  at, block_of, block_size, checksum, declaration_json, huge_file_json, march, one_block_json,
-  ramadan_json, sample_policy,
+  at, block_of, block_size, brisk_policy, checksum, declaration_json, huge_file_json, march,
+  one_block_json, ramadan_json, sample_policy,
 }
 import ./scenes {
   Attempt, Upload, begin_one_block, begin_upload, caught_upload, declare, id_of, jump_to, log_in,
@@ -255,7 +255,7 @@ test "a block counts from when it's saved, and not from its last byte" with scen
 }
 
 fn window_with_cap(cap_seconds: CapSeconds) -> Text {
-  policy = Policy { cap_seconds, margin_percent: 25, slowest_pace: 10_000 }
+  policy = Policy { ..brisk_policy, cap_seconds }
   open_window(log_in("admin"), policy: policy).text_at("id")
 }
 
@@ -297,7 +297,7 @@ test "a first block that's on its way at closing is timed at the slowest pace" w
     jump_to("01T14:30:03")
     reply = attempt.finish()
     expect reply.status() == 200 and reply.text_at("status") == "accepted"
-    expect_slowest_pace(upload.client.get("{upload.path}/receipt"))
+    expect_slowest_pace(upload.receipt())
   })
 }
 
@@ -661,11 +661,11 @@ test "a receipt shows the calculation, and nothing changes it afterward" with sc
     _ = record_outage(admin, "01T14:29:10", "01T14:29:30")
     _ = record_outage(admin, "01T14:29:20", "01T14:29:40")
     pass("01T14:40:00")
-    expect upload.client.get("{upload.path}/receipt").text_at("error") == "not_accepted"
+    expect upload.receipt().text_at("error") == "not_accepted"
     promised = upload.show().json_at("calculation")
     expect upload.send(0, 1).status() == 200 and upload.send(0, 2).status() == 200
 
-    receipt = upload.client.get("{upload.path}/receipt")
+    receipt = upload.receipt()
     expect receipt.text_at("applicant") == "ann"
       and receipt.text_at("accepted_at") == march("01T14:40:03")
     expect receipt.text_at("deadline") == march("02T07:33:01")

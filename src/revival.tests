@@ -1,22 +1,18 @@
 // What an outage does for a filing that's already late, when the calendar changes around it.
 import server/scenarios { close, power_loss, start }
-import ./extra_time { Policy }
 import ./samples { block_size, calendar_json, march, season }
 import ./scenes {
   Upload, begin_upload, jump_to, log_in, open_window, pass, record_outage, sign_up, with_server,
 }
+import ./thursday { with_window }
 
-// Ann declares at 14:00 on Thursday the 4th, and her one attempt breaks off at 14:29. That earns
-// 120 seconds, so she has until 07:32 on Sunday the 7th.
-fn broken_upload() -> Upload {
-  policy = Policy { cap_seconds: 7200, margin_percent: 25, slowest_pace: 10_000 }
-  (window, ann) = (open_window(log_in("admin"), "2027-03-04", policy).text_at("id"), sign_up("ann"))
-  jump_to("04T14:00:00")
-  upload = begin_upload(ann, window, [960_000])
-  jump_to("04T14:29:00")
-  close(upload.attempt(0, 0, "a".repeat(block_size)).connection)
-  pass("04T14:30:00")
-  upload
+// Ann has until 07:32 on Sunday the 7th.
+fn with_broken_upload(play: fn(Upload)) {
+  with_window(scene => {
+    upload = scene.broken_upload(scene.ann)
+    pass("04T14:30:00")
+    play(upload)
+  })
 }
 
 // Enters a season that begins on that Sunday, and in which the office closes at 14:00.
@@ -35,8 +31,7 @@ fn Upload.standing(self) -> (Text, Text) { (@show().text_at("status"), @deadline
 
 test "an outage that cost a late filing nothing doesn't revive it on a later calendar"
     with scenarios {
-  with_server(() => {
-    upload = broken_upload()
+  with_broken_upload(upload => {
     enter_season("07T08:00:00")
     enter_outage("07T08:05:00", "04T13:00:00", "04T13:00:01")
     expect upload.standing() == ("late", march("07T07:32:00"))
@@ -45,8 +40,7 @@ test "an outage that cost a late filing nothing doesn't revive it on a later cal
 }
 
 test "an outage that's too short to revive a filing is still credited" with scenarios {
-  with_server(() => {
-    upload = broken_upload()
+  with_broken_upload(upload => {
     enter_season("07T08:00:00")
     enter_outage("07T08:05:00", "04T14:10:00", "04T14:11:00")
     expect upload.standing() == ("late", march("07T07:33:00"))
@@ -55,8 +49,7 @@ test "an outage that's too short to revive a filing is still credited" with scen
 }
 
 test "a filing that an outage revives follows the latest calendar at once" with scenarios {
-  with_server(() => {
-    upload = broken_upload()
+  with_broken_upload(upload => {
     enter_season("07T08:00:00")
     enter_outage("07T08:05:00", "07T07:30:00", "07T08:30:00")
     expect upload.standing() == ("extra_time", march("07T10:02:00"))
@@ -67,8 +60,7 @@ test "a filing that an outage revives follows the latest calendar at once" with 
 }
 
 test "a revived filing keeps its deadline if no later calendar gives a later one" with scenarios {
-  with_server(() => {
-    upload = broken_upload()
+  with_broken_upload(upload => {
     if each(false, true) { enter_season("07T08:00:00", opens: "06:00") }
     enter_outage("07T08:05:00", "07T07:30:00", "07T08:30:00")
     expect upload.standing() == ("extra_time", march("07T08:32:00"))
@@ -76,8 +68,7 @@ test "a revived filing keeps its deadline if no later calendar gives a later one
 }
 
 test "the calendar in force needn't be the one that gave the deadline" with scenarios {
-  with_server(() => {
-    upload = broken_upload()
+  with_broken_upload(upload => {
     enter_season("07T07:31:58", opens: "06:00")
     expect upload.show().int_at("calculation.calendar_version") == 0
     enter_season("07T08:00:00")
@@ -91,8 +82,7 @@ test "the calendar in force needn't be the one that gave the deadline" with scen
 }
 
 test "an outage that leaves a filing late doesn't change when it became late" with scenarios {
-  with_server(() => {
-    upload = broken_upload()
+  with_broken_upload(upload => {
     enter_season("07T07:32:00")
     enter_outage("07T08:05:00", "04T14:10:00", "04T14:11:00")
     enter_outage("07T08:06:00", "04T14:11:00", "04T14:12:00")
@@ -101,8 +91,7 @@ test "an outage that leaves a filing late doesn't change when it became late" wi
 }
 
 test "a filing that's late a second time is credited on the calendar of that time" with scenarios {
-  with_server(() => {
-    upload = broken_upload()
+  with_broken_upload(upload => {
     enter_season("07T08:00:00", opens: "06:00")
     enter_outage("07T08:05:00", "07T07:30:00", "07T08:30:00")
     enter_season("07T09:00:00")

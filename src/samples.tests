@@ -10,13 +10,16 @@ import ./riyadh { Instant }
 import ./window { Window }
 
 pub const sample_policy = Policy { cap_seconds: 7200, margin_percent: 25, slowest_pace: 100 }
+pub const brisk_policy = Policy { ..sample_policy, slowest_pace: 10_000 }
 
 // A time in March 2027 in Riyadh, from its day and its time of day, as in "01T14:30:00".
 pub fn march(day_and_time: Str) -> Text { "2027-03-{day_and_time}+03:00" }
 
-pub fn at(day_and_time: Str) -> Instant {
-  (time.parse(march(day_and_time)) else panic("that's a time")).seconds()
+pub fn moment(day_and_time: Str) -> Moment {
+  time.parse(march(day_and_time)) else panic("that's a time")
 }
+
+pub fn at(day_and_time: Str) -> Instant { moment(day_and_time).seconds() }
 
 // A calendar as an admin sends it. These aren't the program's types, so they can hold a bad one.
 pub data HoursJson { opens: Text, closes: Text }

@@ -7,7 +7,7 @@ import server/scenarios {
 import ./extra_time { Policy }
 import ./main
 import ./samples {
-  at, block_of, block_size, declaration_json, march, one_block_json, sample_policy,
+  at, block_of, block_size, declaration_json, march, moment, one_block_json, sample_policy,
 }
 
 pub fn with_server(scene: fn()) {
@@ -33,9 +33,9 @@ pub fn new_clerk(name: Str) -> TestClient {
 
 pub fn refusal(reply: Reply) -> (Int, Text) { (reply.status(), reply.text_at("error")) }
 
-// Moves the clock to that time in March.
+// Moves the clock to that time in March, which may have milliseconds.
 pub fn jump_to(day_and_time: Str) {
-  move_clock(Duration.from_ms(at(day_and_time) * 1000 - checkpoint().at))
+  move_clock(Duration.from_ms(moment(day_and_time).ms() - checkpoint().at))
 }
 
 pub fn open_window(
@@ -81,6 +81,8 @@ pub fn Upload.send(self, file: Int, block: Int) -> Reply {
 }
 
 pub fn Upload.show(self) -> Reply { @client.get(@path) }
+
+pub fn Upload.receipt(self) -> Reply { @client.get("{@path}/receipt") }
 
 pub fn Upload.send_all(self) {
   for file, size in @sizes {

@@ -2,33 +2,24 @@
 import json
 import tasks
 import server/scenarios { Reply, TestClient, close, kill, power_loss, set_disk_fault, start, wait }
-import ./extra_time { Policy }
-import ./samples { block_size, checksum, declaration_json, huge_file_json, march, ramadan_json }
+import ./samples {
+  block_size, brisk_policy, checksum, declaration_json, huge_file_json, march, ramadan_json,
+}
 import ./scenes {
   Upload, begin_upload, declare, id_of, jump_to, log_in, new_clerk, open_window, pass,
   record_outage, refusal, sign_up, with_server,
 }
+import ./thursday { Scene, broken_uploads, thursday_window, with_window }
 
-const policy = Policy { cap_seconds: 7200, margin_percent: 25, slowest_pace: 10_000 }
-
-data Tender { window: Text, admin: TestClient, carl: TestClient, bob: TestClient, first: Upload }
-
-// The window is due on Thursday the 4th, and Ann's first bid is accepted at 10:00 that day. Bob is
-// an applicant, and Carl is a clerk.
-fn with_tender(scene: fn(Tender)) {
-  with_server(() => {
-    (admin, carl, bob, ann) = (log_in("admin"), new_clerk("carl"), sign_up("bob"), sign_up("ann"))
-    window = open_window(admin, "2027-03-04", policy, is_sealed: true).text_at("id")
+// The window is sealed, and Ann's first bid is accepted at 10:00 on its due date.
+fn with_tender(play: fn(Scene, Upload)) {
+  with_window(is_sealed: true, tender => {
     jump_to("04T10:00:00")
-    first = begin_upload(ann, window, [5])
+    first = begin_upload(tender.ann, tender.window, [5])
     first.send_all()
-    scene(Tender { window, admin, carl, bob, first })
+    play(tender, first)
   })
 }
-
-fn Tender.path(self, rest: Str = "") -> Text { "/windows/{@window}{rest}" }
-
-fn Tender.ordinary_window(self) -> Text { open_window(@admin, "2027-03-04", policy).text_at("id") }
 
 // Asks for the bid, its receipt, and its file without a range and with one.
 fn Upload.read_by(self, reader: TestClient) -> List<Reply> {
@@ -51,18 +42,18 @@ fn Upload.is_sealed_from(self, reader: TestClient) -> Bool {
 }
 
 test "a window is sealed only if it's made so" with scenarios {
-  with_tender(tender => {
+  with_tender((tender, _) => {
     expect tender.bob.get(tender.path()).json_at("sealed") == "true"
-    plain = json.object().put("title", "a").put("due_on", "2027-03-04").put("policy", policy)
+    plain = json.object().put("title", "a").put("due_on", "2027-03-04").put("policy", brisk_policy)
     made = tender.admin.post("/windows", plain.finish())
     expect made.json_at("sealed") == "false" and made.json_at("opened_at") == "null"
   })
 }
 
 test "staff can't read a bid, though they see who has bid and how much they sent" with scenarios {
-  with_tender(tender => {
+  with_tender((tender, first) => {
     jump_to("04T10:05:00")
-    (first, unfinished) = (tender.first, begin_upload(tender.bob, tender.window, [6]))
+    unfinished = begin_upload(tender.bob, tender.window, [6])
     for staff in [tender.carl, tender.admin] {
       expect first.is_sealed_from(staff) and unfinished.is_sealed_from(staff)
 
@@ -88,12 +79,12 @@ test "staff can't read a bid, though they see who has bid and how much they sent
 }
 
 test "a bidder who becomes a clerk can read their own bid, and no other" with scenarios {
-  with_tender(tender => {
+  with_tender((tender, first) => {
     other = begin_upload(tender.bob, tender.window, [6])
     other.send_all()
     expect tender.admin.put("/clerks/{id_of("ann")}", "").status() == 204
-    expect tender.first.is_readable_by(tender.first.client)
-    expect other.is_sealed_from(tender.first.client)
+    expect first.is_readable_by(tender.ann)
+    expect other.is_sealed_from(tender.ann)
   })
 }
 
@@ -112,10 +103,10 @@ fn Upload.withdraw(self) -> Reply { @client.delete(@path) }
 fn Upload.status(self) -> Text { @show().text_at("status") }
 
 test "an applicant has one standing bid in each window, accepted or not" with scenarios {
-  with_tender(tender => {
-    (ann, bob, window) = (tender.first.client, tender.bob, tender.window)
+  with_tender((tender, _) => {
+    (ann, bob, window) = (tender.ann, tender.bob, tender.window)
     expect refusal(declare(ann, window, [6])) == (409, "already_filed")
-    other_window = open_window(tender.admin, "2027-03-04", policy, is_sealed: true).text_at("id")
+    other_window = thursday_window(tender.admin, is_sealed: true)
     expect declare(ann, other_window, [6]).status() == 201
 
     unfinished = begin_upload(bob, window, [6]).replacement()
@@ -128,31 +119,16 @@ test "an applicant has one standing bid in each window, accepted or not" with sc
 }
 
 test "of twenty declarations at once, exactly one is taken" with scenarios {
-  with_tender(tender => {
+  with_tender((tender, _) => {
     replies = tasks.map_index(20, _ => declare(tender.bob, tender.window, [6]))
     expect replies.count(reply => reply.status() == 201) == 1
     expect replies.all(reply => reply.status() == 201 or refusal(reply) == (409, "already_filed"))
   })
 }
 
-// In each window, Bob declares at 14:00, and his one attempt breaks off at 14:29. That earns 120
-// seconds, so he has until 07:32 on Sunday the 7th.
-fn Tender.broken_uploads(self, windows: [Text]) -> List<Upload> {
-  jump_to("04T14:00:00")
-  uploads = windows.map(window => begin_upload(@bob, window, [960_000]))
-  jump_to("04T14:29:00")
-  for upload in uploads {
-    close(upload.attempt(0, 0, "a".repeat(block_size)).connection)
-  }
-
-  uploads
-}
-
-fn Tender.broken_bid(self) -> Upload { @broken_uploads([@window])[0] }
-
 test "from its closing on, an unfinished bid can't be withdrawn or replaced" with scenarios {
-  with_tender(tender => {
-    bid = tender.broken_bid()
+  with_tender((tender, _) => {
+    bid = tender.broken_upload(tender.bob)
     for now in ["04T14:30:00", "07T07:31:00", "07T07:32:00"] {
       jump_to(now)
       expect refusal(bid.withdraw()) == (409, "closed")
@@ -162,9 +138,8 @@ test "from its closing on, an unfinished bid can't be withdrawn or replaced" wit
 }
 
 test "a replaced bid is superseded, and keeps its receipt and its files" with scenarios {
-  with_tender(tender => {
-    first = tender.first
-    receipt = first.client.get("{first.path}/receipt").body
+  with_tender((tender, first) => {
+    receipt = first.receipt().body
     jump_to("04T14:00:00")
     second = first.replacement()
     expect first.status() == "superseded" and first.send(0, 0).text_at("status") == "superseded"
@@ -181,29 +156,29 @@ test "a replaced bid is superseded, and keeps its receipt and its files" with sc
     pass("04T14:30:00")
     expect refusal(second.replace()) == (409, "closed") and second.status() == "accepted"
     expect [first.replace(), first.withdraw()].all(reply => refusal(reply) == (409, "superseded"))
-    expect first.client.get("{first.path}/receipt").body == receipt
+    expect first.receipt().body == receipt
     expect first.is_readable_by(first.client)
   })
 }
 
 test "a bid stays superseded if the next is withdrawn, and its applicant may bid again"
     with scenarios {
-  with_tender(tender => {
-    expect tender.first.replacement().withdraw().status() == 204
-    expect tender.first.status() == "superseded"
-    expect declare(tender.first.client, tender.window, [7]).status() == 201
+  with_tender((tender, first) => {
+    expect first.replacement().withdraw().status() == 204
+    expect first.status() == "superseded"
+    expect declare(tender.ann, tender.window, [7]).status() == 201
   })
 }
 
 test "superseded bids count toward the quota, and a refused replacement changes nothing"
     with scenarios {
-  with_tender(tender => {
-    ann = tender.first.client
-    second = tender.first.replacement()
+  with_tender((tender, first) => {
+    ann = tender.ann
+    second = first.replacement()
     second.send_all()
 
     // With the 11 bytes of her two bids, these make exactly 128 GiB.
-    window = tender.ordinary_window()
+    window = thursday_window(tender.admin)
     for size in [32 << 30, 32 << 30, 32 << 30, (32 << 30) - 11] {
       expect ann.post("/windows/{window}/filings", huge_file_json(size)).status() == 201
     }
@@ -216,8 +191,7 @@ test "superseded bids count toward the quota, and a refused replacement changes 
 }
 
 test "of two replacements and a declaration at once, one replacement is taken" with scenarios {
-  with_tender(tender => {
-    first = tender.first
+  with_tender((tender, first) => {
     (one, other, declared) = simulate(
       only: [],
       () => tasks.all(
@@ -233,34 +207,32 @@ test "of two replacements and a declaration at once, one replacement is taken" w
 }
 
 // At 11:00, the admin moves that day's closing.
-fn Tender.close_at(self, closes: Str) {
+fn Scene.close_at(self, closes: Str) {
   jump_to("04T11:00:00")
   expect @admin.put("/calendar", ramadan_json(closes: closes)).status() == 200
 }
 
 test "when the office closes earlier, an accepted bid can be replaced until its own closing"
     with scenarios {
-  with_tender(tender => {
+  with_tender((tender, first) => {
     tender.close_at("13:00")
     jump_to("04T13:30:00")
     expect refusal(declare(tender.bob, tender.window, [5])) == (409, "closed")
     expect refusal(tender.open()) == (409, "still_open")
     jump_to("04T14:00:00")
-    expect tender.first.replacement().show().text_at("closing") == march("04T14:30:00")
+    expect first.replacement().show().text_at("closing") == march("04T14:30:00")
   })
 }
 
 test "when the office closes later, an accepted bid can be replaced until then" with scenarios {
-  with_tender(tender => {
+  with_tender((tender, first) => {
     tender.close_at("16:00")
     (now, field, answer) =
       each(("04T15:00:00", "closing", march("04T16:00:00")), ("04T16:00:00", "error", "closed"))
     jump_to(now)
-    expect tender.first.replace().text_at(field) == answer
+    expect first.replace().text_at(field) == answer
   })
 }
-
-fn Tender.open(self) -> Reply { @admin.post(@path("/opening"), "") }
 
 // Each bid in the record of an opening, as its path, its applicant and its status.
 fn bids_in(record: Reply) -> List<(Text, Text, Text)> {
@@ -276,10 +248,10 @@ fn bids_in(record: Reply) -> List<(Text, Text, Text)> {
 
 test "an admin opens a window once it has closed, and staff can then read the standing bid"
     with scenarios {
-  with_tender(tender => {
+  with_tender((tender, first) => {
     (carl, path) = (tender.carl, tender.path("/opening"))
     jump_to("04T14:00:00")
-    second = tender.first.replacement()
+    second = first.replacement()
     jump_to("04T14:10:00")
     second.send_all()
     jump_to("04T14:29:00")
@@ -294,7 +266,7 @@ test "an admin opens a window once it has closed, and staff can then read the st
     expect record.status() == 201 and bids_in(record) == [(second.path, "ann", "accepted")]
     expect record.text_at("opened_at") == march("04T14:30:00")
       and record.text_at("opened_by") == "admin"
-    expect second.is_readable_by(carl) and tender.first.is_sealed_from(carl)
+    expect second.is_readable_by(carl) and first.is_sealed_from(carl)
     expect second.read_by(tender.bob).all(reply => reply.status() == 404)
 
     if each(true, false) { kill() } else { power_loss() }
@@ -311,24 +283,24 @@ test "an admin opens a window once it has closed, and staff can then read the st
 }
 
 test "a late bid is on the record for good, and stays sealed" with scenarios {
-  with_tender(tender => {
+  with_tender((tender, first) => {
     jump_to("04T14:00:00")
-    second = tender.first.replacement()
+    second = first.replacement()
     pass("04T14:31:00")
-    expect second.status() == "late" and tender.first.status() == "superseded"
+    expect second.status() == "late" and first.status() == "superseded"
     expect refusal(second.withdraw()) == (409, "closed")
 
     record = tender.open()
     expect bids_in(record) == [(second.path, "ann", "late")]
-    expect tender.first.is_sealed_from(tender.carl) and second.is_sealed_from(tender.carl)
+    expect first.is_sealed_from(tender.carl) and second.is_sealed_from(tender.carl)
     expect second.withdraw().status() == 204
     expect tender.carl.get(tender.path("/opening")).body == record.body
   })
 }
 
 test "an opening waits for a bid's extra time" with scenarios {
-  with_tender(tender => {
-    bid = tender.broken_bid()
+  with_tender((tender, first) => {
+    bid = tender.broken_upload(tender.bob)
     pass("04T14:30:00")
     register = tender.carl.get(tender.path("/filings"))
     expect register.text_at("items.1.status") == "extra_time"
@@ -340,14 +312,13 @@ test "an opening waits for a bid's extra time" with scenarios {
     }
 
     jump_to("07T07:32:00")
-    expect bids_in(tender.open())
-      == [(tender.first.path, "ann", "accepted"), (bid.path, "bob", "late")]
+    expect bids_in(tender.open()) == [(first.path, "ann", "accepted"), (bid.path, "bob", "late")]
   })
 }
 
 test "an outage that's recorded before the opening revives a bid" with scenarios {
-  with_tender(tender => {
-    bid = tender.broken_bid()
+  with_tender((tender, first) => {
+    bid = tender.broken_upload(tender.bob)
     pass("04T14:30:00")
     jump_to("07T08:05:00")
     expect record_outage(tender.carl, "07T07:30:00", "07T08:30:00").status() == 201
@@ -358,13 +329,13 @@ test "an outage that's recorded before the opening revives a bid" with scenarios
     bid.send_all()
     jump_to("07T08:11:00")
     expect bids_in(tender.open())
-      == [(tender.first.path, "ann", "accepted"), (bid.path, "bob", "accepted")]
+      == [(first.path, "ann", "accepted"), (bid.path, "bob", "accepted")]
   })
 }
 
 test "a window that has no standing bid can be opened as soon as it closes" with scenarios {
-  with_tender(tender => {
-    expect tender.first.replacement().withdraw().status() == 204
+  with_tender((tender, first) => {
+    expect first.replacement().withdraw().status() == 204
     tender.close_at("13:00")
     jump_to("04T12:59:59")
     expect refusal(tender.open()) == (409, "still_open")
@@ -375,8 +346,8 @@ test "a window that has no standing bid can be opened as soon as it closes" with
 
 test "an ordinary window takes several filings each, and has no seal and no opening"
     with scenarios {
-  with_tender(tender => {
-    window = tender.ordinary_window()
+  with_tender((tender, _) => {
+    window = thursday_window(tender.admin)
     for size in [5, 6] {
       upload = begin_upload(tender.bob, window, [size])
       upload.send_all()
@@ -395,8 +366,8 @@ test "an ordinary window takes several filings each, and has no seal and no open
 }
 
 test "after the opening, an outage helps only the filings in other windows" with scenarios {
-  with_tender(tender => {
-    [bid, ordinary] = tender.broken_uploads([tender.window, tender.ordinary_window()])
+  with_tender((tender, _) => {
+    [bid, ordinary] = broken_uploads(tender.bob, [tender.window, thursday_window(tender.admin)])
       else panic("there's one in each")
     pass("04T14:30:00")
     jump_to("07T07:32:00")
@@ -413,7 +384,7 @@ test "after the opening, an outage helps only the filings in other windows" with
 }
 
 test "an attempt that's only saved after the opening earns nothing" with scenarios {
-  with_tender(tender => {
+  with_tender((tender, _) => {
     bid = begin_upload(tender.bob, tender.window, [400])
     set_disk_fault(:full)
     jump_to("04T14:29:50")
@@ -429,7 +400,7 @@ test "an attempt that's only saved after the opening earns nothing" with scenari
 }
 
 test "an opening is final even if the clock is then set back" with scenarios {
-  with_tender(tender => {
+  with_tender((tender, first) => {
     (bid, di) = (begin_upload(tender.bob, tender.window, [400]), sign_up("di"))
     pass("04T14:30:00")
     record = tender.open()
@@ -437,7 +408,7 @@ test "an opening is final even if the clock is then set back" with scenarios {
 
     jump_to("04T14:00:00")
     expect refusal(declare(di, tender.window, [5])) == (409, "closed")
-    expect [tender.first, bid].all(own => refusal(own.replace()) == (409, "closed"))
+    expect [first, bid].all(own => refusal(own.replace()) == (409, "closed"))
     expect refusal(bid.send(0, 0)) == (409, "too_late")
     tender.close_at("16:00")
     expect record_outage(tender.carl, "04T12:00:00", "04T13:00:00").status() == 201
@@ -449,8 +420,8 @@ test "an opening is final even if the clock is then set back" with scenarios {
 
 test "of two openings and an outage at the same time, the record agrees with the bid"
     with scenarios {
-  with_tender(tender => {
-    bid = tender.broken_bid()
+  with_tender((tender, _) => {
+    bid = tender.broken_upload(tender.bob)
     pass("04T14:30:00")
     jump_to("07T08:05:00")
     (one, other, _) = simulate(
@@ -468,7 +439,7 @@ test "of two openings and an outage at the same time, the record agrees with the
 }
 
 test "a last block that's on its way at the opening isn't taken" with scenarios {
-  with_tender(tender => {
+  with_tender((tender, _) => {
     bid = begin_upload(tender.bob, tender.window, [400])
     jump_to("04T14:29:00")
     close(bid.attempt(0, 0, "a".repeat(400)).connection)
