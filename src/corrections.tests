@@ -1,14 +1,9 @@
 // Corrections to a window's title and due date.
 import json
 import tasks
-import server/scenarios {
-  Reply, TestClient, checkpoint, close, kill, move_clock, power_loss, start, wait,
-}
+import server/scenarios { Reply, kill, power_loss, start, wait }
 import ./samples { block_size, calendar_json, declaration_json, holiday, march }
-import ./scenes {
-  Upload, begin_upload, declare, jump_to, log_in, new_clerk, open_window, refusal, sign_up,
-  with_server,
-}
+import ./scenes { begin_upload, declare, jump_to, open_window, refusal }
 import ./thursday { Scene, thursday_window, with_window }
 
 fn Scene.correct(self, body: Str) -> Reply { @admin.patch(@path(), body) }

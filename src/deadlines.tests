@@ -1,17 +1,14 @@
 // Compares the server with a model of README.md and NOTES.md, over days of drawn calendars,
 // outages, corrections and blocks. The model shares no code with the server. It walks time in slots
-// of ten minutes, so every office hour and outage here begins and ends on one. The last test stands
-// apart.
+// of ten minutes, so every office hour and outage here begins and ends on one.
 import json
 import server/scenarios { checkpoint, move_clock, power_loss, start, wait }
+import ./drawn { Length, MarchDate, Office, Shift, Slots, slot }
 import ./extra_time { CapSeconds, Policy }
 import ./riyadh
-import ./samples {
-  CalendarJson, HoursJson, at, calendar_from, declaration_json, holiday, sample_window, season,
-}
+import ./samples { at, declaration_json }
 import ./scenes { Upload, declare, log_in, open_window, sign_up, with_server }
 
-const slot = 600
 const day = 24 * 3600
 const file_sizes = [900, 3000, 300, 20_000, 100, 100]
 
@@ -19,23 +16,6 @@ const file_sizes = [900, 3000, 300, 20_000, 100, 100]
 fn day_at(time: Int) -> Int { (time - at("01T00:00:00")).floor_div(day) + 1 }
 
 fn midnight_on(date: Int) -> Int { at("01T00:00:00") + (date - 1) * day }
-
-table Shift | opens: Str | closes: Str | first_minute: Int | end_minute: Int {
-  usual     | "07:30"    | "14:30"     | 450               | 870
-  short     | "10:00"    | "14:00"     | 600               | 840
-  long      | "06:00"    | "18:00"     | 360               | 1080
-  late      | "14:30"    | "16:00"     | 870               | 960
-}
-
-type MarchDate = Int where 3 <= it <= 9
-
-// The season lasts three days, and the holiday two.
-data Office {
-  shift: Shift = :usual,
-  works_fridays: Bool = false,
-  season: (MarchDate, Shift)? = none,
-  holiday: MarchDate? = none,
-}
 
 fn Office.shift_on(self, date: Int) -> Shift? {
   if date % 7 == 6 or (date % 7 == 5 and not @works_fridays) { return none }
@@ -54,22 +34,6 @@ fn Office.closing(self, due_on: Int) -> Int {
     if @shift_on(date) is some(shift) { return midnight_on(date) + shift.end_minute * 60 }
     date += 1
   }
-}
-
-fn march_date(date: Int) -> Text { "2027-03-{date.zero_pad(2)}" }
-
-fn Office.json(self) -> Text {
-  var calendar = CalendarJson { hours: HoursJson { opens: @shift.opens, closes: @shift.closes } }
-  if @works_fridays { calendar.working_days.push("friday") }
-  if @season is some((first, shift)) {
-    calendar.seasons = [season(march_date(first), march_date(first + 2), shift.opens, shift.closes)]
-  }
-
-  if @holiday is some(first) {
-    calendar.holidays = [holiday(march_date(first), march_date(first + 1))]
-  }
-
-  json.encode(calendar)
 }
 
 data Earned {
@@ -437,15 +401,6 @@ fn Run.time_of(self, landmark: Landmark) -> Int {
   }
 }
 
-type Slots = Int where -4 <= it <= 4
-
-table Length | slots: Int {
-  brief      | 1
-  half_hour  | 3
-  two_hours  | 12
-  three_days | 432
-}
-
 type Step =
   | set_calendar(Office)
   | correct(Bool, MarchDate?)
@@ -668,55 +623,4 @@ test "a tender goes as in the model, before closing, in extra time and after its
     run.take_step(:record_outage(:deadline, -1, :three_days))
     for move in phases[2] { run.make_move(move) }
   })
-}
-
-fn State.enter(edit self, office: Office, now: Int) {
-  calendar = calendar_from(office.json())
-  @calendars.insert(@calendar_version() + 1, calendar)
-  follow_calendar(edit self, now)
-}
-
-fn State.record(edit self, span: Span, now: Int) {
-  @outages.insert("{@outages.size()}", state.Outage { span, reason: "network", recorded_by: "cy" })
-  credit_outage(edit self, span, now)
-}
-
-fn State.filing(self) -> Filing { @filings.get("f") else panic("it's never removed") }
-
-// An outage is placed by its distance from the first deadline.
-type News = calendar(Office) | outage(Slots, Length) | pause(Length)
-
-// This needs no model. It gives the same outages to two states, and new calendars to just one.
-test "an outage revives a late filing exactly if it would have with no calendar since" (
-  in_time: List<Office>,
-  since: List<News>,
-) {
-  closing = at("01T14:30:00")
-  var changed = State {}, filing = Filing("ann", "w", closing, [9600], closing - slot)
-  changed.windows.insert("w", sample_window())
-  credit_attempt(changed, edit filing, closing - 1, closing)
-  changed.filings.insert("f", filing)
-  for office in in_time { changed.enter(office, closing) }
-
-  first_deadline = changed.filing().deadline()
-  var unchanged = copy changed, now = first_deadline
-  for news in since {
-    match news {
-      :calendar(office) => changed.enter(office, now)
-      :outage(offset, length) => {
-        start = first_deadline + offset * slot
-        span = Span { start, end: start + length.slots * slot }
-        changed.record(span, now)
-        unchanged.record(span, now)
-      }
-      :pause(length) => now += length.slots * slot
-    }
-
-    if now < unchanged.filing().deadline() {
-      expect changed.filing().deadline() >= unchanged.filing().deadline()
-      return
-    }
-
-    expect changed.filing().deadline() == unchanged.filing().deadline()
-  }
 }

@@ -2,10 +2,11 @@ import ./calendar { Calendar }
 import ./deadlines
 import ./declaration { Block }
 import ./samples {
-  at, calendar_from, checksum_of, ramadan, ramadan_json, sample_policy, sample_window, verify,
+  add_calendar, add_outage, at, checksum_of, ramadan, ramadan_json, sample_policy, sample_window,
+  verify,
 }
 import ./spans { Span }
-import ./state { Outage, State }
+import ./state { State }
 
 fn Filing.send(edit self, number: Size, when: Str) {
   verified =
@@ -124,11 +125,6 @@ test "an upload that loses its only block is still under way, even if it has no 
   expect filing.deadline() == at("02T07:40:00")
 }
 
-fn enter_calendar(edit state: State, opens: Str, when: Str) {
-  state.calendars.insert(state.calendar_version() + 1, calendar_from(ramadan_json(opens)))
-  deadlines.follow_calendar(edit state, at(when))
-}
-
 test "a filing that was late before an upgrade is credited on its calculation's calendar" {
   var filing = under_way(), state = State {}
   state.windows.insert("w", sample_window())
@@ -136,15 +132,17 @@ test "a filing that was late before an upgrade is credited on its calculation's 
   state.filings.insert("f", filing)
 
   // The first gives 08:10, and the second, which would give less, is in force when that passes.
-  for opens in ["08:00", "06:00"] { enter_calendar(edit state, opens, "01T15:00:00") }
+  for opens in ["08:00", "06:00"] {
+    add_calendar(edit state, ramadan_json(opens), at("01T15:00:00"))
+  }
+
   expect state.filings.update("f", saved => saved.last_calendar = none)
 
   (upgraded_at, deadline) = each(("02T08:09:59", "02T08:10:00"), ("02T08:10:00", "02T08:11:00"))
   deadlines.note_latest_calendar(edit state, at(upgraded_at))
-  enter_calendar(edit state, "10:00", "02T08:30:00")
+  add_calendar(edit state, ramadan_json("10:00"), at("02T08:30:00"))
   span = Span { start: at("02T08:05:00"), end: at("02T08:06:00") }
-  state.outages.insert("o", Outage { span, reason: "network", recorded_by: "cy" })
-  deadlines.credit_outage(edit state, span, at("02T08:30:00"))
+  add_outage(edit state, span, at("02T08:30:00"))
   expect state.filings.get("f")?.deadline() == at(deadline)
 }
 

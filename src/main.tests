@@ -6,15 +6,15 @@ import tasks
 import server/access_test { Customer }
 import server/request_search
 import server/scenarios {
-  Reply, TestClient, anonymous, as_user, becomes_true, checkpoint, count_files_containing, kill,
-  move_clock, power_loss, set_disk_fault, start, wait, close, write,
+  Reply, anonymous, becomes_true, count_files_containing, kill, power_loss, set_disk_fault, start,
+  wait, close, write,
 }
 import ./declaration { max_block_bytes }
 import ./extra_time { CapSeconds, Policy }
 import ./riyadh
 import ./samples {
-  at, block_of, block_size, brisk_policy, checksum, declaration_json, huge_file_json, march,
-  one_block_json, ramadan_json, sample_policy,
+  at, block_of, block_size, brisk_policy, declaration_json, huge_file_json, march, one_block_json,
+  ramadan_json, sample_policy,
 }
 import ./scenes {
   Attempt, Upload, begin_one_block, begin_upload, caught_upload, declare, id_of, jump_to, log_in,

@@ -1,9 +1,12 @@
 // What an outage does for a filing that's already late, when the calendar changes around it.
-import server/scenarios { close, power_loss, start }
-import ./samples { block_size, calendar_json, march, season }
-import ./scenes {
-  Upload, begin_upload, jump_to, log_in, open_window, pass, record_outage, sign_up, with_server,
-}
+import server/scenarios { power_loss, start }
+import ./deadlines
+import ./drawn { Length, Office, Slots, slot }
+import ./filing { Filing }
+import ./samples { add_calendar, add_outage, at, calendar_json, march, sample_window, season }
+import ./scenes { Upload, jump_to, log_in, pass, record_outage }
+import ./spans { Span }
+import ./state { State }
 import ./thursday { with_window }
 
 // Ann has until 07:32 on Sunday the 7th.
@@ -98,4 +101,44 @@ test "a filing that's late a second time is credited on the calendar of that tim
     enter_outage("07T09:05:00", "07T08:30:00", "07T09:30:00")
     expect upload.standing() == ("late", march("07T08:32:00"))
   })
+}
+
+fn State.filing(self) -> Filing { @filings.get("f") else panic("it's never removed") }
+
+// An outage is placed by its distance from the first deadline.
+type News = calendar(Office) | outage(Slots, Length) | pause(Length)
+
+// This needs no model. It gives the same outages to two states, and new calendars to just one.
+test "an outage revives a late filing exactly if it would have with no calendar since" (
+  in_time: List<Office>,
+  since: List<News>,
+) {
+  closing = at("01T14:30:00")
+  var changed = State {}, filing = Filing("ann", "w", closing, [9600], closing - slot)
+  changed.windows.insert("w", sample_window())
+  deadlines.credit_attempt(changed, edit filing, closing - 1, closing)
+  changed.filings.insert("f", filing)
+  for office in in_time { add_calendar(edit changed, office.json(), closing) }
+
+  first_deadline = changed.filing().deadline()
+  var unchanged = copy changed, now = first_deadline
+  for news in since {
+    match news {
+      :calendar(office) => add_calendar(edit changed, office.json(), now)
+      :outage(offset, length) => {
+        start = first_deadline + offset * slot
+        span = Span { start, end: start + length.slots * slot }
+        add_outage(edit changed, span, now)
+        add_outage(edit unchanged, span, now)
+      }
+      :pause(length) => now += length.slots * slot
+    }
+
+    if now < unchanged.filing().deadline() {
+      expect changed.filing().deadline() >= unchanged.filing().deadline()
+      return
+    }
+
+    expect changed.filing().deadline() == unchanged.filing().deadline()
+  }
 }

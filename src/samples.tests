@@ -4,9 +4,12 @@ import json
 import sha256
 import time
 import ./calendar { Calendar }
+import ./deadlines
 import ./declaration { Block, Checksum, Verified, Verifier }
 import ./extra_time { Policy }
 import ./riyadh { Instant }
+import ./spans { Span }
+import ./state { Outage, State }
 import ./window { Window }
 
 pub const sample_policy = Policy { cap_seconds: 7200, margin_percent: 25, slowest_pace: 100 }
@@ -70,6 +73,18 @@ pub fn ramadan() -> Calendar { calendar_from(ramadan_json()) }
 pub fn sample_window() -> Window {
   due_on = time.Date { year: 2027, month: 3, day: 1 }
   Window { title: "Licences", due_on, policy: sample_policy, closing: at("01T14:30:00") }
+}
+
+// These two change a state as the routes do, for a test that has no server.
+pub fn add_calendar(edit state: State, text: Str, now: Instant) {
+  state.calendars.insert(state.calendar_version() + 1, calendar_from(text))
+  deadlines.follow_calendar(edit state, now)
+}
+
+pub fn add_outage(edit state: State, span: Span, now: Instant) {
+  outage = Outage { span, reason: "network", recorded_by: "cy" }
+  state.outages.insert("{state.outages.size()}", outage)
+  deadlines.credit_outage(edit state, span, now)
 }
 
 pub const block_size = 65_536

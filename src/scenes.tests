@@ -7,7 +7,7 @@ import server/scenarios {
 import ./extra_time { Policy }
 import ./main
 import ./samples {
-  at, block_of, block_size, declaration_json, march, moment, one_block_json, sample_policy,
+  block_of, block_size, declaration_json, march, moment, one_block_json, sample_policy,
 }
 
 pub fn with_server(scene: fn()) {

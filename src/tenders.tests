@@ -2,12 +2,9 @@
 import json
 import tasks
 import server/scenarios { Reply, TestClient, close, kill, power_loss, set_disk_fault, start, wait }
-import ./samples {
-  block_size, brisk_policy, checksum, declaration_json, huge_file_json, march, ramadan_json,
-}
+import ./samples { brisk_policy, checksum, declaration_json, huge_file_json, march, ramadan_json }
 import ./scenes {
-  Upload, begin_upload, declare, id_of, jump_to, log_in, new_clerk, open_window, pass,
-  record_outage, refusal, sign_up, with_server,
+  Upload, begin_upload, declare, id_of, jump_to, pass, record_outage, refusal, sign_up,
 }
 import ./thursday { Scene, broken_uploads, thursday_window, with_window }
 
