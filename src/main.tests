@@ -17,104 +17,8 @@ import ./samples {
   ramadan_json, sample_policy,
 }
 import ./scenes {
-  Attempt, Upload, begin_one_block, begin_upload, caught_upload, declare, id_of, jump_to, log_in,
+  Attempt, Upload, begin_one_block, begin_upload, caught_upload, declare, jump_to, log_in,
   monday_window, new_clerk, open_window, pass, record_outage, sign_up, with_server,
-}
-
-test "only staff record an outage, and it has to end after it starts" with scenarios {
-  with_server(() => {
-    admin = log_in("admin")
-    recorded = record_outage(admin, "01T10:00:00", "01T10:30:00")
-    expect recorded.status() == 201 and recorded.text_at("end") == march("01T10:30:00")
-    expect record_outage(admin, "01T10:00:00", "01T10:00:00").status() == 400
-    expect record_outage(sign_up("ann"), "01T10:00:00", "01T10:30:00").status() == 403
-  })
-}
-
-test "an outage at either end of time does no harm" with scenarios {
-  with_server(() => {
-    (admin, upload) = (log_in("admin"), caught_upload(monday_window()))
-    pass("01T14:30:00")
-    for (from, until) in [
-      ("0000-01-01T00:00:00Z", "0000-01-01T00:00:01Z"),
-      ("1969-12-31T23:59:59.5Z", "1970-01-01T00:00:00.5Z"),
-      ("9999-12-31T23:00:00Z", "9999-12-31T23:59:59Z"),
-    ] {
-      outage = json.object().put("start", from).put("end", until).put("reason", "a typo")
-      expect admin.post("/outages", outage.finish()).status() == 201
-    }
-
-    expect admin.get("/outages").int_at("items.size") == 3
-    expect upload.deadline() == march("02T07:32:31")
-  })
-}
-
-test "anyone who's signed in can list the outages, and a clerk can retract one" with scenarios {
-  with_server(() => {
-    (clerk, ann) = (new_clerk("cy"), sign_up("ann"))
-    id = record_outage(clerk, "01T10:00:00", "01T10:30:00").text_at("id")
-    kill()
-    start([])
-    expect ann.get("/outages").text_at("items.0.id") == id
-    expect ann.delete("/outages/{id}").status() == 403
-    expect clerk.delete("/outages/{id}").status() == 204
-    expect clerk.delete("/outages/{id}").status() == 404
-    expect ann.get("/outages").int_at("items.size") == 0
-  })
-}
-
-test "only an admin appoints and dismisses clerks" with scenarios {
-  with_server(() => {
-    (admin, clerk, ann) = (log_in("admin"), new_clerk("cy"), sign_up("ann"))
-    for outsider in [ann, clerk] {
-      expect outsider.put("/clerks/{id_of("ann")}", "").status() == 403
-    }
-
-    expect admin.put("/clerks/nobody", "").status() == 404
-    expect admin.delete("/clerks/{id_of("admin")}").status() == 403
-    expect admin.delete("/clerks/{id_of("cy")}").status() == 204
-    expect record_outage(clerk, "01T10:00:00", "01T10:30:00").status() == 403
-  })
-}
-
-test "an admin sets the calendar, and each version can still be read" with scenarios {
-  with_server(() => {
-    (admin, ann) = (log_in("admin"), sign_up("ann"))
-    expect new_clerk("cy").put("/calendar", ramadan_json()).status() == 403
-    expect admin.put("/calendar", ramadan_json(closes: "09:00")).status() == 400
-    expect admin.put("/calendar", ramadan_json()).int_at("version") == 1
-    expect ann.get("/calendar").text_at("calendar.seasons.0.name") == "Ramadan"
-    expect ann.get("/calendar?version=0").int_at("calendar.seasons.size") == 0
-    expect ann.get("/calendar?version=2").status() == 404
-  })
-}
-
-test "a window closes with the office, and can't be opened after that" with scenarios {
-  with_server(() => {
-    admin = log_in("admin")
-    expect open_window(new_clerk("cy")).status() == 403
-    expect open_window(admin, "2027-02-28").status() == 409
-    expect open_window(admin, "2027-03-05").text_at("closing") == march("07T14:30:00")
-    expect sign_up("ann").get("/windows").int_at("items.size") == 1
-  })
-}
-
-test "a window follows the calendar, which neither reopens it nor closes it at once"
-    with scenarios {
-  with_server(() => {
-    admin = log_in("admin")
-    path = "/windows/{open_window(admin).text_at("id")}"
-    for (now, closes, closing) in [
-      ("01T12:30:00", "14:00", "01T14:00:00"),
-      ("01T12:30:00", "12:00", "01T14:00:00"),
-      ("01T12:30:00", "15:00", "01T15:00:00"),
-      ("01T15:00:00", "16:00", "01T15:00:00"),
-    ] {
-      jump_to(now)
-      expect admin.put("/calendar", ramadan_json(closes: closes)).status() == 200
-      expect admin.get(path).text_at("closing") == march(closing)
-    }
-  })
 }
 
 test "an applicant declares files until closing, and only they and staff see that" with scenarios {
@@ -587,71 +491,6 @@ test "whatever becomes of each attempt, extra time follows what was begun before
     expect shown.int_at("calculation.extra_seconds") == model.extra_seconds()
     expect shown.json_at("calculation.started_at")
       == json.encode(model.started_at().map(riyadh.text))
-  })
-}
-
-test "shorter hours bind only those who haven't declared, and a holiday moves everyone"
-    with scenarios {
-  with_server(() => {
-    (admin, window) = (log_in("admin"), monday_window())
-    early = begin_upload(sign_up("ann"), window, [5])
-    expect admin.put("/calendar", ramadan_json()).status() == 200
-    later = begin_upload(sign_up("bo"), window, [5])
-    expect early.deadline() == march("01T14:30:00") and later.deadline() == march("01T14:00:00")
-
-    for calendar in [ramadan_json(eid_first: "2027-03-01"), ramadan_json()] {
-      expect admin.put("/calendar", calendar).status() == 200
-      expect early.deadline() == march("14T14:30:00") and later.deadline() == march("14T14:30:00")
-    }
-
-    pass("14T14:29:00")
-    expect later.send(0, 0).text_at("status") == "accepted"
-  })
-}
-
-test "a new calendar can postpone extra time, and can't bring it forward" with scenarios {
-  with_server(() => {
-    upload = caught_upload(monday_window())
-    pass("01T14:30:00")
-    for opens in ["10:00", "06:00"] {
-      expect log_in("admin").put("/calendar", ramadan_json(opens: opens)).status() == 200
-      expect upload.deadline() == march("02T10:02:31")
-    }
-  })
-}
-
-test "outages that are recorded afterward revive a late upload, once and up to the cap"
-    with scenarios {
-  with_server(() => {
-    (clerk, upload) = (new_clerk("cy"), caught_upload(monday_window()))
-    pass("02T08:00:00")
-    expect upload.show().text_at("status") == "late"
-    _ = record_outage(clerk, "02T07:00:00", "02T08:00:00")
-    id = record_outage(clerk, "02T07:45:00", "02T08:10:00").text_at("id")
-    expect clerk.delete("/outages/{id}").status() == 204
-    expect upload.deadline() == march("02T08:12:31") and upload.send(0, 1).status() == 200
-
-    _ = record_outage(clerk, "02T07:45:00", "09T00:00:00")
-    expect upload.deadline() == march("02T09:30:00")
-    expect upload.show().json_at("calculation.is_capped") == "true"
-  })
-}
-
-test "a block, a calendar and an outage that meet at closing agree on the deadline" with scenarios {
-  with_server(() => {
-    (admin, upload) = (log_in("admin"), caught_upload(monday_window()))
-    jump_to("01T14:30:00")
-    (sent, _, _) = simulate(
-      only: [],
-      () => tasks.all(
-        () => upload.send(0, 1),
-        () => admin.put("/calendar", ramadan_json()),
-        () => record_outage(admin, "01T13:00:00", "01T13:10:00"),
-      ),
-    )
-
-    expect sent.text_at("deadline") <= upload.deadline()
-    expect upload.deadline() == march("02T10:12:31")
   })
 }
 

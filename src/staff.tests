@@ -3,7 +3,8 @@ import tasks
 import server/scenarios { stored_rows, wait }
 import ./samples { declaration_json }
 import ./scenes {
-  begin_upload, declare, id_of, log_in, monday_window, new_clerk, pass, sign_up, with_server,
+  begin_upload, declare, id_of, log_in, monday_window, new_clerk, pass, record_outage, sign_up,
+  with_server,
 }
 
 test "a clerk or an admin who declares is refused, and nothing is saved" with scenarios {
@@ -72,5 +73,19 @@ test "of a declaration and an appointment at the same time, just one succeeds" w
     )
 
     expect statuses is (201, 409) | (403, 204)
+  })
+}
+
+test "only an admin appoints and dismisses clerks" with scenarios {
+  with_server(() => {
+    (admin, clerk, ann) = (log_in("admin"), new_clerk("cy"), sign_up("ann"))
+    for outsider in [ann, clerk] {
+      expect outsider.put("/clerks/{id_of("ann")}", "").status() == 403
+    }
+
+    expect admin.put("/clerks/nobody", "").status() == 404
+    expect admin.delete("/clerks/{id_of("admin")}").status() == 403
+    expect admin.delete("/clerks/{id_of("cy")}").status() == 204
+    expect record_outage(clerk, "01T10:00:00", "01T10:30:00").status() == 403
   })
 }
