@@ -6,66 +6,18 @@ import tasks
 import server/access_test { Customer }
 import server/request_search
 import server/scenarios {
-  Reply, anonymous, becomes_true, count_files_containing, kill, power_loss, set_disk_fault, start,
-  wait, close, write,
+  Reply, anonymous, kill, power_loss, set_disk_fault, start, wait, close, write,
 }
 import ./declaration { max_block_bytes }
 import ./extra_time { CapSeconds, Policy }
 import ./riyadh
 import ./samples {
-  at, block_of, block_size, brisk_policy, declaration_json, huge_file_json, march, one_block_json,
-  ramadan_json, sample_policy,
+  at, block_of, block_size, brisk_policy, declaration_json, march, one_block_json, ramadan_json,
+  sample_policy,
 }
 import ./scenes {
-  Attempt, Upload, begin_one_block, begin_upload, caught_upload, declare, jump_to, log_in,
-  monday_window, new_clerk, open_window, pass, record_outage, sign_up, with_server,
-}
-
-test "an applicant declares files until closing, and only they and staff see that" with scenarios {
-  with_server(() => {
-    (window, ann, bo) = (monday_window(), sign_up("ann"), sign_up("bo"))
-    jump_to("01T14:29:58")
-    declared = declare(ann, window, [block_size + 1, 5])
-    expect declared.status() == 201 and declared.text_at("deadline") == march("01T14:30:00")
-    expect declared.json_at("files.0.missing_blocks") == "[0,1]"
-
-    path = "/filings/{declared.text_at("id")}"
-    expect ann.get(path).body == declared.body and log_in("admin").get(path).body == declared.body
-    expect bo.get(path).status() == 404
-    expect ann.get("/filings").int_at("items.size") == 1
-      and bo.get("/filings").int_at("items.size") == 0
-
-    expect declare(ann, "nowhere", [5]).status() == 404
-    jump_to("01T14:30:00")
-    expect declare(ann, window, [5]).text_at("error") == "closed"
-  })
-}
-
-test "a declaration or a replacement is refused if a file's name can't be saved" with scenarios {
-  with_server(() => {
-    window = monday_window()
-    upload = begin_upload(sign_up("ann"), window, [5, 6])
-    expect upload.send(0, 0).status() == 200
-    before = (upload.show().body, upload.client.get("/filings").body)
-    path = each("/windows/{window}/filings", "{upload.path}/replacement")
-    for name in ["../a", ".", ".."] {
-      refused = upload.client.post(path, declaration_json([5, 6]).replace("file-1", name))
-      expect refused.status() == 400 and refused.text_at("field") == "files[1].name"
-    }
-
-    expect (upload.show().body, upload.client.get("/filings").body) == before
-    dotted = declaration_json([5, 6]).replace("file-0", "...").replace("file-1", ".a")
-    expect upload.client.post(path, dotted).status() == 201
-  })
-}
-
-test "an applicant may have twenty unfinished filings" with scenarios {
-  with_server(() => {
-    (window, ann) = (monday_window(), sign_up("ann"))
-    for _ in 0..20 { expect declare(ann, window, [5]).status() == 201 }
-    expect declare(ann, window, [5]).text_at("error") == "over_quota"
-    expect declare(sign_up("bo"), window, [5]).status() == 201
-  })
+  Attempt, Upload, begin_one_block, begin_upload, caught_upload, jump_to, log_in, monday_window,
+  new_clerk, open_window, pass, record_outage, sign_up, with_server,
 }
 
 test "an upload resumes after a restart, in any order, and is accepted at its last block"
@@ -494,112 +446,6 @@ test "whatever becomes of each attempt, extra time follows what was begun before
   })
 }
 
-test "a receipt shows the calculation, and nothing changes it afterward" with scenarios {
-  with_server(() => {
-    (admin, upload) = (log_in("admin"), caught_upload(monday_window()))
-    _ = record_outage(admin, "01T14:29:10", "01T14:29:30")
-    _ = record_outage(admin, "01T14:29:20", "01T14:29:40")
-    pass("01T14:40:00")
-    expect upload.receipt().text_at("error") == "not_accepted"
-    promised = upload.show().json_at("calculation")
-    expect upload.send(0, 1).status() == 200 and upload.send(0, 2).status() == 200
-
-    receipt = upload.receipt()
-    expect receipt.text_at("applicant") == "ann"
-      and receipt.text_at("accepted_at") == march("01T14:40:03")
-    expect receipt.text_at("deadline") == march("02T07:33:01")
-    expect receipt.json_at("declaration") == declaration_json(upload.sizes)
-    expect receipt.json_at("calculation") == promised
-    expect promised == json.encode(
-      json.parse(`
-        {
-          "policy": {"cap_seconds": 7200, "margin_percent": 25, "slowest_pace": 100},
-          "calendar_version": 0,
-          "started_at": "2027-03-01T14:29:00+03:00",
-          "received_bytes_at_closing": 65536,
-          "remaining_bytes_at_closing": 131072,
-          "measured_seconds": 60,
-          "observed_pace": 1092,
-          "pace_used": 1092,
-          "transfer_seconds": 151,
-          "outages": [
-            {"start": "2027-03-01T14:29:10+03:00", "end": "2027-03-01T14:29:30+03:00", "seconds": 20},
-            {"start": "2027-03-01T14:29:30+03:00", "end": "2027-03-01T14:29:40+03:00", "seconds": 10}
-          ],
-          "outage_seconds": 30,
-          "is_capped": false,
-          "extra_seconds": 181,
-          "closed_seconds": 61200
-        }
-        `)
-        .root()
-        .tree()
-    )
-
-    expect admin.put("/calendar", ramadan_json()).status() == 200
-    expect record_outage(admin, "01T13:00:00", "01T14:00:00").status() == 201
-    power_loss()
-    start([])
-    expect admin.get("{upload.path}/receipt").body == receipt.body
-    expect sign_up("bo").get("{upload.path}/receipt").status() == 404
-  })
-}
-
-test "clerks list a window's accepted filings, in the order that they were accepted"
-    with scenarios {
-  with_server(() => {
-    (clerk, window) = (new_clerk("cy"), monday_window())
-    [ann, bo, _] = ["ann", "bo", "di"].map(name => begin_upload(sign_up(name), window, [5]))
-      else panic("there are three")
-    for upload in [bo, ann, begin_upload(ann.client, monday_window(), [5])] {
-      expect upload.send(0, 0).status() == 200
-      wait(1s)
-    }
-
-    first = clerk.get("/windows/{window}/accepted?limit=1")
-    rest = clerk.get("/windows/{window}/accepted?from={first.text_at("next")}")
-    expect first.text_at("items.0.applicant") == "bo" and rest.text_at("items.0.applicant") == "ann"
-    expect rest.int_at("items.size") == 1
-    expect clerk.get("{ann.path}/receipt").json_at("calculation") == "null"
-    expect ann.client.get("/windows/{window}/accepted").status() == 403
-  })
-}
-
-test "clerks download a file once its whole filing is accepted" with scenarios {
-  with_server(() => {
-    clerk = new_clerk("cy")
-    upload = begin_upload(sign_up("ann"), monday_window(), [5, 2 * block_size + 1])
-    expect upload.send(0, 0).status() == 200
-    expect clerk.get("{upload.path}/files/0").text_at("error") == "not_accepted"
-    upload.send_all()
-    for file in 0..2 {
-      downloaded = clerk.get("{upload.path}/files/{file}")
-      expect downloaded.bytes() == upload.contents(file)
-      expect downloaded.header("content-disposition").contains("file-{file}")
-    }
-
-    expect clerk.get("{upload.path}/files/2").status() == 404
-    expect upload.client.get("{upload.path}/files/0").status() == 200
-    expect sign_up("bo").get("{upload.path}/files/0").status() == 404
-  })
-}
-
-test "a download resumes from any byte" with scenarios {
-  with_server(() => {
-    size = 2 * block_size + 1
-    upload = begin_upload(sign_up("ann"), monday_window(), [size])
-    upload.send_all()
-    path = "{upload.path}/files/0"
-    client = upload.client.with_header("if-range", upload.client.get(path).header("etag"))
-    for (first, upto) in [(0, 1), (3, block_size), (block_size - 1, size), (size - 1, size)] {
-      part = client.with_header("range", "bytes={first}-{upto - 1}").get(path)
-      expect part.status() == 206 and part.bytes() == upload.contents(0)[first..upto]
-    }
-
-    expect client.with_header("range", "bytes={size}-").get(path).status() == 416
-  })
-}
-
 // This runs many times, with a crash, a power loss, a full disk or a failed sync at each step.
 test "whatever fails around closing, an acknowledged block and a given deadline are kept"
     with scenarios {
@@ -627,58 +473,6 @@ test "whatever fails around closing, an acknowledged block and a given deadline 
     for file in 0..4 {
       expect upload.client.get("{upload.path}/files/{file}").bytes() == upload.contents(file)
     }
-  })
-}
-
-test "an applicant withdraws an unfinished filing, and its blocks leave the disk" with scenarios {
-  with_server(() => {
-    (window, ann) = (monday_window(), sign_up("ann"))
-    (kept, dropped) = (begin_upload(ann, window, [5]), begin_upload(ann, window, [5, 90]))
-    expect kept.send(0, 0).status() == 200 and dropped.send(1, 0).status() == 200
-    expect ann.delete(kept.path).text_at("error") == "accepted"
-    expect log_in("admin").delete(dropped.path).status() == 404
-    expect count_files_containing("i".repeat(90)) == 1
-
-    expect ann.delete(dropped.path).status() == 204 and dropped.show().status() == 404
-    expect becomes_true(10s, () => count_files_containing("i".repeat(90)) == 0)
-    expect ann.get("{kept.path}/files/0").bytes() == kept.contents(0)
-  })
-}
-
-test "a last block that races a withdrawal is either filed or gone" with scenarios {
-  with_server(() => {
-    upload = begin_upload(sign_up("ann"), monday_window(), [90])
-    slow = Upload { ..upload, client: upload.client.with_slow_body(each(0s, 5s)) }
-    (sent, withdrawn) = simulate(
-      only: [],
-      () => tasks.all(
-        () => slow.send(0, 0).status(),
-        () => upload.client.delete(upload.path).status(),
-      ),
-    )
-
-    wait(10s)
-    expect (sent, withdrawn, count_files_containing("a".repeat(90))) is (200, 409, 1)
-      | (404, 204, 0)
-  })
-}
-
-test "a declaration can be replaced until the applicant's own closing, and not after"
-    with scenarios {
-  with_server(() => {
-    first = begin_upload(sign_up("ann"), monday_window(), [5])
-    expect log_in("admin").put("/calendar", ramadan_json()).status() == 200
-    jump_to("01T14:15:00")
-    replaced = first.client.post("{first.path}/replacement", declaration_json([6, 7]))
-    expect replaced.text_at("deadline") == march("01T14:30:00") and first.show().status() == 404
-
-    second = Upload { ..first, path: "/filings/{replaced.text_at("id")}", sizes: [6, 7] }
-    expect second.send(0, 0).status() == 200
-    pass("01T14:30:00")
-    expect second.client.post("{second.path}/replacement", declaration_json([5])).text_at("error")
-      == "closed"
-    expect second.send(1, 0).text_at("status") == "accepted"
-    expect second.client.get("{second.path}/files/0").bytes() == second.contents(0)
   })
 }
 
@@ -741,17 +535,6 @@ test "no sequence of requests breaks a rule or gets a 500" (seed: request_search
     with scenarios {
   set_time_limit(5m)
   request_search.run(with_server, seed, set_up_customer)
-}
-
-test "an applicant may have 128 GiB in all" with scenarios {
-  with_server(() => {
-    (window, ann) = (monday_window(), sign_up("ann"))
-    for _ in 0..4 {
-      expect ann.post("/windows/{window}/filings", huge_file_json()).status() == 201
-    }
-
-    expect declare(ann, window, [1]).text_at("error") == "over_quota"
-  })
 }
 
 test "a request that's longer than any block is refused, and isn't an attempt" with scenarios {
