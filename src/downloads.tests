@@ -2,6 +2,7 @@
 import server/scenarios
 import ./samples { block_size }
 import ./scenes { begin_upload, monday_window, new_clerk, sign_up, with_server }
+import ./thursday { with_window }
 
 test "clerks download a file once its whole filing is accepted" with scenarios {
   with_server(() => {
@@ -35,5 +36,23 @@ test "a download resumes from any byte" with scenarios {
     }
 
     expect client.with_header("range", "bytes={size}-").get(path).status() == 416
+  })
+}
+
+test "an ETag stands for one file, and only to those who may see it" with scenarios {
+  with_window(scene => {
+    (first, other) =
+      (begin_upload(scene.ann, scene.window, [5]), begin_upload(scene.ann, scene.window, [5]))
+    for upload in [first, other] { upload.send_all() }
+
+    path = "{first.path}/files/0"
+    etag = scene.carl.get(path).header("etag")
+    expect scene.carl.with_header("if-none-match", etag).get(path).status() == 304
+    expect scene.bob.with_header("if-none-match", etag).get(path).status() == 404
+
+    other_etag = scene.carl.get("{other.path}/files/0").header("etag")
+    whole =
+      scene.carl.with_header("range", "bytes=1-2").with_header("if-range", other_etag).get(path)
+    expect whole.status() == 200 and whole.bytes() == first.contents(0)
   })
 }

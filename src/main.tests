@@ -1,7 +1,5 @@
 // Tests of the whole server, which find every route by themselves. Each subject has a file of its
 // own for its scenes, and scenes.tests has the steps that they share.
-import sim
-import tasks
 import server/access_test { Customer }
 import server/request_search
 import server/scenarios

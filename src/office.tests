@@ -1,11 +1,12 @@
 // Setting the calendar, and what a new one does to windows and deadlines.
 import tasks
 import server/scenarios
-import ./samples { march, ramadan_json }
+import ./samples { calendar_json, holiday, march, ramadan_json }
 import ./scenes {
   begin_upload, caught_upload, jump_to, log_in, monday_window, new_clerk, open_window, pass,
   record_outage, sign_up, with_server,
 }
+import ./thursday { with_window }
 
 test "an admin sets the calendar, and each version can still be read" with scenarios {
   with_server(() => {
@@ -82,5 +83,17 @@ test "a block, a calendar and an outage that meet at closing agree on the deadli
 
     expect sent.text_at("deadline") <= upload.deadline()
     expect upload.deadline() == march("02T10:12:31")
+  })
+}
+
+test "holidays that follow one another can move a closing by more than 60 days" with scenarios {
+  with_window(scene => {
+    upload = begin_upload(scene.ann, scene.window, [5, 6])
+    expect upload.send(0, 0).status() == 200
+    holidays = [holiday("2027-03-04", "2027-05-02"), holiday("2027-05-03", "2027-07-01")]
+    expect scene.admin.put("/calendar", calendar_json(holidays: holidays)).status() == 200
+    for shown in [scene.show(), upload.show()] {
+      expect shown.text_at("closing") == "2027-07-04T14:30:00+03:00"
+    }
   })
 }

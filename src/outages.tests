@@ -5,8 +5,9 @@ import server/scenarios { kill, start }
 import ./samples { block_size, march }
 import ./scenes {
   Upload, begin_upload, caught_upload, jump_to, log_in, monday_window, new_clerk, open_window, pass,
-  record_outage, sign_up, with_server,
+  record_outage, refusal, sign_up, with_server,
 }
+import ./thursday { with_window }
 
 // At 14:20 on Thursday the 4th, Ann declares that many blocks, and sends one each minute until
 // closing.
@@ -126,5 +127,18 @@ test "outages that are recorded afterward revive a late upload, once and up to t
     _ = record_outage(clerk, "02T07:45:00", "09T00:00:00")
     expect upload.deadline() == march("02T09:30:00")
     expect upload.show().json_at("calculation.is_capped") == "true"
+  })
+}
+
+test "an outage lasts at most 90 days" with scenarios {
+  with_window(scene => {
+    outage = `{"start": "2027-03-02T00:00:00+03:00", "end": "END", "reason": "a flood"}`
+    longest = scene.carl.post("/outages", outage.replace("END", "2027-05-31T00:00:00+03:00"))
+    expect longest.status() == 201
+    refused = scene.carl.post("/outages", outage.replace("END", "2027-05-31T00:00:01+03:00"))
+    expect refusal(refused) == (400, "bad_outage")
+
+    listed = scene.ann.get("/outages")
+    expect listed.int_at("items.size") == 1 and listed.json_at("items.0") == longest.body
   })
 }

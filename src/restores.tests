@@ -1,7 +1,8 @@
 // A restored store may record blocks that the restored disk doesn't have.
-import server/scenarios { kill, power_loss, remove_file, start, write_file }
-import ./samples { march }
+import server/scenarios { count_files_containing, kill, power_loss, remove_file, start, write_file }
+import ./samples { block_size, march }
 import ./scenes { Upload, begin_upload, jump_to, log_in, monday_window, pass, sign_up, with_server }
+import ./thursday { with_window }
 
 type Fate = unsent | kept | lost | cut_short
 
@@ -70,5 +71,25 @@ test "whatever a restore lacks is asked for again, and a filing waits for it" (
     for file in 0..fates.size {
       expect log_in("admin").get("{upload.path}/files/{file}").bytes() == upload.contents(file)
     }
+  })
+}
+
+test "a bid isn't asked for a lost block once its window has been opened" with scenarios {
+  with_window(is_sealed: true, scene => {
+    bid = begin_upload(scene.bob, scene.window, [2 * block_size])
+    expect bid.send(0, 0).status() == 200
+    pass("07T07:59:00")
+    jump_to("07T08:00:00")
+    record = scene.open()
+    expect record.text_at("bids.0.status") == "late"
+    before = bid.show()
+    expect before.json_at("files.0.missing_blocks") == "[1]"
+
+    kill()
+    remove_file(bid.block_file(0))
+    expect count_files_containing("a".repeat(90)) == 0
+    start([])
+    expect bid.show().body == before.body
+    expect scene.carl.get(scene.path("/opening")).body == record.body
   })
 }

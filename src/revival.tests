@@ -3,8 +3,10 @@ import server/scenarios { power_loss, start }
 import ./deadlines
 import ./drawn { Length, Office, Slots, slot }
 import ./filing { Filing }
-import ./samples { add_calendar, add_outage, at, calendar_json, march, sample_window, season }
-import ./scenes { Upload, jump_to, log_in, pass, record_outage }
+import ./samples {
+  add_calendar, add_outage, at, calendar_json, holiday, march, sample_window, season,
+}
+import ./scenes { Upload, begin_upload, jump_to, log_in, pass, record_outage, refusal }
 import ./spans { Span }
 import ./state { State }
 import ./thursday { with_window }
@@ -100,6 +102,36 @@ test "a filing that's late a second time is credited on the calendar of that tim
     enter_season("07T09:00:00")
     enter_outage("07T09:05:00", "07T08:30:00", "07T09:30:00")
     expect upload.standing() == ("late", march("07T08:32:00"))
+  })
+}
+
+// This is the one exception to NOTES.md's rule 19.
+test "an outage isn't credited on an earlier calendar that a filing had time under" with scenarios {
+  with_window(scene => {
+    sunday_off = calendar_json(holidays: [holiday("2027-03-07", "2027-03-07")])
+    expect scene.admin.put("/calendar", sunday_off).status() == 200
+    upload = begin_upload(scene.ann, scene.window, [960_000])
+    jump_to("04T14:29:00")
+    expect refusal(upload.send_bytes(0, 0, "?")) == (422, "mismatch")
+    pass("04T14:30:00")
+    expect upload.deadline() == march("08T07:32:00")
+
+    is_kept_in_time = each(true, false)
+    if is_kept_in_time {
+      enter_outage("08T07:00:00", "08T07:30:00", "08T07:40:00")
+      expect upload.deadline() == march("08T07:42:00")
+    }
+
+    jump_to("08T07:35:00")
+    expect scene.admin.put("/calendar", calendar_json()).status() == 200
+    enter_outage("08T08:00:00", "08T07:00:00", "08T08:30:00")
+    (status, deadline) = if is_kept_in_time {
+      ("late", "08T07:42:00")
+    } else {
+      ("extra_time", "08T08:32:00")
+    }
+
+    expect upload.standing() == (status, march(deadline))
   })
 }
 
