@@ -1,4 +1,10 @@
-// Who may do what.
+// Who may do what. A filing is looked up for a caller, and a declaration is read, in one of these
+// ways. main.stet claims that nothing else calls the last three.
+// - A route that shows a filing, to its applicant or to staff, calls `to_see` or `to_see_whole`.
+//   Only these know of the seal.
+// - A route that changes a filing calls `own`, which reads none of the declaration.
+// - A transfer looks up one block with `own_block`, once one of those has let its caller through.
+// - Startup and the store's rules show nothing to anyone, and call `block_sizes`.
 import error
 import server/http
 import server/private_rows
@@ -67,6 +73,11 @@ pub fn to_see<R: Owned>(
   (own(state, applicant, id), error.found(read_declaration(state, applicant, id, look)))
 }
 
+// The same, with a copy of all of the declaration. That's too much for a transfer to hold.
+pub fn to_see_whole(state: State, by: http.MaybeStaff<Text>, id: Str) -> (Filing, Declaration) {
+  to_see(state, by, id, declared => copy declared)
+}
+
 pub spec fn may_read(state: State, by: http.MaybeStaff<Text>, filing: Filing) -> Bool {
   if by.caller.id == filing.applicant { return true }
   by.staff is not none
@@ -91,7 +102,10 @@ pub fn own(state: State, applicant: Str, id: Str) -> Filing {
 
   claim if succeeds { result == state.filings.row(id) }
 
-  error.found(read_declaration(state, applicant, id, _ => ()))
+  // The declaration is the private row, so its owner decides.
+  is_own = state.declarations.read(id, stored => stored.owner == applicant) == true
+  if not is_own { fail error.not_found() }
+
   filing = state.filings.get(id) else panic("a filing is saved with its declaration")
   if filing.applicant != applicant { panic("a filing and its declaration have one owner") }
   filing
@@ -107,21 +121,20 @@ pub fn own_block(state: State, applicant: Str, id: Str, position: Int, index: In
   try read_declaration(state, applicant, id, declared => declared.block_at(position, index))
 }
 
-// The seal doesn't cover sizes.
-pub fn block_sizes(state: State, applicant: Str, id: Str) -> List<Size> {
+// Returns none unless the filing is this applicant's. The seal doesn't cover sizes.
+pub fn block_sizes(state: State, applicant: Str, id: Str) -> List<Size>? {
   read_declaration(state, applicant, id, declared => declared.block_sizes())
-    else panic("a filing is saved with its declaration")
 }
 
-// Returns none unless the filing is this applicant's.
-pub fn declaration_of(state: State, applicant: Str, id: Str) -> Declaration? {
+// What the claims mean by a filing's declaration. It's none unless the filing is this applicant's.
+pub spec fn declaration_of(state: State, applicant: Str, id: Str) -> Declaration? {
   claim (result is not none) == (state.declarations.row(id)?.owner == applicant)
 
   read_declaration(state, applicant, id, declared => copy declared)
 }
 
 // A declaration can take 200 KB, so this lends it to `look` where it's stored.
-pub fn read_declaration<R: Owned>(
+fn read_declaration<R: Owned>(
   state: State,
   applicant: Str,
   id: Str,

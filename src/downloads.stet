@@ -15,7 +15,7 @@ pub fn add_routes(edit router: http.Router<Text>) {
 
 fn download(caller: MaybeStaff<Text>, edit out: http.Stream, request: Request, id: Str, file: Int) {
   // It lasts as long as its client likes, so it holds no declaration and no list of blocks.
-  claim never uses access.declaration_of
+  claim never uses access.to_see_whole
   claim never uses Declaration.blocks_of
 
   accepted = AcceptedFile.find(database.state(), caller, id, file)

@@ -38,7 +38,7 @@ fn list(caller: SignedIn<Text>, request: Request, wanted: Wanted) -> Page<Summar
 fn show(caller: MaybeStaff<Text>, request: Request, id: Str) -> Detail {
   now = Clock.now().seconds()
   database.read(request, state => {
-    (filing, declaration) = access.to_see(state, caller, id, declared => copy declared)
+    (filing, declaration) = access.to_see_whole(state, caller, id)
     views.detail(state, id, filing, declaration, now)
   })
 }

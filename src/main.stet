@@ -36,17 +36,15 @@ import ./windows
 claim never uses private_rows.read_as except [access.read_declaration]
 
 // Only `to_see` knows of the seal, so the other ways to a declaration are for its applicant's
-// writes, and for a file that `to_see` has let through.
+// writes, for a file that `to_see` has let through, and for its sizes.
 claim never uses access.read_declaration except [
   access.to_see,
-  access.own,
   access.own_block,
   access.block_sizes,
-  State.rules,
 ]
 
 claim never uses access.own_block except [uploads.upload, AcceptedFile.block]
-claim never uses access.block_sizes except [restores.ask_for_lost_blocks]
+claim never uses access.block_sizes except [restores.ask_for_lost_blocks, State.rules]
 claim never uses access.own except [access.to_see, filings.own_standing, uploads.upload]
 
 // A block can only be saved or recorded by the route that checks it against its declaration.

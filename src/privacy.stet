@@ -12,7 +12,7 @@ type Outcome = own(Filing) | seen(Filing, Declaration) | refused(error.Error)
 fn look_up(state: State, by: http.MaybeStaff<Text>, id: Str, is_to_change: Bool) -> Outcome {
   {
     if is_to_change { return :own(access.own(state, by.caller.id, id)) }
-    (filing, declaration) = access.to_see(state, by, id, declared => copy declared)
+    (filing, declaration) = access.to_see_whole(state, by, id)
     Outcome.seen(filing, declaration)
   } catch refusal {
     :refused(refusal)

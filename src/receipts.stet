@@ -49,7 +49,7 @@ pub fn applicant_name(accounts: Members, filing: Filing) -> Text {
 fn show(caller: MaybeStaff<Text>, request: Request, id: Str) -> Receipt {
   (saved, accounts) = snapshot()
   saved_state.read(request, saved, state => {
-    (filing, declaration) = access.to_see(state, caller, id, declared => copy declared)
+    (filing, declaration) = access.to_see_whole(state, caller, id)
     accepted_at = filing.accepted_at else fail not_accepted()
     window = state.window_of(filing)
     Receipt {

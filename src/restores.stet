@@ -14,8 +14,10 @@ pub fn ask_for_lost_blocks() {
     filing = saved.filings.get(id) else panic("a row in an index is there")
     if filing.received_bytes() == 0 or saved.is_opened(filing.window) { continue }
 
+    sizes = access.block_sizes(saved, filing.applicant, id)
+      else panic("a filing is saved with its declaration")
     var lost = List<(Size, Size)>()
-    for number, size in access.block_sizes(saved, filing.applicant, id) {
+    for number, size in sizes {
       if filing.has_block(number) and not disk.has(id, number, size) { lost.push((number, size)) }
     }
 

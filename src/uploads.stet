@@ -76,7 +76,7 @@ fn upload(
 
   // A busy server may refuse a long read, so nothing here is one, or copies all of a declaration.
   claim never uses saved_state.read
-  claim never uses access.declaration_of except [State.rules]
+  claim never uses access.to_see
   claim never uses Declaration.blocks_of except [State.rules]
 
   began_at = Clock.now().seconds()

@@ -22,8 +22,8 @@ pub inline fn enforce(before: State, after: State, edit tx: Tx) {
   starts_afresh = tx.keeps_rule(
     "a new filing waits for each declared block, and has no attempt and no extra time",
     all_new(before, after, (id, filing) => {
-      access.declaration_of(after, filing.applicant, id) is some(declaration)
-        and filing.outstanding == declaration.block_sizes()
+      access.block_sizes(after, filing.applicant, id) is some(sizes)
+        and filing.outstanding == sizes
         and filing.total_bytes == filing.outstanding.sum()
         and filing.declared_at == now
         and filing.attempted_at is none
