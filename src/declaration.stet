@@ -89,11 +89,8 @@ pub fn Declaration.blocks_of(self, position: Int) -> List<Block>? {
   }
 
   file = try @files.get(position)
-  first = @files[..position].sum(earlier => earlier.blocks.size)
-  List.filled_by(file.blocks.size, i => {
-    size = min(file.size - i * @block_size, @block_size)
-    Block { number: first + i, size, checksum: file.blocks[i] }
-  })
+  first = @first_number(position)
+  List.filled_by(file.blocks.size, index => @block_in(file, first, index))
 }
 
 // Returns none if there's no such file, or it has no such block.
@@ -103,10 +100,19 @@ pub fn Declaration.block_at(self, position: Int, index: Int) -> Block? {
   claim if result is some(block) { @has_at(position, index, block) and block.size > 0 }
 
   file = try @files.get(position)
-  checksum = try file.blocks.get(index)
-  first = @files[..position].sum(earlier => earlier.blocks.size)
+  if index < 0 or index >= file.blocks.size { return none }
+  @block_in(file, @first_number(position), index)
+}
+
+// The number of the first block of the file at that position.
+inline fn Declaration.first_number(self, position: Int) -> Int {
+  @files[..position].sum(earlier => earlier.blocks.size)
+}
+
+// The block at that index of a file whose first block has the number `first`.
+inline fn Declaration.block_in(self, file: File, first: Int, index: Int) -> Block {
   size = min(file.size - index * @block_size, @block_size)
-  Block { number: first + index, size, checksum }
+  Block { number: first + index, size, checksum: file.blocks[index] }
 }
 
 // No two places share a number, so one block can't stand in for another, in a filing or on disk.
