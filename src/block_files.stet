@@ -33,17 +33,18 @@ fn discard(path: Path) {
 }
 
 // A draft that has been found to hold the declared block.
-pub unique type Received { pub readonly verified: Verified, draft: Draft }
+pub unique type CheckedDraft { pub readonly verified: Verified, draft: Draft }
 
 const piece_bytes = 16 << 10
 
-// Reads `source` to its end, even if the disk fails, and returns none unless it's that block.
-pub fn BlockFiles.receive(
+// Writes `source` to a draft, and returns none unless it's that block. It reads to the end even if
+// the disk fails.
+pub fn BlockFiles.draft_and_check(
   self,
   block: Block,
   source: fn() -> List<u8>? fails error.Error,
-) -> Received? {
-  claim if succeeds and result is some(received) { received.verified.block == block }
+) -> CheckedDraft? {
+  claim if succeeds and result is some(checked) { checked.verified.block == block }
   claim if succeeds {
     last verify(path, block) returned verified
       and verified == result?.verified
@@ -69,21 +70,21 @@ pub fn BlockFiles.receive(
     size += piece.size
   }
 
-  Received { verified: try verify(draft.path, block), draft }
+  CheckedDraft { verified: try verify(draft.path, block), draft }
 }
 
 pub fn BlockFiles.make_folder(self, filing_id: Str) { io.make_folders("{@root}/{filing_id}") }
 
 // The block survives a power loss once this returns. It fails if the filing has no folder.
-pub fn BlockFiles.save(self, filing_id: Str, received: Received) {
-  claim before io.rename(from, _, _) { from == received.draft.path and io.sync(from) returned _ }
+pub fn BlockFiles.save(self, filing_id: Str, checked: CheckedDraft) {
+  claim before io.rename(from, _, _) { from == checked.draft.path and io.sync(from) returned _ }
   claim if succeeds { io.rename returned _ }
   claim after io.rename(_, to, _) returned _ { fails or io.sync_parent(to) returned _ }
 
   // A durable rename would keep three files open at once, and a crowd could then run out of them.
-  path: Path = "{@root}/{filing_id}/{received.verified.block.number}"
-  io.sync(received.draft.path)
-  io.rename(received.draft.path, path, durable: false)
+  path: Path = "{@root}/{filing_id}/{checked.verified.block.number}"
+  io.sync(checked.draft.path)
+  io.rename(checked.draft.path, path, durable: false)
   io.sync_parent(path)
 }
 

@@ -208,9 +208,9 @@ pub fn Filing.superseded(self) -> Filing {
 
 pub data TooLate {}
 
-// Records a block that began to arrive at `began_at`, and accepts the filing if it was the last.
+// Marks a block as arrived, which began at `began_at`, and accepts the filing if it was the last.
 // Sending a block again changes nothing, so a client whose reply was lost can always retry.
-pub fn Filing.receive(
+pub fn Filing.mark_arrived(
   edit self,
   verified: Verified,
   window_title: Label,

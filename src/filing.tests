@@ -11,7 +11,7 @@ import ./state { State }
 fn Filing.send(edit self, number: Size, when: Str) {
   verified =
     verify(Block { number, size: 1, checksum: checksum_of("a") }, "a") else panic("it matches")
-  @receive(verified, "Licences", at(when), at(when))
+  @mark_arrived(verified, "Licences", at(when), at(when))
 }
 
 fn Filing.review_at(edit self, when: Str, calendar: Calendar, take outages: List<Span> = []) {

@@ -48,7 +48,7 @@ claim never uses access.block_sizes except [restores.ask_for_lost_blocks, State.
 claim never uses access.own except [access.to_see, filings.own_standing, uploads.upload]
 
 // A block can only be saved or recorded by the route that checks it against its declaration.
-claim never uses Filing.receive except [uploads.upload]
+claim never uses Filing.mark_arrived except [uploads.upload]
 claim never uses BlockFiles.save except [uploads.upload]
 
 // A block is forgotten only by the step that looks for it on the disk.
@@ -70,7 +70,7 @@ claim never uses block_files.remove_later except [filings.remove_filing]
 fn add_routes(edit router: http.Router<Text>) {
   // So a saved block can only be read as part of an accepted file.
   claim never uses files except [
-    BlockFiles.receive,
+    BlockFiles.draft_and_check,
     BlockFiles.make_folder,
     BlockFiles.save,
     BlockFiles.send,

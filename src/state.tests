@@ -222,7 +222,7 @@ fn send_block_at(edit state: State, when: Str, title: Label = "Licences") {
   (block, bytes) = ((one_file(5).blocks_of(0) else panic("it has a file"))[0], block_of(0, 0, 5))
   verified = verify(block, bytes) else panic("it matches")
   _ = state.filings.update("f", filing => {
-    filing.receive(verified, title, at(when), at(when)) catch _ { panic("it's in time") }
+    filing.mark_arrived(verified, title, at(when), at(when)) catch _ { panic("it's in time") }
   })
 }
 

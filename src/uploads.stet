@@ -1,4 +1,5 @@
-// The route that takes a block.
+// The route that takes a block. It's checked against the declaration, then saved on the disk, and
+// then recorded in the store. The names here keep to those three words.
 import error
 import settings
 import server/http { Request, SignedIn }
@@ -6,7 +7,7 @@ import server/rules
 import server/saved_state
 import server/verbs { Verbs }
 import ./access
-import ./block_files { BlockFiles, Received }
+import ./block_files { BlockFiles, CheckedDraft }
 import ./deadlines
 import ./declaration { Block, Declaration, Verified, max_block_bytes }
 import ./filing { Filing, TooLate }
@@ -48,7 +49,7 @@ fn upload(
   index: Int,
 ) {
   // A block is never recorded until it's safely on the disk.
-  claim before record(_, filing_id, recorded, _) {
+  claim before record_block(_, filing_id, recorded, _) {
     BlockFiles.make_folder(_, filing_id) returned _
       and any BlockFiles.save(_, saved_id, saved) returned _ {
         saved_id == filing_id and saved.verified == recorded
@@ -62,7 +63,7 @@ fn upload(
     }
   }
 
-  claim never uses Filing.receive except [record]
+  claim never uses Filing.mark_arrived except [record_block]
 
   // An attempt that puts the upload under way goes to the store before any of the body is read, and
   // before it can be refused for want of a slot.
@@ -84,7 +85,7 @@ fn upload(
     filing = access.own(state, caller.id, id)
     declared = error.found(access.own_block(state, caller.id, id, file, index))
 
-    // This only spares the client from sending the body. `record` decides.
+    // This only spares the client from sending the body. `record_block` decides.
     if filing.status(began_at) is :late and not filing.has_block(declared.number) {
       fail too_late()
     }
@@ -102,9 +103,9 @@ fn upload(
   }
 
   summary = transfers.run(caller.id, () => {
-    received = read_block(edit out, request, block)
+    draft = check_body(edit out, request, block)
     if is_unsaved { record_attempt(caller, id, began_at) }
-    keep_block(caller, id, received, began_at)
+    save_then_record(caller, id, draft, began_at)
   }) catch e {
     if is_unsaved { record_attempt(caller, id, began_at) }
     fail e
@@ -113,17 +114,19 @@ fn upload(
   out.send(http.json_of(200, summary))
 }
 
-fn read_block(edit out: http.Stream, request: Request, block: Block) -> Received {
+// Reads the body into a draft on the disk, and fails unless it's that block.
+fn check_body(edit out: http.Stream, request: Request, block: Block) -> CheckedDraft {
   claim if succeeds { result.verified.block == block }
 
-  settings.Given<BlockFiles>.get().receive(block, () => out.next_chunk(request))
+  settings.Given<BlockFiles>.get().draft_and_check(block, () => out.next_chunk(request))
     else fail error.new(422, "this block isn't the one that was declared", code: "mismatch")
 }
 
-fn keep_block(
+// Saves the draft as one of the filing's blocks on the disk, and then records that in the store.
+fn save_then_record(
   caller: SignedIn<Text>,
   id: Str,
-  take received: Received,
+  take draft: CheckedDraft,
   began_at: Instant,
 ) -> Summary {
   blocks = settings.Given<BlockFiles>.get()
@@ -132,8 +135,8 @@ fn keep_block(
     blocks.make_folder(id)
     if not database.state().filings.has(id) { fail error.not_found() }
 
-    blocks.save(id, received)
-    record(caller, id, received.verified, began_at)
+    blocks.save(id, draft)
+    record_block(caller, id, draft.verified, began_at)
   } catch e {
     if database.state().filings.has(id) { fail e }
 
@@ -153,19 +156,20 @@ fn record_attempt(caller: SignedIn<Text>, id: Str, began_at: Instant) {
 }
 
 // A block can be sent any number of times, so this needs no idempotency key.
-fn record(caller: SignedIn<Text>, id: Str, verified: Verified, began_at: Instant) -> Summary {
-  claim before receive_block(_, _, filing_id, received, _, _) {
-    filing_id == id and received.block == verified.block
+fn record_block(caller: SignedIn<Text>, id: Str, verified: Verified, began_at: Instant) -> Summary {
+  claim before mark_block_arrived(_, _, filing_id, marked, _, _) {
+    filing_id == id and marked.block == verified.block
   }
 
-  claim never uses Filing.receive except [receive_block]
+  claim never uses Filing.mark_arrived except [mark_block_arrived]
 
   database.change(rules.caller(caller), (state, tx) => {
-    receive_block(edit state, tx.user_id, id, verified, began_at, tx.now.seconds())
+    mark_block_arrived(edit state, tx.user_id, id, verified, began_at, tx.now.seconds())
   })
 }
 
-fn receive_block(
+// The change that `record_block` makes to the store.
+fn mark_block_arrived(
   edit state: State,
   applicant: Str,
   id: Str,
@@ -188,7 +192,7 @@ fn receive_block(
 
   deadlines.settle(state, edit filing, now)
   title = state.window_of(filing).title
-  filing.receive(verified, title, began_at, now) catch TooLate(_) { fail too_late() }
+  filing.mark_arrived(verified, title, began_at, now) catch TooLate(_) { fail too_late() }
   state.filings.put(id, filing)
   views.summary(id, filing, now)
 }
