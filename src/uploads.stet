@@ -7,6 +7,7 @@ import server/rules
 import server/saved_state
 import server/verbs { Verbs }
 import ./access
+import ./attempts
 import ./block_files { BlockFiles, CheckedDraft }
 import ./deadlines
 import ./declaration { Block, Declaration, Verified, max_block_bytes }
@@ -68,11 +69,11 @@ fn upload(
   // An attempt that puts the upload under way goes to the store before any of the body is read, and
   // before it can be refused for want of a slot.
   claim before http.Stream.next_chunk(_) {
-    record_attempt(_, id, _) called or Filing.is_started_by returned false
+    attempts.record(_, id, _) called or Filing.is_started_by returned false
   }
 
   claim before transfers.run(_) {
-    record_attempt(_, id, _) called or Filing.is_started_by returned false
+    attempts.record(_, id, _) called or Filing.is_started_by returned false
   }
 
   // A busy server may refuse a long read, so nothing here is one, or copies all of a declaration.
@@ -81,7 +82,32 @@ fn upload(
   claim never uses Declaration.blocks_of except [State.rules]
 
   began_at = Clock.now().seconds()
-  (block, is_start) = database.state().read(state => {
+  (block, is_start) = look_up(caller, id, file, index, began_at)
+
+  // The attempt comes first, because the body may break off or outlast the server.
+  unrecorded = if is_start { attempts.try_to_record(caller, id, began_at) } else { none }
+  summary = transfers.run(caller.id, () => {
+    draft = check_body(edit out, request, block)
+    attempts.retry(unrecorded)  // The block may need the time that it earns.
+    save_then_record(caller, id, draft, began_at)
+  }) catch e {
+    attempts.retry(unrecorded)  // It counts even if the block broke off or was refused.
+    fail e
+  }
+
+  out.send(http.json_of(200, summary))
+}
+
+// Returns the block that was declared for that place, and whether an attempt at it which began then
+// is what puts the upload under way.
+fn look_up(
+  caller: SignedIn<Text>,
+  id: Str,
+  file: Int,
+  index: Int,
+  began_at: Instant,
+) -> (Block, Bool) {
+  database.state().read(state => {
     filing = access.own(state, caller.id, id)
     declared = error.found(access.own_block(state, caller.id, id, file, index))
 
@@ -92,26 +118,6 @@ fn upload(
 
     (declared, filing.is_started_by(began_at))
   })
-
-  // The attempt is saved before the body is read, which may break off or outlast the server. If the
-  // store can't save it then, the upload goes on, and it's saved however the body ends.
-  var is_unsaved = false
-  if is_start {
-    record_attempt(caller, id, began_at) catch error.Error { status: 500..=599, .. } {
-      is_unsaved = true
-    }
-  }
-
-  summary = transfers.run(caller.id, () => {
-    draft = check_body(edit out, request, block)
-    if is_unsaved { record_attempt(caller, id, began_at) }
-    save_then_record(caller, id, draft, began_at)
-  }) catch e {
-    if is_unsaved { record_attempt(caller, id, began_at) }
-    fail e
-  }
-
-  out.send(http.json_of(200, summary))
 }
 
 // Reads the body into a draft on the disk, and fails unless it's that block.
@@ -144,15 +150,6 @@ fn save_then_record(
     blocks.remove(id)
     fail error.not_found()
   }
-}
-
-fn record_attempt(caller: SignedIn<Text>, id: Str, began_at: Instant) {
-  database.change(rules.caller(caller), (state, tx) => {
-    tx.allow_when_full()  // It adds a few bytes to a row, and the applicant's time depends on it.
-    var filing = access.own(state, tx.user_id, id)
-    deadlines.credit_attempt(state, edit filing, began_at, tx.now.seconds())
-    state.filings.put(id, filing)
-  })
 }
 
 // A block can be sent any number of times, so this needs no idempotency key.
