@@ -5,7 +5,7 @@ import error
 import server/http
 import ./access
 import ./declaration { Block }
-import ./receipts
+import ./refusals
 import ./state { State }
 
 pub type AcceptedFile {
@@ -49,7 +49,7 @@ pub fn AcceptedFile.find(
   })
 
   (name, size, block_size) = error.found(found)
-  if filing.accepted_at is none { fail receipts.not_accepted() }
+  if filing.accepted_at is none { fail refusals.not_accepted() }
 
   AcceptedFile { filing_id: id, name, size, block_size, applicant: filing.applicant, position }
 }

@@ -172,7 +172,7 @@ fn review_unfinished(edit state: State, deadlines_after: Instant, now: Instant) 
   claim identical(conditions(state), conditions(old state))
   claim every id: Text {
     (was, is_now) = ((old state).filings.row(id), state.filings.row(id))
-    if is_due(was, state, deadlines_after) {
+    if needs_review(was, state, deadlines_after) {
       was_reviewed(was, is_now, state, conditions(state), now)
     } else {
       identical(is_now, was)
@@ -187,12 +187,12 @@ fn review_unfinished(edit state: State, deadlines_after: Instant, now: Instant) 
     invariant every key: Text {
       (was, is_now) = (original.row(key), state.filings.row(key))
       identical(is_now, was)
-        or (is_due(was, old state, deadlines_after)
+        or (needs_review(was, old state, deadlines_after)
           and was_reviewed(was, is_now, old state, current, now))
     }
 
     invariant every key in ids[..done] {
-      if is_due(original.row(key), old state, deadlines_after) {
+      if needs_review(original.row(key), old state, deadlines_after) {
         was_reviewed(original.row(key), state.filings.row(key), old state, current, now)
       }
     }
@@ -213,7 +213,7 @@ fn review_unfinished(edit state: State, deadlines_after: Instant, now: Instant) 
   }
 }
 
-spec fn is_due(row: Filing?, state: State, deadlines_after: Instant) -> Bool {
+spec fn needs_review(row: Filing?, state: State, deadlines_after: Instant) -> Bool {
   row is some(filing)
     and filing.accepted_at is none
     and filing.deadline() > deadlines_after

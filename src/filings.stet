@@ -10,6 +10,7 @@ import ./block_files
 import ./declaration { Declaration }
 import ./filing { Filing }
 import ./paging { Page, Wanted }
+import ./refusals
 import ./riyadh { Instant }
 import ./state { database, State }
 import ./views { Detail, Summary }
@@ -53,10 +54,7 @@ fn declare(
   database.write(request, caller, (state, tx) => {
     access.require_applicant(tx)
     window = error.found(state.windows.get(id))
-    if not window.is_open(tx.now.seconds()) or state.is_opened(id) {
-      fail error.conflict("this window has closed", code: "closed")
-    }
-
+    refusals.require_not_closed(state, id, window, tx.now.seconds())
     if window.is_sealed and state.count_standing(id, tx.user_id) > 0 {
       fail error.conflict("you already have a bid in this window", code: "already_filed")
     }

@@ -8,10 +8,10 @@ import server/private_rows
 import server/verbs { Verbs }
 import ./access { Clerk }
 import ./deadlines
-import ./receipts
 import ./riyadh { Instant }
 import ./rules/tender_rules { are_all_over, is_over, lists_standing, stands_in }
 import ./state { database, OpenedBid, Opening, Outcome, State }
+import ./views
 
 pub fn add_routes(edit router: http.Router<Text>) {
   // So a record can't show a file's name or a checksum.
@@ -80,7 +80,7 @@ fn final_bids(state: State, accounts: Members, window: Text, now: Instant) -> Li
       else => fail still_open()
     }
 
-    bids.push(OpenedBid { id, applicant: receipts.applicant_name(accounts, bid), status })
+    bids.push(OpenedBid { id, applicant: views.applicant_name(accounts, bid), status })
   }
 
   bids

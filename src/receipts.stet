@@ -2,16 +2,16 @@
 import error
 import json { Json }
 import server/http { MaybeStaff, Request }
-import server/members { Members }
 import server/saved_state
 import server/verbs { Verbs }
 import ./access { Clerk }
 import ./calculation { Calculation }
 import ./declaration { Declaration }
-import ./filing { Filing }
 import ./paging { Page, Wanted }
+import ./refusals
 import ./riyadh
-import ./state { database, State }
+import ./state { snapshot }
+import ./views
 
 pub fn add_routes(edit router: http.Router<Text>) {
   router.read("GET /filings/:id/receipt", show)
@@ -35,33 +35,22 @@ Receipt is Json { writes_null = true }
 
 data Accepted is Json { id: Text, applicant: Text, accepted_at: Text, total_bytes: Size }
 
-pub fn not_accepted() -> error.Error {
-  error.conflict("this filing hasn't been accepted", code: "not_accepted")
-}
-
-// The accounts are read second, so that they include every applicant in the state.
-pub fn snapshot() -> (Frozen<State>, Frozen<Members>) { (database.state(), database.members()) }
-
-pub fn applicant_name(accounts: Members, filing: Filing) -> Text {
-  accounts.get(filing.applicant)?.name else panic("an account is never removed")
-}
-
 fn show(caller: MaybeStaff<Text>, request: Request, id: Str) -> Receipt {
   (saved, accounts) = snapshot()
   saved_state.read(request, saved, state => {
     (filing, declaration) = access.to_see_whole(state, caller, id)
-    accepted_at = filing.accepted_at else fail not_accepted()
+    accepted_at = filing.accepted_at else fail refusals.not_accepted()
     window = state.window_of(filing)
     Receipt {
       id,
-      applicant: applicant_name(accounts, filing),
+      applicant: views.applicant_name(accounts, filing),
       window: filing.window,
       window_title: filing.receipt_title(window),
       declared_at: riyadh.text(filing.declared_at),
       closing: riyadh.text(filing.closing),
       deadline: riyadh.text(filing.deadline()),
       accepted_at: riyadh.text(accepted_at),
-      calculation: filing.extension.map(extension => Calculation.of(extension, window.policy)),
+      calculation: views.calculation_of(filing, window.policy),
       declaration,
     }
   })
@@ -75,7 +64,7 @@ fn list(_: Clerk, request: Request, id: Str, wanted: Wanted) -> Page<Accepted> {
     rows = state.filings.all_by(it => it.accepted).under(id)
     Page.of(rows.page(wanted.from, wanted.limit, (filing_id, filing) => Accepted {
       id: filing_id,
-      applicant: applicant_name(accounts, filing),
+      applicant: views.applicant_name(accounts, filing),
       accepted_at: riyadh.text(try filing.accepted_at),
       total_bytes: filing.total_bytes,
     }))

@@ -9,8 +9,9 @@ import ./access { Clerk }
 import ./calculation { Calculation }
 import ./filing { Status }
 import ./paging { Page, Wanted }
-import ./receipts
 import ./riyadh
+import ./state { snapshot }
+import ./views
 
 pub fn add_routes(edit router: http.Router<Text>) { router.read("GET /windows/:id/filings", list) }
 
@@ -31,17 +32,17 @@ fn list(_: Clerk, request: Request, id: Str, wanted: Wanted) -> Page<Entry> {
   claim never uses private_rows.read_as
 
   now = Clock.now().seconds()
-  (saved, accounts) = receipts.snapshot()
+  (saved, accounts) = snapshot()
   saved_state.read(request, saved, state => {
     window = error.found(state.windows.get(id))
     rows = state.filings.all_with_key(it => it.window, id)
     Page.of(rows.page(wanted.from, wanted.limit, (filing_id, filing) => Entry {
       id: filing_id,
-      applicant: receipts.applicant_name(accounts, filing),
+      applicant: views.applicant_name(accounts, filing),
       status: filing.status(now),
       closing: riyadh.text(filing.closing),
       deadline: riyadh.text(filing.deadline()),
-      calculation: filing.extension.map(extension => Calculation.of(extension, window.policy)),
+      calculation: views.calculation_of(filing, window.policy),
     }))
   })
 }

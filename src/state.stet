@@ -1,5 +1,6 @@
 // The stored data. Every change to it has to pass `State.rules`, which lists those in src/rules.
 import json { Json }
+import server/members { Members }
 import server/private_rows { Private }
 import server/saved_state { Tx }
 import server/store
@@ -81,6 +82,9 @@ pub type State {
 pub State is store.Tables
 
 pub const database = saved_state.Database<State>.new()
+
+// The accounts are read second, so that they include every applicant in the state.
+pub fn snapshot() -> (Frozen<State>, Frozen<Members>) { (database.state(), database.members()) }
 
 pub fn State.calendar_version(self) -> Int { @calendars.size() }
 

@@ -1,11 +1,22 @@
 // What callers are shown of a filing.
 import format
 import json { Json }
+import server/members { Members }
 import ./calculation { Calculation }
 import ./declaration { Declaration }
+import ./extra_time { Policy }
 import ./filing { Filing, Status }
 import ./riyadh { Instant }
 import ./state { State }
+
+pub fn applicant_name(accounts: Members, filing: Filing) -> Text {
+  accounts.get(filing.applicant)?.name else panic("an account is never removed")
+}
+
+// Returns none until the filing has had its calculation. `policy` is its window's.
+pub fn calculation_of(filing: Filing, policy: Policy) -> Calculation? {
+  filing.extension.map(extension => Calculation.of(extension, policy))
+}
 
 pub data Summary {
   id: Text,
@@ -60,11 +71,10 @@ pub fn detail(
     files.push(FileProgress { name: file.name, size: file.size, missing_blocks })
   }
 
-  policy = state.window_of(filing).policy
   Detail {
     summary: format.Flat(summary(id, filing, now)),
     block_size: declaration.block_size,
     files,
-    calculation: filing.extension.map(extension => Calculation.of(extension, policy)),
+    calculation: calculation_of(filing, state.window_of(filing).policy),
   }
 }

@@ -8,6 +8,7 @@ import ./calendar { Date, Label, longest_delay }
 import ./deadlines
 import ./extra_time { Policy }
 import ./paging { Page, Wanted }
+import ./refusals
 import ./riyadh { Instant }
 import ./state { database, State }
 import ./window { Window }
@@ -83,10 +84,7 @@ fn correct(caller: Clerk, request: Request, id: Str, correction: Correction) -> 
     var window = error.found(state.windows.get(id))
     if correction.due_on is some(due_on) {
       now = tx.now.seconds()
-      if not window.is_open(now) or state.is_opened(id) {
-        fail error.conflict("this window has closed", code: "closed")
-      }
-
+      refusals.require_not_closed(state, id, window, now)
       closing = closing_to_come(state, due_on, now)
       if due_on.day_number() - window.due_on.day_number() > longest_delay {
         fail error.conflict("a due date can move at most 60 days later at a time", code: "too_far")
