@@ -1,32 +1,27 @@
 # Uploads Caught by the Deadline
 
-An HTTP filing box that lets uploads already under way finish after closing. Applicants declare
-their files and block checksums, and then send the blocks in any order. An upload that closing
-catches gets extra time, which is carried across the hours when the office is closed. Applicants
-get a receipt that shows the calculation, and clerks download the accepted files. A window can be
-sealed for a tender, so that staff can't read its bids until an admin opens it.
+This is an HTTP service that takes filings for a Saudi ministry. Filings close when the office does,
+and a large upload may still be under way then. The service lets it finish, and calculates how much
+extra time is fair from its pace, the recorded outages and the office's hours.
 
-## Running it
+An admin opens a *window*, which is a call for filings with a due date. An applicant first declares
+their files, with a checksum for each block, and then sends the blocks in any order. So nobody can use
+extra time to change a file. The applicant gets a receipt that shows the calculation, and clerks
+download the accepted files. A window can be sealed for a tender, so that staff can't read its bids
+until an admin opens it.
+
+## A first filing
+
+Build the server and start it:
 
     stet build
     ADMIN_NAME=admin ADMIN_PASSWORD='choose a long one' tmp/main
 
-It listens on `HOST` and `PORT` (127.0.0.1:8080), and keeps its data in `DATA` (data/). The blocks
-are in `DATA/blocks`, outside the store, so a backup has to copy that folder too, after the store. It
-can leave out `DATA/blocks/drafts`, which has those that are on their way. Restore both before you
-start the server. At each start it looks for the blocks of every unfinished filing, and any that's
-gone or has the wrong size is listed as missing again. The filing keeps its deadline and its attempt.
-
-**For real filings, set `SIGN_UP=invited`.** With the default, `open`, anyone can make enough accounts
-to crowd out closing (see Limits under load). With `invited`, an admin calls `POST /invitations` for
-each applicant, who sends that code as `invitation` to `POST /join`, beside a name and a password of
-their own. A code that's missing, unknown, used or expired gets 403 `not_invited`. Invitations can be
-made under either setting, and with `open` a code is ignored.
-
-In another shell, open a window and file a document:
+Then paste this into another bash shell, which needs curl and Python. The admin opens a window, Ann
+files a document of three bytes, and the admin downloads it.
 
     api() { curl -s -H "Authorization: Bearer $1" "127.0.0.1:8080$2" "${@:3}"; }
-    field() { python3 -c "import json, sys; print(json.load(sys.stdin)['$1'])"; }
+    field() { python3 -c "import json, sys; print(*map(json.load(sys.stdin).get, sys.argv[1:]))" "$@"; }
     admin=$(curl -s 127.0.0.1:8080/login --json '{"name": "admin", "password": "choose a long one"}' | field token)
     ann=$(curl -s 127.0.0.1:8080/join --json '{"name": "ann", "password": "a long password"}' | field token)
 
@@ -34,52 +29,40 @@ In another shell, open a window and file a document:
       "policy": {"cap_seconds": 7200, "margin_percent": 25, "slowest_pace": 10000}}' | field id)
     filing=$(api $ann /windows/$window/filings --json '{"block_size": 1048576, "files": [{"name": "a.txt",
       "size": 3, "blocks": ["ba7816bf8f01cfea414140de5dae2223b00361a396177a9cb410ff61f20015ad"]}]}' | field id)
-    api $ann /filings/$filing/files/0/blocks/0 -X PUT --data-binary abc
-    api $ann /filings/$filing/receipt
+    api $ann /filings/$filing | field status remaining_bytes
+    api $ann /filings/$filing/files/0/blocks/0 -X PUT --data-binary abc | field status remaining_bytes
+    api $ann /filings/$filing/receipt | field applicant window_title deadline
     api $admin /filings/$filing/files/0
 
-To extend the window, send a later due date (see Correcting a window):
+It prints:
 
-    api $admin /windows/$window -X PATCH --json '{"due_on": "2030-01-13"}'
-
-The office is open from Sunday to Thursday, 07:30 to 14:30 in Riyadh, until an admin sets a calendar:
-
-    api $admin /calendar -X PUT --json '{
-      "working_days": ["sunday", "monday", "tuesday", "wednesday", "thursday"],
-      "hours": {"opens": "07:30", "closes": "14:30"},
-      "seasons": [{"name": "Ramadan", "dates": {"first": "2030-01-05", "last": "2030-02-03"},
-                   "hours": {"opens": "10:00", "closes": "14:00"}}],
-      "holidays": [{"name": "Eid al-Fitr", "dates": {"first": "2030-02-03", "last": "2030-02-07"}}]}'
-    api $admin /outages --json '{"start": "2030-01-06T11:00:00+03:00",
-      "end": "2030-01-06T11:20:00+03:00", "reason": "Planned maintenance"}'
-
-## Routes
-
-| Who | Route | What it does |
-|-|-|-|
-| Anyone | `POST /join`, `POST /login`, `GET /healthz` | The first two return an `id` and a bearer `token` |
-| Signed in | `GET /windows`, `GET /windows/:id`, `GET /outages`, `GET /calendar?version=`, `POST /logout` | |
-| Applicant | `POST /windows/:id/filings` | Declares files, with a SHA-256 for each block. Staff get 403 |
-| | `PUT /filings/:id/files/:file/blocks/:index` | Sends a block. Both count from 0, and it's safe to repeat |
-| | `GET /filings` | Lists their own |
-| | `POST /filings/:id/replacement` | Starts again with another declaration, before closing. It also takes an accepted bid |
-| | `DELETE /filings/:id` | Withdraws a filing that isn't accepted |
-| Applicant or clerk | `GET /filings/:id` | Status, deadline, calculation and missing blocks |
-| | `GET /filings/:id/receipt`, `GET /filings/:id/files/:file` | Once it's accepted. A download takes `Range` |
-| Clerk | `GET /windows/:id/accepted` | Lists accepted filings, oldest first, without superseded bids |
-| | `GET /windows/:id/filings` | The register: every filing in the order declared, with its applicant, status, closing, deadline and calculation |
-| | `GET /windows/:id/opening` | The record of the opening, or 404 until there is one |
-| | `POST /outages`, `DELETE /outages/:id` | Records or retracts an outage |
-| Admin | `PUT /calendar`, `POST /windows`, `PUT /clerks/:id`, `DELETE /clerks/:id` | An admin is also a clerk. Appointing someone who has an unfinished filing gets 409 `has_filings` |
-| | `PATCH /windows/:id` | Corrects its `title`, its `due_on` or both, and returns the window |
-| | `POST /windows/:id/opening` | Opens a sealed window, for good |
-| | `POST /invitations` | Returns a `code` for one new account, and its `expires_at`, 14 days on |
-
-A status is `uploading`, `calculating` (for a moment after closing), `extra_time`, `late`, `accepted`
-or `superseded`. A list takes `?limit=`, and `?from=` with the page before's `next`. A refusal is
-`{"error", "message"}`, with a code such as `closed`, `too_late`, `mismatch`, `busy` or `over_quota`.
+    uploading 3
+    accepted 0
+    ann Licences 2030-01-06T14:30:00+03:00
+    abc
 
 ## Extra time
+
+### A worked example
+
+A window closes at 14:30 on a Thursday, with a cap of 7,200 seconds, a margin of 25% and a slowest pace
+of 100 bytes a second. At 14:20 Ann declares 20 blocks of 65,536 bytes and begins to send them, and ten
+are in by closing. Staff record an outage from 14:22 to 14:24. Her filing, and later her receipt, shows
+these in its `calculation`:
+
+| Field | How it's worked out | Value |
+|-|-|-|
+| `measured_seconds` | From 14:20 to 14:30 | 600 |
+| `pace_used` | 655,360 bytes received ÷ 600, rounded down, which is above the slowest pace | 1,092 |
+| `transfer_seconds` | 655,360 bytes remaining ÷ 1,092, plus 25%, rounded up | 751 |
+| `outage_seconds` | From 14:22 to 14:24 | 120 |
+| `extra_seconds` | 751 + 120, which is under the cap | 871 |
+
+That's 14 minutes and 31 seconds of office time. The office next opens at 07:30 on Sunday, so her
+deadline is **07:44:31 on Sunday**, and she may send blocks all weekend. If staff then record another
+outage from 07:35 to 07:45 on Sunday, she gets those ten minutes too, and has until 07:54:31.
+
+### The rule
 
 An upload is under way once its applicant has begun, before the filing's closing, to send one of its
 declared blocks. Part of a block can't be checked, so this holds whether that block then arrives,
@@ -108,10 +91,74 @@ in force when the filing became late, and only a filing that this revives follow
 An outage isn't credited on the earlier calendars that a filing had time under. So one that keeps a
 filing in time across a change of calendar can leave it with less time after a second outage.
 
+## Running it for a ministry
+
+The server listens on `HOST` and `PORT` (127.0.0.1:8080), and keeps its data in `DATA` (data/). Before
+a real closing, size its memory and put a proxy in front of it, as Limits under load says.
+
+### Sign-up
+
+**For real filings, set `SIGN_UP=invited`.** With the default, `open`, anyone can make enough accounts
+to crowd out closing. With `invited`, an admin calls `POST /invitations` for each applicant, who sends
+that code as `invitation` to `POST /join`, beside a name and a password of their own. A code that's
+missing, unknown, used or expired gets 403 `not_invited`. Invitations can be made under either setting,
+and with `open` a code is ignored.
+
+### The calendar and outages
+
+The office is open from Sunday to Thursday, 07:30 to 14:30 in Riyadh, until an admin sets a calendar:
+
+    api $admin /calendar -X PUT --json '{
+      "working_days": ["sunday", "monday", "tuesday", "wednesday", "thursday"],
+      "hours": {"opens": "07:30", "closes": "14:30"},
+      "seasons": [{"name": "Ramadan", "dates": {"first": "2030-01-05", "last": "2030-02-03"},
+                   "hours": {"opens": "10:00", "closes": "14:00"}}],
+      "holidays": [{"name": "Eid al-Fitr", "dates": {"first": "2030-02-03", "last": "2030-02-07"}}]}'
+
+And any clerk can record an outage:
+
+    api $admin /outages --json '{"start": "2030-01-06T11:00:00+03:00",
+      "end": "2030-01-06T11:20:00+03:00", "reason": "Planned maintenance"}'
+
+### Backups
+
+The blocks are in `DATA/blocks`, outside the store, so a backup has to copy that folder too, after the
+store. It can leave out `DATA/blocks/drafts`, which has those that are on their way. Restore both before
+you start the server. At each start it looks for the blocks of every unfinished filing, and any that's
+gone or has the wrong size is listed as missing again. The filing keeps its deadline and its attempt.
+
+## Routes
+
+| Who | Route | What it does |
+|-|-|-|
+| Anyone | `POST /join`, `POST /login`, `GET /healthz` | The first two return an `id` and a bearer `token` |
+| Signed in | `GET /windows`, `GET /windows/:id`, `GET /outages`, `GET /calendar?version=`, `POST /logout` | |
+| Applicant | `POST /windows/:id/filings` | Declares files, with a SHA-256 for each block. Staff get 403 |
+| | `PUT /filings/:id/files/:file/blocks/:index` | Sends a block. Both count from 0, and it's safe to repeat |
+| | `GET /filings` | Lists their own |
+| | `POST /filings/:id/replacement` | Starts again with another declaration, before closing. It also takes an accepted bid |
+| | `DELETE /filings/:id` | Withdraws a filing that isn't accepted |
+| Applicant or clerk | `GET /filings/:id` | Status, deadline, calculation and missing blocks |
+| | `GET /filings/:id/receipt`, `GET /filings/:id/files/:file` | Once it's accepted. A download takes `Range` |
+| Clerk | `GET /windows/:id/accepted` | Lists accepted filings, oldest first, without superseded bids |
+| | `GET /windows/:id/filings` | The register: every filing in the order declared, with its applicant, status, closing, deadline and calculation |
+| | `GET /windows/:id/opening` | The record of the opening, or 404 until there is one |
+| | `POST /outages`, `DELETE /outages/:id` | Records or retracts an outage |
+| Admin | `PUT /calendar`, `POST /windows`, `PUT /clerks/:id`, `DELETE /clerks/:id` | An admin is also a clerk. Appointing someone who has an unfinished filing, even a late one, gets 409 `has_filings` |
+| | `PATCH /windows/:id` | Corrects its `title`, its `due_on` or both, and returns the window |
+| | `POST /windows/:id/opening` | Opens a sealed window, for good |
+| | `POST /invitations` | Returns a `code` for one new account, and its `expires_at`, 14 days on |
+
+A status is `uploading`, `calculating` (for a moment after closing), `extra_time`, `late`, `accepted`
+or `superseded`. A list takes `?limit=`, and `?from=` with the page before's `next`. A refusal is
+`{"error", "message"}`, with a code such as `closed`, `too_late`, `mismatch`, `busy` or `over_quota`.
+
 ## Correcting a window
 
 `PATCH /windows/:id` takes `title`, `due_on` or both, each checked as for a new window, sealed or not.
-A body with neither, a null or any other field gets 400.
+A body with neither, a null or any other field gets 400. This extends the first example's window:
+
+    api $admin /windows/$window -X PATCH --json '{"due_on": "2030-01-13"}'
 
 - **The title** can be corrected at any time. A receipt has the title that the window had when its
   filing was accepted, so one that was already issued doesn't change.
