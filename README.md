@@ -201,73 +201,37 @@ calendar or attempt that's saved after it gives a bid there more time.
 
 ## What's proved, and what's only tested
 
-Proved for every route and job, of each change that it saves:
-- A declaration is made before the filing's closing, never by staff, and never changes.
-- A new filing has its window's closing. A replacement has the closing of the filing that it replaces,
-  or the window's if that's later and the filing was an accepted bid.
-- A new filing waits for every declared block, and has no attempt and no extra time.
-- A filing stays in its window. Its closing can move only to the window's, and not once it has passed.
-- A filing's saved deadline never gets earlier. Its extra time is never over the window's cap, as
-  counted on the calendar that gave the deadline.
-- Extra time is calculated from the window's policy, the progress that the filing had saved by
-  closing, every outage on record and the latest calendar. But an outage is credited to a late filing
-  on the calendar that it became late under, and the latest is used only if that revives it.
-- A filing becomes late under the calendar that's in force when its extra time ends, or at its first
-  calculation if that's later. Nothing changes which one that is while the filing stays late.
-- A new calendar reaches every filing that still has time, and a new outage every unfinished one
-  whose deadline is after it began. If its closing has passed, it gets at least what the new
-  calculation gives. A calendar alone can't revive a late filing, and neither reaches a bid after
-  its window's opening.
-- A new window, or one with a new due date, closes as the latest calendar says. It follows each new
-  calendar, unless it has already closed or that would put its closing in the past.
-- A window is never reopened. Its policy and `sealed` never change, and nor does an earlier calendar.
-- A window's due date can't change once it has closed or been opened, or to a day that has closed.
-- No change moves a due date more than 60 days later, or adds a calendar with a longer holiday.
-- When a window's closing gets later, whoever is still uploading there has at least until then, and
-  keeps their blocks. If the clock has been set back, that leaves out a filing that has already had
-  its calculation, and a window that has been opened.
-- The title that's kept for a receipt is its window's when the filing was accepted, and never changes.
-- A block is added only by its applicant, before their deadline. No route or job loses its record
-  unless they withdraw or replace the filing, and only they can do that.
-- An attempt is recorded only by its applicant, or from when their first block began, and only with a
-  time before closing. It's never forgotten, or replaced by a later one.
-- A filing is accepted as its last block arrives, before its deadline, and never changes after that,
-  except that a bid may be superseded.
-- An invitation never changes, and is used only before it expires.
+### In short
 
-Proved of tenders, for every route and job:
-- No account gets a second standing bid in a window.
-- Only an accepted bid is superseded, and that's for good. Only its applicant's next bid does that,
-  before the later of its closing and the window's.
-- An unfinished bid can't be withdrawn from its closing until the opening. Once a bid and its window
-  have both closed, that bid stands until the opening.
-- Only a sealed window has an opening, and only once it and each standing bid have closed, and each
-  unfinished bid has been calculated and has run out of time.
-- The record lists the standing bids and no others, with whether each was accepted. It never changes.
-- From the opening on, no bid there is made or changed, even if the clock is set back. A late one
-  can only be withdrawn.
+A *proved* rule has been checked by the compiler for every possible input, and the program can't be
+released if it could break it. A *tested* one has been tried on examples, on drawn runs or under load.
 
-Proved of sign-up:
-- Apart from the admin, only the join route signs anyone up with a password. With `invited`, it never
-  uses open sign-up, and only answers with an account after it has used up a code.
-- A code can be used up exactly if it's on record and hasn't expired. That removes it, and no other.
+It's proved that:
+- A deadline that has been saved for an applicant never gets earlier.
+- Extra time follows the formula above, counts only office hours, and is never over the cap on the
+  calendar that gave it. A second that several outages cover is credited once.
+- A declaration is made before closing and never changes. A block is taken only if it matches that, and
+  only from its applicant before their deadline.
+- An applicant can't look up another's filing by its id, and staff can't look up or download another's
+  sealed bid until its window has been opened.
+- The record of an opening never changes, and no bid there is made or changed afterward.
 
-Proved of blocks and files:
-- Only the upload route saves or records a block. It does so only if the file that it wrote has the
-  size and the checksum that this filing declared for that place, and it records one only once that
-  file has been synced and moved.
-- No two places in a filing share a block, and a filing's blocks add up to its files' sizes.
-- If an attempt puts an upload under way, the route passes it on to be saved before it reads the body
-  or refuses it as `busy`. That it's then saved is only tested.
-- The upload route sets no time limit of its own on a block. A minute's silence still breaks one off.
-- A filing refuses a new block as late only from its deadline on. The route can also refuse one, before
-  it reads the body or once the window has been opened, and those two checks are only tested.
-- Blocks are read back only for a filing that was accepted, and only for its applicant or staff.
-- Staff can look up another's bid by its id exactly if it's standing and accepted and its window has
-  been opened, and can't download it otherwise. An applicant can always look up their own. The register
-  and the record of an opening read no declaration, so they have no file names or checksums.
-- Someone who isn't staff can look up only their own filing by its id, and gets the same refusal
-  whether or not another's exists.
+It's only tested that valid requests are accepted, that each filing gets its extra time as closing
+passes, that a receipt shows its own filing's figures, and that uploads outlast crashes and a busy
+closing. The last section lists where the service falls short.
+
+### What the proofs rest on
+
+The proofs take the store, SHA-256, sign-in and the machine's clock on trust. If the clock is set
+back, a closed window or a late filing is in time again, unless its window has been opened. They say
+nothing of a request that panics, of data that an earlier release saved, of another program that
+changes the files, or of how long a reply takes.
+
+Only tested, for all that follows:
+- That a valid request is accepted, and that each route passes on the real caller and the real time,
+  including when an attempt or a block began.
+
+### The calculation
 
 Proved of each calculation, by the calendar and the outages on record when it was made:
 - The transfer time follows the formula. It's enough to send the rest at the observed pace, unless
@@ -289,49 +253,164 @@ Proved of each calculation, by the calendar and the outages on record when it wa
 A filing keeps the calculation that gave it the latest deadline. So a receipt still shows an outage
 that was retracted, and leaves out a later record that didn't move the deadline.
 
-The proofs take the store, SHA-256, sign-in and the machine's clock on trust. If the clock is set
-back, a closed window or a late filing is in time again, unless its window has been opened. They say
-nothing of a request that panics, of data that an earlier release saved, of another program that
-changes the files, or of how long a reply takes.
+### Deadlines, calendars and outages
 
-Checked at run time: on every change, that only staff record outages, only an admin sets calendars,
-makes or corrects windows, holds an opening or makes invitations, and nobody with an unfinished filing
-is made staff; and on every download, that each block still has its declared checksum.
+Proved for every route and job, of each change that it saves:
+- A filing stays in its window. Its closing can move only to the window's, and not once it has passed.
+- A filing's saved deadline never gets earlier. Its extra time is never over the window's cap, as
+  counted on the calendar that gave the deadline.
+- Extra time is calculated from the window's policy, the progress that the filing had saved by
+  closing, every outage on record and the latest calendar. But an outage is credited to a late filing
+  on the calendar that it became late under, and the latest is used only if that revives it.
+- A filing becomes late under the calendar that's in force when its extra time ends, or at its first
+  calculation if that's later. Nothing changes which one that is while the filing stays late.
+- A new calendar reaches every filing that still has time, and a new outage every unfinished one
+  whose deadline is after it began. If its closing has passed, it gets at least what the new
+  calculation gives. A calendar alone can't revive a late filing, and neither reaches a bid after
+  its window's opening.
+
+It's checked on every change that only staff record outages, and that only an admin sets calendars.
 
 Only tested:
-- That a valid request is accepted, and that each route passes on the real caller and the real time,
-  including when an attempt or a block began.
 - That each filing is given its extra time as its closing passes.
-- That the join route passes on the real `SIGN_UP`, and that an account and the use of its code are
-  saved together.
 - Which calendar is used for a late filing that an earlier release saved.
+
+### Windows and corrections
+
+Proved for every route and job, of each change that it saves:
+- A new window, or one with a new due date, closes as the latest calendar says. It follows each new
+  calendar, unless it has already closed or that would put its closing in the past.
+- A window is never reopened. Its policy and `sealed` never change, and nor does an earlier calendar.
+- A window's due date can't change once it has closed or been opened, or to a day that has closed.
+- No change moves a due date more than 60 days later, or adds a calendar with a longer holiday.
+- When a window's closing gets later, whoever is still uploading there has at least until then, and
+  keeps their blocks. If the clock has been set back, that leaves out a filing that has already had
+  its calculation, and a window that has been opened.
+
+It's checked on every change that only an admin makes or corrects a window.
+
+Only tested:
 - That a correction saves what was sent and leaves the rest, and that a refused one changes nothing.
+
+### Declarations and receipts
+
+Proved for every route and job, of each change that it saves:
+- A declaration is made before the filing's closing, never by staff, and never changes.
+- A new filing has its window's closing. A replacement has the closing of the filing that it replaces,
+  or the window's if that's later and the filing was an accepted bid.
+- A new filing waits for every declared block, and has no attempt and no extra time.
+- A filing is accepted as its last block arrives, before its deadline, and never changes after that,
+  except that a bid may be superseded.
+- The title that's kept for a receipt is its window's when the filing was accepted, and never changes.
+
+Only tested:
 - That a receipt shows its own filing's calculation and title, and how its times and its JSON are
   written.
-- Joining blocks into files, and ranges; lists, roles and the quotas on unfinished filings and bytes;
-  and that no other reply tells an applicant of another's filing.
-- What the register shows, and the order and the names in the record of an opening.
+- That a new file can't be called `.` or `..`.
+- The quotas on unfinished filings and bytes.
+
+### Blocks and attempts
+
+Proved for every route and job, of each change that it saves:
+- A block is added only by its applicant, before their deadline. No route or job loses its record
+  unless they withdraw or replace the filing, and only they can do that.
+- An attempt is recorded only by its applicant, or from when their first block began, and only with a
+  time before closing. It's never forgotten, or replaced by a later one.
+
+Also proved:
+- Only the upload route saves or records a block. It does so only if the file that it wrote has the
+  size and the checksum that this filing declared for that place, and it records one only once that
+  file has been synced and moved.
+- No two places in a filing share a block, and a filing's blocks add up to its files' sizes.
+- If an attempt puts an upload under way, the route passes it on to be saved before it reads the body
+  or refuses it as `busy`. That it's then saved is only tested.
+- The upload route sets no time limit of its own on a block. A minute's silence still breaks one off.
+- A filing refuses a new block as late only from its deadline on. The route can also refuse one, before
+  it reads the body or once the window has been opened, and those two checks are only tested.
+
+It's checked on every download that each block still has its declared checksum.
+
+Only tested:
 - That attempts and acknowledged blocks outlast crashes, power cuts and a full disk, and that only a
   withdrawn or replaced filing's blocks leave the disk.
 - That a start asks again for exactly the blocks that a restore lacks. It's proved that this step runs
   before any request is served, and that it changes no accepted filing and shortens no deadline.
 - That a block is saved under its own name, and that what's sent of it is the part that was asked for.
+- Joining blocks into files, and ranges.
 - That an attempt which breaks off at once counts on a busy server, and that neither strangers nor
   the accounts that the memory can serve keep others' uploads waiting for a slot, or use up the memory.
-- That a new file can't be called `.` or `..`.
 
-Two models are compared with the server on drawn runs. One has attempts around closing, and the other
-has days of calendar changes, corrections, overlapping and retracted outages, and blocks sent at the
-deadline. That one also runs tenders, with replacements, withdrawals and openings. A third test gives
-a late filing the same outages with and without new calendars.
+### Who can see a filing
 
-test/run.py sends the largest blocks and the most blocks through the built server, and test/slow_transfers.py
-keeps many transfers open on one that has little memory. test/request_floods.py floods one with logins,
-joins, blocks and downloads. test/first_block_rush.py sends every first block of a full server at once, and again
-beside one account's stalled transfers. test/restore.py restores a real backup. slow/busy_closing.py,
-which the gate doesn't run, makes up to 620 attempts just before real closings, in a rush or while
-stalled transfers or floods try to take every slot. A 32 GiB filing, the quota of 1,000 filings, the
-opening of 1,000 bids and an upgrade of saved data have only been tried by hand.
+Proved:
+- Blocks are read back only for a filing that was accepted, and only for its applicant or staff.
+- Staff can look up another's bid by its id exactly if it's standing and accepted and its window has
+  been opened, and can't download it otherwise. An applicant can always look up their own. The register
+  and the record of an opening read no declaration, so they have no file names or checksums.
+- Someone who isn't staff can look up only their own filing by its id, and gets the same refusal
+  whether or not another's exists.
+
+Only tested:
+- Lists and roles, and that no other reply tells an applicant of another's filing.
+
+### Tenders
+
+Proved for every route and job, of each change that it saves:
+- No account gets a second standing bid in a window.
+- Only an accepted bid is superseded, and that's for good. Only its applicant's next bid does that,
+  before the later of its closing and the window's.
+- An unfinished bid can't be withdrawn from its closing until the opening. Once a bid and its window
+  have both closed, that bid stands until the opening.
+- Only a sealed window has an opening, and only once it and each standing bid have closed, and each
+  unfinished bid has been calculated and has run out of time.
+- The record lists the standing bids and no others, with whether each was accepted. It never changes.
+- From the opening on, no bid there is made or changed, even if the clock is set back. A late one
+  can only be withdrawn.
+
+It's checked on every change that only an admin holds an opening.
+
+Only tested:
+- What the register shows, and the order and the names in the record of an opening.
+
+### Accounts
+
+Proved:
+- Apart from the admin, only the join route signs anyone up with a password. With `invited`, it never
+  uses open sign-up, and only answers with an account after it has used up a code.
+- A code can be used up exactly if it's on record and hasn't expired. That removes it, and no other.
+- An invitation never changes, and is used only before it expires.
+
+It's checked on every change that only an admin makes invitations, and that nobody with an unfinished
+filing is made staff.
+
+Only tested:
+- That the join route passes on the real `SIGN_UP`, and that an account and the use of its code are
+  saved together.
+
+### How it's tested
+
+`stet prove --thorough` runs the proofs, and `stet test --thorough --scripts` runs the tests. Most
+tests run the real server on a simulated network, disk and clock.
+
+Two models are compared with the server on drawn runs. The one in src/attempt_model.tests has attempts
+around closing. The one in src/deadlines.tests has days of calendar changes, corrections, overlapping
+and retracted outages, and blocks sent at the deadline. It also runs tenders, with replacements,
+withdrawals and openings. A third test, in src/revival.tests, gives a late filing the same outages with
+and without new calendars.
+
+These scripts try the built server:
+
+| Script | What it does |
+|-|-|
+| test/run.py | Sends the largest blocks and the most blocks |
+| test/restore.py | Restores a real backup |
+| test/slow_transfers.py | Keeps many transfers open on a server that has little memory |
+| test/request_floods.py | Floods it with logins, joins, blocks and downloads |
+| test/first_block_rush.py | Sends every first block of a full server at once, and again beside one account's stalled transfers |
+| slow/busy_closing.py | Makes up to 620 attempts just before real closings, in a rush or while stalled transfers or floods try to take every slot. It's slow, so it's run by hand |
+
+A 32 GiB filing, the quota of 1,000 filings, the opening of 1,000 bids and an upgrade of saved data
+have only been tried by hand.
 
 ## Limits under load
 
