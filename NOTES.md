@@ -13,7 +13,7 @@
 7. Only I and the ministry's staff can see my filing, and only I can add to it or withdraw it.
 8. If I began sending before closing, I get extra time to finish, as far as the cap allows, and nobody
    else's uploads or downloads cost me that. This holds within README.md's capacity, which includes a
-   proxy that limits connections. Its accepted limits are the loads that README.md lists there, and a
+   proxy that limits connections. Its accepted limits are the loads that README.md lists with it, and a
    disk that's full or stalled at closing. For a bid, the attempt has to be saved by the opening.
 9. Nothing that I begin at or after closing earns me any time.
 10. An outage revives my late filing only if it would have done so with no change of calendar since
@@ -38,8 +38,7 @@
   8 MiB. An applicant may have 20 unfinished filings, and 1,000 filings or 128 GiB in all.
 - A file's name has 1 to 255 bytes, with no slash, backslash or control character.
 - An applicant may make several filings in one window, unless it's sealed.
-- A replacement starts its blocks, its pace and its outage credit again. Withdrawing a filing gives up
-  its closing.
+- Withdrawing a filing gives up its closing, which a replacement keeps.
 - An attempt at a block begins when the server takes up its request, even if none of the body has
   come. A request whose stated length is over 8 MiB gets 413 before that, and doesn't count.
 - If an attempt can't be saved as it begins, as on a full disk, it's saved when its body ends or
@@ -55,8 +54,6 @@
   who haven't declared.
 - A given deadline outranks the cap. If office hours grow after a deadline was given, it stays,
   though the new calendar may count more than the cap before it.
-- The cap also limits credit for an outage. So an outage that lasts through all of the capped time,
-  or is only recorded after it, leaves an upload late. The remedy is a new window.
 - A window's cap is at most 24 office hours, its margin at most 1,000%, and its slowest pace from one
   byte to 1 GiB a second.
 - A filing isn't late until its first calculation. That uses the latest calendar, and so does an

@@ -88,13 +88,11 @@ minutes from Thursday's closing end at 07:40 on Sunday.
 
 An outage that's recorded afterward can revive a late filing. It's credited on the calendar that was
 in force when the filing became late, and only a filing that this revives follows a later calendar.
-An outage isn't credited on the earlier calendars that a filing had time under. So one that keeps a
-filing in time across a change of calendar can leave it with less time after a second outage.
 
 ## Running it for a ministry
 
 The server listens on `HOST` and `PORT` (127.0.0.1:8080), and keeps its data in `DATA` (data/). Before
-a real closing, size its memory and put a proxy in front of it, as Limits under load says.
+a real closing, size its memory and put a proxy in front of it, as Known limits says.
 
 ### Sign-up
 
@@ -169,13 +167,7 @@ A body with neither, a null or any other field gets 400. This extends the first 
 Two limits catch a mistyped year. A correction that moves `due_on` more than 60 days later gets 409
 `too_far`, unless it gets `closed`. A new calendar with a holiday of more than 60 days, counting both
 ends, gets 400. Anything longer can be done in steps, by several corrections or by holidays that follow
-one another.
-
-**A smaller slip still can't be taken back, so check each date.** Nor can a new window's first due
-date, which has no such limit. Whoever was uploading keeps the later closing even if you then send an
-earlier date or remove the holiday, and an opening waits for them. The earlier date binds those who
-haven't declared. It also shortens the time to replace a bid that was accepted before the extension,
-though never to before that bid's own closing.
+one another. **A smaller slip can't be taken back, so check each date** (see Known limits).
 
 ## Tenders
 
@@ -190,8 +182,7 @@ extra time like any other. A window shows `sealed`, and an `opened_at` that's nu
   unfinished, though. The opening then records it as `late`, and any penalty is for the ministry.
 - **The seal.** Staff get 403 `sealed` for another's bid, its receipt and its files. They can see who
   has bid, how far each has come, and the sizes. The opening lifts the seal from standing, accepted
-  bids alone. The files aren't encrypted, so the seal doesn't stop someone who can read `DATA` or a
-  backup.
+  bids alone.
 - **The opening.** `POST /windows/:id/opening` gets 409 `still_open` while anyone can still declare,
   replace or finish a bid, and the register shows who that is. Then it returns 201 with `opened_at`,
   `opened_by` and the standing `bids`, each `accepted` or `late`. A repeat gets the same with 200.
@@ -208,8 +199,8 @@ released if it could break it. A *tested* one has been tried on examples, on dra
 
 It's proved that:
 - A deadline that has been saved for an applicant never gets earlier.
-- Extra time follows the formula above, counts only office hours, and is never over the cap on the
-  calendar that gave it. A second that several outages cover is credited once.
+- Each calculation of extra time follows the formula above, counts only office hours, and is never over
+  the cap on the calendar that it used. A second that several outages cover is credited once.
 - A declaration is made before closing and never changes. A block is taken only if it matches that, and
   only from its applicant before their deadline.
 - An applicant can't look up another's filing by its id, and staff can't look up or download another's
@@ -218,7 +209,7 @@ It's proved that:
 
 It's only tested that valid requests are accepted, that each filing gets its extra time as closing
 passes, that a receipt shows its own filing's figures, and that uploads outlast crashes and a busy
-closing. The last section lists where the service falls short.
+closing. Known limits, below, lists where the service falls short.
 
 ### What the proofs rest on
 
@@ -412,7 +403,65 @@ These scripts try the built server:
 A 32 GiB filing, the quota of 1,000 filings, the opening of 1,000 bids and an upgrade of saved data
 have only been tried by hand.
 
-## Limits under load
+## Known limits
+
+### Outages and extra time
+
+- **An outage isn't credited on earlier calendars.** Say that Sunday is a holiday, so Ann has until 07:32
+  on Monday. If the holiday is cancelled while she's still in time, she keeps that deadline. But an
+  outage from 07:00 to 08:30 on Monday then earns her nothing, since on the new calendar her time ran out
+  on Sunday. So an outage that keeps her in time until such a change can leave her with less than she'd
+  have had without it: 07:42 in place of 08:32, in src/revival.tests.
+- **Time that was given for a retracted outage isn't protected either.** The deadline stands, but an
+  outage during that time may earn nothing.
+- **The cap also limits credit for an outage.** One that lasts through all of the capped time, or is only
+  recorded after it, leaves an upload late. A closed window can't be extended, so the remedy is a new one.
+- **A replacement gives up the credit for earlier outages, with no warning.**
+- **In an ordinary window, an applicant can choose after closing what to file.** They can declare two
+  versions and begin both, and then finish one and withdraw the other, which leaves the register.
+
+### Mistakes in a date, a title or the clock
+
+- **A closing that was given can't be taken back.** After a mistyped extension or holiday, whoever was
+  uploading keeps the later closing, even if you then send an earlier date or remove the holiday. They
+  can replace their declaration until then, and an opening waits for them.
+- **A new window's due date has no limit like the 60 days of a correction.** It may be as late as 2200,
+  so a mistyped year gives whoever declares a closing that stands.
+- **Taking back part of an extension treats bidders differently.** The earlier date binds those who
+  haven't declared. It also shortens the time to replace a bid that was accepted before the extension,
+  though never to before that bid's own closing. An unfinished bid keeps the whole extension.
+- **A window can close on a holiday.** Say that a holiday on Thursday moved its closing to Sunday. A
+  calendar that's sent on Saturday makes Sunday a holiday, and leaves out Thursday's. The window then
+  still closes on Sunday, so keep a past holiday in the calendar while a window depends on it.
+- **A receipt that was already issued keeps a mistyped title.**
+- **A clock that runs past a closing, even for a moment, freezes an unfinished bid.** Once the clock is
+  put right, its bidder still can't replace or withdraw it, and an extension doesn't reach it.
+
+### Accounts and secrecy
+
+- **A password that has leaked works for good, even the admin's.** No route changes one, a new
+  `ADMIN_PASSWORD` is ignored, and a second admin gets 403 `outranked` for dismissing the first.
+- **Two applicants can have names that look the same,** such as "ann" with a Latin and with a Cyrillic
+  first letter. The name is all that a receipt, the register or the record of an opening says of who filed.
+- **The files aren't encrypted,** so the seal doesn't stop someone who can read `DATA` or a backup.
+
+### Memory and disk
+
+- **Idempotency keys use up memory.** The server keeps a write's `Idempotency-Key` for a day, and no
+  quota counts them. With 128 MiB, one applicant made 99,200 replacements with new keys, and some of the
+  others' largest declarations were then refused, even after a restart. Whoever can't declare by closing
+  gets no extra time.
+- **The quotas let two accounts fill a small server.** With 128 MiB, about 2,000 accepted filings of 100
+  one-byte files were enough for others' declarations to be refused. Stored data has no cap beyond each
+  applicant's quotas, so size the memory for what's filed.
+- **The server may refuse to start while its disk is full,** as it does after a failed write or a power
+  cut. Nobody can then get a receipt or a file until someone makes room and starts it again. One that's
+  already running goes on serving those.
+- **A full or stalled disk at closing can cost an attempt.** Staff can make up for that by recording an
+  outage.
+- A full disk has only been tried in simulation, and HTTP/2 over TLS hasn't been tried.
+
+### Load
 
 **A server can serve one account for each 16 MiB of its memory limit (`STET_MEMORY`) at closing,
 without losing an attempt.** Count the staff too. Only `SIGN_UP=invited` lets a ministry keep to that.
@@ -438,9 +487,10 @@ real closing, and the last follows from the same sums:
   in memory too, at about 45 bytes for each block and 350 for each file, plus their window's title,
   so add twice their size to the limit.
 
-**This capacity needs a proxy that limits each address's connections, and `STET_BEHIND_PROXY`.** The server
-allows eight for each MiB. If most of those are busy, or half of the memory is in use, it gives part of a sudden rush 503,
-which isn't an attempt. These cost others attempts in trials, and are accepted limits:
+**This capacity needs a proxy that limits each address's connections, and `STET_BEHIND_PROXY`.** The
+server allows eight connections for each MiB. If most of those are busy, or half of the memory is in use,
+it gives part of a sudden rush 503, which isn't an attempt. These loads cost others attempts in trials,
+and are accepted limits:
 - One account kept most of the connections busy, and the others sent from its own address. From another
   address, only a flood of downloads with 128 MiB did that.
 - With 128 MiB, one account left receipts of the largest filing unread on 512 connections.
@@ -451,11 +501,6 @@ With more accounts, stalled uploads can take every slot, and the slowest clients
 Meanwhile others wait, or get 503 if too many are waiting. An upload that gets that, or is still
 waiting at closing, isn't an attempt.
 
-A full or stalled disk at closing is an accepted limit on recording an attempt. Staff can make up for
-one by recording an outage. Stored data has no cap beyond each applicant's quotas, and needs none, so
-size the memory for what's filed.
-
 A new calendar or outage holds up other writes while it reviews the unfinished filings, which took
-0.4 s for 12,000 of them and up to 7 s for 100,000.
-An extension does the same for its own window's filings, which took 1.5 s for 10,000 with the most
-blocks.
+0.4 s for 12,000 of them and up to 7 s for 100,000. An extension does the same for its own window's
+filings, which took 1.5 s for 10,000 with the most blocks.
